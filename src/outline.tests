@@ -1,0 +1,55 @@
+fn points(pairs: [(Int, Int)]) -> List<Point> { pairs.map(((x, y)) => Point { x, y }) }
+
+test "corners may be in any order, repeated, or along an edge" {
+  square = points([(0, 0), (2, 0), (2, 2), (0, 2)])
+  expect Outline(square).corners == square
+  expect Outline(square.reversed()).corners == square
+  expect Outline(points([(2, 2), (0, 0), (0, 1), (0, 2), (1, 0), (2, 0), (0, 0)])).corners == square
+}
+
+test "an outline needs area" {
+  expect Outline([]) fails :no_area
+  expect Outline(points([(1, 1), (1, 1), (1, 1)])) fails :no_area
+  expect Outline(points([(0, 0), (1, 1), (3, 3), (2, 2)])) fails :no_area
+}
+
+test "a dent is refused, even one on the diagonal" {
+  expect Outline(points([(0, 0), (4, 0), (3, 2), (4, 4), (0, 4)])) fails :not_convex
+  expect Outline(points([(0, 0), (4, 0), (2, 2), (4, 4), (0, 4)])) fails :not_convex
+}
+
+test "an outline may be as large as its numbers" {
+  (low, high) = (Int.min_value(), Int.max_value())
+  triangle = points([(low, low), (high, low), (low, high)])
+  expect Outline(triangle).corners == triangle
+}
+
+fn side(a: Point, b: Point, c: Point) -> Int {
+  (b.x - a.x) * (c.y - a.y) - (b.y - a.y) * (c.x - a.x)
+}
+
+// A point is on the edge if some line from it to another point has all of the points on one side.
+fn is_on_edge(point: Point, all: [Point]) -> Bool {
+  all.any(other => other != point and all.all(third => side(point, other, third) >= 0))
+}
+
+test "of all the sets of points on a small grid, just the convex ones are accepted" {
+  for members in 0..1 << 12 {
+    var chosen = List<Point>()
+    for at in 0..12 {
+      if (members >> at) % 2 == 1 { chosen.push(Point { x: at % 4, y: at / 4 }) }
+    }
+
+    if chosen.all(a => chosen.all(b => chosen.all(c => side(a, b, c) == 0))) {
+      expect Outline(chosen) fails :no_area
+    } else if not chosen.all(point => is_on_edge(point, chosen)) {
+      expect Outline(chosen) fails :not_convex
+    } else {
+      corners = Outline(chosen).corners
+      for at, corner in corners {
+        next = corners[(at + 1) % corners.size]
+        expect corner != next and chosen.all(point => side(corner, next, point) >= 0)
+      }
+    }
+  }
+}

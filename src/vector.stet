@@ -1,0 +1,31 @@
+// Points and directions on the ground.
+import ./whole { Whole }
+
+// A place, as the input gives it.
+pub data Point { x: Int, y: Int }
+pub Point is Ordered
+
+// The result of arithmetic on points.
+pub data Vector { x: Whole, y: Whole }
+
+pub fn Point.vector(self) -> Vector { Vector { x: Whole(@x), y: Whole(@y) } }
+
+// The step from this point to the other.
+pub fn Point.to(self, other: Point) -> Vector {
+  Vector { x: Whole(i128(other.x) - @x), y: Whole(i128(other.y) - @y) }
+}
+
+pub fn Vector.is_zero(self) -> Bool { @x.is_zero() and @y.is_zero() }
+
+pub fn Vector.dot(self, other: Vector) -> Whole {
+  claim result.value() == @x.value() * other.x.value() + @y.value() * other.y.value()
+
+  @x.times(other.x).plus(@y.times(other.y))
+}
+
+// Positive if the other vector points to the left of this one, and negative if to the right.
+pub fn Vector.cross(self, other: Vector) -> Whole { @x.times(other.y).minus(@y.times(other.x)) }
+
+pub fn Vector.turned_right(self) -> Vector { Vector { x: @y, y: @x.negated() } }
+
+pub fn Vector.reversed(self) -> Vector { Vector { x: @x.negated(), y: @y.negated() } }
