@@ -1,0 +1,20 @@
+// Short ways to write outlines, legs and tracks in tests.
+import ./outline { Outline }
+import ./track { Leg, Sample, Track }
+import ./vector { Point }
+
+// A time, an x and a y.
+pub type Row = (Int, Int, Int)
+
+pub fn sample(row: Row) -> Sample { Sample { time: row.0, place: Point { x: row.1, y: row.2 } } }
+
+pub fn leg(start: Row, end: Row) -> Leg { Leg { start: sample(start), end: sample(end) } }
+
+pub fn track_of(rows: [Row]) -> Track { Track(rows.map(sample)) }
+
+pub fn outline_of(corners: [(Int, Int)]) -> Outline {
+  Outline(corners.map(((x, y)) => Point { x, y }))
+}
+
+// A square of side 2, around the vehicle's position.
+pub fn square() -> Outline { outline_of([(-1, -1), (1, -1), (1, 1), (-1, 1)]) }

@@ -1,0 +1,69 @@
+// A vehicle's motion: a steady slide from each sample to the next.
+import ./fraction { Fraction }
+import ./vector { Point, Vector }
+import ./whole { Whole }
+
+pub data Sample { time: Int, place: Point }
+
+// A stretch of motion at one velocity. It only takes no time if its vehicle has just one sample.
+pub data Leg { start: Sample, end: Sample } where start.time <= end.time
+
+// The legs are in order, and each has a different velocity from the one before.
+pub type Track { pub readonly legs: List<Leg> } where legs.size > 0
+
+pub data TwoPlacesAtOnce { time: Int }
+
+pub fn Leg.step(self) -> Vector { @start.place.to(@end.place) }
+
+// The time that the step takes. A lone sample has a step of nothing, so any time would do for it,
+// and 1 is safe to divide by.
+pub fn Leg.step_time(self) -> Whole {
+  claim result.value() == max(@end.time - @start.time, 1)
+
+  Whole(max(i128(@end.time) - @start.time, 1))
+}
+
+fn Leg.has_velocity_of(self, other: Leg) -> Bool {
+  (step, other_step) = (@step(), other.step())
+  step.x.times(other.step_time()).minus(other_step.x.times(@step_time())).is_zero()
+    and step.y.times(other.step_time()).minus(other_step.y.times(@step_time())).is_zero()
+}
+
+// Takes the samples in any order. One may be repeated.
+pub fn Track.new(take samples: List<Sample>) -> Track {
+  require samples.size > 0
+
+  samples.sort_by_int(sample => sample.time)
+  samples.dedup()
+
+  var legs = List<Leg>()
+  for at in 1..samples.size {
+    leg = Leg { start: samples[at - 1], end: samples[at] }
+    if leg.start.time == leg.end.time { fail TwoPlacesAtOnce { time: leg.end.time } }
+
+    // Joining legs changes no result, but a long wait or a steady cruise is then measured once.
+    if legs.last() is some(last) and last.has_velocity_of(leg) {
+      legs[legs.size - 1] = Leg { start: last.start, end: leg.end }
+    } else {
+      legs.push(leg)
+    }
+  }
+
+  if legs.is_empty() { legs.push(Leg { start: samples[0], end: samples[0] }) }
+  Track { legs }
+}
+
+pub fn Track.first_time(self) -> Int { @legs[0].start.time }
+
+pub fn Track.last_time(self) -> Int { @legs[@legs.size - 1].end.time }
+
+// The direction that the vehicle last moved in, up to a time on its track. If it hasn't moved yet,
+// that's the direction that it will set off in, and if it never moves, there's none.
+pub fn Track.heading(self, time: Fraction) -> Vector? {
+  at = @legs.partition_point(leg => Fraction.of(leg.end.time).is_below(time))
+  if not @legs[at].step().is_zero() { return @legs[at].step() }
+
+  // Two legs in a row never both stand still.
+  neighbor = try @legs.get(if at > 0 { at - 1 } else { 1 })
+  neighbor.step()
+}
