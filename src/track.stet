@@ -15,6 +15,15 @@ pub data TwoPlacesAtOnce { time: Int }
 
 pub fn Leg.step(self) -> Vector { @start.place.to(@end.place) }
 
+pub fn Leg.duration(self) -> Whole { Whole(i128(@end.time) - @start.time) }
+
+// When the vehicle is `part` / `scale` of the way along the leg.
+pub fn Leg.time_at(self, part: Whole, scale: Whole) -> Fraction {
+  proved require scale.value() > 0
+
+  Fraction(Whole(@start.time).times(scale).plus(@duration().times(part)), scale)
+}
+
 // The time that the step takes. A lone sample has a step of nothing, so any time would do for it,
 // and 1 is safe to divide by.
 pub fn Leg.step_time(self) -> Whole {
