@@ -53,3 +53,19 @@ pub fn CloseCall.absorb(edit self, other: CloseCall) {
     if @handover.map(ours => theirs.is_narrower(ours)) else true { @handover = theirs }
   }
 }
+
+// Joins the close calls that overlap or touch in time. The result is in order.
+pub fn joined(take calls: List<CloseCall>) -> List<CloseCall> {
+  calls.sort_with((a, b) => a.span.start.is_below(b.span.start))
+
+  var groups = List<CloseCall>()
+  for call in calls {
+    if groups.last() is some(last) and not last.span.end.is_below(call.span.start) {
+      groups[groups.size - 1].absorb(call)
+    } else {
+      groups.push(call)
+    }
+  }
+
+  groups
+}
