@@ -28,6 +28,10 @@ pub fn Fraction.of(number: Int) -> Fraction {
   Fraction { top: Whole(number), bottom: Whole(1) }
 }
 
+pub fn Fraction.plus(self, other: Fraction) -> Fraction {
+  @minus(Fraction { top: other.top.negated(), bottom: other.bottom })
+}
+
 pub fn Fraction.minus(self, other: Fraction) -> Fraction {
   claim result.top.value()
     == @top.value() * other.bottom.value() - other.top.value() * @bottom.value()
