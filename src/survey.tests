@@ -1,5 +1,8 @@
+import random
 import ./close_call { Margin }
-import ./helpers { Row, square, track_of }
+import ./helpers { Row, outline_of, square, track_of }
+import ./model { Car }
+import ./whole { Whole }
 
 fn car(name: Str, rows: [Row]) -> Vehicle {
   Vehicle { name, outline: square(), track: track_of(rows) }
@@ -50,4 +53,88 @@ test "incidents that start together are listed by name" {
   rows: List<Row> = [(0, 0, 0), (1, 0, 0)]
   found = survey([car("c", rows), car("a", rows), car("b", rows)], 0, 0)
   expect found.map(line => Text(line[..3])) == ["a b", "a c", "b c"]
+}
+
+const shapes: List<List<(Int, Int)>> = [
+  [(-1, -1), (1, -1), (1, 1), (-1, 1)],
+  [(0, 0), (1, 0), (0, 1)],
+  [(0, -2), (3, 1), (2, 2), (-1, -1)],
+  [(-2, 0), (-1, -1), (2, -1), (3, 1), (0, 2)],
+  [(3, 3), (5, 4), (4, 6)],
+]
+
+// A few vehicles on a small patch of ground, so that they often touch, tie, stop and hold course.
+fn random_cars(edit rng: random.Rng, count: Size, max_samples: Int) -> List<Car> {
+  List.filled_by(count, number => {
+    var rows = List<Row>(), time = rng.below(8) - 4, x = rng.below(13) - 6, y = rng.below(13) - 6
+    var wait = 1, dx = 0, dy = 0
+    for _ in 0..=rng.below(max_samples) {
+      rows.push((time, x, y))
+      match rng.below(6) {
+        0 => {}
+        1 => (dx, dy) = (0, 0)
+        else =>
+          (wait, dx, dy) = (1 + rng.below(4), rng.below(11) - 5 - x / 3, rng.below(11) - 5 - y / 3)
+      }
+
+      (time, x, y) = (time + wait, x + dx, y + dy)
+    }
+
+    Car { name: "v{number}", corners: shapes[rng.below(shapes.size)], rows }
+  })
+}
+
+fn vehicle(plan: Car) -> Vehicle {
+  Vehicle { name: plan.name, outline: outline_of(plan.corners), track: track_of(plan.rows) }
+}
+
+type SmallLimit = Int where 0 <= it <= 6
+
+test "the survey matches the model, in any order" (
+  seed: u64,
+  horizon: SmallLimit,
+  delay: SmallLimit,
+) {
+  set_time_limit(120s)
+  var rng = random.new(seed)
+  var cars = random_cars(edit rng, 3, 7)
+  expected = model.expected(cars, horizon, delay)
+  expect survey(cars.map(vehicle), horizon, delay) == expected
+
+  rng.shuffle(edit cars)
+  for edit plan in cars {
+    rng.shuffle(edit plan.corners)
+    rng.shuffle(edit plan.rows)
+  }
+
+  expect survey(cars.map(vehicle), horizon, delay) == expected
+}
+
+test "stretching time and space past 128 bits only stretches the answers" (seed: u64) {
+  var rng = random.new(seed)
+  cars = random_cars(edit rng, 2, 5)
+  (space, time) = (100_000_000_000_000_003, 200_000_000_000_000_009)
+  stretched = cars.map(plan => Car {
+    name: plan.name,
+    corners: plan.corners.map(((x, y)) => (x * space, y * space)),
+    rows: plan.rows.map(((t, x, y)) => (t * time, x * space, y * space)),
+  })
+
+  var found = incidents(stretched.map(vehicle), Limits { collision: 2 * time, delay: 3 * time })
+  for edit incident in found {
+    edit call = incident.call
+    (call.span.start, call.span.end) = (shrunk(call.span.start, time), shrunk(call.span.end, time))
+    if edit call.collision is some(margin) { shrink(edit margin, time) }
+    if edit call.handover is some(shortest) { shrink(edit shortest.delay, time) }
+  }
+
+  expect found.map(describe) == survey(cars.map(vehicle), 2, 3)
+}
+
+fn shrunk(time: Fraction, factor: Int) -> Fraction {
+  Fraction(time.top, time.bottom.times(Whole(factor)))
+}
+
+fn shrink(edit margin: Margin, factor: Int) {
+  margin = Margin { spare: shrunk(margin.spare, factor), at: shrunk(margin.at, factor) }
 }

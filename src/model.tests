@@ -1,0 +1,224 @@
+// A slow, plain model of the whole survey, for small numbers. It shares no code with the program:
+// it joins no legs, skips no pairs, and finds each extreme by trying every candidate.
+
+pub data Car {
+  name: Text,
+  corners: List<(Int, Int)>,
+  rows: List<(Int, Int, Int)>,  // Each is a time, an x and a y. The times rise.
+}
+
+data Ratio { n: Int, d: Int }
+
+fn ratio(n: Int, d: Int = 1) -> Ratio {
+  common = n.abs().gcd(d.abs()) * d.sign()
+  Ratio { n: n / common, d: d / common }
+}
+
+fn less(a: Ratio, b: Ratio) -> Bool { a.n * b.d < b.n * a.d }
+fn sub(a: Ratio, b: Ratio) -> Ratio { ratio(a.n * b.d - b.n * a.d, a.d * b.d) }
+
+fn lower(a: Ratio, b: Ratio) -> Ratio {
+  if less(a, b) { a } else { b }
+}
+
+fn higher(a: Ratio, b: Ratio) -> Ratio {
+  if less(a, b) { b } else { a }
+}
+
+fn show(a: Ratio) -> Text {
+  if a.d == 1 { "{a.n}" } else { "{a.n}/{a.d}" }
+}
+
+// Motion from time `start` to `end`, which at time t is at (x + dx * t, y + dy * t) / per.
+data Slide { start: Int, end: Int, x: Int, y: Int, dx: Int, dy: Int, per: Int }
+
+fn slides(car: Car) -> List<Slide> {
+  List.filled_by(max(car.rows.size - 1, 1), at => {
+    (start, x0, y0) = car.rows[at]
+    (end, x1, y1) = car.rows[min(at + 1, car.rows.size - 1)]
+    (dx, dy, per) = (x1 - x0, y1 - y0, max(end - start, 1))
+    Slide { start, end, x: x0 * per - dx * start, y: y0 * per - dy * start, dx, dy, per }
+  })
+}
+
+// The rule that a * x + b * y <= c.
+type Rule = (Int, Int, Int)
+
+// The cars overlap when the second's position, less the first's, is in the hull of the differences
+// of their corners. These are that hull's sides.
+fn hull(first: Car, second: Car) -> List<Rule> {
+  points = first.corners.flat_map(a => second.corners.map(b => (a.0 - b.0, a.1 - b.1)))
+  var rules = List<Rule>()
+  for p in points {
+    for q in points {
+      if p == q { continue }
+      common = (q.1 - p.1).abs().gcd((p.0 - q.0).abs())
+      (a, b) = ((q.1 - p.1) / common, (p.0 - q.0) / common)
+      c = a * p.0 + b * p.1
+      if points.all(r => a * r.0 + b * r.1 <= c) { rules.push_unique((a, b, c)) }
+    }
+  }
+
+  rules
+}
+
+// The same rules, about a time s for the first car and a time t for the second.
+fn same_ground(sides: [Rule], p: Slide, q: Slide) -> List<Rule> {
+  sides.map(
+    ((a, b, c)) => (
+      -(a * p.dx + b * p.dy) * q.per,
+      (a * q.dx + b * q.dy) * p.per,
+      c * p.per * q.per + (a * p.x + b * p.y) * q.per - (a * q.x + b * q.y) * p.per,
+    )
+  )
+}
+
+// Every (s, t) that's on two of the rules' lines and breaks no rule.
+fn extremes(rules: [Rule]) -> List<(Ratio, Ratio)> {
+  var found = List<(Ratio, Ratio)>()
+  for (a, b, c) in rules {
+    for (d, e, f) in rules {
+      (s, t, per) = (c * e - b * f, a * f - c * d, a * e - b * d)
+      if per > 0 and rules.all(r => r.0 * s + r.1 * t <= r.2 * per) {
+        found.push((ratio(s, per), ratio(t, per)))
+      }
+    }
+  }
+
+  found
+}
+
+// The first and last moment, from `start` to `end`, at which the cars are on the same ground.
+fn meeting(ground: [Rule], start: Int, end: Int) -> (Ratio, Ratio)? {
+  var times = extremes(ground + [(1, -1, 0), (-1, 1, 0), (-1, 0, -start), (1, 0, end)])
+  times.sort_with((a, b) => less(a.0, b.0))
+  ((try times.first()).0, (try times.last()).0)
+}
+
+// `leader` is 0 for a time to collision, and otherwise 1 or 2.
+data Finding { start: Ratio, end: Ratio, spare: Ratio, at: Ratio, leader: Int }
+
+fn findings(first: Car, second: Car, horizon: Int, max_delay: Int) -> List<Finding> {
+  sides = hull(first, second)
+  last = ratio(min(first.rows[first.rows.size - 1].0, second.rows[second.rows.size - 1].0))
+  var found = List<Finding>()
+  for p in slides(first) {
+    for q in slides(second) {
+      ground = same_ground(sides, p, q)
+      (from, until) = (max(p.start, q.start), min(p.end, q.end))
+      if meeting(ground, from, until) is some((touch, part)) {
+        start = higher(ratio(from), sub(touch, ratio(horizon)))
+        found.push(Finding { start, end: part, spare: ratio(0), at: touch, leader: 0 })
+      } else if from < until and meeting(ground, until, until + horizon) is some((hit, _)) {
+        (start, at) = (higher(ratio(from), sub(hit, ratio(horizon))), ratio(until))
+        found.push(Finding { start, end: lower(hit, last), spare: sub(hit, at), at, leader: 0 })
+      }
+
+      during = ground + [(-1, 0, -p.start), (1, 0, p.end), (0, -1, -q.start), (0, 1, q.end)]
+      var shared = List<Finding>()
+      for (s, t) in extremes(during + [(1, -1, 0), (-1, 1, max_delay)]) {
+        shared.push(Finding { start: s, end: t, spare: sub(t, s), at: s, leader: 1 })
+      }
+
+      found.append(throughout(shared))
+      shared = []
+      for (s, t) in extremes(during + [(-1, 1, 0), (1, -1, max_delay)]) {
+        shared.push(Finding { start: t, end: s, spare: sub(s, t), at: t, leader: 2 })
+      }
+
+      found.append(throughout(shared))
+    }
+  }
+
+  found
+}
+
+// Ground is shared all the way between two extremes, so each finding gets the span of them all.
+fn throughout(group: [Finding]) -> List<Finding> {
+  group.map(finding => Finding { ..finding, start: span(group).0, end: span(group).1 })
+}
+
+fn span(group: [Finding]) -> (Ratio, Ratio) {
+  var start = group[0].start, end = group[0].end
+  for finding in group {
+    (start, end) = (lower(start, finding.start), higher(end, finding.end))
+  }
+
+  (start, end)
+}
+
+// Each finding swallows every group that it touches.
+fn groups(all: [Finding]) -> List<List<Finding>> {
+  var found = List<List<Finding>>()
+  for finding in all {
+    var joined: List<Finding> = [finding], rest = List<List<Finding>>()
+    for group in found {
+      if group.any(
+        other => not less(other.end, finding.start) and not less(finding.end, other.start)
+      ) {
+        joined.extend(group)
+      } else {
+        rest.push(group)
+      }
+    }
+
+    found = rest + [joined]
+  }
+
+  found
+}
+
+fn narrowest(group: [Finding]) -> Finding? {
+  var sorted = group.sorted_by(finding => finding.leader)
+  sorted.sort_with((a, b) => less(a.at, b.at))
+  sorted.sort_with((a, b) => less(a.spare, b.spare))
+  sorted.first()
+}
+
+fn angle(car: Car, time: Ratio) -> F64? {
+  moving = slides(car).filter(slide => slide.dx != 0 or slide.dy != 0)
+  latest = try (moving.last_where(slide => less(ratio(slide.start), time)) else moving.first())
+  F64(latest.dy).atan2(F64(latest.dx))
+}
+
+fn kind(first: F64?, second: F64?) -> Str {
+  (some(a), some(b)) = (first, second) else return "following"
+  turn = (a - b).abs().to_degrees()
+  degrees = if turn > 180.0 { 360.0 - turn } else { turn }
+  if degrees < 30.0 { "following" } else if degrees > 150.0 { "oncoming" } else { "crossing" }
+}
+
+fn describe(first: Car, second: Car, group: [Finding]) -> Text {
+  ttc = narrowest(group.filter(finding => finding.leader == 0))
+  pet = narrowest(group.filter(finding => finding.leader != 0))
+  worst = (ttc else pet) else panic("a group isn't empty")
+  later = sub(worst.at, sub(ratio(0), worst.spare))
+  first_angle = angle(first, if worst.leader == 2 { later } else { worst.at })
+  second_angle = angle(second, if worst.leader == 1 { later } else { worst.at })
+
+  var line = "{first.name} {second.name} {kind(first_angle, second_angle)} "
+  line.add("{show(span(group).0)}..{show(span(group).1)}")
+  line.add(" ttc " + (ttc.map(it => "{show(it.spare)}@{show(it.at)}") else "-"))
+  line.add(" pet " + (pet.map(it => "{show(it.spare)}@{show(it.at)}") else "-"))
+  if pet is some(known) {
+    line.add(if known.leader == 1 { " first" } else { " second" })
+  }
+
+  line
+}
+
+// A line for each incident, in order.
+pub fn expected(cars: [Car], horizon: Int, max_delay: Int) -> List<Text> {
+  by_name = cars.sorted_by(car => car.name[..])
+  var lines = List<(Ratio, Text)>()
+  for at, first in by_name {
+    for second in by_name[at + 1..] {
+      for group in groups(findings(first, second, horizon, max_delay)) {
+        lines.push((span(group).0, describe(first, second, group)))
+      }
+    }
+  }
+
+  lines.sort_with((a, b) => less(a.0, b.0))
+  lines.map(line => line.1)
+}
