@@ -1,0 +1,71 @@
+// Boxes in space and time, and a quick way to find which of two lists' boxes meet.
+
+// The numbers from `low` to `high`, including both.
+pub data Extent { low: Int, high: Int }
+
+pub data Bounds { x: Extent, y: Extent, time: Extent }
+
+// Level 0 has the boxes themselves. Each box on a higher level covers two on the level below, and
+// the top level has just one. This works best if neighbors in the list are near each other.
+pub type BoxTree { levels: List<List<Bounds>> }
+
+data Node { level: Size, index: Size }
+
+// Ends that don't fit an Int are moved to its limits, where extents that met before still meet.
+pub fn Extent.covering(low: i128, high: i128) -> Extent {
+  (floor, ceiling) = (Int.min_value(), Int.max_value())
+  Extent { low: Int(low.clamp(floor, ceiling)), high: Int(high.clamp(floor, ceiling)) }
+}
+
+fn Extent.meets(self, other: Extent) -> Bool { @low <= other.high and other.low <= @high }
+
+fn Extent.union(self, other: Extent) -> Extent {
+  Extent { low: min(@low, other.low), high: max(@high, other.high) }
+}
+
+fn Bounds.meets(self, other: Bounds) -> Bool {
+  @time.meets(other.time) and @x.meets(other.x) and @y.meets(other.y)
+}
+
+fn Bounds.union(self, other: Bounds) -> Bounds {
+  Bounds { x: @x.union(other.x), y: @y.union(other.y), time: @time.union(other.time) }
+}
+
+pub fn BoxTree.new(take boxes: List<Bounds>) -> BoxTree {
+  require boxes.size > 0
+
+  var levels: List<List<Bounds>> = [boxes]
+  while levels.last() is some(below) and below.size > 1 {
+    above = below.chunks(2).map(pair => pair[0].union(pair[pair.size - 1]))
+    levels.push(above)
+  }
+
+  BoxTree { levels }
+}
+
+// Calls `visit` with the positions of each box of this tree and box of the other that meet.
+pub fn BoxTree.each_meeting(self, other: BoxTree, visit: fn(Size, Size)) {
+  var pending: List<(Node, Node)> = [(@root(), other.root())]
+  while pending.pop() is some((a, b)) {
+    if not @levels[a.level][a.index].meets(other.levels[b.level][b.index]) { continue }
+
+    // The later child goes on first, so that the visits are roughly in order.
+    if a.level > b.level {
+      for index in reverse 2 * a.index..@children_end(a) {
+        pending.push((Node { level: a.level - 1, index }, b))
+      }
+    } else if b.level > 0 {
+      for index in reverse 2 * b.index..other.children_end(b) {
+        pending.push((a, Node { level: b.level - 1, index }))
+      }
+    } else {
+      visit(a.index, b.index)
+    }
+  }
+}
+
+fn BoxTree.root(self) -> Node { Node { level: @levels.size - 1, index: 0 } }
+
+fn BoxTree.children_end(self, node: Node) -> Int {
+  min(2 * node.index + 2, @levels[node.level - 1].size)
+}

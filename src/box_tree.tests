@@ -1,0 +1,35 @@
+import random
+
+fn random_extent(edit rng: random.Rng) -> Extent {
+  low = rng.below(12)
+  Extent { low, high: low + rng.below(5) }
+}
+
+fn random_boxes(edit rng: random.Rng) -> List<Bounds> {
+  List.filled_by(1 + rng.below(40), _ => Bounds {
+    x: random_extent(edit rng),
+    y: random_extent(edit rng),
+    time: random_extent(edit rng),
+  })
+}
+
+fn share(a: Extent, b: Extent) -> Bool { max(a.low, b.low) <= min(a.high, b.high) }
+
+test "each two boxes that meet are visited once, and no others" (seed: u64) {
+  var rng = random.new(seed)
+  (ours, theirs) = (random_boxes(edit rng), random_boxes(edit rng))
+  var visited = List<(Int, Int)>(), expected = List<(Int, Int)>()
+  BoxTree(ours).each_meeting(BoxTree(theirs), (i, j) => visited.push((i, j)))
+  for i, a in ours {
+    for j, b in theirs {
+      if share(a.x, b.x) and share(a.y, b.y) and share(a.time, b.time) { expected.push((i, j)) }
+    }
+  }
+
+  expect visited.sorted() == expected
+}
+
+test "extents that meet beyond an Int's range still meet" {
+  far = i128(Int.max_value()) * each(-3, 3)
+  expect Extent.covering(far, far + 1).meets(Extent.covering(far + 1, far + 2))
+}
