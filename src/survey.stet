@@ -1,4 +1,6 @@
 // Measures every pair of vehicles in a run, and lists their incidents.
+import parallel
+import ./box_tree { BoxTree }
 import ./close_call { CloseCall, Role }
 import ./collision
 import ./fraction { Fraction, least }
@@ -6,6 +8,7 @@ import ./handover
 import ./kind { Kind }
 import ./outline { Outline }
 import ./overlap
+import ./sweep
 import ./track { Track }
 
 pub data Vehicle { name: Text, outline: Outline, track: Track }
@@ -18,16 +21,40 @@ pub data Limits { collision: Limit, delay: Limit }
 // `first` is the name that sorts first.
 pub data Incident { first: Text, second: Text, kind: Kind, call: CloseCall }
 
+// A vehicle, with the boxes that say which legs are worth measuring.
+data Swept { vehicle: read Vehicle, courses: BoxTree, trail: BoxTree }
+
 // Lists the incidents by when they start, and then by name. No two vehicles may share a name.
 pub fn incidents(vehicles: [Vehicle], limits: Limits) -> List<Incident> {
+  var swept = vehicles.map(vehicle => Swept {
+    vehicle,
+    courses: sweep.courses(vehicle.outline, vehicle.track, limits.collision),
+    trail: sweep.trail(vehicle.outline, vehicle.track, limits.delay),
+  })
+
+  swept.sort_by_int(entry => entry.vehicle.track.first_time())
+  batches =
+    parallel.filled_by(swept.size, at => with_later_arrivals(swept[at], swept[at + 1..], limits))
+
   var found = List<Incident>()
-  for first in vehicles {
-    for second in vehicles {
-      if first.name < second.name { found.append(between(first, second, limits)) }
+  for batch in take batches { found.append(batch) }
+  found.sort_with((a, b) => a.is_before(b))
+  found
+}
+
+// `later` is in order of arrival, so the search can stop at the first that comes too late.
+fn with_later_arrivals(one: Swept, later: [Swept], limits: Limits) -> List<Incident> {
+  latest = i128(one.vehicle.track.last_time()) + limits.delay
+  var found = List<Incident>()
+  for other in later {
+    if other.vehicle.track.first_time() > latest { break }
+    if one.vehicle.name < other.vehicle.name {
+      found.append(between(one, other, limits))
+    } else {
+      found.append(between(other, one, limits))
     }
   }
 
-  found.sort_with((a, b) => a.is_before(b))
   found
 }
 
@@ -37,35 +64,37 @@ fn Incident.is_before(self, other: Incident) -> Bool {
   (@first[..], @second[..]) < (other.first[..], other.second[..])
 }
 
-fn between(first: Vehicle, second: Vehicle, limits: Limits) -> List<Incident> {
+fn between(first: Swept, second: Swept, limits: Limits) -> List<Incident> {
   close_call.joined(close_calls(first, second, limits)).map(call => Incident {
-    first: first.name,
-    second: second.name,
-    kind: kind_of(call, first.track, second.track),
+    first: first.vehicle.name,
+    second: second.vehicle.name,
+    kind: kind_of(call, first.vehicle.track, second.vehicle.track),
     call,
   })
 }
 
 // The close calls of each leg of one vehicle with each leg of the other.
-fn close_calls(first: Vehicle, second: Vehicle, limits: Limits) -> List<CloseCall> {
-  walls = overlap.walls_between(first.outline, second.outline)
-  together_until = Fraction.of(min(first.track.last_time(), second.track.last_time()))
+fn close_calls(first: Swept, second: Swept, limits: Limits) -> List<CloseCall> {
+  (one, other) = (first.vehicle, second.vehicle)
+  walls = overlap.walls_between(one.outline, other.outline)
+  together_until = Fraction.of(min(one.track.last_time(), other.track.last_time()))
 
   var calls = List<CloseCall>()
-  for a in first.track.legs {
-    for b in second.track.legs {
-      if collision.find(walls, a, b, limits.collision) is some(found) {
-        // A predicted collision may lie beyond the end of the recording.
-        var call = found
-        call.span.end = least(call.span.end, together_until)
-        calls.push(call)
-      }
+  first.courses.each_meeting(second.courses, (a, b) => {
+    var call =
+      collision.find(walls, one.track.legs[a], other.track.legs[b], limits.collision) else return
 
-      for leader in Role.all {
-        if handover.find(walls, a, b, leader, limits.delay) is some(call) { calls.push(call) }
-      }
+    // A predicted collision may lie beyond the end of the recording.
+    call.span.end = least(call.span.end, together_until)
+    calls.push(call)
+  })
+
+  first.trail.each_meeting(second.trail, (a, b) => {
+    for leader in Role.all {
+      found = handover.find(walls, one.track.legs[a], other.track.legs[b], leader, limits.delay)
+      if found is some(call) { calls.push(call) }
     }
-  }
+  })
 
   calls
 }
