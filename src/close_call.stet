@@ -27,6 +27,10 @@ pub fn CloseCall.contact(self) -> Fraction? {
   if collision.spare.top.is_zero() { collision.at } else { none }
 }
 
+fn Span.touches(self, other: Span) -> Bool {
+  not @end.is_below(other.start) and not other.end.is_below(@start)
+}
+
 // Of two equal margins, the earlier one counts as narrower.
 fn Margin.is_narrower(self, other: Margin) -> Bool {
   if @spare.is_below(other.spare) { return true }
@@ -54,18 +58,22 @@ pub fn CloseCall.absorb(edit self, other: CloseCall) {
   }
 }
 
+// Adds the call to the list, as part of the last one if they touch in time. A long drive has
+// millions of calls, and most touch the one before, so this keeps the list short until it's
+// `joined`.
+pub fn add(edit calls: List<CloseCall>, call: CloseCall) {
+  if calls.last() is some(last) and last.span.touches(call.span) {
+    calls[calls.size - 1].absorb(call)
+  } else {
+    calls.push(call)
+  }
+}
+
 // Joins the close calls that overlap or touch in time. The result is in order.
 pub fn joined(take calls: List<CloseCall>) -> List<CloseCall> {
   calls.sort_with((a, b) => a.span.start.is_below(b.span.start))
 
   var groups = List<CloseCall>()
-  for call in calls {
-    if groups.last() is some(last) and not last.span.end.is_below(call.span.start) {
-      groups[groups.size - 1].absorb(call)
-    } else {
-      groups.push(call)
-    }
-  }
-
+  for call in calls { add(edit groups, call) }
   groups
 }

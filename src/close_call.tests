@@ -26,3 +26,9 @@ test "joining keeps the narrowest of each margin, and the earliest of a tie" {
 
 expect CloseCall { ..lasting(0, 9), collision: margin(0, 4) }.contact() == Fraction.of(4)
 expect CloseCall { ..lasting(0, 9), collision: margin(1, 4) }.contact() is none
+
+test "a call that's added out of order is only joined if it touches" {
+  var calls = List<CloseCall>()
+  for call in [lasting(5, 6), lasting(0, 1), lasting(-2, 0)] { add(edit calls, call) }
+  expect calls == [lasting(5, 6), lasting(-2, 1)]
+}

@@ -86,13 +86,13 @@ fn close_calls(first: Swept, second: Swept, limits: Limits) -> List<CloseCall> {
 
     // A predicted collision may lie beyond the end of the recording.
     call.span.end = least(call.span.end, together_until)
-    calls.push(call)
+    close_call.add(edit calls, call)
   })
 
   first.trail.each_meeting(second.trail, (a, b) => {
     for leader in Role.all {
       found = handover.find(walls, one.track.legs[a], other.track.legs[b], leader, limits.delay)
-      if found is some(call) { calls.push(call) }
+      if found is some(call) { close_call.add(edit calls, call) }
     }
   })
 
