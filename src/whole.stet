@@ -32,7 +32,7 @@ fn from_big(take number: big.Integer) -> Whole {
   if number.to_i128() is some(small) { :small(small) } else { :large(Box.of(number)) }
 }
 
-pub fn Whole.plus(self, other: Whole) -> Whole {
+pub inline fn Whole.plus(self, other: Whole) -> Whole {
   claim result.value() == @value() + other.value()
 
   if self is :small(a) and other is :small(b) and a.checked_add(b) is some(sum) {
@@ -42,7 +42,7 @@ pub fn Whole.plus(self, other: Whole) -> Whole {
   from_big(@to_big().add(other.to_big()))
 }
 
-pub fn Whole.minus(self, other: Whole) -> Whole {
+pub inline fn Whole.minus(self, other: Whole) -> Whole {
   claim result.value() == @value() - other.value()
 
   if self is :small(a) and other is :small(b) and a.checked_sub(b) is some(difference) {
@@ -52,7 +52,7 @@ pub fn Whole.minus(self, other: Whole) -> Whole {
   from_big(@to_big().sub(other.to_big()))
 }
 
-pub fn Whole.times(self, other: Whole) -> Whole {
+pub inline fn Whole.times(self, other: Whole) -> Whole {
   claim result.value() == @value() * other.value()
 
   if self is :small(a) and other is :small(b) and a.checked_mul(b) is some(product) {
@@ -68,7 +68,7 @@ pub fn Whole.negated(self) -> Whole {
   Whole(0).minus(self)
 }
 
-pub fn Whole.is_below(self, other: Whole) -> Bool {
+pub inline fn Whole.is_below(self, other: Whole) -> Bool {
   claim result == (@value() < other.value())
 
   if self is :small(a) and other is :small(b) { return a < b }
