@@ -3,6 +3,7 @@ import cli
 import io
 import system
 import ./input
+import ./pairs
 import ./report
 import ./survey { Limit, Limits, Vehicle }
 
@@ -15,6 +16,7 @@ data Options {
   ttc: Limit = 1500,  // the longest time to collision that counts as close
   pet: Limit = 1000,  // the longest delay on the same ground that counts as close
   exact: Bool,        // print times as fractions, without rounding
+  pairs: Bool,        // print a row for each pair that had any incident
 }
 
 Options is cli.Cli {
@@ -45,7 +47,13 @@ fn run(options: Options) {
   outlines = load(options.outlines, contents => input.outlines(contents))
   vehicles = load(options.positions, contents => input.vehicles(contents, outlines))
   incidents = survey.incidents(vehicles, Limits { collision: options.ttc, delay: options.pet })
-  output = report.incidents(incidents, if options.exact { :exact } else { :decimals })
+  style: report.Style = if options.exact { :exact } else { :decimals }
+  output = if options.pairs {
+    report.by_pair(pairs.summarize(incidents), style)
+  } else {
+    report.incidents(incidents, style)
+  }
+
   io.with_stdout(add => add(output)) catch e {
     fail Failure { problem: :lost_output, message: "the output is incomplete: {e.unquoted()}" }
   }

@@ -56,6 +56,33 @@ test "a name is quoted when it has to be, and the second vehicle can lead" with 
   })
 }
 
+test "a pair's row has the narrowest margins of all its incidents" with scenarios {
+  with_tool(() => {
+    // The van and the car take turns on one spot, and later the bike stands under the truck.
+    run = """
+      vehicle,time,x,y
+      van,0,0,0
+      van,10,0,0
+      van,11,0,9000
+      van,99,0,9000
+      van,100,0,0
+      car,15,0,0
+      car,16,0,-9000
+      car,96,0,-9000
+      car,97,0,0
+      car,98,0,-9000
+      truck,200,0,0
+      bike,200,0,0
+      """
+
+    expect run_command("outlines --pairs --exact --ttc 0 --pet 10", input: run).stdout.lines() == [
+      "first,second,incidents,contact_at,ttc,ttc_at,pet,pet_at,leader",
+      "bike,truck,1,200,0,200,0,200,",
+      "car,van,2,,,,251/90,97,car",
+    ]
+  })
+}
+
 test "a run with no samples has no incidents" with scenarios {
   with_tool(() => {
     expect run_command("outlines", input: "vehicle,time,x,y\n") == printed([])
