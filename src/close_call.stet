@@ -1,8 +1,10 @@
 // What is measured about a pair of vehicles, and when.
-import ./fraction { Fraction, greatest, least }
+import ./fraction { Fraction, at_most, greatest, least }
 
 // The times from `start` to `end`, including both.
 pub data Span { start: Fraction, end: Fraction }
+
+pub spec fn Span.has(self, time: Fraction) -> Bool { at_most(@start, time) and at_most(time, @end) }
 
 // How much time there was to spare, and when it was measured.
 pub data Margin { spare: Fraction, at: Fraction }

@@ -1,5 +1,4 @@
 import ./helpers { leg, outline_of, square }
-import ./overlap { walls_between }
 
 fn describe(found: CloseCall?) -> Text {
   call = found else return "nothing"

@@ -10,6 +10,11 @@ pub spec fn at_most(a: Fraction, b: Fraction) -> Bool {
   a.top.value() * b.bottom.value() <= b.top.value() * a.bottom.value()
 }
 
+pub proof fn at_most_is_transitive(a: Fraction, b: Fraction, c: Fraction) {
+  about at_most(a, b), at_most(b, c)
+  claim if at_most(a, b) and at_most(b, c) { at_most(a, c) }
+}
+
 pub fn Fraction.new(top: Whole, bottom: Whole) -> Fraction {
   proved require bottom.value() != 0
   claim result.top.value() == if bottom.value() < 0 { -top.value() } else { top.value() }
@@ -22,13 +27,17 @@ pub fn Fraction.new(top: Whole, bottom: Whole) -> Fraction {
   Fraction { top, bottom }
 }
 
-pub fn Fraction.of(number: Int) -> Fraction {
+pub fn Fraction.of(number: i128) -> Fraction {
   claim result.top.value() == number and result.bottom.value() == 1
 
   Fraction { top: Whole(number), bottom: Whole(1) }
 }
 
 pub fn Fraction.plus(self, other: Fraction) -> Fraction {
+  claim result.top.value()
+    == @top.value() * other.bottom.value() + other.top.value() * @bottom.value()
+  claim result.bottom.value() == @bottom.value() * other.bottom.value()
+
   @minus(Fraction { top: other.top.negated(), bottom: other.bottom })
 }
 

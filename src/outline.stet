@@ -54,9 +54,8 @@ pub fn Outline.normals(self) -> List<Vector> {
 
 // How far the outline sticks out in a direction, multiplied by that vector's length.
 pub fn Outline.reach(self, direction: Vector) -> Whole {
-  claim every corner in @corners {
-    direction.x.value() * corner.x + direction.y.value() * corner.y <= result.value()
-  }
+  claim every corner in @corners { direction.along(corner) <= result.value() }
+  claim any corner in @corners { direction.along(corner) == result.value() }
 
   var farthest = direction.dot(@corners[0].vector())
   for corner in @corners {

@@ -27,9 +27,23 @@ pub fn Leg.time_at(self, part: Whole, scale: Whole) -> Fraction {
 // The time that the step takes. A lone sample has a step of nothing, so any time would do for it,
 // and 1 is safe to divide by.
 pub fn Leg.step_time(self) -> Whole {
-  claim result.value() == max(@end.time - @start.time, 1)
+  claim result.value() == @exact_step_time()
 
   Whole(max(i128(@end.time) - @start.time, 1))
+}
+
+pub spec fn Leg.has(self, time: Fraction) -> Bool {
+  @start.time * time.bottom.value() <= time.top.value() <= @end.time * time.bottom.value()
+}
+
+pub spec fn Leg.exact_step_time(self) -> Int { max(@end.time - @start.time, 1) }
+
+// Where a steady slide along this leg puts the vehicle at a time, measured in a direction. To keep
+// it whole, it's multiplied by the step time and by the time's denominator.
+pub spec fn Leg.place_along(self, direction: Vector, time: Fraction) -> Int {
+  (from, to) = (direction.along(@start.place), direction.along(@end.place))
+  elapsed = time.top.value() - @start.time * time.bottom.value()
+  from * @exact_step_time() * time.bottom.value() + (to - from) * elapsed
 }
 
 fn Leg.has_velocity_of(self, other: Leg) -> Bool {

@@ -15,6 +15,9 @@ pub fn Point.to(self, other: Point) -> Vector {
   Vector { x: Whole(i128(other.x) - @x), y: Whole(i128(other.y) - @y) }
 }
 
+// How far a point lies in this direction, multiplied by this vector's length.
+pub spec fn Vector.along(self, point: Point) -> Int { @x.value() * point.x + @y.value() * point.y }
+
 pub fn Vector.is_zero(self) -> Bool { @x.is_zero() and @y.is_zero() }
 
 pub fn Vector.dot(self, other: Vector) -> Whole {

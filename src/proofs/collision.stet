@@ -1,0 +1,43 @@
+// The algebra behind the claims on contact and the time to collision.
+part of collision
+
+// Multiplying out a wall's inequality gives the bound that `on_one_clock` works out.
+proof fn same_inequality(bound: TimeBound, wall: Wall, first: Leg, second: Leg, time: Fraction) {
+  (a0, a1) = (wall.normal.along(first.start.place), wall.normal.along(first.end.place))
+  (b0, b1) = (wall.normal.along(second.start.place), wall.normal.along(second.end.place))
+  (da, db) = (first.exact_step_time(), second.exact_step_time())
+
+  require bound.rate.value() == (a0 - a1) * db + (b1 - b0) * da
+  require bound.limit.value()
+    == (wall.limit.value() + a0 - b0) * da * db
+      + (a0 - a1) * db * first.start.time
+      + (b1 - b0) * da * second.start.time
+
+  claim bound.allows(time) == wall.holds(first, second, time)
+
+  prove bound.rate.value() * time.top.value() - bound.limit.value() * time.bottom.value()
+    == overlap.lead(wall.normal, first, second, time)
+      - wall.limit.value() * overlap.scale(first, second, time)
+}
+
+proof fn gap_grows(
+  earlier: Fraction,
+  from: Fraction,
+  to: Fraction,
+  later: Fraction,
+  length: Fraction,
+) {
+  require at_most(earlier, from), at_most(to, later)
+  require length.top.value() == gap(from, to),
+    length.bottom.value() == to.bottom.value() * from.bottom.value()
+  claim is_gap_at_least(earlier, later, length)
+
+  proof mul_monotonic(0, gap(earlier, from), to.bottom.value() * later.bottom.value())
+  proof mul_monotonic(0, gap(to, later), from.bottom.value() * earlier.bottom.value())
+}
+
+proof fn is_in_reach(hit: Fraction, now: Fraction, end: Int, horizon: Int) {
+  require now.top.value() <= end * now.bottom.value()
+  require is_ahead(hit, now, horizon)
+  claim hit.top.value() <= (end + horizon) * hit.bottom.value()
+}
