@@ -30,6 +30,8 @@ pub fn CloseCall.contact(self) -> Fraction? {
 }
 
 fn Span.touches(self, other: Span) -> Bool {
+  claim result == (at_most(other.start, @end) and at_most(@start, other.end))
+
   not @end.is_below(other.start) and not other.end.is_below(@start)
 }
 
@@ -44,8 +46,38 @@ fn Handover.is_narrower(self, other: Handover) -> Bool {
   @leader is :first and other.leader is :second and not other.delay.is_narrower(@delay)
 }
 
+spec fn is_as_narrow(ours: Margin?, theirs: Margin?) -> Bool {
+  theirs is none or (ours is some(a) and theirs is some(b) and at_most(a.spare, b.spare))
+}
+
+// It lasts at least as long as the other, and its margins are at least as narrow.
+pub spec fn CloseCall.includes(self, other: CloseCall) -> Bool {
+  at_most(@span.start, other.span.start)
+    and at_most(other.span.end, @span.end)
+    and is_as_narrow(@collision, other.collision)
+    and is_as_narrow(@handover?.delay, other.handover?.delay)
+}
+
+pub spec fn is_close_at(calls: [CloseCall], time: Fraction) -> Bool {
+  any call in calls { call.span.has(time) }
+}
+
+pub spec fn is_included(call: CloseCall, groups: [CloseCall]) -> Bool {
+  any group in groups { group.includes(call) }
+}
+
+pub spec fn has_gaps(calls: [CloseCall]) -> Bool {
+  every at in 1..calls.size { not at_most(calls[at].span.start, calls[at - 1].span.end) }
+}
+
 // Stretches this close call over the other, and keeps the narrower of each margin.
 pub fn CloseCall.absorb(edit self, other: CloseCall) {
+  claim @includes(old self) and @includes(other)
+  claim @span.start == old @span.start or @span.start == other.span.start
+  claim @span.end == old @span.end or @span.end == other.span.end
+  claim @collision == old @collision or @collision == other.collision
+  claim @handover == old @handover or @handover == other.handover
+
   @span = Span {
     start: least(@span.start, other.span.start),
     end: greatest(@span.end, other.span.end),
@@ -64,6 +96,22 @@ pub fn CloseCall.absorb(edit self, other: CloseCall) {
 // millions of calls, and most touch the one before, so this keeps the list short until it's
 // `joined`.
 pub fn add(edit calls: List<CloseCall>, call: CloseCall) {
+  claim every time: Fraction {
+    is_close_at(calls, time) == (is_close_at(old calls, time) or call.span.has(time))
+  }
+
+  claim is_included(call, calls)
+  claim every earlier: CloseCall {
+    if is_included(earlier, old calls) { is_included(earlier, calls) }
+  }
+
+  claim if has_gaps(old calls)
+      and at_most(call.span.start, call.span.end)
+      and (old calls.is_empty()
+        or at_most((old calls)[old calls.size - 1].span.start, call.span.start)) {
+    has_gaps(calls)
+  }
+
   if calls.last() is some(last) and last.span.touches(call.span) {
     calls[calls.size - 1].absorb(call)
   } else {
@@ -73,9 +121,30 @@ pub fn add(edit calls: List<CloseCall>, call: CloseCall) {
 
 // Joins the close calls that overlap or touch in time. The result is in order.
 pub fn joined(take calls: List<CloseCall>) -> List<CloseCall> {
+  // Just the same moments are close as before.
+  claim every time: Fraction { is_close_at(result, time) == is_close_at(old calls, time) }
+
+  // No close call is split, and none has a narrower margin than the one that it became part of.
+  claim every call in old calls { is_included(call, result) }
+
+  // There's a gap between each and the next.
+  claim if every call in old calls { at_most(call.span.start, call.span.end) } { has_gaps(result) }
+
   calls.sort_with((a, b) => a.span.start.is_below(b.span.start))
 
   var groups = List<CloseCall>()
-  for call in calls { add(edit groups, call) }
+  for at, call in calls {
+    invariant every time: Fraction { is_close_at(groups, time) == is_close_at(calls[..at], time) }
+    invariant every done in calls[..at] { is_included(done, groups) }
+    invariant if every one in calls { at_most(one.span.start, one.span.end) } { has_gaps(groups) }
+
+    // The sort's own claims don't cover a comparison that may allocate, so its order is checked.
+    if groups.last() is some(last) and call.span.start.is_below(last.span.start) {
+      panic("the calls were sorted by their starts")
+    }
+
+    add(edit groups, call)
+  }
+
   groups
 }
