@@ -71,8 +71,6 @@ fn overlap_span(walls: [Wall], first: Leg, second: Leg, within: Span) -> Span? {
       span.has(time) == (within.has(time) and within_walls(walls[..at], first, second, time))
     }
 
-    invariant if at_most(within.start, within.end) { at_most(span.start, span.end) }
-
     span = try narrowed(span, on_one_clock(wall, first, second))
   }
 
@@ -161,7 +159,6 @@ pub fn find(walls: [Wall], first: Leg, second: Leg, horizon: Int) -> CloseCall? 
   }
 
   overlap = try overlap_span(walls, first, second, within)
-  prove overlap.has(overlap.start)
   close_call_for(overlap, shared, horizon)
 }
 

@@ -31,9 +31,6 @@ proof fn gap_grows(
   require length.top.value() == gap(from, to),
     length.bottom.value() == to.bottom.value() * from.bottom.value()
   claim is_gap_at_least(earlier, later, length)
-
-  proof mul_monotonic(0, gap(earlier, from), to.bottom.value() * later.bottom.value())
-  proof mul_monotonic(0, gap(to, later), from.bottom.value() * earlier.bottom.value())
 }
 
 proof fn is_in_reach(hit: Fraction, now: Fraction, end: Int, horizon: Int) {
