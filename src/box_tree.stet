@@ -43,6 +43,11 @@ pub fn BoxTree.new(take boxes: List<Bounds>) -> BoxTree {
   BoxTree { levels }
 }
 
+// If this is false, no box of this tree meets any of the other's.
+pub fn BoxTree.is_near(self, other: BoxTree) -> Bool {
+  @levels[@root().level][0].meets(other.levels[other.root().level][0])
+}
+
 // Calls `visit` with the positions of each box of this tree and box of the other that meet.
 pub fn BoxTree.each_meeting(self, other: BoxTree, visit: fn(Size, Size)) {
   var pending: List<(Node, Node)> = [(@root(), other.root())]

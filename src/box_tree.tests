@@ -27,6 +27,7 @@ test "each two boxes that meet are visited once, and no others" (seed: u64) {
   }
 
   expect visited.sorted() == expected
+  expect expected.is_empty() or BoxTree(ours).is_near(BoxTree(theirs))
 }
 
 test "extents that meet beyond an Int's range still meet" {

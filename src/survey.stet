@@ -75,6 +75,10 @@ fn between(first: Swept, second: Swept, limits: Limits) -> List<Incident> {
 
 // The close calls of each leg of one vehicle with each leg of the other.
 fn close_calls(first: Swept, second: Swept, limits: Limits) -> List<CloseCall> {
+  if not first.courses.is_near(second.courses) and not first.trail.is_near(second.trail) {
+    return []
+  }
+
   (one, other) = (first.vehicle, second.vehicle)
   walls = overlap.walls_between(one.outline, other.outline)
   together_until = Fraction.of(min(one.track.last_time(), other.track.last_time()))
