@@ -49,6 +49,12 @@ test "an incident doesn't outlast the recording" {
     == ["a b oncoming 9..10 ttc 4@10 pet -"]
 }
 
+test "a collision that's just within the limit is found, however far apart the vehicles stay" {
+  (parked, driving) = (car("a", [(0, 0, 0), (3, 0, 0)]), car("b", [(0, 0, 1012), (3, 0, 1002)]))
+  expect survey([parked, driving], 300, 0) == ["a b following 3..3 ttc 300@3 pet -"]
+  expect survey([parked, driving], 299, 0) == []
+}
+
 test "incidents that start together are listed by name" {
   rows: List<Row> = [(0, 0, 0), (1, 0, 0)]
   found = survey([car("c", rows), car("a", rows), car("b", rows)], 0, 0)
