@@ -16,5 +16,23 @@ SPEC.md is a short brief, so these were decided without the owner.
 2. Times are exact. Nothing is rounded until it's printed, however large the numbers are.
 3. One continuous close call makes one incident, and two with a gap between them make two.
 4. The order in which vehicles are listed changes nothing.
-5. An incident shows the shortest time to collision and the shortest delay that it had.
+5. An incident shows the shortest time to collision and the shortest delay that it had, if they
+   were within the limits.
 6. Input that doesn't make sense is refused, and never measured.
+
+## Other rules
+- Outlines that only touch at an edge or a corner are in contact, and a margin equal to its limit is
+  close.
+- Of equal margins, the earliest is shown. If both vehicles led by the same delay at the same moment,
+  the leader is the first by name. Names are compared byte by byte, so 10 comes before 9.
+- At a sample, the course that leads to it and the course that leaves it both count.
+- Vehicles that exist together for only an instant can touch, but have no time to collision.
+- A collision that's predicted for after either vehicle's last sample is still reported, but doesn't
+  make its incident last beyond that sample.
+- An incident's kind comes from the headings at its first contact, or else at its shortest time to
+  collision, or else as each vehicle was on the ground with the shortest delay.
+- A heading is the direction that the vehicle last moved in, however slightly, or before it has moved,
+  the one that it sets off in. Any incident with a vehicle that never moves is `following`.
+- A corner may be repeated or lie along an edge, and a sample may be repeated. An outline with no
+  area, two places at one time, and positions with no outline are refused. An outline with no
+  positions is checked, and then ignored.
