@@ -83,6 +83,91 @@ test "a pair's row has the narrowest margins of all its incidents" with scenario
   })
 }
 
+// A vehicle's corners and samples, as rows with spaces between them and without its name.
+data Listed { name: Str, corners: Str, samples: Str }
+
+// Each of these outlines has a stride of 400.
+const along_x = "-2000,-900 2000,-900 2000,900 -2000,900"
+const along_y = "-900,-2000 -900,2000 900,2000 900,-2000"
+const diagonal = "2000,800 800,2000 -2000,-800 -800,-2000"
+
+fn listed(name: Str, corners: Str, samples: Str) -> Listed { Listed { name, corners, samples } }
+
+fn late_braker() -> Listed {
+  listed("ego", along_x, "0,-30000,0 2000,-10000,0 3000,-6000,0 5000,-6000,0")
+}
+
+fn run_pair(one: Listed, other: Listed) -> CommandResult {
+  var corners = "vehicle,x,y\n", samples = "vehicle,time,x,y\n"
+  for vehicle in [one, other] {
+    for row in vehicle.corners.words() { corners.add("{vehicle.name},{row}\n") }
+    for row in vehicle.samples.words() { samples.add("{vehicle.name},{row}\n") }
+  }
+
+  scenarios.write_file("pair", corners)
+  run_command("pair", input: samples)
+}
+
+test "a car that stops with a last step of 1 mm is still followed" with scenarios {
+  with_tool(() => {
+    ego = listed(
+      "ego",
+      diagonal,
+      "0,-20000,-20000 3000,7000,7000 4000,10000,10000 6000,10000,10000",
+    )
+    lead =
+      listed("lead", diagonal, "0,10000,10000 2000,14000,14000 2020,14001,14000 6000,14001,14000")
+    expect run_pair(ego, lead) == printed(["ego,lead,following,2000,4400.167,,400.167,4000,,,"])
+  })
+}
+
+test "a car that settles back by 1 mm isn't oncoming" with scenarios {
+  with_tool(() => {
+    lead = listed("lead", along_x, "0,-3000,0 1000,0,0 1020,-1,0 5000,-1,0")
+    expect run_pair(late_braker(), lead)
+      == printed(["ego,lead,following,1099.9,3499.75,,499.75,3000,,,"])
+  })
+}
+
+test "a van that stops across the road is crossing, though it settles along it" with scenarios {
+  with_tool(() => {
+    van = listed("van", along_y, "0,-1000,-5000 1000,-1000,0 1020,-999,0 5000,-999,0")
+    expect run_pair(late_braker(), van)
+      == printed(["ego,van,crossing,1110.1,3525.25,,525.25,3000,,,"])
+  })
+}
+
+test "a car that backs up by just a stride is oncoming" with scenarios {
+  with_tool(() => {
+    lead = listed("lead", along_x, "0,-3000,0 1000,0,0 1500,-400,0 5000,-400,0")
+    expect run_pair(late_braker(), lead) == printed(["ego,lead,oncoming,1000,3400,,400,3000,,,"])
+  })
+}
+
+test "a car that backs up by less than a stride is still followed" with scenarios {
+  with_tool(() => {
+    lead = listed("lead", along_x, "0,-3000,0 1000,0,0 1500,-399,0 5000,-399,0")
+    expect run_pair(late_braker(), lead)
+      == printed(["ego,lead,following,1000,3400.25,,400.25,3000,,,"])
+  })
+}
+
+test "a van that hasn't gone a stride yet heads the way that it will" with scenarios {
+  with_tool(() => {
+    van = listed("van", along_y, "0,-1000,0 1000,-1002,0 4000,-1002,0 5000,-1002,3000")
+    expect run_pair(late_braker(), van)
+      == printed(["ego,van,crossing,1109.8,3524.5,,524.5,3000,,,"])
+  })
+}
+
+test "a parked car that only wavers has no heading" with scenarios {
+  with_tool(() => {
+    parked = listed("parked", along_x, "0,0,0 1000,0,2 2000,0,-1 5000,0,1")
+    expect run_pair(late_braker(), parked)
+      == printed(["ego,parked,following,1100,3500,,500,3000,,,"])
+  })
+}
+
 test "a run with no samples has no incidents" with scenarios {
   with_tool(() => {
     expect run_command("outlines", input: "vehicle,time,x,y\n") == printed([])
