@@ -175,10 +175,57 @@ fn narrowest(group: [Finding]) -> Finding? {
   sorted.first()
 }
 
+fn stride(car: Car) -> Ratio {
+  extents = car.corners.flat_map(a => car.corners.map(b => max(a.0 - b.0, a.1 - b.1)))
+  ratio(extents.max() else panic("a car has corners"), 10)
+}
+
+fn covers(slide: Slide, time: Ratio) -> Bool {
+  not less(time, ratio(slide.start)) and not less(ratio(slide.end), time)
+}
+
+fn place(slide: Slide, time: Ratio) -> (Ratio, Ratio) {
+  (x, y) = (slide.x * time.d + slide.dx * time.n, slide.y * time.d + slide.dy * time.n)
+  (ratio(x, slide.per * time.d), ratio(y, slide.per * time.d))
+}
+
+fn apart(a: Ratio, b: Ratio) -> Ratio { higher(sub(a, b), sub(b, a)) }
+
+// The direction from where the car last was a stride away, or else to where it first will be. Such
+// a moment ends a slide, or is when its x or its y is just a stride off.
+fn heading(car: Car, time: Ratio) -> (Ratio, Ratio)? {
+  now = slides(car).first_where(slide => covers(slide, time)) else panic("the car exists then")
+  ((x, y), length) = (place(now, time), stride(car))
+  var away = List<(Ratio, Ratio, Ratio)>()  // Each is a time, an x and a y.
+  for slide in slides(car) {
+    var moments: List<Ratio> = [ratio(slide.start), ratio(slide.end)]
+    for (here, origin, rate) in [(x, slide.x, slide.dx), (y, slide.y, slide.dy)] {
+      if rate == 0 { continue }
+      for line in [sub(here, length), sub(here, sub(ratio(0), length))] {
+        moments.push(ratio(line.n * slide.per - origin * line.d, rate * line.d))
+      }
+    }
+
+    for moment in moments.filter(moment => covers(slide, moment)) {
+      (then_x, then_y) = place(slide, moment)
+      if higher(apart(x, then_x), apart(y, then_y)) == length {
+        away.push((moment, then_x, then_y))
+      }
+    }
+  }
+
+  away.sort_with((a, b) => less(a.0, b.0))
+  if away.last_where(it => less(it.0, time)) is some(past) {
+    return (sub(x, past.1), sub(y, past.2))
+  }
+
+  future = try away.first()
+  (sub(future.1, x), sub(future.2, y))
+}
+
 fn angle(car: Car, time: Ratio) -> F64? {
-  moving = slides(car).filter(slide => slide.dx != 0 or slide.dy != 0)
-  latest = try (moving.last_where(slide => less(ratio(slide.start), time)) else moving.first())
-  F64(latest.dy).atan2(F64(latest.dx))
+  (x, y) = try heading(car, time)
+  (F64(y.n) / F64(y.d)).atan2(F64(x.n) / F64(x.d))
 }
 
 fn kind(first: F64?, second: F64?) -> Str {

@@ -116,17 +116,21 @@ test "the survey matches the model, in any order" (
   expect survey(cars.map(vehicle), horizon, delay) == expected
 }
 
+fn stretched(plan: Car, space: Int, time: Int) -> Car {
+  Car {
+    name: plan.name,
+    corners: plan.corners.map(((x, y)) => (x * space, y * space)),
+    rows: plan.rows.map(((t, x, y)) => (t * time, x * space, y * space)),
+  }
+}
+
 test "stretching time and space past 128 bits only stretches the answers" (seed: u64) {
   var rng = random.new(seed)
   cars = random_cars(edit rng, 2, 5)
   (space, time) = (100_000_000_000_000_003, 200_000_000_000_000_009)
-  stretched = cars.map(plan => Car {
-    name: plan.name,
-    corners: plan.corners.map(((x, y)) => (x * space, y * space)),
-    rows: plan.rows.map(((t, x, y)) => (t * time, x * space, y * space)),
-  })
+  huge = cars.map(plan => stretched(plan, space, time))
 
-  var found = incidents(stretched.map(vehicle), Limits { collision: 2 * time, delay: 3 * time })
+  var found = incidents(huge.map(vehicle), Limits { collision: 2 * time, delay: 3 * time })
   for edit incident in found {
     edit call = incident.call
     (call.span.start, call.span.end) = (shrunk(call.span.start, time), shrunk(call.span.end, time))
@@ -143,4 +147,70 @@ fn shrunk(time: Fraction, factor: Int) -> Fraction {
 
 fn shrink(edit margin: Margin, factor: Int) {
   margin = Margin { spare: shrunk(margin.spare, factor), at: shrunk(margin.at, factor) }
+}
+
+// A straight road through the origin, at a bearing in degrees.
+fn on_road(bearing: Int, along: Int, across: Int) -> (Int, Int) {
+  (cos, sin) = (F64(bearing).to_radians().cos(), F64(bearing).to_radians().sin())
+  (x, y) = (F64(along) * cos - F64(across) * sin, F64(along) * sin + F64(across) * cos)
+  (x.round().to_int() else panic("it's near"), y.round().to_int() else panic("it's near"))
+}
+
+// Anything from a bike to a truck, in millimetres. It drives, creeps and stands by turns, and is at
+// the origin at the time `passing`. Each position is off by up to a twentieth of its stride.
+fn stop_and_go(edit rng: random.Rng, name: Str, bearing: Int, passing: Int) -> Vehicle {
+  (length, width) = (1500 + rng.below(10_000), 600 + rng.below(900))
+  corners = [(1, 1), (1, -1), (-1, -1), (-1, 1)].map(
+    ((along, across)) => on_road(bearing, along * length / 2, across * width / 2)
+  )
+  extent = 2 * (corners.map(((x, y)) => max(x, y)).max() else panic("there are four"))
+  error = rng.below(extent / 200 + 1)
+
+  var distances: List<Int> = [0], pace = 0
+  long_step = rng.below(16)  // This one takes it far enough to have a heading.
+  for step in 0..16 {
+    if rng.below(3) == 0 { pace = [0, rng.below(100), rng.below(4000)][rng.below(3)] }
+    distances.push(distances[step] + if step == long_step { length } else { pace })
+  }
+
+  rows = List.filled_by(distances.size, at => {
+    (x, y) = on_road(bearing, distances[at] - distances[8], 0)
+    (off_x, off_y) = (rng.below(2 * error + 1) - error, rng.below(2 * error + 1) - error)
+    (passing + (at - 8) * 500, x + off_x, y + off_y)
+  })
+
+  Vehicle { name, outline: outline_of(corners), track: track_of(rows) }
+}
+
+test "the roads decide the kind, at any bearing, moving or stopped" (seed: u64) {
+  set_time_limit(120s)
+  var rng = random.new(seed)
+  for (turn, expected) in [(0, Kind.following), (90, :crossing), (180, :oncoming)] {
+    (bearing, lag) = (rng.below(360), rng.below(2001))
+    pair = [stop_and_go(edit rng, "a", bearing, 0), stop_and_go(edit rng, "b", bearing + turn, lag)]
+    found = incidents(pair, Limits { collision: 1500, delay: lag })
+    expect Set.of(found.map(incident => incident.kind)).keys() == [expected]
+  }
+}
+
+test "a sample on the steady slide between its neighbors changes nothing" (seed: u64) {
+  var rng = random.new(seed)
+
+  // Everything is six times as large, so that each sixth of a slide is whole.
+  var cars = random_cars(edit rng, 3, 7).map(plan => stretched(plan, 6, 6))
+  expected = survey(cars.map(vehicle), 12, 18)
+  for edit plan in cars {
+    for at in 1..plan.rows.size {
+      (from, to, sixths) = (plan.rows[at - 1], plan.rows[at], 1 + rng.below(5))
+      plan.rows.push(
+        (
+          from.0 + (to.0 - from.0) / 6 * sixths,
+          from.1 + (to.1 - from.1) / 6 * sixths,
+          from.2 + (to.2 - from.2) / 6 * sixths,
+        )
+      )
+    }
+  }
+
+  expect survey(cars.map(vehicle), 12, 18) == expected
 }
