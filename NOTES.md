@@ -19,6 +19,9 @@ SPEC.md is a short brief, so these were decided without the owner.
 5. An incident shows the shortest time to collision and the shortest delay that it had, if they
    were within the limits.
 6. Input that doesn't make sense is refused, and never measured.
+7. Two vehicles going the same way along a straight road are `following`, at any bearing, moving or
+   stopped, while their positions are off by much less than a stride (README.md defines it).
+8. A sample that lies on the steady slide between its neighbors changes nothing.
 
 ## Other rules
 - Outlines that only touch at an edge or a corner are in contact, and a margin equal to its limit is
@@ -31,8 +34,6 @@ SPEC.md is a short brief, so these were decided without the owner.
   make its incident last beyond that sample.
 - An incident's kind comes from the headings at its first contact, or else at its shortest time to
   collision, or else as each vehicle was on the ground with the shortest delay.
-- A heading is the direction that the vehicle last moved in, however slightly, or before it has moved,
-  the one that it sets off in. Any incident with a vehicle that never moves is `following`.
 - A corner may be repeated or lie along an edge, and a sample may be repeated. An outline with no
   area, two places at one time, and positions with no outline are refused. An outline with no
   positions is checked, and then ignored.

@@ -46,13 +46,26 @@ until that predicted collision, and from one leaving some ground until the other
 | Column | What it holds |
 |-|-|
 | `first`, `second` | The two vehicles, in the order of their names. |
-| `kind` | `following` if their directions are under 30° apart, `oncoming` if over 150°, and otherwise `crossing`. |
+| `kind` | `following` if their headings are under 30° apart, `oncoming` if over 150°, and otherwise `crossing`. |
 | `start`, `end` | When the incident began and ended. |
 | `contact_at` | When the outlines first touched, if they did. Then `ttc` and `pet` are 0. |
 | `ttc`, `ttc_at` | The shortest time to collision if both had held their course, and when that was. |
 | `pet`, `pet_at`, `leader` | The shortest delay on the same ground (the post-encroachment time), when that ground was left, and by whom. |
 
 A measure that was never within its limit is blank. NOTES.md has the finer rules.
+
+### Headings
+Positions can't always tell a wobble from a move, so a heading is taken over a *stride*. That's
+exactly a tenth of the outline's extent, in x or in y, whichever is greater, so an outline of 4000 by
+1800 has a stride of 400. Two places are a stride apart when the greater of their differences in x
+and in y is a stride.
+
+A vehicle's heading points from where it last was a stride away, which may be between samples, to
+where it is. If it hasn't yet been a stride away, the heading points to where it first will be. If it
+never is, it has no heading, and the incident is `following`.
+
+So rounding and slight wavering aren't taken for a turn, but **wavering that nears a stride can still
+mislead**, and give an incident the wrong kind.
 
 ## What's proved, and what's tested
 A *leg* is a stretch of one vehicle's motion at one velocity. These are proved:

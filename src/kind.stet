@@ -5,7 +5,7 @@ import ./whole { Whole }
 pub type Kind = following | crossing | oncoming
 
 // Under 30 degrees is following, and over 150 is oncoming. No two whole-number vectors make exactly
-// those angles. A vehicle that never moves has no heading, and is met like one stopped in a queue.
+// those angles. A vehicle with no heading is met like one stopped in a queue.
 pub fn classify(first: Vector?, second: Vector?) -> Kind {
   (some(a), some(b)) = (first, second) else return :following
 

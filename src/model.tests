@@ -223,6 +223,13 @@ fn heading(car: Car, time: Ratio) -> (Ratio, Ratio)? {
   (sub(future.1, x), sub(future.2, y))
 }
 
+// The heading at the time `top` / `bottom`, in lowest terms.
+pub fn direction(car: Car, top: Int, bottom: Int) -> (Int, Int)? {
+  (x, y) = try heading(car, ratio(top, bottom))
+  common = (x.n * y.d).abs().gcd((y.n * x.d).abs())
+  (x.n * y.d / common, y.n * x.d / common)
+}
+
 fn angle(car: Car, time: Ratio) -> F64? {
   (x, y) = try heading(car, time)
   (F64(y.n) / F64(y.d)).atan2(F64(x.n) / F64(x.d))

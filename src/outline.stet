@@ -65,3 +65,11 @@ pub fn Outline.reach(self, direction: Vector) -> Whole {
 
   farthest
 }
+
+// Its size in x or in y, whichever is greater.
+pub fn Outline.extent(self) -> Whole {
+  (east, north) = (Point { x: 1, y: 0 }.vector(), Point { x: 0, y: 1 }.vector())
+  width = @reach(east).plus(@reach(east.reversed()))
+  height = @reach(north).plus(@reach(north.reversed()))
+  if width.is_below(height) { height } else { width }
+}

@@ -5,6 +5,7 @@ import ./close_call { CloseCall, Role }
 import ./collision
 import ./fraction { Fraction, least }
 import ./handover
+import ./heading { Compass }
 import ./kind { Kind }
 import ./outline { Outline }
 import ./overlap
@@ -21,8 +22,8 @@ pub data Limits { collision: Limit, delay: Limit }
 // `first` is the name that sorts first.
 pub data Incident { first: Text, second: Text, kind: Kind, call: CloseCall }
 
-// A vehicle, with the boxes that say which legs are worth measuring.
-data Swept { vehicle: read Vehicle, courses: BoxTree, trail: BoxTree }
+// A vehicle, with the boxes that say which legs are worth measuring, and its headings.
+data Swept { vehicle: read Vehicle, courses: BoxTree, trail: BoxTree, compass: Compass }
 
 // Lists the incidents by when they start, and then by name. No two vehicles may share a name.
 pub fn incidents(vehicles: [Vehicle], limits: Limits) -> List<Incident> {
@@ -30,6 +31,7 @@ pub fn incidents(vehicles: [Vehicle], limits: Limits) -> List<Incident> {
     vehicle,
     courses: sweep.courses(vehicle.outline, vehicle.track, limits.collision),
     trail: sweep.trail(vehicle.outline, vehicle.track, limits.delay),
+    compass: Compass(vehicle.outline, vehicle.track),
   })
 
   swept.sort_by_int(entry => entry.vehicle.track.first_time())
@@ -68,7 +70,7 @@ fn between(first: Swept, second: Swept, limits: Limits) -> List<Incident> {
   close_call.joined(close_calls(first, second, limits)).map(call => Incident {
     first: first.vehicle.name,
     second: second.vehicle.name,
-    kind: kind_of(call, first.vehicle.track, second.vehicle.track),
+    kind: kind_of(call, first.compass, second.compass),
     call,
   })
 }
@@ -105,7 +107,7 @@ fn close_calls(first: Swept, second: Swept, limits: Limits) -> List<CloseCall> {
 
 // Goes by the headings at the narrowest time to collision, or if there's none, as each vehicle
 // covered the ground that had the shortest delay.
-fn kind_of(call: CloseCall, first: Track, second: Track) -> Kind {
+fn kind_of(call: CloseCall, first: Compass, second: Compass) -> Kind {
   if call.collision is some(margin) {
     return kind.classify(first.heading(margin.at), second.heading(margin.at))
   }

@@ -44,6 +44,18 @@ test "braking and the narrow pass that follows are one incident" {
   expect survey([east, braking], 5, 6) == ["a b crossing 13..28 ttc 4@14 pet 2@22 first"]
 }
 
+test "each vehicle has its own stride" {
+  // Both drive east, and then step north by 5, which is a stride for the small one alone.
+  rows: List<Row> = [(0, -100, 0), (10, 0, 0), (11, 0, 5), (20, 0, 5)]
+  large = outline_of([(-50, -1), (50, -1), (50, 1), (-50, 1)])
+  (name, other_name) = each(("a", "b"), ("b", "a"))
+  passing = car(other_name, [(20, 0, 5), (30, 100, 5)])
+  limits = Limits { collision: 0, delay: 0 }
+  expect incidents([car(name, rows), passing], limits)[0].kind == :crossing
+  expect incidents([Vehicle { ..car(name, rows), outline: large }, passing], limits)[0].kind
+    == :following
+}
+
 test "an incident doesn't outlast the recording" {
   expect survey([car("a", [(0, 0, 0), (10, 10, 0)]), car("b", [(0, 30, 0), (10, 20, 0)])], 5, 0)
     == ["a b oncoming 9..10 ttc 4@10 pet -"]

@@ -79,14 +79,3 @@ pub fn Track.new(take samples: List<Sample>) -> Track {
 pub fn Track.first_time(self) -> Int { @legs[0].start.time }
 
 pub fn Track.last_time(self) -> Int { @legs[@legs.size - 1].end.time }
-
-// The direction that the vehicle last moved in, up to a time on its track. If it hasn't moved yet,
-// that's the direction that it will set off in, and if it never moves, there's none.
-pub fn Track.heading(self, time: Fraction) -> Vector? {
-  at = @legs.partition_point(leg => Fraction.of(leg.end.time).is_below(time))
-  if not @legs[at].step().is_zero() { return @legs[at].step() }
-
-  // Two legs in a row never both stand still.
-  neighbor = try @legs.get(if at > 0 { at - 1 } else { 1 })
-  neighbor.step()
-}

@@ -18,7 +18,13 @@ pub fn Point.to(self, other: Point) -> Vector {
 // How far a point lies in this direction, multiplied by this vector's length.
 pub spec fn Vector.along(self, point: Point) -> Int { @x.value() * point.x + @y.value() * point.y }
 
-pub fn Vector.is_zero(self) -> Bool { @x.is_zero() and @y.is_zero() }
+pub fn Vector.plus(self, other: Vector) -> Vector {
+  Vector { x: @x.plus(other.x), y: @y.plus(other.y) }
+}
+
+pub fn Vector.times(self, factor: Whole) -> Vector {
+  Vector { x: @x.times(factor), y: @y.times(factor) }
+}
 
 pub fn Vector.dot(self, other: Vector) -> Whole {
   claim result.value() == @x.value() * other.x.value() + @y.value() * other.y.value()

@@ -68,6 +68,10 @@ pub fn Whole.negated(self) -> Whole {
   Whole(0).minus(self)
 }
 
+pub fn Whole.abs(self) -> Whole {
+  if @is_negative() { @negated() } else { self }
+}
+
 pub inline fn Whole.is_below(self, other: Whole) -> Bool {
   claim result == (@value() < other.value())
 
