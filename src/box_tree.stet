@@ -1,4 +1,4 @@
-// Boxes in space and time, and a quick way to find which of two lists' boxes meet.
+// Boxes in space and time, and quick ways to search a list of them or find where two lists meet.
 
 // The numbers from `low` to `high`, including both.
 pub data Extent { low: Int, high: Int }
@@ -8,6 +8,8 @@ pub data Bounds { x: Extent, y: Extent, time: Extent }
 // Level 0 has the boxes themselves. Each box on a higher level covers two on the level below, and
 // the top level has just one. This works best if neighbors in the list are near each other.
 pub type BoxTree { levels: List<List<Bounds>> }
+
+pub type Order = forward | backward
 
 data Node { level: Size, index: Size }
 
@@ -27,7 +29,7 @@ fn Bounds.meets(self, other: Bounds) -> Bool {
   @time.meets(other.time) and @x.meets(other.x) and @y.meets(other.y)
 }
 
-fn Bounds.union(self, other: Bounds) -> Bounds {
+pub fn Bounds.union(self, other: Bounds) -> Bounds {
   Bounds { x: @x.union(other.x), y: @y.union(other.y), time: @time.union(other.time) }
 }
 
@@ -67,6 +69,32 @@ pub fn BoxTree.each_meeting(self, other: BoxTree, visit: fn(Size, Size)) {
       visit(a.index, b.index)
     }
   }
+}
+
+// Calls `look` with the position of each box that passes `test`, until it finds something. If a box
+// passes, so must any box that covers it.
+pub fn BoxTree.search<T: Owned>(
+  self,
+  order: Order,
+  test: fn(Bounds) -> Bool,
+  look: fn(Size) -> T?,
+) -> T? {
+  var pending: List<Node> = [@root()]
+  while pending.pop() is some(node) {
+    if not test(@levels[node.level][node.index]) { continue }
+
+    if node.level > 0 {
+      (level, first, end) = (node.level - 1, 2 * node.index, @children_end(node))
+      match order {
+        :forward => for index in reverse first..end { pending.push(Node { level, index }) }
+        :backward => for index in first..end { pending.push(Node { level, index }) }
+      }
+    } else if look(node.index) is some(found) {
+      return found
+    }
+  }
+
+  none
 }
 
 fn BoxTree.root(self) -> Node { Node { level: @levels.size - 1, index: 0 } }

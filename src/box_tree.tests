@@ -30,6 +30,21 @@ test "each two boxes that meet are visited once, and no others" (seed: u64) {
   expect expected.is_empty() or BoxTree(ours).is_near(BoxTree(theirs))
 }
 
+test "a search finds the first or the last box that will do" (seed: u64) {
+  var rng = random.new(seed)
+  (boxes, wanted) = (random_boxes(edit rng), random_extent(edit rng))
+  matches =
+    List.filled_by(boxes.size, at => at).filter(at => share(boxes[at].x, wanted) and at % 3 > 0)
+  for (order, expected) in [(Order.forward, matches.first()), (Order.backward, matches.last())] {
+    found = BoxTree(boxes).search<Int>(
+      order,
+      box => box.x.meets(wanted),
+      at => if at % 3 > 0 { at } else { none },
+    )
+    expect found == expected
+  }
+}
+
 test "extents that meet beyond an Int's range still meet" {
   far = i128(Int.max_value()) * each(-3, 3)
   expect Extent.covering(far, far + 1).meets(Extent.covering(far + 1, far + 2))
