@@ -81,8 +81,10 @@ A *leg* is a stretch of one vehicle's motion at one velocity. These are proved:
   before it starts, and that the sort did its job, which is checked on every call.
 
 The rest is only tested: building legs from samples, choosing which legs to measure, the delay on the
-same ground, the kinds, that the order of the input changes nothing, and reading and printing. Random
-runs are compared with a plain model that shares no code with the program (src/model.tests).
+same ground, the headings and kinds, that the order of the input changes nothing, and reading and
+printing. Random runs are compared with a plain model that shares no code with the program
+(src/model.tests). Others drive and stop on straight roads at any bearing, with positions that are off
+by up to a twentieth of a stride, and have to get the kind that the roads make.
 
 On four cores, a busy junction with 2,000 vehicles and 1.2 million samples took about 2 seconds and
 400 MB. A longer `--pet` or denser samples take longer, since more legs then share ground.
