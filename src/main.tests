@@ -1,5 +1,8 @@
 // These tests run the real main on a simulated machine.
+import random
 import server/scenarios { CommandResult, run_command, start_command }
+import ./model
+import ./traffic
 
 const outlines: [u8] = embed "../example/outlines.csv"
 const positions: [u8] = embed "../example/positions.csv"
@@ -80,6 +83,38 @@ test "a pair's row has the narrowest margins of all its incidents" with scenario
       "bike,truck,1,200,0,200,0,200,",
       "car,van,2,,,,251/90,97,car",
     ]
+  })
+}
+
+// A CSV file of these rows, with the rows and the columns in any order, and one row repeated.
+fn jumbled(edit rng: random.Rng, names: [Str], take rows: List<List<Text>>) -> Text {
+  rows.push(rows[rng.below(rows.size)])
+  rng.shuffle(edit rows)
+  rows.insert(0, names.map(name => Text(name)))
+  var columns = List.filled_by(names.size, at => at)
+  rng.shuffle(edit columns)
+  rows.map(row => columns.map(at => row[at]).join(",") + "\n").join("")
+}
+
+test "both reports match the model, from the files to the output" (seed: u64, is_exact: Bool)
+    with scenarios {
+  set_time_limit(120s)
+  var rng = random.new(seed)
+  (cars, ttc, pet) = (traffic.procession(edit rng), rng.below(7), rng.below(7))
+  corners =
+    cars.flat_map(car => car.corners.map(((x, y)) => List<Text>() + [car.name, "{x}", "{y}"]))
+  samples = cars.flat_map(
+    car => car.rows.map(((time, x, y)) => List<Text>() + [car.name, "{time}", "{x}", "{y}"])
+  )
+  (each_incident, each_pair) = model.reports(cars, ttc, pet, is_exact)
+
+  with_tool(() => {
+    command = "corners --ttc {ttc} --pet {pet}" + if is_exact { " --exact" } else { "" }
+    for (option, expected) in [("", each_incident), (" --pairs", each_pair)] {
+      scenarios.write_file("corners", jumbled(edit rng, ["vehicle", "x", "y"], corners))
+      run = jumbled(edit rng, ["vehicle", "time", "x", "y"], samples)
+      expect run_command(command + option, input: run) == CommandResult { stdout: expected }
+    }
   })
 }
 

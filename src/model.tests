@@ -1,4 +1,4 @@
-// A slow, plain model of the whole survey, for small numbers. It shares no code with the program:
+// A slow, plain model of the whole command, for small numbers. It shares no code with the program:
 // it joins no legs, skips no pairs, and finds each extreme by trying every candidate.
 
 pub data Car {
@@ -242,16 +242,43 @@ fn kind(first: F64?, second: F64?) -> Str {
   if degrees < 30.0 { "following" } else if degrees > 150.0 { "oncoming" } else { "crossing" }
 }
 
-fn describe(first: Car, second: Car, group: [Finding]) -> Text {
-  ttc = narrowest(group.filter(finding => finding.leader == 0))
-  pet = narrowest(group.filter(finding => finding.leader != 0))
-  worst = (ttc else pet) else panic("a group isn't empty")
+fn shortest_ttc(group: [Finding]) -> Finding? { narrowest(group.filter(it => it.leader == 0)) }
+fn shortest_pet(group: [Finding]) -> Finding? { narrowest(group.filter(it => it.leader != 0)) }
+
+data Incident { first: Text, second: Text, kind: Text, group: List<Finding> }
+
+fn kind_of(first: Car, second: Car, group: [Finding]) -> Text {
+  worst = (shortest_ttc(group) else shortest_pet(group)) else panic("a group isn't empty")
   later = sub(worst.at, sub(ratio(0), worst.spare))
   first_angle = angle(first, if worst.leader == 2 { later } else { worst.at })
   second_angle = angle(second, if worst.leader == 1 { later } else { worst.at })
+  kind(first_angle, second_angle)
+}
 
-  var line = "{first.name} {second.name} {kind(first_angle, second_angle)} "
-  line.add("{show(span(group).0)}..{show(span(group).1)}")
+fn incidents(cars: [Car], horizon: Int, max_delay: Int) -> List<Incident> {
+  by_name = cars.sorted_by(car => car.name[..])
+  var found = List<Incident>()
+  for at, first in by_name {
+    for second in by_name[at + 1..] {
+      for group in groups(findings(first, second, horizon, max_delay)) {
+        found.push(Incident {
+          first: first.name,
+          second: second.name,
+          kind: kind_of(first, second, group),
+          group,
+        })
+      }
+    }
+  }
+
+  found.sort_with((a, b) => less(span(a.group).0, span(b.group).0))
+  found
+}
+
+fn describe(incident: Incident) -> Text {
+  (ttc, pet) = (shortest_ttc(incident.group), shortest_pet(incident.group))
+  var line = "{incident.first} {incident.second} {incident.kind} "
+  line.add("{show(span(incident.group).0)}..{show(span(incident.group).1)}")
   line.add(" ttc " + (ttc.map(it => "{show(it.spare)}@{show(it.at)}") else "-"))
   line.add(" pet " + (pet.map(it => "{show(it.spare)}@{show(it.at)}") else "-"))
   if pet is some(known) {
@@ -263,16 +290,48 @@ fn describe(first: Car, second: Car, group: [Finding]) -> Text {
 
 // A line for each incident, in order.
 pub fn expected(cars: [Car], horizon: Int, max_delay: Int) -> List<Text> {
-  by_name = cars.sorted_by(car => car.name[..])
-  var lines = List<(Ratio, Text)>()
-  for at, first in by_name {
-    for second in by_name[at + 1..] {
-      for group in groups(findings(first, second, horizon, max_delay)) {
-        lines.push((span(group).0, describe(first, second, group)))
-      }
+  incidents(cars, horizon, max_delay).map(describe)
+}
+
+fn cell(time: Ratio, is_exact: Bool) -> Text {
+  if is_exact { show(time) } else { "{F64((time.n * 1000).ceil_div(time.d)) / 1000.0}" }
+}
+
+// The columns from contact_at to leader.
+fn margin_cells(first: Str, second: Str, group: [Finding], is_exact: Bool) -> Text {
+  (ttc, pet) = (shortest_ttc(group), shortest_pet(group))
+  if ttc is some(contact) and contact.spare.n == 0 {
+    at = cell(contact.at, is_exact)
+    return "{at},0,{at},0,{at},"
+  }
+
+  cells = [ttc, pet].map(
+    margin => margin.map(it => "{cell(it.spare, is_exact)},{cell(it.at, is_exact)}") else ","
+  )
+  leader = pet.map(it => Text(if it.leader == 1 { first } else { second })) else ""
+  ",{cells.join(",")},{leader}"
+}
+
+// What the command prints without --pairs, and with it. The names mustn't need quotes.
+pub fn reports(cars: [Car], horizon: Int, max_delay: Int, is_exact: Bool) -> (Text, Text) {
+  found = incidents(cars, horizon, max_delay)
+  var each_incident = "first,second,kind,start,end,contact_at,ttc,ttc_at,pet,pet_at,leader\n"
+  for it in found {
+    (start, end) = (cell(span(it.group).0, is_exact), cell(span(it.group).1, is_exact))
+    margins = margin_cells(it.first, it.second, it.group, is_exact)
+    each_incident.add("{it.first},{it.second},{it.kind},{start},{end},{margins}\n")
+  }
+
+  var each_pair = "first,second,incidents,contact_at,ttc,ttc_at,pet,pet_at,leader\n"
+  names = cars.map(car => car.name).sorted()
+  for first in names {
+    for second in names {
+      theirs = found.filter(it => it.first == first and it.second == second)
+      if theirs.is_empty() { continue }
+      margins = margin_cells(first, second, theirs.flat_map(it => it.group), is_exact)
+      each_pair.add("{first},{second},{theirs.size},{margins}\n")
     }
   }
 
-  lines.sort_with((a, b) => less(a.0, b.0))
-  lines.map(line => line.1)
+  (each_incident, each_pair)
 }

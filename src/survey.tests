@@ -2,6 +2,7 @@ import random
 import ./close_call { Margin }
 import ./helpers { Row, outline_of, square, track_of }
 import ./model { Car }
+import ./traffic
 import ./whole { Whole }
 
 fn car(name: Str, rows: [Row]) -> Vehicle {
@@ -73,35 +74,6 @@ test "incidents that start together are listed by name" {
   expect found.map(line => Text(line[..3])) == ["a b", "a c", "b c"]
 }
 
-const shapes: List<List<(Int, Int)>> = [
-  [(-1, -1), (1, -1), (1, 1), (-1, 1)],
-  [(0, 0), (1, 0), (0, 1)],
-  [(0, -2), (3, 1), (2, 2), (-1, -1)],
-  [(-2, 0), (-1, -1), (2, -1), (3, 1), (0, 2)],
-  [(3, 3), (5, 4), (4, 6)],
-]
-
-// A few vehicles on a small patch of ground, so that they often touch, tie, stop and hold course.
-fn random_cars(edit rng: random.Rng, count: Size, max_samples: Int) -> List<Car> {
-  List.filled_by(count, number => {
-    var rows = List<Row>(), time = rng.below(8) - 4, x = rng.below(13) - 6, y = rng.below(13) - 6
-    var wait = 1, dx = 0, dy = 0
-    for _ in 0..=rng.below(max_samples) {
-      rows.push((time, x, y))
-      match rng.below(6) {
-        0 => {}
-        1 => (dx, dy) = (0, 0)
-        else =>
-          (wait, dx, dy) = (1 + rng.below(4), rng.below(11) - 5 - x / 3, rng.below(11) - 5 - y / 3)
-      }
-
-      (time, x, y) = (time + wait, x + dx, y + dy)
-    }
-
-    Car { name: "v{number}", corners: shapes[rng.below(shapes.size)], rows }
-  })
-}
-
 fn vehicle(plan: Car) -> Vehicle {
   Vehicle { name: plan.name, outline: outline_of(plan.corners), track: track_of(plan.rows) }
 }
@@ -115,7 +87,7 @@ test "the survey matches the model, in any order" (
 ) {
   set_time_limit(120s)
   var rng = random.new(seed)
-  var cars = random_cars(edit rng, 3, 7)
+  var cars = traffic.huddle(edit rng, 3, 7)
   expected = model.expected(cars, horizon, delay)
   expect survey(cars.map(vehicle), horizon, delay) == expected
 
@@ -128,6 +100,29 @@ test "the survey matches the model, in any order" (
   expect survey(cars.map(vehicle), horizon, delay) == expected
 }
 
+test "long drives match the model, with trees of unequal depth" (
+  seed: u64,
+  horizon: SmallLimit,
+  delay: SmallLimit,
+) {
+  set_time_limit(120s)
+  var rng = random.new(seed)
+  cars = traffic.long_drives(edit rng)
+  expect survey(cars.map(vehicle), horizon, delay) == model.expected(cars, horizon, delay)
+}
+
+// A tie for the lead goes to the first by name.
+fn without_leader(line: Text) -> Text { line.trim_suffix(" first").trim_suffix(" second") }
+
+test "swapping two vehicles' names changes no measure" (seed: u64) {
+  var rng = random.new(seed)
+  cars = traffic.huddle(edit rng, 2, 7)
+  renamed = [Car { ..cars[0], name: cars[1].name }, Car { ..cars[1], name: cars[0].name }]
+
+  expect survey(renamed.map(vehicle), 2, 3).map(without_leader)
+    == survey(cars.map(vehicle), 2, 3).map(without_leader)
+}
+
 fn stretched(plan: Car, space: Int, time: Int) -> Car {
   Car {
     name: plan.name,
@@ -138,7 +133,7 @@ fn stretched(plan: Car, space: Int, time: Int) -> Car {
 
 test "stretching time and space past 128 bits only stretches the answers" (seed: u64) {
   var rng = random.new(seed)
-  cars = random_cars(edit rng, 2, 5)
+  cars = traffic.huddle(edit rng, 2, 5)
   (space, time) = (100_000_000_000_000_003, 200_000_000_000_000_009)
   huge = cars.map(plan => stretched(plan, space, time))
 
@@ -209,7 +204,7 @@ test "a sample on the steady slide between its neighbors changes nothing" (seed:
   var rng = random.new(seed)
 
   // Everything is six times as large, so that each sixth of a slide is whole.
-  var cars = random_cars(edit rng, 3, 7).map(plan => stretched(plan, 6, 6))
+  var cars = traffic.huddle(edit rng, 3, 7).map(plan => stretched(plan, 6, 6))
   expected = survey(cars.map(vehicle), 12, 18)
   for edit plan in cars {
     for at in 1..plan.rows.size {
