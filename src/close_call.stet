@@ -1,4 +1,6 @@
 // What is measured about a pair of vehicles, and when.
+part proofs/close_call
+
 import ./fraction { Fraction, at_most, greatest, least }
 
 // The times from `start` to `end`, including both.
@@ -35,27 +37,48 @@ fn Span.touches(self, other: Span) -> Bool {
   not @end.is_below(other.start) and not other.end.is_below(@start)
 }
 
-// Of two equal margins, the earlier one counts as narrower.
+// It's shorter than the other, or it's equal and no later.
+pub spec fn Margin.is_as_narrow(self, other: Margin) -> Bool {
+  at_most(@spare, other.spare) and if at_most(other.spare, @spare) { at_most(@at, other.at) }
+}
+
+// Likewise, and if the other is just as narrow and the first vehicle led it, the first led this
+// too.
+pub spec fn Handover.is_as_narrow(self, other: Handover) -> Bool {
+  @delay.is_as_narrow(other.delay)
+    and if other.delay.is_as_narrow(@delay) and other.leader is :first { @leader is :first }
+}
+
 fn Margin.is_narrower(self, other: Margin) -> Bool {
+  claim result == not other.is_as_narrow(self)
+
   if @spare.is_below(other.spare) { return true }
   not other.spare.is_below(@spare) and @at.is_below(other.at)
 }
 
 fn Handover.is_narrower(self, other: Handover) -> Bool {
+  claim result == not other.is_as_narrow(self)
+
   if @delay.is_narrower(other.delay) { return true }
   @leader is :first and other.leader is :second and not other.delay.is_narrower(@delay)
 }
 
-spec fn is_as_narrow(ours: Margin?, theirs: Margin?) -> Bool {
-  theirs is none or (ours is some(a) and theirs is some(b) and at_most(a.spare, b.spare))
-}
-
 // It lasts at least as long as the other, and its margins are at least as narrow.
 pub spec fn CloseCall.includes(self, other: CloseCall) -> Bool {
+  opaque
+
   at_most(@span.start, other.span.start)
     and at_most(other.span.end, @span.end)
-    and is_as_narrow(@collision, other.collision)
-    and is_as_narrow(@handover?.delay, other.handover?.delay)
+    and if other.collision is some(theirs) {
+      @collision is some(ours) and ours.is_as_narrow(theirs)
+    }
+    and if other.handover is some(theirs) { @handover is some(ours) and ours.is_as_narrow(theirs) }
+}
+
+// Each of its margins is that of one of the calls that it includes.
+pub spec fn CloseCall.is_made_of(self, calls: [CloseCall]) -> Bool {
+  any call in calls { @includes(call) and @collision == call.collision }
+    and any call in calls { @includes(call) and @handover == call.handover }
 }
 
 pub spec fn is_close_at(calls: [CloseCall], time: Fraction) -> Bool {
@@ -105,6 +128,8 @@ pub fn add(edit calls: List<CloseCall>, call: CloseCall) {
     if is_included(earlier, old calls) { is_included(earlier, calls) }
   }
 
+  claim every group in calls { group.is_made_of(old calls + [call]) }
+
   claim if has_gaps(old calls)
       and at_most(call.span.start, call.span.end)
       and (old calls.is_empty()
@@ -124,8 +149,12 @@ pub fn joined(take calls: List<CloseCall>) -> List<CloseCall> {
   // Just the same moments are close as before.
   claim every time: Fraction { is_close_at(result, time) == is_close_at(old calls, time) }
 
-  // No close call is split, and none has a narrower margin than the one that it became part of.
+  // No close call is split, and none has a narrower margin than the one that it became part of, or
+  // an equal one that's earlier.
   claim every call in old calls { is_included(call, result) }
+
+  // No margin is made up, or taken from a close call that's part of another group.
+  claim every group in result { group.is_made_of(old calls) }
 
   // There's a gap between each and the next.
   claim if every call in old calls { at_most(call.span.start, call.span.end) } { has_gaps(result) }
@@ -136,6 +165,7 @@ pub fn joined(take calls: List<CloseCall>) -> List<CloseCall> {
   for at, call in calls {
     invariant every time: Fraction { is_close_at(groups, time) == is_close_at(calls[..at], time) }
     invariant every done in calls[..at] { is_included(done, groups) }
+    invariant every group in groups { group.is_made_of(calls) }
     invariant if every one in calls { at_most(one.span.start, one.span.end) } { has_gaps(groups) }
 
     // The sort's own claims don't cover a comparison that may allocate, so its order is checked.

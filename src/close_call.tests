@@ -24,6 +24,15 @@ test "joining keeps the narrowest of each margin, and the earliest of a tie" {
   expect joined(calls) == [CloseCall { ..lasting(0, 9), collision: margin(2, 4), handover }]
 }
 
+test "if both vehicles led by the same delay at the same moment, the first is the leader" {
+  calls = each([Role.first, :second], [Role.second, :first]).map(leader => CloseCall {
+    ..lasting(0, 9),
+    handover: Handover { delay: margin(3, 6), leader },
+  })
+
+  expect joined(calls).map(call => call.handover?.leader) == [:first]
+}
+
 expect CloseCall { ..lasting(0, 9), collision: margin(0, 4) }.contact() == Fraction.of(4)
 expect CloseCall { ..lasting(0, 9), collision: margin(1, 4) }.contact() is none
 
