@@ -18,7 +18,9 @@ spec fn TimeBound.allows(self, time: Fraction) -> Bool {
 // Puts both vehicles on one clock. A leg's progress is (time - start) / step time, which carries on
 // past 1 if the vehicle holds its course.
 fn on_one_clock(wall: Wall, first: Leg, second: Leg) -> TimeBound {
-  claim every time: Fraction { result.allows(time) == wall.holds(first, second, time) } by {
+  claim every time: Fraction {
+    result.allows(time) == wall.holds(first.place_at(time), second.place_at(time))
+  } by {
     same_inequality(result, wall, first, second, time)
   }
 
@@ -58,7 +60,7 @@ fn narrowed(span: Span, bound: TimeBound) -> Span? {
 fn overlap_span(walls: [Wall], first: Leg, second: Leg, within: Span) -> Span? {
   claim every time: Fraction {
     (result is some(part) and part.has(time))
-      == (within.has(time) and within_walls(walls, first, second, time))
+      == (within.has(time) and within_walls(walls, first.place_at(time), second.place_at(time)))
   }
 
   claim if at_most(within.start, within.end) and result is some(part) {
@@ -68,7 +70,9 @@ fn overlap_span(walls: [Wall], first: Leg, second: Leg, within: Span) -> Span? {
   var span = within
   for at, wall in walls {
     invariant every time: Fraction {
-      span.has(time) == (within.has(time) and within_walls(walls[..at], first, second, time))
+      span.has(time)
+        == (within.has(time)
+          and within_walls(walls[..at], first.place_at(time), second.place_at(time)))
     }
 
     span = try narrowed(span, on_one_clock(wall, first, second))
@@ -108,7 +112,9 @@ pub fn find(walls: [Wall], first: Leg, second: Leg, horizon: Int) -> CloseCall? 
 
   // Every moment of overlap is in the close call, which reports contact no later than that.
   claim every time: Fraction {
-    if first.has(time) and second.has(time) and within_walls(walls, first, second, time) {
+    if first.has(time)
+        and second.has(time)
+        and within_walls(walls, first.place_at(time), second.place_at(time)) {
       result is some(call)
         and call.span.has(time)
         and call.contact() is some(contact)
@@ -123,7 +129,7 @@ pub fn find(walls: [Wall], first: Leg, second: Leg, horizon: Int) -> CloseCall? 
           and first.has(now)
           and second.has(now)
           and is_ahead(hit, now, horizon)
-          and within_walls(walls, first, second, hit) {
+          and within_walls(walls, first.place_at(hit), second.place_at(hit)) {
         result is some(call)
           and call.collision is some(margin)
           and is_gap_at_least(now, hit, margin.spare)
@@ -137,7 +143,8 @@ pub fn find(walls: [Wall], first: Leg, second: Leg, horizon: Int) -> CloseCall? 
       and first.has(margin.at)
       and second.has(margin.at)
       and any hit: Fraction {
-        within_walls(walls, first, second, hit) and is_gap(margin.at, hit, margin.spare)
+        within_walls(walls, first.place_at(hit), second.place_at(hit))
+          and is_gap(margin.at, hit, margin.spare)
       }
   }
 
@@ -218,10 +225,13 @@ pub proof fn contact_is_never_missed(
   horizon: Int,
   time: Fraction,
 ) {
-  require horizon >= 0, first.has(time), second.has(time), touching(one, first, other, second, time)
+  require horizon >= 0,
+    first.has(time),
+    second.has(time),
+    touching(one, first.place_at(time), other, second.place_at(time))
   claim find(walls_between(one, other), first, second, horizon) is some(call)
     and call.contact() is some(contact)
     and at_most(contact, time)
 
-  overlap.touching_is_within_walls(one, first, other, second, time)
+  overlap.touching_is_within_walls(one, first.place_at(time), other, second.place_at(time))
 }

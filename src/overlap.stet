@@ -1,9 +1,8 @@
 // When two outlines share ground, as linear conditions. Two convex shapes overlap unless a line
 // along one of their edges separates them, so each edge gives one condition.
-import ./fraction { Fraction }
 import ./outline { Outline }
 import ./track { Leg }
-import ./vector { Vector }
+import ./vector { Place, Vector }
 import ./whole { Whole }
 
 // The outlines only overlap while `normal` · (second position - first position) <= `limit`.
@@ -13,52 +12,34 @@ pub data Wall { normal: Vector, limit: Whole }
 // its leg: 0 at the start and 1 at the end.
 pub data Condition { first: Whole, second: Whole, limit: Whole }
 
-// How far the second vehicle's position is beyond the first's at a time, in a direction. It's
-// multiplied by `scale`, to keep it whole.
-pub spec fn lead(direction: Vector, first: Leg, second: Leg, time: Fraction) -> Int {
-  second.place_along(direction, time) * first.exact_step_time()
-    - first.place_along(direction, time) * second.exact_step_time()
+// How far `there` is beyond `here` in a direction, multiplied by both of their scales.
+pub spec fn lead(direction: Vector, here: Place, there: Place) -> Int {
+  direction.toward(there) * here.scale - direction.toward(here) * there.scale
 }
 
-pub spec fn scale(first: Leg, second: Leg, time: Fraction) -> Int {
-  first.exact_step_time() * second.exact_step_time() * time.bottom.value()
+pub spec fn Wall.holds(self, here: Place, there: Place) -> Bool {
+  lead(@normal, here, there) <= @limit.value() * here.scale * there.scale
 }
 
-pub spec fn Wall.holds(self, first: Leg, second: Leg, time: Fraction) -> Bool {
-  lead(@normal, first, second, time) <= @limit.value() * scale(first, second, time)
-}
-
-pub spec fn within_walls(walls: [Wall], first: Leg, second: Leg, time: Fraction) -> Bool {
-  every wall in walls { wall.holds(first, second, time) }
+pub spec fn within_walls(walls: [Wall], here: Place, there: Place) -> Bool {
+  every wall in walls { wall.holds(here, there) }
 }
 
 // Two convex shapes touch unless, in some direction, all of one lies beyond all of the other.
-pub spec fn touching(
-  one: Outline,
-  first: Leg,
-  other: Outline,
-  second: Leg,
-  time: Fraction,
-) -> Bool {
+pub spec fn touching(one: Outline, here: Place, other: Outline, there: Place) -> Bool {
   every direction: Vector {
     any a in one.corners {
       any b in other.corners {
-        lead(direction, first, second, time)
-          <= (direction.along(a) - direction.along(b)) * scale(first, second, time)
+        lead(direction, here, there)
+          <= (direction.along(a) - direction.along(b)) * here.scale * there.scale
       }
     }
   }
 }
 
-pub proof fn touching_is_within_walls(
-  one: Outline,
-  first: Leg,
-  other: Outline,
-  second: Leg,
-  time: Fraction,
-) {
-  require touching(one, first, other, second, time)
-  claim within_walls(walls_between(one, other), first, second, time)
+pub proof fn touching_is_within_walls(one: Outline, here: Place, other: Outline, there: Place) {
+  require touching(one, here, other, there)
+  claim within_walls(walls_between(one, other), here, there)
 }
 
 // The outlines overlap, or at least touch, exactly when their positions are within all of these.

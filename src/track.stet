@@ -1,6 +1,6 @@
 // A vehicle's motion: a steady slide from each sample to the next.
 import ./fraction { Fraction }
-import ./vector { Point, Vector }
+import ./vector { Place, Point, Vector }
 import ./whole { Whole }
 
 pub data Sample { time: Int, place: Point }
@@ -38,12 +38,16 @@ pub spec fn Leg.has(self, time: Fraction) -> Bool {
 
 pub spec fn Leg.exact_step_time(self) -> Int { max(@end.time - @start.time, 1) }
 
-// Where a steady slide along this leg puts the vehicle at a time, measured in a direction. To keep
-// it whole, it's multiplied by the step time and by the time's denominator.
-pub spec fn Leg.place_along(self, direction: Vector, time: Fraction) -> Int {
-  (from, to) = (direction.along(@start.place), direction.along(@end.place))
+// Where a steady slide along this leg puts the vehicle at a time, or would if it held its course.
+pub spec fn Leg.place_at(self, time: Fraction) -> Place {
+  (from, to) = (@start.place, @end.place)
   elapsed = time.top.value() - @start.time * time.bottom.value()
-  from * @exact_step_time() * time.bottom.value() + (to - from) * elapsed
+  scale = @exact_step_time() * time.bottom.value()
+  Place {
+    x: from.x * scale + (to.x - from.x) * elapsed,
+    y: from.y * scale + (to.y - from.y) * elapsed,
+    scale,
+  }
 }
 
 fn Leg.has_velocity_of(self, other: Leg) -> Bool {

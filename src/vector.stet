@@ -8,6 +8,9 @@ pub Point is Ordered
 // The result of arithmetic on points.
 pub data Vector { x: Whole, y: Whole }
 
+// Where a vehicle is at any moment, which is (`x` / `scale`, `y` / `scale`).
+pub spec data Place { x: Int, y: Int, scale: Int } where scale > 0
+
 pub fn Point.vector(self) -> Vector { Vector { x: Whole(@x), y: Whole(@y) } }
 
 // The step from this point to the other.
@@ -17,6 +20,9 @@ pub fn Point.to(self, other: Point) -> Vector {
 
 // How far a point lies in this direction, multiplied by this vector's length.
 pub spec fn Vector.along(self, point: Point) -> Int { @x.value() * point.x + @y.value() * point.y }
+
+// The same for a place, and also multiplied by its scale.
+pub spec fn Vector.toward(self, place: Place) -> Int { @x.value() * place.x + @y.value() * place.y }
 
 pub fn Vector.plus(self, other: Vector) -> Vector {
   Vector { x: @x.plus(other.x), y: @y.plus(other.y) }

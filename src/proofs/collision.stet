@@ -13,11 +13,12 @@ proof fn same_inequality(bound: TimeBound, wall: Wall, first: Leg, second: Leg, 
       + (a0 - a1) * db * first.start.time
       + (b1 - b0) * da * second.start.time
 
-  claim bound.allows(time) == wall.holds(first, second, time)
+  (here, there) = (first.place_at(time), second.place_at(time))
+  claim bound.allows(time) == wall.holds(here, there)
 
-  prove bound.rate.value() * time.top.value() - bound.limit.value() * time.bottom.value()
-    == overlap.lead(wall.normal, first, second, time)
-      - wall.limit.value() * overlap.scale(first, second, time)
+  prove (bound.rate.value() * time.top.value() - bound.limit.value() * time.bottom.value())
+      * time.bottom.value()
+    == overlap.lead(wall.normal, here, there) - wall.limit.value() * here.scale * there.scale
 }
 
 proof fn gap_grows(
