@@ -232,6 +232,4 @@ pub proof fn contact_is_never_missed(
   claim find(walls_between(one, other), first, second, horizon) is some(call)
     and call.contact() is some(contact)
     and at_most(contact, time)
-
-  overlap.touching_is_within_walls(one, first.place_at(time), other, second.place_at(time))
 }

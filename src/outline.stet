@@ -1,9 +1,40 @@
 // A vehicle's shape: a convex polygon, measured from the vehicle's position.
-import ./vector { Point, Vector }
+import ./vector { Arrow, Point, Vector }
 import ./whole { Whole }
 
 // The corners run counterclockwise from the least, and no three are in line.
 pub type Outline { pub readonly corners: List<Point> } where corners.size >= 3
+  claim is_convex(@corners)
+
+// It points straight out of the edge that starts at this corner.
+pub spec fn normal_at(corners: [Point], at: Int) -> Arrow {
+  require 0 <= at < corners.size
+
+  (from, to) = (corners[at], corners[after(at, corners.size)])
+  Arrow { x: to.y - from.y, y: from.x - to.x }
+}
+
+pub spec fn after(at: Int, count: Int) -> Int {
+  if at + 1 < count { at + 1 } else { 0 }
+}
+
+// Negative if the point is on the inner side of that edge's line, and 0 if it's on the line.
+pub spec fn beyond_edge(corners: [Point], at: Int, point: Point) -> Int {
+  require 0 <= at < corners.size
+
+  normal_at(corners, at).dot(corners[at].arrow_to(point))
+}
+
+// Each edge has all of the other corners on its inner side.
+pub spec fn is_convex(corners: [Point]) -> Bool {
+  every at in 0..corners.size {
+    every other in 0..corners.size {
+      other == at
+        or other == after(at, corners.size)
+        or beyond_edge(corners, at, corners[other]) < 0
+    }
+  }
+}
 
 pub table BadOutline | message: Str {
   no_area            | "has no area"
@@ -11,10 +42,21 @@ pub table BadOutline | message: Str {
 }
 
 // Positive if going from a through b to c turns left, and negative if it turns right.
-fn turn(a: Point, b: Point, c: Point) -> Whole { a.to(b).cross(b.to(c)) }
+fn turn(a: Point, b: Point, c: Point) -> Whole {
+  claim result.value() == a.arrow_to(b).cross(a.arrow_to(c))
+
+  a.to(b).cross(b.to(c))
+}
 
 // Takes the corners in any order. A point may be repeated, or lie along an edge.
 pub fn Outline.new(points: [Point]) -> Outline {
+  // It's the smallest convex shape that holds all of the points.
+  claim if succeeds {
+    every corner in result.corners { points.has(corner) }
+  }
+
+  claim if succeeds { encloses(result.corners, points) }
+
   ring = in_ring_order(points)
   var corners = List<Point>()
   for at, point in ring {
@@ -24,12 +66,48 @@ pub fn Outline.new(points: [Point]) -> Outline {
   }
 
   if corners.size < 3 { fail BadOutline.no_area }
+
+  // The proofs about contact rest on this, so it's checked. That costs less than one pair's walls.
+  if not is_convex_ring(corners) or not encloses(corners, points) {
+    panic("a ring that goes round once and only turns left is convex")
+  }
+
   Outline { corners }
+}
+
+fn encloses(corners: [Point], points: [Point]) -> Bool {
+  claim result == every at in 0..corners.size {
+    every point in points { beyond_edge(corners, at, point) <= 0 }
+  }
+
+  for at, corner in corners {
+    next = corners[if at + 1 < corners.size { at + 1 } else { 0 }]
+    if points.any(point => turn(corner, next, point).is_negative()) { return false }
+  }
+
+  true
+}
+
+fn is_convex_ring(corners: [Point]) -> Bool {
+  claim result == is_convex(corners)
+
+  for at, corner in corners {
+    next = if at + 1 < corners.size { at + 1 } else { 0 }
+    for other, point in corners {
+      if other != at and other != next and not turn(corner, corners[next], point).is_positive() {
+        return false
+      }
+    }
+  }
+
+  true
 }
 
 // Goes out from the least point to the greatest by those below the line between them, and comes
 // back by those above it. If any convex polygon has all of the points on its edge, it's this one.
 fn in_ring_order(points: [Point]) -> List<Point> {
+  claim every point in result { points.has(point) }
+
   var sorted = points.sorted()
   sorted.dedup()
   [first, .., last] = sorted else return sorted
@@ -38,6 +116,9 @@ fn in_ring_order(points: [Point]) -> List<Point> {
 
   var lower = List<Point>(), upper = List<Point>()
   for point in between {
+    invariant every kept in lower { points.has(kept) }
+    invariant every kept in upper { points.has(kept) }
+
     bend = turn(first, point, last)
     is_lower = if has_lower_side { bend.is_positive() } else { bend.is_zero() }
     if is_lower { lower.push(point) } else { upper.push(point) }
@@ -48,6 +129,9 @@ fn in_ring_order(points: [Point]) -> List<Point> {
 
 // For each edge, a vector that points straight out of it.
 pub fn Outline.normals(self) -> List<Vector> {
+  claim result.size == @corners.size
+  claim every at, normal in result { normal.arrow() == normal_at(@corners, at) }
+
   count = @corners.size
   List.filled_by(count, at => @corners[at].to(@corners[(at + 1) % count]).turned_right())
 }

@@ -1,8 +1,10 @@
 // When two outlines share ground, as linear conditions. Two convex shapes overlap unless a line
 // along one of their edges separates them, so each edge gives one condition.
-import ./outline { Outline }
+part proofs/overlap
+
+import ./outline { Outline, after, normal_at }
 import ./track { Leg }
-import ./vector { Place, Vector }
+import ./vector { Arrow, Place, Point, Vector }
 import ./whole { Whole }
 
 // The outlines only overlap while `normal` · (second position - first position) <= `limit`.
@@ -37,26 +39,24 @@ pub spec fn touching(one: Outline, here: Place, other: Outline, there: Place) ->
   }
 }
 
-pub proof fn touching_is_within_walls(one: Outline, here: Place, other: Outline, there: Place) {
-  require touching(one, here, other, there)
-  claim within_walls(walls_between(one, other), here, there)
-}
-
 // The outlines overlap, or at least touch, exactly when their positions are within all of these.
 pub fn walls_between(first: Outline, second: Outline) -> List<Wall> {
-  claim every wall in result {
-    every a in first.corners {
-      every b in second.corners {
-        wall.normal.along(a) - wall.normal.along(b) <= wall.limit.value()
-      }
+  claim every here: Place {
+    every there: Place {
+      within_walls(result, here, there) == touching(first, here, second, there)
     }
+  } by {
+    walls_are_exact(result, first, here, second, there)
   }
 
   normals = first.normals() + second.normals().map(normal => normal.reversed())
-  normals.map(normal => Wall {
-    normal,
-    limit: first.reach(normal).plus(second.reach(normal.reversed())),
-  })
+  normals.map(normal => wall_facing(normal, first, second))
+}
+
+fn wall_facing(normal: Vector, first: Outline, second: Outline) -> Wall {
+  claim result.normal == normal and result.is_tight(first, second)
+
+  Wall { normal, limit: first.reach(normal).plus(second.reach(normal.reversed())) }
 }
 
 pub fn Wall.condition(self, first: Leg, second: Leg) -> Condition {

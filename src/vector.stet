@@ -11,6 +11,19 @@ pub data Vector { x: Whole, y: Whole }
 // Where a vehicle is at any moment, which is (`x` / `scale`, `y` / `scale`).
 pub spec data Place { x: Int, y: Int, scale: Int } where scale > 0
 
+// A direction in a proof, whose numbers have no limit.
+pub spec data Arrow { x: Int, y: Int }
+
+pub spec fn Arrow.dot(self, other: Arrow) -> Int { @x * other.x + @y * other.y }
+
+pub spec fn Arrow.cross(self, other: Arrow) -> Int { @x * other.y - @y * other.x }
+
+pub spec fn Point.arrow_to(self, other: Point) -> Arrow {
+  Arrow { x: other.x - @x, y: other.y - @y }
+}
+
+pub spec fn Vector.arrow(self) -> Arrow { Arrow { x: @x.value(), y: @y.value() } }
+
 pub fn Point.vector(self) -> Vector { Vector { x: Whole(@x), y: Whole(@y) } }
 
 // The step from this point to the other.
