@@ -1,7 +1,8 @@
 // What is measured about a pair of vehicles, and when.
 part proofs/close_call
 
-import ./fraction { Fraction, at_most, greatest, least }
+import ./fraction { Fraction, at_most, gap, greatest, least }
+import ./proofs/signs
 
 // The times from `start` to `end`, including both.
 pub data Span { start: Fraction, end: Fraction }
@@ -10,6 +11,16 @@ pub spec fn Span.has(self, time: Fraction) -> Bool { at_most(@start, time) and a
 
 // How much time there was to spare, and when it was measured.
 pub data Margin { spare: Fraction, at: Fraction }
+
+pub spec fn Margin.is_within(self, limit: Int) -> Bool {
+  0 <= @spare.top.value() <= limit * @spare.bottom.value()
+}
+
+// The time to spare runs out at this time.
+pub spec fn Margin.ends_at(self, time: Fraction) -> Bool {
+  gap(@at, time) * @spare.bottom.value()
+    == @spare.top.value() * time.bottom.value() * @at.bottom.value()
+}
 
 // One of the two vehicles of a pair.
 pub type Role = first | second
@@ -73,6 +84,11 @@ pub spec fn CloseCall.includes(self, other: CloseCall) -> Bool {
       @collision is some(ours) and ours.is_as_narrow(theirs)
     }
     and if other.handover is some(theirs) { @handover is some(ours) and ours.is_as_narrow(theirs) }
+}
+
+// It takes in the moment of this time to collision, and shows that one or a narrower one.
+pub spec fn CloseCall.has_collision(self, margin: Margin) -> Bool {
+  @span.has(margin.at) and @collision is some(shown) and shown.is_as_narrow(margin)
 }
 
 // Each of its margins is that of one of the calls that it includes.

@@ -2,9 +2,9 @@
 part proofs/collision
 
 import ./close_call { CloseCall, Margin, Span }
-import ./fraction { Fraction, at_most, greatest, least }
+import ./fraction { Fraction, at_most, gap, greatest, least }
 import ./outline { Outline }
-import ./overlap { Wall, touching, walls_between, within_walls }
+import ./overlap { Wall, Walls, touching, walls_between, within_walls }
 import ./track { Leg }
 import ./whole { Whole }
 
@@ -85,67 +85,45 @@ spec fn share_time(first: Leg, second: Leg) -> Bool {
   max(first.start.time, second.start.time) < min(first.end.time, second.end.time)
 }
 
-// The time from one moment to another, multiplied by both of their denominators.
-spec fn gap(from: Fraction, to: Fraction) -> Int {
-  to.top.value() * from.bottom.value() - from.top.value() * to.bottom.value()
-}
-
-spec fn is_ahead(hit: Fraction, now: Fraction, horizon: Int) -> Bool {
-  at_most(now, hit) and gap(now, hit) <= horizon * hit.bottom.value() * now.bottom.value()
-}
-
-spec fn is_gap(from: Fraction, to: Fraction, length: Fraction) -> Bool {
-  gap(from, to) * length.bottom.value()
-    == length.top.value() * to.bottom.value() * from.bottom.value()
-}
-
-spec fn is_gap_at_least(from: Fraction, to: Fraction, length: Fraction) -> Bool {
-  gap(from, to) * length.bottom.value()
-    >= length.top.value() * to.bottom.value() * from.bottom.value()
+// Both vehicles are on these legs at `margin.at`, and their outlines would touch `margin.spare`
+// later if they held their course. With no time to spare, they're touching already.
+pub spec fn is_collision(
+  margin: Margin,
+  one: Outline,
+  first: Leg,
+  other: Outline,
+  second: Leg,
+) -> Bool {
+  first.has(margin.at)
+    and second.has(margin.at)
+    and (margin.spare.top.value() == 0 or share_time(first, second))
+    and any hit: Fraction {
+      margin.ends_at(hit) and touching(one, first.place_at(hit), other, second.place_at(hit))
+    }
 }
 
 // Finds contact while both vehicles are on these legs, or else a collision that's at most
 // `horizon` away. The close call lasts from when the collision is that near until the contact ends,
 // or until the predicted collision.
-pub fn find(walls: [Wall], first: Leg, second: Leg, horizon: Int) -> CloseCall? {
+pub fn find(walls: Walls, first: Leg, second: Leg, horizon: Int) -> CloseCall? {
   require horizon >= 0
 
-  // Every moment of overlap is in the close call, which reports contact no later than that.
-  claim every time: Fraction {
-    if first.has(time)
-        and second.has(time)
-        and within_walls(walls, first.place_at(time), second.place_at(time)) {
-      result is some(call)
-        and call.span.has(time)
-        and call.contact() is some(contact)
-        and at_most(contact, time)
+  // Every moment of contact, or with a collision that near, is in the close call. None has a
+  // shorter time to collision than the one that's reported, or the same one earlier.
+  claim every margin: Margin {
+    if margin.is_within(horizon)
+        and is_collision(margin, walls.first, first, walls.second, second) {
+      result is some(call) and call.has_collision(margin)
     }
   }
 
-  // No moment on these legs has a shorter time to collision than the one that's reported.
-  claim every now: Fraction {
-    every hit: Fraction {
-      if share_time(first, second)
-          and first.has(now)
-          and second.has(now)
-          and is_ahead(hit, now, horizon)
-          and within_walls(walls, first.place_at(hit), second.place_at(hit)) {
-        result is some(call)
-          and call.collision is some(margin)
-          and is_gap_at_least(now, hit, margin.spare)
-      }
-    }
-  }
-
-  // What's reported is a moment on these legs, and a collision that's just that far ahead of it.
+  // What's reported is real.
   claim if result is some(call) {
-    call.collision is some(margin)
-      and first.has(margin.at)
-      and second.has(margin.at)
-      and any hit: Fraction {
-        within_walls(walls, first.place_at(hit), second.place_at(hit))
-          and is_gap(margin.at, hit, margin.spare)
-      }
+    call.handover is none
+      and call.collision is some(margin)
+      and margin.is_within(horizon)
+      and is_collision(margin, walls.first, first, walls.second, second)
+      and call.span.has(margin.at)
   }
 
   (start, end) = (max(first.start.time, second.start.time), min(first.end.time, second.end.time))
@@ -157,15 +135,34 @@ pub fn find(walls: [Wall], first: Leg, second: Leg, horizon: Int) -> CloseCall? 
   within = Span { start: shared.start, end: Fraction.of(look_until) }
   prove every time: Fraction { shared.has(time) == (first.has(time) and second.has(time)) }
   prove at_most(shared.start, shared.end) and at_most(shared.end, within.end)
-  prove every now: Fraction {
+  prove every margin: Margin {
     every hit: Fraction {
-      if start < end and shared.has(now) and is_ahead(hit, now, horizon) { within.has(hit) }
+      if shared.has(margin.at)
+          and margin.is_within(horizon)
+          and margin.ends_at(hit)
+          and (margin.spare.top.value() == 0 or start < end) {
+        within.has(hit)
+      }
     }
   } by {
-    is_in_reach(hit, now, end, horizon)
+    if start < end {
+      close_call.ends_in_order(
+        margin,
+        hit,
+        Margin { spare: Fraction.of(horizon), at: shared.end },
+        within.end,
+      )
+    }
   }
 
-  overlap = try overlap_span(walls, first, second, within)
+  overlap = try overlap_span(walls.list, first, second, within)
+  prove overlap.has(overlap.start)
+  prove touching(
+    walls.first,
+    first.place_at(overlap.start),
+    walls.second,
+    second.place_at(overlap.start),
+  )
   close_call_for(overlap, shared, horizon)
 }
 
@@ -173,41 +170,63 @@ pub fn find(walls: [Wall], first: Leg, second: Leg, horizon: Int) -> CloseCall? 
 fn close_call_for(overlap: Span, shared: Span, horizon: Int) -> CloseCall {
   proved require horizon >= 0,
     at_most(shared.start, shared.end),
-    at_most(shared.start, overlap.start)
-  claim every time: Fraction {
-    if shared.has(time) and overlap.has(time) {
-      result.span.has(time) and result.contact() is some(contact) and at_most(contact, time)
-    }
-  }
-
-  claim result.collision is some(margin)
-    and shared.has(margin.at)
-    and is_gap(margin.at, overlap.start, margin.spare)
-  claim every now: Fraction {
+    at_most(overlap.start, overlap.end),
+    at_most(shared.start, overlap.start),
+    gap(shared.end, overlap.start)
+      <= horizon * overlap.start.bottom.value() * shared.end.bottom.value()
+  claim every margin: Margin {
     every hit: Fraction {
-      if shared.has(now) and at_most(now, hit) and overlap.has(hit) {
-        result.collision is some(margin) and is_gap_at_least(now, hit, margin.spare)
+      if shared.has(margin.at)
+          and margin.is_within(horizon)
+          and margin.ends_at(hit)
+          and overlap.has(hit) {
+        result.has_collision(margin)
       }
     }
   }
+
+  claim result.handover is none
+    and result.collision is some(margin)
+    and shared.has(margin.at)
+    and result.span.has(margin.at)
+    and margin.is_within(horizon)
+    and margin.ends_at(overlap.start)
+    and (margin.spare.top.value() == 0 or not shared.has(overlap.start))
 
   earliest = overlap.start.minus(Fraction.of(horizon))
   prove at_most(earliest, overlap.start)
+  prove at_most(earliest, shared.end)
+  prove every margin: Margin {
+    every hit: Fraction {
+      if margin.is_within(horizon) and margin.ends_at(hit) and at_most(overlap.start, hit) {
+        at_most(earliest, margin.at)
+          and at_most(margin.at, hit)
+          and (margin.spare.top.value() > 0 or at_most(hit, margin.at))
+      }
+    }
+  } by {
+    close_call.ends_in_order(
+      margin,
+      hit,
+      Margin { spare: Fraction.of(horizon), at: earliest },
+      overlap.start,
+    )
+  }
+
   warning = greatest(shared.start, earliest)
   if shared.end.is_below(overlap.start) {
-    spare = overlap.start.minus(shared.end)
-    prove every now: Fraction {
+    nearest = Margin { spare: overlap.start.minus(shared.end), at: shared.end }
+    prove every margin: Margin {
       every hit: Fraction {
-        if shared.has(now) and overlap.has(hit) { is_gap_at_least(now, hit, spare) }
+        if shared.has(margin.at) and margin.ends_at(hit) and overlap.has(hit) {
+          nearest.is_as_narrow(margin)
+        }
       }
     } by {
-      gap_grows(now, shared.end, overlap.start, hit, spare)
+      close_call.ends_in_order(margin, hit, nearest, overlap.start)
     }
 
-    return CloseCall {
-      span: Span { start: warning, end: overlap.start },
-      collision: Margin { spare, at: shared.end },
-    }
+    return CloseCall { span: Span { start: warning, end: overlap.start }, collision: nearest }
   }
 
   CloseCall {
@@ -216,7 +235,7 @@ fn close_call_for(overlap: Span, shared: Span, horizon: Int) -> CloseCall {
   }
 }
 
-// This ties `find` to the outlines themselves, without trusting the walls.
+// Contact is the collision that has no time to spare.
 pub proof fn contact_is_never_missed(
   one: Outline,
   first: Leg,
@@ -232,4 +251,7 @@ pub proof fn contact_is_never_missed(
   claim find(walls_between(one, other), first, second, horizon) is some(call)
     and call.contact() is some(contact)
     and at_most(contact, time)
+
+  margin = Margin { spare: Fraction.of(0), at: time }
+  prove margin.ends_at(time) and is_collision(margin, one, first, other, second)
 }

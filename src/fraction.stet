@@ -10,6 +10,11 @@ pub spec fn at_most(a: Fraction, b: Fraction) -> Bool {
   a.top.value() * b.bottom.value() <= b.top.value() * a.bottom.value()
 }
 
+// The time from one moment to another, multiplied by both of their denominators.
+pub spec fn gap(from: Fraction, to: Fraction) -> Int {
+  to.top.value() * from.bottom.value() - from.top.value() * to.bottom.value()
+}
+
 pub proof fn at_most_is_transitive(a: Fraction, b: Fraction, c: Fraction) {
   about at_most(a, b), at_most(b, c)
   claim if at_most(a, b) and at_most(b, c) { at_most(a, c) }

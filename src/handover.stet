@@ -1,7 +1,7 @@
 // The delay between one vehicle leaving some ground and the other arriving on it, which traffic
 // research calls the post-encroachment time.
 import ./close_call { CloseCall, Handover, Margin, Role, Span }
-import ./overlap { Condition, Wall }
+import ./overlap { Condition, Walls }
 import ./region { Region }
 import ./track { Leg }
 import ./whole { Whole }
@@ -9,13 +9,13 @@ import ./whole { Whole }
 // Finds the shortest delay, of at most `max_delay`, from when the leader covered some ground on its
 // leg to when the other covered it. The close call lasts from the first such leaving to the last
 // such arrival.
-pub fn find(walls: [Wall], first: Leg, second: Leg, leader: Role, max_delay: Int) -> CloseCall? {
+pub fn find(walls: Walls, first: Leg, second: Leg, leader: Role, max_delay: Int) -> CloseCall? {
   (leaving, arriving) = if leader is :first { (first, second) } else { (second, first) }
   if arriving.end.time < leaving.start.time { return none }
   if i128(arriving.start.time) - leaving.end.time > max_delay { return none }
 
   var region = Region.everything()
-  for wall in walls {
+  for wall in walls.list {
     region.keep(wall.condition(first, second))
     if region.is_empty() { return none }
   }

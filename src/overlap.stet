@@ -10,6 +10,19 @@ import ./whole { Whole }
 // The outlines only overlap while `normal` · (second position - first position) <= `limit`.
 pub data Wall { normal: Vector, limit: Whole }
 
+// All of the walls between two outlines.
+pub type Walls {
+  pub readonly list: List<Wall>,
+  pub readonly first: ProofOnly<Outline>,
+  pub readonly second: ProofOnly<Outline>,
+}
+  // The outlines overlap, or at least touch, exactly when their positions are within all of them.
+  claim every here: Place {
+    every there: Place {
+      within_walls(@list, here, there) == touching(@first, here, @second, there)
+    }
+  }
+
 // Stands for `first` * u + `second` * v <= `limit`, where u and v say how far each vehicle is along
 // its leg: 0 at the start and 1 at the end.
 pub data Condition { first: Whole, second: Whole, limit: Whole }
@@ -29,6 +42,8 @@ pub spec fn within_walls(walls: [Wall], here: Place, there: Place) -> Bool {
 
 // Two convex shapes touch unless, in some direction, all of one lies beyond all of the other.
 pub spec fn touching(one: Outline, here: Place, other: Outline, there: Place) -> Bool {
+  opaque
+
   every direction: Vector {
     any a in one.corners {
       any b in other.corners {
@@ -39,18 +54,20 @@ pub spec fn touching(one: Outline, here: Place, other: Outline, there: Place) ->
   }
 }
 
-// The outlines overlap, or at least touch, exactly when their positions are within all of these.
-pub fn walls_between(first: Outline, second: Outline) -> List<Wall> {
-  claim every here: Place {
-    every there: Place {
-      within_walls(result, here, there) == touching(first, here, second, there)
-    }
-  } by {
-    walls_are_exact(result, first, here, second, there)
-  }
+pub fn walls_between(first: Outline, second: Outline) -> Walls {
+  claim identical(result.first, first) and identical(result.second, second)
 
   normals = first.normals() + second.normals().map(normal => normal.reversed())
-  normals.map(normal => wall_facing(normal, first, second))
+  list = normals.map(normal => wall_facing(normal, first, second))
+  prove every here: Place {
+    every there: Place {
+      within_walls(list, here, there) == touching(first, here, second, there)
+    }
+  } by {
+    walls_are_exact(list, first, here, second, there)
+  }
+
+  Walls { list, first: proof_only(first), second: proof_only(second) }
 }
 
 fn wall_facing(normal: Vector, first: Outline, second: Outline) -> Wall {

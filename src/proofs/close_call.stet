@@ -15,3 +15,33 @@ pub proof fn including_is_transitive(a: CloseCall, b: CloseCall, c: CloseCall) {
   about a.includes(b), b.includes(c)
   claim if a.includes(b) and b.includes(c) { a.includes(c) }
 }
+
+// A margin that starts no later than another and is no longer ends sooner, unless they're the same.
+pub proof fn ends_in_order(a: Margin, a_end: Fraction, b: Margin, b_end: Fraction) {
+  require a.ends_at(a_end), b.ends_at(b_end)
+  claim if at_most(a.at, b.at) and at_most(a.spare, b.spare) {
+    at_most(a_end, b_end)
+      and at_most(b_end, a_end) == (at_most(b.at, a.at) and at_most(b.spare, a.spare))
+  }
+
+  ats = a.at.bottom.value() * b.at.bottom.value()
+  spares = a.spare.bottom.value() * b.spare.bottom.value()
+  ends = a_end.bottom.value() * b_end.bottom.value()
+  prove ats * spares > 0, spares * ends > 0, ats * ends > 0
+  signs.weighted_sum(
+    gap(a_end, b_end),
+    ats * spares,
+    gap(a.at, b.at),
+    spares * ends,
+    gap(a.spare, b.spare),
+    ats * ends,
+  )
+}
+
+pub proof fn ends_no_sooner(margin: Margin, end: Fraction) {
+  about margin.ends_at(end)
+  claim if margin.ends_at(end) {
+    at_most(margin.at, end) == (margin.spare.top.value() >= 0)
+      and at_most(end, margin.at) == (margin.spare.top.value() <= 0)
+  }
+}

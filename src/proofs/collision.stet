@@ -20,22 +20,3 @@ proof fn same_inequality(bound: TimeBound, wall: Wall, first: Leg, second: Leg, 
       * time.bottom.value()
     == overlap.lead(wall.normal, here, there) - wall.limit.value() * here.scale * there.scale
 }
-
-proof fn gap_grows(
-  earlier: Fraction,
-  from: Fraction,
-  to: Fraction,
-  later: Fraction,
-  length: Fraction,
-) {
-  require at_most(earlier, from), at_most(to, later)
-  require length.top.value() == gap(from, to),
-    length.bottom.value() == to.bottom.value() * from.bottom.value()
-  claim is_gap_at_least(earlier, later, length)
-}
-
-proof fn is_in_reach(hit: Fraction, now: Fraction, end: Int, horizon: Int) {
-  require now.top.value() <= end * now.bottom.value()
-  require is_ahead(hit, now, horizon)
-  claim hit.top.value() <= (end + horizon) * hit.bottom.value()
-}
