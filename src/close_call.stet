@@ -18,6 +18,8 @@ pub spec fn Margin.is_within(self, limit: Int) -> Bool {
 
 // The time to spare runs out at this time.
 pub spec fn Margin.ends_at(self, time: Fraction) -> Bool {
+  opaque
+
   gap(@at, time) * @spare.bottom.value()
     == @spare.top.value() * time.bottom.value() * @at.bottom.value()
 }
@@ -89,6 +91,14 @@ pub spec fn CloseCall.includes(self, other: CloseCall) -> Bool {
 // It takes in the moment of this time to collision, and shows that one or a narrower one.
 pub spec fn CloseCall.has_collision(self, margin: Margin) -> Bool {
   @span.has(margin.at) and @collision is some(shown) and shown.is_as_narrow(margin)
+}
+
+// It takes in the whole of this delay, and shows that one or a narrower one.
+pub spec fn CloseCall.has_handover(self, handover: Handover, arrived: Fraction) -> Bool {
+  @span.has(handover.delay.at)
+    and @span.has(arrived)
+    and @handover is some(shown)
+    and shown.is_as_narrow(handover)
 }
 
 // Each of its margins is that of one of the calls that it includes.

@@ -6,7 +6,7 @@ import ./whole { Whole }
 pub data Sample { time: Int, place: Point }
 
 // A stretch of motion at one velocity. It only takes no time if its vehicle has just one sample.
-pub data Leg { start: Sample, end: Sample } where start.time <= end.time
+pub data Leg { start: Sample, end: Sample } where start.time < end.time or start == end
 
 // The legs are in order, and each has a different velocity from the one before.
 pub type Track { pub readonly legs: List<Leg> } where legs.size > 0
@@ -20,6 +20,8 @@ pub fn Leg.duration(self) -> Whole { Whole(i128(@end.time) - @start.time) }
 // When the vehicle is `part` / `scale` of the way along the leg.
 pub fn Leg.time_at(self, part: Whole, scale: Whole) -> Fraction {
   proved require scale.value() > 0
+  claim result.top.value() == @start.time * scale.value() + (@end.time - @start.time) * part.value()
+  claim result.bottom.value() == scale.value()
 
   Fraction(Whole(@start.time).times(scale).plus(@duration().times(part)), scale)
 }
@@ -40,6 +42,8 @@ pub spec fn Leg.exact_step_time(self) -> Int { max(@end.time - @start.time, 1) }
 
 // Where a steady slide along this leg puts the vehicle at a time, or would if it held its course.
 pub spec fn Leg.place_at(self, time: Fraction) -> Place {
+  opaque
+
   (from, to) = (@start.place, @end.place)
   elapsed = time.top.value() - @start.time * time.bottom.value()
   scale = @exact_step_time() * time.bottom.value()
@@ -65,8 +69,9 @@ pub fn Track.new(take samples: List<Sample>) -> Track {
 
   var legs = List<Leg>()
   for at in 1..samples.size {
-    leg = Leg { start: samples[at - 1], end: samples[at] }
-    if leg.start.time == leg.end.time { fail TwoPlacesAtOnce { time: leg.end.time } }
+    (start, end) = (samples[at - 1], samples[at])
+    if start.time == end.time { fail TwoPlacesAtOnce { time: end.time } }
+    leg = Leg { start, end }
 
     // Joining legs changes no result, but a long wait or a steady cruise is then measured once.
     if legs.last() is some(last) and last.has_velocity_of(leg) {

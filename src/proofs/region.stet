@@ -492,3 +492,17 @@ proof fn fills_the_square(points: [Progress], spot: Spot) {
     prove not half.has(spot)
   }
 }
+
+pub proof fn nothing_is_surrounded(points: [Progress]) {
+  require points.size == 0
+  claim every spot: Spot { not surround(points, spot) }
+
+  never_met = Line { first: 0, second: 0, limit: -1 }
+  prove every spot: Spot { not surround(points, spot) } by {
+    prove not Half { main: never_met, tiebreak: never_met }.has(spot)
+  }
+}
+
+pub proof fn surrounds_itself(points: [Progress]) {
+  claim every point in points { surround(points, point.spot()) }
+}
