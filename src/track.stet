@@ -1,4 +1,6 @@
 // A vehicle's motion: a steady slide from each sample to the next.
+part proofs/track
+
 import ./fraction { Fraction }
 import ./vector { Place, Point, Vector }
 import ./whole { Whole }
@@ -10,6 +12,15 @@ pub data Leg { start: Sample, end: Sample } where start.time < end.time or start
 
 // The legs are in order, and each has a different velocity from the one before.
 pub type Track { pub readonly legs: List<Leg> } where legs.size > 0
+  claim is_chain(@legs)
+
+pub spec fn is_chain(legs: [Leg]) -> Bool {
+  every at in 1..legs.size { legs[at - 1].end == legs[at].start } and every later in 0..legs.size {
+    every at in 0..later {
+      legs[at].start.time < legs[at].end.time <= legs[later].start.time < legs[later].end.time
+    }
+  }
+}
 
 pub data TwoPlacesAtOnce { time: Int }
 
@@ -54,7 +65,49 @@ pub spec fn Leg.place_at(self, time: Fraction) -> Place {
   }
 }
 
+// The vehicle is at the sample's place at the sample's time.
+pub spec fn Leg.passes(self, sample: Sample) -> Bool {
+  opaque
+
+  (from, to, elapsed) = (@start.place, @end.place, sample.time - @start.time)
+  @start.time <= sample.time <= @end.time
+    and (sample.place.x - from.x) * @exact_step_time() == (to.x - from.x) * elapsed
+    and (sample.place.y - from.y) * @exact_step_time() == (to.y - from.y) * elapsed
+}
+
+pub spec fn Leg.carries(self, slide: Leg) -> Bool { @passes(slide.start) and @passes(slide.end) }
+
+// The motion that the spec describes, from one of the samples to the next. A sample alone counts
+// too.
+pub spec fn is_slide(slide: Leg, samples: [Sample]) -> Bool {
+  samples.has(slide.start)
+    and samples.has(slide.end)
+    and every sample in samples { not (slide.start.time < sample.time < slide.end.time) }
+}
+
+// Each slide is part of a leg, and each moment of a leg is on a slide that's part of it.
+pub spec fn follows(legs: [Leg], samples: [Sample]) -> Bool {
+  opaque
+
+  every slide: Leg {
+    if is_slide(slide, samples) {
+      any leg in legs { leg.carries(slide) }
+    }
+  }
+    and every leg in legs {
+      every time: Fraction {
+        if leg.has(time) {
+          any slide: Leg {
+            is_slide(slide, samples) and slide.has(time) and leg.carries(slide)
+          }
+        }
+      }
+    }
+}
+
 fn Leg.has_velocity_of(self, other: Leg) -> Bool {
+  claim result == same_velocity(self, other)
+
   (step, other_step) = (@step(), other.step())
   step.x.times(other.step_time()).minus(other_step.x.times(@step_time())).is_zero()
     and step.y.times(other.step_time()).minus(other_step.y.times(@step_time())).is_zero()
@@ -63,28 +116,88 @@ fn Leg.has_velocity_of(self, other: Leg) -> Bool {
 // Takes the samples in any order. One may be repeated.
 pub fn Track.new(take samples: List<Sample>) -> Track {
   require samples.size > 0
+  claim fails == has_two_places_at_once(old samples)
+  claim if succeeds { follows(result.legs, old samples) }
+
+  spec given = samples
+  ordered = in_time_order(samples)
+  legs = legs_through(ordered)
+  proof follows_in_any_order(legs, ordered, given)
+  Track { legs }
+}
+
+pub spec fn has_two_places_at_once(samples: [Sample]) -> Bool {
+  any a in samples {
+    any b in samples { a.time == b.time and a.place != b.place }
+  }
+}
+
+fn in_time_order(take samples: List<Sample>) -> List<Sample> {
+  claim fails == has_two_places_at_once(old samples)
+  claim if succeeds { times_rise(result) and has_same_samples(result, old samples) }
 
   samples.sort_by_int(sample => sample.time)
   samples.dedup()
+  for at in 1..samples.size {
+    invariant times_rise(samples[..min(at, samples.size)])
+
+    if samples[at - 1].time == samples[at].time { fail TwoPlacesAtOnce { time: samples[at].time } }
+  }
+
+  samples
+}
+
+fn legs_through(samples: [Sample]) -> List<Leg> {
+  proved require samples.size > 0, times_rise(samples)
+  claim result.size > 0 and is_chain(result) and follows(result, samples)
 
   var legs = List<Leg>()
   for at in 1..samples.size {
-    (start, end) = (samples[at - 1], samples[at])
-    if start.time == end.time { fail TwoPlacesAtOnce { time: end.time } }
-    leg = Leg { start, end }
+    invariant goes_through(legs, samples, at)
+
+    spec earlier = legs
+    leg = Leg { start: samples[at - 1], end: samples[at] }
 
     // Joining legs changes no result, but a long wait or a steady cruise is then measured once.
     if legs.last() is some(last) and last.has_velocity_of(leg) {
       legs[legs.size - 1] = Leg { start: last.start, end: leg.end }
+      proof lengthen_last(earlier, legs, samples, at)
     } else {
       legs.push(leg)
+      proof add_leg(earlier, legs, samples, at)
     }
   }
 
   if legs.is_empty() { legs.push(Leg { start: samples[0], end: samples[0] }) }
-  Track { legs }
+  proof follows_them_all(legs, samples)
+  legs
 }
 
-pub fn Track.first_time(self) -> Int { @legs[0].start.time }
+// The order of the samples changes nothing, and nor does repeating one.
+pub proof fn order_is_ignored(some_way: List<Sample>, another_way: List<Sample>) {
+  require some_way.size > 0, another_way.size > 0, has_same_samples(some_way, another_way)
+  claim if Track(some_way) returns track {
+    Track(another_way) returns other and other.legs == track.legs
+  }
 
-pub fn Track.last_time(self) -> Int { @legs[@legs.size - 1].end.time }
+  if in_time_order(some_way) returns a and in_time_order(another_way) returns b {
+    same_members_sorted(a, b, (x, y) => x.time < y.time)
+  }
+}
+
+pub spec fn has_same_samples(some_way: [Sample], another_way: [Sample]) -> Bool {
+  every sample in some_way { another_way.has(sample) }
+    and every sample in another_way { some_way.has(sample) }
+}
+
+pub fn Track.first_time(self) -> Int {
+  claim every leg in @legs { result <= leg.start.time }
+
+  @legs[0].start.time
+}
+
+pub fn Track.last_time(self) -> Int {
+  claim every leg in @legs { leg.end.time <= result }
+
+  @legs[@legs.size - 1].end.time
+}

@@ -1,0 +1,173 @@
+// Why the legs put a vehicle just where its samples do, though steady ones are joined.
+part of track
+
+spec fn same_velocity(a: Leg, b: Leg) -> Bool {
+  opaque
+
+  (step, other_step) = (a.start.place.arrow_to(a.end.place), b.start.place.arrow_to(b.end.place))
+  step.x * b.exact_step_time() == other_step.x * a.exact_step_time()
+    and step.y * b.exact_step_time() == other_step.y * a.exact_step_time()
+}
+
+spec fn times_rise(samples: [Sample]) -> Bool {
+  every later in 0..samples.size {
+    every at in 0..later { samples[at].time < samples[later].time }
+  }
+}
+
+pub proof fn passes_its_ends(leg: Leg) { claim leg.passes(leg.start) and leg.passes(leg.end) }
+
+proof fn joined_leg_passes(last: Leg, next: Leg, sample: Sample) {
+  require last.end == next.start, same_velocity(last, next)
+  require last.start.time < last.end.time, next.start.time < next.end.time
+  claim if last.passes(sample) { Leg { start: last.start, end: next.end }.passes(sample) }
+
+  if last.passes(sample) {
+    (from, via, to) = (last.start.place, last.end.place, next.end.place)
+    (first, second, elapsed) =
+      (last.exact_step_time(), next.exact_step_time(), sample.time - last.start.time)
+    keeps_its_rate(via.x - from.x, first, to.x - via.x, second, sample.place.x - from.x, elapsed)
+    keeps_its_rate(via.y - from.y, first, to.y - via.y, second, sample.place.y - from.y, elapsed)
+  }
+}
+
+proof fn keeps_its_rate(
+  step: Int,
+  time: Int,
+  next_step: Int,
+  next_time: Int,
+  moved: Int,
+  elapsed: Int,
+) {
+  require time > 0, step * next_time == next_step * time, moved * time == step * elapsed
+  claim moved * (time + next_time) == (step + next_step) * elapsed
+
+  prove moved * next_time * time == next_step * elapsed * time
+}
+
+spec fn slide_to(samples: [Sample], at: Int) -> Leg {
+  require 1 <= at < samples.size, times_rise(samples)
+
+  Leg { start: samples[at - 1], end: samples[at] }
+}
+
+spec fn is_backed(leg: Leg, samples: [Sample]) -> Bool {
+  opaque
+
+  every time: Fraction {
+    if leg.has(time) {
+      any slide: Leg {
+        is_slide(slide, samples) and slide.has(time) and leg.carries(slide)
+      }
+    }
+  }
+}
+
+// The legs follow the first `count` samples.
+spec fn goes_through(legs: [Leg], samples: [Sample], count: Int) -> Bool {
+  opaque
+
+  1 <= count <= samples.size
+    and is_chain(legs)
+    and (legs.size == 0) == (count == 1)
+    and if legs.size > 0 { legs[legs.size - 1].end == samples[count - 1] }
+    and every leg in legs { leg.start.time < leg.end.time and is_backed(leg, samples) }
+    and every at in 1..count {
+      any leg in legs { leg.passes(samples[at - 1]) and leg.passes(samples[at]) }
+    }
+}
+
+proof fn add_leg(earlier: [Leg], legs: [Leg], samples: [Sample], at: Int) {
+  require times_rise(samples), 1 <= at < samples.size, goes_through(earlier, samples, at)
+
+  leg = slide_to(samples, at)
+
+  require legs == earlier + [leg]
+
+  claim goes_through(legs, samples, at + 1)
+
+  passes_its_ends(leg)
+  prove is_slide(leg, samples)
+  prove is_backed(leg, samples)
+  prove is_chain(legs)
+  prove legs[earlier.size] == leg
+}
+
+proof fn lengthen_last(earlier: [Leg], legs: [Leg], samples: [Sample], at: Int) {
+  require times_rise(samples),
+    1 <= at < samples.size,
+    goes_through(earlier, samples, at),
+    earlier.size > 0
+
+  (last, next) = (earlier[earlier.size - 1], slide_to(samples, at))
+
+  require same_velocity(last, next), last.start.time < next.end.time
+
+  joined = Leg { start: last.start, end: next.end }
+
+  require legs == earlier.with_item_at(earlier.size - 1, joined)
+
+  claim goes_through(legs, samples, at + 1)
+
+  prove every sample: Sample {
+    if last.passes(sample) { joined.passes(sample) }
+  } by {
+    joined_leg_passes(last, next, sample)
+  }
+
+  passes_its_ends(last)
+  passes_its_ends(joined)
+  prove is_slide(next, samples) and joined.carries(next) and is_backed(last, samples)
+  prove every time: Fraction {
+    if joined.has(time) { last.has(time) or next.has(time) }
+  }
+
+  prove is_backed(joined, samples)
+  prove is_chain(legs)
+  prove legs[earlier.size - 1] == joined
+  prove every i, leg in earlier {
+    every sample: Sample {
+      if leg.passes(sample) { legs[i].passes(sample) }
+    }
+  }
+}
+
+proof fn follows_them_all(legs: [Leg], samples: [Sample]) {
+  require samples.size > 0, times_rise(samples)
+  require if samples.size == 1 {
+    legs == [Leg { start: samples[0], end: samples[0] }]
+  } else {
+    goes_through(legs, samples, samples.size)
+  }
+
+  claim follows(legs, samples)
+
+  passes_its_ends(legs[0])
+  prove every slide: Leg {
+    if is_slide(slide, samples) {
+      any leg in legs { leg.carries(slide) }
+    }
+  } by {
+    if samples.size > 1
+        and samples.find(slide.start) is some(from)
+        and samples.find(slide.end) is some(to) {
+      prove from <= to
+      prove if from + 1 < to {
+        samples[from].time < samples[from + 1].time < samples[to].time
+      }
+
+      at = max(to, 1)
+      prove any leg in legs { leg.passes(samples[at - 1]) and leg.passes(samples[at]) }
+    }
+  }
+
+  prove if samples.size == 1 { is_slide(legs[0], samples) }
+  prove every leg in legs { is_backed(leg, samples) }
+}
+
+proof fn follows_in_any_order(legs: [Leg], ordered: [Sample], given: [Sample]) {
+  require follows(legs, ordered), has_same_samples(ordered, given)
+  claim follows(legs, given)
+
+  prove every slide: Leg { is_slide(slide, ordered) == is_slide(slide, given) }
+}
