@@ -5,7 +5,15 @@ import ./fraction { Fraction, at_most, gap, greatest, least }
 import ./proofs/signs
 
 // The times from `start` to `end`, including both.
-pub data Span { start: Fraction, end: Fraction }
+pub type Span { pub readonly start: Fraction, pub readonly end: Fraction }
+  claim at_most(@start, @end)
+
+pub fn Span.new(take start: Fraction, take end: Fraction) -> Span {
+  proved require at_most(start, end)
+  claim result.start == old start and result.end == old end
+
+  Span { start, end }
+}
 
 pub spec fn Span.has(self, time: Fraction) -> Bool { at_most(@start, time) and at_most(time, @end) }
 
@@ -157,12 +165,12 @@ pub fn add(edit calls: List<CloseCall>, call: CloseCall) {
   claim every group in calls { group.is_made_of(old calls + [call]) }
 
   claim if has_gaps(old calls)
-      and at_most(call.span.start, call.span.end)
       and (old calls.is_empty()
         or at_most((old calls)[old calls.size - 1].span.start, call.span.start)) {
     has_gaps(calls)
   }
 
+  prove at_most(call.span.start, call.span.end)
   if calls.last() is some(last) and last.span.touches(call.span) {
     calls[calls.size - 1].absorb(call)
   } else {
@@ -183,7 +191,7 @@ pub fn joined(take calls: List<CloseCall>) -> List<CloseCall> {
   claim every group in result { group.is_made_of(old calls) }
 
   // There's a gap between each and the next.
-  claim if every call in old calls { at_most(call.span.start, call.span.end) } { has_gaps(result) }
+  claim has_gaps(result)
 
   calls.sort_with((a, b) => a.span.start.is_below(b.span.start))
 
@@ -192,7 +200,7 @@ pub fn joined(take calls: List<CloseCall>) -> List<CloseCall> {
     invariant every time: Fraction { is_close_at(groups, time) == is_close_at(calls[..at], time) }
     invariant every done in calls[..at] { is_included(done, groups) }
     invariant every group in groups { group.is_made_of(calls) }
-    invariant if every one in calls { at_most(one.span.start, one.span.end) } { has_gaps(groups) }
+    invariant has_gaps(groups)
 
     // The sort's own claims don't cover a comparison that may allocate, so its order is checked.
     if groups.last() is some(last) and call.span.start.is_below(last.span.start) {

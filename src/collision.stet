@@ -42,17 +42,15 @@ fn narrowed(span: Span, bound: TimeBound) -> Span? {
     (result is some(part) and part.has(time)) == (span.has(time) and bound.allows(time))
   }
 
-  claim if at_most(span.start, span.end) and result is some(part) { at_most(part.start, part.end) }
-
   if bound.rate.is_zero() {
     return if bound.limit.is_negative() { none } else { span }
   }
 
   edge = Fraction(bound.limit, bound.rate)
   if bound.rate.is_positive() {
-    if edge.is_below(span.start) { none } else { Span { ..span, end: least(span.end, edge) } }
+    if edge.is_below(span.start) { none } else { Span(span.start, least(span.end, edge)) }
   } else {
-    if span.end.is_below(edge) { none } else { Span { ..span, start: greatest(span.start, edge) } }
+    if span.end.is_below(edge) { none } else { Span(greatest(span.start, edge), span.end) }
   }
 }
 
@@ -61,10 +59,6 @@ fn overlap_span(walls: [Wall], first: Leg, second: Leg, within: Span) -> Span? {
   claim every time: Fraction {
     (result is some(part) and part.has(time))
       == (within.has(time) and within_walls(walls, first.place_at(time), second.place_at(time)))
-  }
-
-  claim if at_most(within.start, within.end) and result is some(part) {
-    at_most(part.start, part.end)
   }
 
   var span = within
@@ -131,10 +125,10 @@ pub fn find(walls: Walls, first: Leg, second: Leg, horizon: Int) -> CloseCall? {
 
   // Legs that only share an instant were never held together, so they predict nothing.
   look_until = if start < end { i128(end) + horizon } else { end }
-  shared = Span { start: Fraction.of(start), end: Fraction.of(end) }
-  within = Span { start: shared.start, end: Fraction.of(look_until) }
+  shared = Span(Fraction.of(start), Fraction.of(end))
+  within = Span(shared.start, Fraction.of(look_until))
   prove every time: Fraction { shared.has(time) == (first.has(time) and second.has(time)) }
-  prove at_most(shared.start, shared.end) and at_most(shared.end, within.end)
+  prove at_most(shared.end, within.end)
   prove every margin: Margin {
     every hit: Fraction {
       if shared.has(margin.at)
@@ -169,8 +163,6 @@ pub fn find(walls: Walls, first: Leg, second: Leg, horizon: Int) -> CloseCall? {
 // `shared` is when both vehicles are on their legs, and `overlap` may reach beyond it.
 fn close_call_for(overlap: Span, shared: Span, horizon: Int) -> CloseCall {
   proved require horizon >= 0,
-    at_most(shared.start, shared.end),
-    at_most(overlap.start, overlap.end),
     at_most(shared.start, overlap.start),
     gap(shared.end, overlap.start)
       <= horizon * overlap.start.bottom.value() * shared.end.bottom.value()
@@ -226,11 +218,11 @@ fn close_call_for(overlap: Span, shared: Span, horizon: Int) -> CloseCall {
       close_call.ends_in_order(margin, hit, nearest, overlap.start)
     }
 
-    return CloseCall { span: Span { start: warning, end: overlap.start }, collision: nearest }
+    return CloseCall { span: Span(warning, overlap.start), collision: nearest }
   }
 
   CloseCall {
-    span: Span { start: warning, end: least(overlap.end, shared.end) },
+    span: Span(warning, least(overlap.end, shared.end)),
     collision: Margin { spare: Fraction.of(0), at: overlap.start },
   }
 }

@@ -67,6 +67,7 @@ pub fn find(walls: Walls, first: Leg, second: Leg, leader: Role, max_delay: Int)
   }
 
   points = shared_ground(walls, first, second, leader, max_delay)
+  proof surrounds_itself(points)
   var found: CloseCall? = none
   for at, point in points {
     invariant (found is none) == (at == 0)
@@ -113,6 +114,7 @@ fn shared_ground(
 }
 
 fn call_at(point: Progress, first: Leg, second: Leg, leader: Role) -> CloseCall {
+  proved require delay(first, second, leader).excess(point.spot()) >= 0
   claim is_call_at(result, point.spot(), first, second, leader)
 
   first_time = first.time_at(point.first, point.scale)
@@ -127,10 +129,8 @@ fn call_at(point: Progress, first: Leg, second: Leg, leader: Role) -> CloseCall 
 
   margin = Margin { spare: arrived.minus(left), at: left }
   prove margin.ends_at(arrived)
-  CloseCall {
-    span: Span { start: left, end: arrived },
-    handover: Handover { delay: margin, leader },
-  }
+  proof delay_is_read(Handover { delay: margin, leader }, arrived, point.spot(), first, second, 0)
+  CloseCall { span: Span(left, arrived), handover: Handover { delay: margin, leader } }
 }
 
 // Keeps the places where the second vehicle's time is later than the first's by `low` to `high`.

@@ -1,14 +1,14 @@
 // Measures every pair of vehicles in a run, and lists their incidents.
 import parallel
 import ./box_tree { BoxTree }
-import ./close_call { CloseCall, Role }
+import ./close_call { CloseCall, Role, Span }
 import ./collision
-import ./fraction { Fraction, least }
+import ./fraction { Fraction, at_most, least }
 import ./handover
 import ./heading { Compass }
 import ./kind { Kind }
 import ./outline { Outline }
-import ./overlap
+import ./overlap { Walls }
 import ./sweep
 import ./track { Track }
 
@@ -83,16 +83,11 @@ fn close_calls(first: Swept, second: Swept, limits: Limits) -> List<CloseCall> {
 
   (one, other) = (first.vehicle, second.vehicle)
   walls = overlap.walls_between(one.outline, other.outline)
-  together_until = Fraction.of(min(one.track.last_time(), other.track.last_time()))
 
   var calls = List<CloseCall>()
   first.courses.each_meeting(second.courses, (a, b) => {
-    var call =
-      collision.find(walls, one.track.legs[a], other.track.legs[b], limits.collision) else return
-
-    // A predicted collision may lie beyond the end of the recording.
-    call.span.end = least(call.span.end, together_until)
-    close_call.add(edit calls, call)
+    found = collision_on(walls, one.track, a, other.track, b, limits.collision)
+    if found is some(call) { close_call.add(edit calls, call) }
   })
 
   first.trail.each_meeting(second.trail, (a, b) => {
@@ -103,6 +98,27 @@ fn close_calls(first: Swept, second: Swept, limits: Limits) -> List<CloseCall> {
   })
 
   calls
+}
+
+fn collision_on(
+  walls: Walls,
+  first: Track,
+  a: Size,
+  second: Track,
+  b: Size,
+  horizon: Limit,
+) -> CloseCall? {
+  var call = try collision.find(walls, first.legs[a], second.legs[b], horizon)
+
+  // A predicted collision may lie beyond the end of the recording.
+  together_until = Fraction.of(min(first.last_time(), second.last_time()))
+  prove call.collision is some(margin)
+    and at_most(call.span.start, margin.at)
+    and first.legs[a].has(margin.at)
+    and second.legs[b].has(margin.at)
+    and at_most(margin.at, together_until)
+  call.span = Span(call.span.start, least(call.span.end, together_until))
+  call
 }
 
 // Goes by the headings at the narrowest time to collision, or if there's none, as each vehicle

@@ -140,7 +140,7 @@ test "stretching time and space past 128 bits only stretches the answers" (seed:
   var found = incidents(huge.map(vehicle), Limits { collision: 2 * time, delay: 3 * time })
   for edit incident in found {
     edit call = incident.call
-    (call.span.start, call.span.end) = (shrunk(call.span.start, time), shrunk(call.span.end, time))
+    call.span = Span(shrunk(call.span.start, time), shrunk(call.span.end, time))
     if edit call.collision is some(margin) { shrink(edit margin, time) }
     if edit call.handover is some(shortest) { shrink(edit shortest.delay, time) }
   }

@@ -110,6 +110,7 @@ proof fn delay_is_read(
 
   (margin, line) = (handover.delay, delay(first, second, handover.leader))
   claim reads(line, spot, margin.spare)
+  claim (margin.spare.top.value() >= 0) == (line.excess(spot) >= 0)
   claim margin.is_within(max_delay) == (0 <= line.excess(spot) <= max_delay * spot.scale)
 
   prove line.excess(spot)
