@@ -1,4 +1,5 @@
 // Boxes in space and time, and quick ways to search a list of them or find where two lists meet.
+part proofs/box_tree
 
 // The numbers from `low` to `high`, including both.
 pub data Extent { low: Int, high: Int }
@@ -8,6 +9,9 @@ pub data Bounds { x: Extent, y: Extent, time: Extent }
 // Level 0 has the boxes themselves. Each box on a higher level covers two on the level below, and
 // the top level has just one. This works best if neighbors in the list are near each other.
 pub type BoxTree { levels: List<List<Bounds>> }
+  claim is_layered(@levels) and @levels[@levels.size - 1].size == 1
+
+pub spec fn BoxTree.boxes(self) -> [Bounds] { @levels[0] }
 
 pub type Order = forward | backward
 
@@ -19,14 +23,20 @@ pub fn Extent.covering(low: i128, high: i128) -> Extent {
   Extent { low: Int(low.clamp(floor, ceiling)), high: Int(high.clamp(floor, ceiling)) }
 }
 
-fn Extent.meets(self, other: Extent) -> Bool { @low <= other.high and other.low <= @high }
+pub fn Extent.meets(self, other: Extent) -> Bool { @low <= other.high and other.low <= @high }
 
 fn Extent.union(self, other: Extent) -> Extent {
   Extent { low: min(@low, other.low), high: max(@high, other.high) }
 }
 
-fn Bounds.meets(self, other: Bounds) -> Bool {
+pub fn Bounds.meets(self, other: Bounds) -> Bool {
   @time.meets(other.time) and @x.meets(other.x) and @y.meets(other.y)
+}
+
+pub spec fn Extent.covers(self, other: Extent) -> Bool { @low <= other.low and other.high <= @high }
+
+pub spec fn Bounds.covers(self, other: Bounds) -> Bool {
+  @x.covers(other.x) and @y.covers(other.y) and @time.covers(other.time)
 }
 
 pub fn Bounds.union(self, other: Bounds) -> Bounds {
@@ -35,40 +45,103 @@ pub fn Bounds.union(self, other: Bounds) -> Bounds {
 
 pub fn BoxTree.new(take boxes: List<Bounds>) -> BoxTree {
   require boxes.size > 0
+  claim result.boxes() == old boxes
 
   var levels: List<List<Bounds>> = [boxes]
   while levels.last() is some(below) and below.size > 1 {
-    above = below.chunks(2).map(pair => pair[0].union(pair[pair.size - 1]))
+    invariant is_layered(levels) and levels[0] == old boxes and levels[levels.size - 1].size > 0
+
+    above = level_above(below)
     levels.push(above)
   }
 
   BoxTree { levels }
 }
 
-// If this is false, no box of this tree meets any of the other's.
-pub fn BoxTree.is_near(self, other: BoxTree) -> Bool {
-  @levels[@root().level][0].meets(other.levels[other.root().level][0])
+fn level_above(below: [Bounds]) -> List<Bounds> {
+  claim covers_level(result, below) and result.size == (below.size + 1) / 2
+
+  List.filled_by(
+    below.size.ceil_div(2),
+    at => below[2 * at].union(below[min(2 * at + 1, below.size - 1)]),
+  )
 }
 
-// Calls `visit` with the positions of each box of this tree and box of the other that meet.
-pub fn BoxTree.each_meeting(self, other: BoxTree, visit: fn(Size, Size)) {
-  var pending: List<(Node, Node)> = [(@root(), other.root())]
-  while pending.pop() is some((a, b)) {
-    if not @levels[a.level][a.index].meets(other.levels[b.level][b.index]) { continue }
+pub spec fn boxes_meet(ours: BoxTree, a: Int, theirs: BoxTree, b: Int) -> Bool {
+  0 <= a < ours.boxes().size
+    and 0 <= b < theirs.boxes().size
+    and ours.boxes()[a].meets(theirs.boxes()[b])
+}
 
-    // The later child goes on first, so that the visits are roughly in order.
-    if a.level > b.level {
-      for index in reverse 2 * a.index..@children_end(a) {
-        pending.push((Node { level: a.level - 1, index }, b))
-      }
-    } else if b.level > 0 {
-      for index in reverse 2 * b.index..other.children_end(b) {
-        pending.push((a, Node { level: b.level - 1, index }))
-      }
-    } else {
-      visit(a.index, b.index)
+pub fn BoxTree.is_near(self, other: BoxTree) -> Bool {
+  claim every a: Size {
+    every b: Size {
+      if boxes_meet(self, a, other, b) { result }
     }
   }
+
+  proof covers_its_leaves(self, @root())
+  proof covers_its_leaves(other, other.root())
+  @box(@root()).meets(other.box(other.root()))
+}
+
+// Gives the positions of each box of one tree and box of another that meet.
+pub type Meetings {
+  pub readonly ours: read BoxTree,
+  pub readonly theirs: read BoxTree,
+  pending: List<(Node, Node)>,
+}
+
+// These two boxes meet, and haven't been given yet.
+pub spec fn Meetings.owes(self, a: Int, b: Int) -> Bool {
+  boxes_meet(@ours, a, @theirs, b)
+    and any nodes in @pending { nodes.0.holds(a) and nodes.1.holds(b) }
+}
+
+pub fn BoxTree.meetings(self, other: BoxTree) -> Meetings {
+  claim every a: Size {
+    every b: Size { result.owes(a, b) == boxes_meet(self, a, other, b) }
+  }
+
+  proof covers_its_leaves(self, @root())
+  proof covers_its_leaves(other, other.root())
+  Meetings { ours: self, theirs: other, pending: [(@root(), other.root())] }
+}
+
+pub fn Meetings.next(edit self) -> (Size, Size)? {
+  claim every a: Size {
+    every b: Size {
+      if (old self).owes(a, b) { result is some(given) and (given == (a, b) or @owes(a, b)) }
+    }
+  }
+
+  while @pending.pop() is some((ours, theirs)) {
+    invariant identical(@ours, old @ours) and identical(@theirs, old @theirs)
+    invariant every a: Size {
+      every b: Size {
+        if (old self).owes(a, b) { @owes(a, b) }
+      }
+    }
+
+    proof covers_its_leaves(@ours, ours)
+    proof covers_its_leaves(@theirs, theirs)
+    if not @ours.box(ours).meets(@theirs.box(theirs)) { continue }
+
+    // The later child goes on first, so that the meetings are roughly in order.
+    if ours.level > theirs.level {
+      (earlier, later) = @ours.children(ours)
+      if later is some(child) { @pending.push((child, theirs)) }
+      @pending.push((earlier, theirs))
+    } else if theirs.level > 0 {
+      (earlier, later) = @theirs.children(theirs)
+      if later is some(child) { @pending.push((ours, child)) }
+      @pending.push((ours, earlier))
+    } else {
+      return (ours.index, theirs.index)
+    }
+  }
+
+  none
 }
 
 // Calls `look` with the position of each box that passes `test`, until it finds something. If a box
@@ -81,14 +154,13 @@ pub fn BoxTree.search<T: Owned>(
 ) -> T? {
   var pending: List<Node> = [@root()]
   while pending.pop() is some(node) {
-    if not test(@levels[node.level][node.index]) { continue }
+    if not test(@box(node)) { continue }
 
     if node.level > 0 {
-      (level, first, end) = (node.level - 1, 2 * node.index, @children_end(node))
-      match order {
-        :forward => for index in reverse first..end { pending.push(Node { level, index }) }
-        :backward => for index in first..end { pending.push(Node { level, index }) }
-      }
+      (earlier, later) = @children(node)
+      if order is :backward { pending.push(earlier) }
+      if later is some(child) { pending.push(child) }
+      if order is :forward { pending.push(earlier) }
     } else if look(node.index) is some(found) {
       return found
     }
@@ -99,6 +171,24 @@ pub fn BoxTree.search<T: Owned>(
 
 fn BoxTree.root(self) -> Node { Node { level: @levels.size - 1, index: 0 } }
 
-fn BoxTree.children_end(self, node: Node) -> Int {
-  min(2 * node.index + 2, @levels[node.level - 1].size)
+fn BoxTree.box(self, node: Node) -> Bounds { @levels[node.level][node.index] }
+
+// The last node of a level may have only one.
+fn BoxTree.children(self, node: Node) -> (Node, Node?) {
+  require node.level > 0
+  claim every leaf in 0..@boxes().size {
+    if node.holds(leaf) {
+      result.0.holds(leaf) or (result.1 is some(later) and later.holds(leaf))
+    }
+  }
+
+  proof ancestors_exist(self, node.level - 1)
+  (level, index) = (node.level - 1, 2 * node.index)
+  later: Node? = if index + 1 < @levels[level].size {
+    Node { level, index: index + 1 }
+  } else {
+    none
+  }
+
+  (Node { level, index }, later)
 }

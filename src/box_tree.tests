@@ -19,7 +19,9 @@ test "each two boxes that meet are visited once, and no others" (seed: u64) {
   var rng = random.new(seed)
   (ours, theirs) = (random_boxes(edit rng), random_boxes(edit rng))
   var visited = List<(Int, Int)>(), expected = List<(Int, Int)>()
-  BoxTree(ours).each_meeting(BoxTree(theirs), (i, j) => visited.push((i, j)))
+  (one, other) = (BoxTree(ours), BoxTree(theirs))
+  var meetings = one.meetings(other)
+  while meetings.next() is some((i, j)) { visited.push((i, j)) }
   for i, a in ours {
     for j, b in theirs {
       if share(a.x, b.x) and share(a.y, b.y) and share(a.time, b.time) { expected.push((i, j)) }

@@ -85,17 +85,19 @@ fn close_calls(first: Swept, second: Swept, limits: Limits) -> List<CloseCall> {
   walls = overlap.walls_between(one.outline, other.outline)
 
   var calls = List<CloseCall>()
-  first.courses.each_meeting(second.courses, (a, b) => {
+  var courses = first.courses.meetings(second.courses)
+  while courses.next() is some((a, b)) {
     found = collision_on(walls, one.track, a, other.track, b, limits.collision)
     if found is some(call) { close_call.add(edit calls, call) }
-  })
+  }
 
-  first.trail.each_meeting(second.trail, (a, b) => {
+  var trails = first.trail.meetings(second.trail)
+  while trails.next() is some((a, b)) {
     for leader in Role.all {
       found = handover.find(walls, one.track.legs[a], other.track.legs[b], leader, limits.delay)
       if found is some(call) { close_call.add(edit calls, call) }
     }
-  })
+  }
 
   calls
 }

@@ -1,0 +1,48 @@
+// Why skipping a box of the tree skips only the boxes that it covers.
+part of box_tree
+
+spec fn covers_level(above: [Bounds], below: [Bounds]) -> Bool {
+  every at, box in below { at / 2 < above.size and above[at / 2].covers(box) }
+}
+
+spec fn is_layered(levels: [List<Bounds>]) -> Bool {
+  levels.size > 0
+    and every level in 1..levels.size { covers_level(levels[level], levels[level - 1]) }
+}
+
+// The position on a level of the box that's above one on level 0.
+spec fn ancestor(leaf: Int, level: Int) -> Int {
+  if level <= 0 { leaf } else { ancestor(leaf, level - 1) / 2 }
+}
+
+spec fn Node.holds(self, leaf: Int) -> Bool { ancestor(leaf, @level) == @index }
+
+proof fn ancestors_exist(tree: BoxTree, level: Int) {
+  require level >= 0
+  decreases level
+  claim if level < tree.levels.size {
+    every leaf, box in tree.boxes() {
+      0 <= ancestor(leaf, level) < tree.levels[level].size
+        and tree.levels[level][ancestor(leaf, level)].covers(box)
+    }
+  }
+
+  if level > 0 { ancestors_exist(tree, level - 1) }
+}
+
+proof fn covers_its_leaves(tree: BoxTree, node: Node) {
+  claim if node.level < tree.levels.size {
+    every leaf, box in tree.boxes() {
+      if node.holds(leaf) {
+        node.index < tree.levels[node.level].size
+          and tree.levels[node.level][node.index].covers(box)
+      }
+    }
+  }
+
+  claim if node == tree.root() {
+    every leaf in 0..tree.boxes().size { node.holds(leaf) }
+  }
+
+  ancestors_exist(tree, node.level)
+}
