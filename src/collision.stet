@@ -75,7 +75,7 @@ fn overlap_span(walls: [Wall], first: Leg, second: Leg, within: Span) -> Span? {
   span
 }
 
-spec fn share_time(first: Leg, second: Leg) -> Bool {
+pub spec fn share_time(first: Leg, second: Leg) -> Bool {
   max(first.start.time, second.start.time) < min(first.end.time, second.end.time)
 }
 
@@ -88,6 +88,8 @@ pub spec fn is_collision(
   other: Outline,
   second: Leg,
 ) -> Bool {
+  opaque
+
   first.has(margin.at)
     and second.has(margin.at)
     and (margin.spare.top.value() == 0 or share_time(first, second))

@@ -11,8 +11,10 @@ pub data Sample { time: Int, place: Point }
 pub data Leg { start: Sample, end: Sample } where start.time < end.time or start == end
 
 // The legs are in order, and each has a different velocity from the one before.
-pub type Track { pub readonly legs: List<Leg> } where legs.size > 0
+pub type Track { pub readonly legs: List<Leg>, pub readonly samples: ProofOnly<List<Sample>> }
+  where legs.size > 0
   claim is_chain(@legs)
+  claim follows(@legs, @samples)
 
 pub spec fn is_chain(legs: [Leg]) -> Bool {
   every at in 1..legs.size { legs[at - 1].end == legs[at].start } and every later in 0..legs.size {
@@ -55,14 +57,18 @@ pub spec fn Leg.exact_step_time(self) -> Int { max(@end.time - @start.time, 1) }
 pub spec fn Leg.place_at(self, time: Fraction) -> Place {
   opaque
 
-  (from, to) = (@start.place, @end.place)
-  elapsed = time.top.value() - @start.time * time.bottom.value()
-  scale = @exact_step_time() * time.bottom.value()
   Place {
-    x: from.x * scale + (to.x - from.x) * elapsed,
-    y: from.y * scale + (to.y - from.y) * elapsed,
-    scale,
+    x: @coordinate(@start.place.x, @end.place.x, time),
+    y: @coordinate(@start.place.y, @end.place.y, time),
+    scale: @exact_step_time() * time.bottom.value(),
   }
+}
+
+pub spec fn Leg.coordinate(self, from: Int, to: Int, time: Fraction) -> Int {
+  opaque
+
+  elapsed = time.top.value() - @start.time * time.bottom.value()
+  from * @exact_step_time() * time.bottom.value() + (to - from) * elapsed
 }
 
 // The vehicle is at the sample's place at the sample's time.
@@ -85,7 +91,32 @@ pub spec fn is_slide(slide: Leg, samples: [Sample]) -> Bool {
     and every sample in samples { not (slide.start.time < sample.time < slide.end.time) }
 }
 
-// Each slide is part of a leg, and each moment of a leg is on a slide that's part of it.
+// At a sample, a vehicle has the course that leads to it and the course that leaves it.
+pub type Side = exactly | just_before | just_after
+
+pub spec fn Leg.lasts(self, side: Side, time: Fraction) -> Bool {
+  @has(time) and match side {
+    :exactly => true
+    :just_before => @start.time * time.bottom.value() < time.top.value()
+    :just_after => time.top.value() < @end.time * time.bottom.value()
+  }
+}
+
+// Each moment of the leg is on a slide that's part of it.
+pub spec fn is_backed(leg: Leg, samples: [Sample]) -> Bool {
+  opaque
+
+  every time: Fraction {
+    every side: Side {
+      if leg.lasts(side, time) {
+        any slide: Leg {
+          is_slide(slide, samples) and slide.lasts(side, time) and leg.carries(slide)
+        }
+      }
+    }
+  }
+}
+
 pub spec fn follows(legs: [Leg], samples: [Sample]) -> Bool {
   opaque
 
@@ -93,16 +124,7 @@ pub spec fn follows(legs: [Leg], samples: [Sample]) -> Bool {
     if is_slide(slide, samples) {
       any leg in legs { leg.carries(slide) }
     }
-  }
-    and every leg in legs {
-      every time: Fraction {
-        if leg.has(time) {
-          any slide: Leg {
-            is_slide(slide, samples) and slide.has(time) and leg.carries(slide)
-          }
-        }
-      }
-    }
+  } and every leg in legs { is_backed(leg, samples) }
 }
 
 fn Leg.has_velocity_of(self, other: Leg) -> Bool {
@@ -117,13 +139,10 @@ fn Leg.has_velocity_of(self, other: Leg) -> Bool {
 pub fn Track.new(take samples: List<Sample>) -> Track {
   require samples.size > 0
   claim fails == has_two_places_at_once(old samples)
-  claim if succeeds { follows(result.legs, old samples) }
+  claim if succeeds { has_same_samples(result.samples, old samples) }
 
-  spec given = samples
   ordered = in_time_order(samples)
-  legs = legs_through(ordered)
-  proof follows_in_any_order(legs, ordered, given)
-  Track { legs }
+  Track { legs: legs_through(ordered), samples: proof_only(ordered) }
 }
 
 pub spec fn has_two_places_at_once(samples: [Sample]) -> Bool {
@@ -177,7 +196,7 @@ fn legs_through(samples: [Sample]) -> List<Leg> {
 pub proof fn order_is_ignored(some_way: List<Sample>, another_way: List<Sample>) {
   require some_way.size > 0, another_way.size > 0, has_same_samples(some_way, another_way)
   claim if Track(some_way) returns track {
-    Track(another_way) returns other and other.legs == track.legs
+    Track(another_way) returns other and identical(other, track)
   }
 
   if in_time_order(some_way) returns a and in_time_order(another_way) returns b {

@@ -11,6 +11,10 @@ pub data Vector { x: Whole, y: Whole }
 // Where a vehicle is at any moment, which is (`x` / `scale`, `y` / `scale`).
 pub spec data Place { x: Int, y: Int, scale: Int } where scale > 0
 
+pub spec fn Place.equals(self, other: Place) -> Bool {
+  @x * other.scale == other.x * @scale and @y * other.scale == other.y * @scale
+}
+
 // A direction in a proof, whose numbers have no limit.
 pub spec data Arrow { x: Int, y: Int }
 

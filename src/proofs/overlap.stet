@@ -259,3 +259,55 @@ proof fn walls_are_exact(
     nothing_separates(walls, first, here, second, there, direction)
   }
 }
+
+// How a place is scaled changes nothing.
+pub proof fn touching_goes_by_place(
+  one: Outline,
+  here: Place,
+  also_here: Place,
+  other: Outline,
+  there: Place,
+  also_there: Place,
+) {
+  require here.equals(also_here), there.equals(also_there)
+  claim touching(one, here, other, there) == touching(one, also_here, other, also_there)
+
+  prove every direction: Vector {
+    every a in one.corners {
+      every b in other.corners {
+        limit = direction.along(a) - direction.along(b)
+        (lead(direction, here, there) <= limit * here.scale * there.scale)
+          == (lead(direction, also_here, also_there) <= limit * also_here.scale * also_there.scale)
+      }
+    }
+  } by {
+    lead_goes_by_place(
+      direction,
+      direction.along(a) - direction.along(b),
+      here,
+      also_here,
+      there,
+      also_there,
+    )
+  }
+}
+
+proof fn lead_goes_by_place(
+  direction: Vector,
+  limit: Int,
+  here: Place,
+  also_here: Place,
+  there: Place,
+  also_there: Place,
+) {
+  require here.equals(also_here), there.equals(also_there)
+  claim (lead(direction, here, there) <= limit * here.scale * there.scale)
+    == (lead(direction, also_here, also_there) <= limit * also_here.scale * also_there.scale)
+
+  prove direction.toward(here) * also_here.scale == direction.toward(also_here) * here.scale
+  prove direction.toward(there) * also_there.scale == direction.toward(also_there) * there.scale
+  prove (lead(direction, here, there) - limit * here.scale * there.scale)
+      * (also_here.scale * also_there.scale)
+    == (lead(direction, also_here, also_there) - limit * also_here.scale * also_there.scale)
+      * (here.scale * there.scale)
+}

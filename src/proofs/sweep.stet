@@ -1,14 +1,6 @@
 // Why a box is never too small.
 part of sweep
 
-// One of the coordinates of `Leg.place_at`.
-spec fn coordinate(leg: Leg, from: Int, to: Int, time: Fraction) -> Int {
-  opaque
-
-  from * leg.exact_step_time() * time.bottom.value()
-    + (to - from) * (time.top.value() - leg.start.time * time.bottom.value())
-}
-
 proof fn stays_on_course(leg: Leg, ahead: Int, from: Int, to: Int, beyond: Int, time: Fraction) {
   (step_time, bottom) = (leg.exact_step_time(), time.bottom.value())
 
@@ -20,14 +12,14 @@ proof fn stays_on_course(leg: Leg, ahead: Int, from: Int, to: Int, beyond: Int, 
   }
 
   claim min(from, to + beyond) * (step_time * bottom)
-    <= coordinate(leg, from, to, time)
+    <= leg.coordinate(from, to, time)
     <= max(from, to + beyond) * (step_time * bottom)
 
   elapsed = time.top.value() - leg.start.time * bottom
   left = (step_time + ahead) * bottom - elapsed
   prove elapsed >= 0, left >= 0
   signs.weighted_sum(
-    coordinate(leg, from, to, time) - from * (step_time * bottom),
+    leg.coordinate(from, to, time) - from * (step_time * bottom),
     1,
     to - from,
     elapsed,
@@ -35,7 +27,7 @@ proof fn stays_on_course(leg: Leg, ahead: Int, from: Int, to: Int, beyond: Int, 
     0,
   )
   signs.weighted_sum(
-    (to + beyond) * (step_time * bottom) - coordinate(leg, from, to, time),
+    (to + beyond) * (step_time * bottom) - leg.coordinate(from, to, time),
     1,
     to - from,
     left,
@@ -58,7 +50,7 @@ spec fn sweeps_axis(extent: Extent, leg: Leg, ahead: Int, from: Int, to: Int, of
   every time: Fraction {
     scale = leg.exact_step_time() * time.bottom.value()
     if is_on_course(leg, ahead, time) {
-      takes_in(extent, coordinate(leg, from, to, time) + offset * scale, scale)
+      takes_in(extent, leg.coordinate(from, to, time) + offset * scale, scale)
     }
   }
 }
@@ -90,7 +82,7 @@ proof fn rounding_outward_is_enough(
     prove every time: Fraction {
       scale = step_time * time.bottom.value()
       if is_on_course(leg, ahead, time) {
-        takes_in(extent, coordinate(leg, from, to, time) + offset * scale, scale)
+        takes_in(extent, leg.coordinate(from, to, time) + offset * scale, scale)
       }
     } by {
       stays_on_course(leg, ahead, from, to, beyond, time)
@@ -98,7 +90,7 @@ proof fn rounding_outward_is_enough(
         extent,
         low,
         high,
-        coordinate(leg, from, to, time),
+        leg.coordinate(from, to, time),
         step_time * time.bottom.value(),
         offset,
       )
@@ -118,8 +110,8 @@ proof fn axes_make_a_box(box: Bounds, outline: Outline, leg: Leg, ahead: Int) {
     if is_on_course(leg, ahead, time) { holds_outline(box, outline, leg.place_at(time)) }
   } by {
     place = leg.place_at(time)
-    prove place.x == coordinate(leg, from.x, to.x, time)
-      and place.y == coordinate(leg, from.y, to.y, time)
+    prove place.x == leg.coordinate(from.x, to.x, time)
+      and place.y == leg.coordinate(from.y, to.y, time)
     prove place.scale == leg.exact_step_time() * time.bottom.value()
   }
 }

@@ -51,18 +51,6 @@ spec fn slide_to(samples: [Sample], at: Int) -> Leg {
   Leg { start: samples[at - 1], end: samples[at] }
 }
 
-spec fn is_backed(leg: Leg, samples: [Sample]) -> Bool {
-  opaque
-
-  every time: Fraction {
-    if leg.has(time) {
-      any slide: Leg {
-        is_slide(slide, samples) and slide.has(time) and leg.carries(slide)
-      }
-    }
-  }
-}
-
 // The legs follow the first `count` samples.
 spec fn goes_through(legs: [Leg], samples: [Sample], count: Int) -> Bool {
   opaque
@@ -119,7 +107,9 @@ proof fn lengthen_last(earlier: [Leg], legs: [Leg], samples: [Sample], at: Int) 
   passes_its_ends(joined)
   prove is_slide(next, samples) and joined.carries(next) and is_backed(last, samples)
   prove every time: Fraction {
-    if joined.has(time) { last.has(time) or next.has(time) }
+    every side: Side {
+      if joined.lasts(side, time) { last.lasts(side, time) or next.lasts(side, time) }
+    }
   }
 
   prove is_backed(joined, samples)
@@ -165,9 +155,43 @@ proof fn follows_them_all(legs: [Leg], samples: [Sample]) {
   prove every leg in legs { is_backed(leg, samples) }
 }
 
-proof fn follows_in_any_order(legs: [Leg], ordered: [Sample], given: [Sample]) {
-  require follows(legs, ordered), has_same_samples(ordered, given)
-  claim follows(legs, given)
+// On a slide, or anywhere if it has a course, the leg that it's part of gives the same place.
+pub proof fn leg_agrees_with_slide(leg: Leg, slide: Leg, time: Fraction) {
+  require leg.carries(slide), slide.has(time) or slide.start.time < slide.end.time
+  claim leg.place_at(time).equals(slide.place_at(time))
 
-  prove every slide: Leg { is_slide(slide, ordered) == is_slide(slide, given) }
+  (here, there) = (leg.place_at(time), slide.place_at(time))
+  agrees_on_axis(
+    leg, slide, time, leg.start.place.x, leg.end.place.x, slide.start.place.x, slide.end.place.x,
+  )
+  agrees_on_axis(
+    leg, slide, time, leg.start.place.y, leg.end.place.y, slide.start.place.y, slide.end.place.y,
+  )
+  prove here.x * slide.exact_step_time() == there.x * leg.exact_step_time()
+  prove here.y * slide.exact_step_time() == there.y * leg.exact_step_time()
+}
+
+proof fn agrees_on_axis(
+  leg: Leg,
+  slide: Leg,
+  time: Fraction,
+  from: Int,
+  to: Int,
+  slide_from: Int,
+  slide_to: Int,
+) {
+  (long, short) = (leg.exact_step_time(), slide.exact_step_time())
+
+  require slide.has(time) or slide.start.time < slide.end.time
+  require (slide_from - from) * long == (to - from) * (slide.start.time - leg.start.time)
+  require (slide_to - from) * long == (to - from) * (slide.end.time - leg.start.time)
+
+  claim leg.coordinate(from, to, time) * short
+    == slide.coordinate(slide_from, slide_to, time) * long
+
+  elapsed = time.top.value() - slide.start.time * time.bottom.value()
+  prove (slide_to - slide_from) * long == (to - from) * (slide.end.time - slide.start.time)
+  prove (slide_to - slide_from) * long * elapsed == (to - from) * short * elapsed
+  prove (slide_from - from) * long * short * time.bottom.value()
+    == (to - from) * (slide.start.time - leg.start.time) * short * time.bottom.value()
 }
