@@ -98,11 +98,15 @@ pub spec fn CloseCall.includes(self, other: CloseCall) -> Bool {
 
 // It takes in the moment of this time to collision, and shows that one or a narrower one.
 pub spec fn CloseCall.has_collision(self, margin: Margin) -> Bool {
+  opaque
+
   @span.has(margin.at) and @collision is some(shown) and shown.is_as_narrow(margin)
 }
 
 // It takes in the whole of this delay, and shows that one or a narrower one.
 pub spec fn CloseCall.has_handover(self, handover: Handover, arrived: Fraction) -> Bool {
+  opaque
+
   @span.has(handover.delay.at)
     and @span.has(arrived)
     and @handover is some(shown)

@@ -1,7 +1,12 @@
 // Measures every pair of vehicles in a run, and lists their incidents.
+part proofs/survey
+
 import parallel
-import ./box_tree { BoxTree }
-import ./close_call { CloseCall, Role, Span }
+import ./box_tree { BoxTree, boxes_meet }
+import ./close_call { CloseCall, Handover, Margin, Role, Span, has_gaps }
+import ./closeness {
+  is_real, legs_collide, legs_share_ground, misses_nothing, share_ground, would_collide,
+}
 import ./collision
 import ./fraction { Fraction, at_most, least }
 import ./handover
@@ -23,17 +28,31 @@ pub data Limits { collision: Limit, delay: Limit }
 pub data Incident { first: Text, second: Text, kind: Kind, call: CloseCall }
 
 // A vehicle, with the boxes that say which legs are worth measuring, and its headings.
-data Swept { vehicle: read Vehicle, courses: BoxTree, trail: BoxTree, compass: Compass }
+type Swept {
+  vehicle: read Vehicle,
+  limits: Limits,
+  courses: BoxTree,
+  trail: BoxTree,
+  compass: Compass,
+}
+  claim sweep.sweeps_all(@courses, @vehicle.outline, @vehicle.track, @limits.collision, 0)
+  claim sweep.sweeps_all(@trail, @vehicle.outline, @vehicle.track, 0, @limits.delay)
 
-// Lists the incidents by when they start, and then by name. No two vehicles may share a name.
-pub fn incidents(vehicles: [Vehicle], limits: Limits) -> List<Incident> {
-  var swept = vehicles.map(vehicle => Swept {
+fn Swept.new(vehicle: Vehicle, limits: Limits) -> Swept {
+  claim identical(result.vehicle, vehicle) and result.limits == limits
+
+  Swept {
     vehicle,
+    limits,
     courses: sweep.courses(vehicle.outline, vehicle.track, limits.collision),
     trail: sweep.trail(vehicle.outline, vehicle.track, limits.delay),
     compass: Compass(vehicle.outline, vehicle.track),
-  })
+  }
+}
 
+// Lists the incidents by when they start, and then by name. No two vehicles may share a name.
+pub fn incidents(vehicles: [Vehicle], limits: Limits) -> List<Incident> {
+  var swept = vehicles.map(vehicle => Swept(vehicle, limits))
   swept.sort_by_int(entry => entry.vehicle.track.first_time())
   batches =
     parallel.filled_by(swept.size, at => with_later_arrivals(swept[at], swept[at + 1..], limits))
@@ -46,6 +65,8 @@ pub fn incidents(vehicles: [Vehicle], limits: Limits) -> List<Incident> {
 
 // `later` is in order of arrival, so the search can stop at the first that comes too late.
 fn with_later_arrivals(one: Swept, later: [Swept], limits: Limits) -> List<Incident> {
+  proved require one.limits == limits, every other in later { other.limits == limits }
+
   latest = i128(one.vehicle.track.last_time()) + limits.delay
   var found = List<Incident>()
   for other in later {
@@ -67,7 +88,10 @@ fn Incident.is_before(self, other: Incident) -> Bool {
 }
 
 fn between(first: Swept, second: Swept, limits: Limits) -> List<Incident> {
-  close_call.joined(close_calls(first, second, limits)).map(call => Incident {
+  proved require first.limits == limits, second.limits == limits
+
+  groups = joined_calls(first, second, limits)
+  groups.map(call => Incident {
     first: first.vehicle.name,
     second: second.vehicle.name,
     kind: kind_of(call, first.compass, second.compass),
@@ -75,52 +99,148 @@ fn between(first: Swept, second: Swept, limits: Limits) -> List<Incident> {
   })
 }
 
-// The close calls of each leg of one vehicle with each leg of the other.
-fn close_calls(first: Swept, second: Swept, limits: Limits) -> List<CloseCall> {
+// The close calls of each leg of one vehicle with each leg of the other, joined where they touch.
+fn joined_calls(first: Swept, second: Swept, limits: Limits) -> List<CloseCall> {
+  proved require first.limits == limits, second.limits == limits
+  claim misses_nothing(result, first.vehicle, second.vehicle, limits)
+  claim every call in result { is_real(call, first.vehicle, second.vehicle, limits) }
+  claim has_gaps(result)
+
+  proof boxes_miss_nothing(first, second, limits)
   if not first.courses.is_near(second.courses) and not first.trail.is_near(second.trail) {
     return []
   }
 
-  (one, other) = (first.vehicle, second.vehicle)
-  walls = overlap.walls_between(one.outline, other.outline)
+  walls = overlap.walls_between(first.vehicle.outline, second.vehicle.outline)
+  calls = collisions(walls, first, second, limits) + handovers(walls, first, second, limits)
+  spec apart = calls
+  groups = close_call.joined(calls)
+  proof closeness.grouping_is_faithful(groups, apart, first.vehicle, second.vehicle, limits)
+  groups
+}
 
-  var calls = List<CloseCall>()
-  var courses = first.courses.meetings(second.courses)
-  while courses.next() is some((a, b)) {
-    found = collision_on(walls, one.track, a, other.track, b, limits.collision)
-    if found is some(call) { close_call.add(edit calls, call) }
+fn collisions(walls: Walls, first: Swept, second: Swept, limits: Limits) -> List<CloseCall> {
+  proved require are_between(walls, first.vehicle, second.vehicle)
+  claim every call in result { is_real(call, first.vehicle, second.vehicle, limits) }
+  claim every a: Size {
+    every b: Size {
+      if boxes_meet(first.courses, a, second.courses, b) {
+        has_collisions_of(result, first.vehicle, a, second.vehicle, b, limits)
+      }
+    }
   }
 
-  var trails = first.trail.meetings(second.trail)
-  while trails.next() is some((a, b)) {
-    for leader in Role.all {
-      found = handover.find(walls, one.track.legs[a], other.track.legs[b], leader, limits.delay)
-      if found is some(call) { close_call.add(edit calls, call) }
+  (one, other) = (first.vehicle, second.vehicle)
+  var calls = List<CloseCall>(), meetings = first.courses.meetings(second.courses)
+  while meetings.next() is some((ours, theirs)) {
+    invariant every call in calls { is_real(call, one, other, limits) }
+    invariant every a: Size {
+      every b: Size {
+        if boxes_meet(first.courses, a, second.courses, b) {
+          meetings.owes(a, b) or has_collisions_of(calls, one, a, other, b, limits)
+        }
+      }
     }
+
+    add_collision(edit calls, walls, one, ours, other, theirs, limits)
   }
 
   calls
 }
 
-fn collision_on(
+fn add_collision(
+  edit calls: List<CloseCall>,
   walls: Walls,
-  first: Track,
+  one: Vehicle,
   a: Size,
-  second: Track,
+  other: Vehicle,
   b: Size,
-  horizon: Limit,
-) -> CloseCall? {
-  var call = try collision.find(walls, first.legs[a], second.legs[b], horizon)
+  limits: Limits,
+) {
+  proved require are_between(walls, one, other)
+  claim builds_on(calls, old calls, one, other, limits)
+  claim has_collisions_of(calls, one, a, other, b, limits)
+
+  var call =
+    collision.find(walls, one.track.legs[a], other.track.legs[b], limits.collision) else return
 
   // A predicted collision may lie beyond the end of the recording.
-  together_until = Fraction.of(min(first.last_time(), second.last_time()))
+  together_until = Fraction.of(min(one.track.last_time(), other.track.last_time()))
+  proof cutting_loses_nothing(one, a, other, b, together_until, limits)
   prove call.collision is some(margin)
-    and at_most(call.span.start, margin.at)
-    and first.legs[a].has(margin.at)
-    and second.legs[b].has(margin.at)
+    and legs_collide(one, a, other, b, margin)
     and at_most(margin.at, together_until)
   call.span = Span(call.span.start, least(call.span.end, together_until))
-  call
+  prove is_real(call, one, other, limits)
+  prove every margin: Margin {
+    if margin.is_within(limits.collision) and legs_collide(one, a, other, b, margin) {
+      call.has_collision(margin)
+    }
+  }
+
+  close_call.add(edit calls, call)
+  proof adding_builds_on(calls, old calls, call, one, other, limits)
+}
+
+fn handovers(walls: Walls, first: Swept, second: Swept, limits: Limits) -> List<CloseCall> {
+  proved require are_between(walls, first.vehicle, second.vehicle)
+  claim every call in result { is_real(call, first.vehicle, second.vehicle, limits) }
+  claim every a: Size {
+    every b: Size {
+      if boxes_meet(first.trail, a, second.trail, b) {
+        has_handovers_of(result, first.vehicle, a, second.vehicle, b, limits)
+      }
+    }
+  }
+
+  (one, other) = (first.vehicle, second.vehicle)
+  var calls = List<CloseCall>(), meetings = first.trail.meetings(second.trail)
+  while meetings.next() is some((ours, theirs)) {
+    invariant every call in calls { is_real(call, one, other, limits) }
+    invariant every a: Size {
+      every b: Size {
+        if boxes_meet(first.trail, a, second.trail, b) {
+          meetings.owes(a, b) or has_handovers_of(calls, one, a, other, b, limits)
+        }
+      }
+    }
+
+    add_handover(edit calls, walls, one, ours, other, theirs, :first, limits)
+    add_handover(edit calls, walls, one, ours, other, theirs, :second, limits)
+  }
+
+  calls
+}
+
+fn add_handover(
+  edit calls: List<CloseCall>,
+  walls: Walls,
+  one: Vehicle,
+  a: Size,
+  other: Vehicle,
+  b: Size,
+  leader: Role,
+  limits: Limits,
+) {
+  proved require are_between(walls, one, other)
+  claim builds_on(calls, old calls, one, other, limits)
+  claim has_handovers_led_by(leader, calls, one, a, other, b, limits)
+
+  call =
+    handover.find(walls, one.track.legs[a], other.track.legs[b], leader, limits.delay) else return
+  prove every found: Handover {
+    every arrived: Fraction {
+      if found.delay.is_within(limits.delay)
+          and legs_share_ground(one, a, other, b, found, arrived) {
+        share_ground(one, other, found, arrived, limits)
+      }
+    }
+  } by {
+    closeness.handover_is_on_slides(one, a, other, b, found, arrived, limits)
+  }
+
+  close_call.add(edit calls, call)
+  proof adding_builds_on(calls, old calls, call, one, other, limits)
 }
 
 // Goes by the headings at the narrowest time to collision, or if there's none, as each vehicle

@@ -45,3 +45,20 @@ pub proof fn ends_no_sooner(margin: Margin, end: Fraction) {
       and at_most(end, margin.at) == (margin.spare.top.value() <= 0)
   }
 }
+
+pub proof fn including_keeps_collision(group: CloseCall, call: CloseCall, margin: Margin) {
+  about group.includes(call), call.has_collision(margin)
+  claim if group.includes(call) and call.has_collision(margin) { group.has_collision(margin) }
+}
+
+pub proof fn including_keeps_handover(
+  group: CloseCall,
+  call: CloseCall,
+  handover: Handover,
+  arrived: Fraction,
+) {
+  about group.includes(call), call.has_handover(handover, arrived)
+  claim if group.includes(call) and call.has_handover(handover, arrived) {
+    group.has_handover(handover, arrived)
+  }
+}

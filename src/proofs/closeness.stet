@@ -266,3 +266,36 @@ pub proof fn handover_is_on_slides(
     same_handover(handover, arrived, one, leg, first, other, other_leg, second)
   }
 }
+
+// Whatever one of the calls shows, one of the groups does.
+pub spec fn shows_as_much(groups: [CloseCall], calls: [CloseCall]) -> Bool {
+  every call in calls {
+    every margin: Margin {
+      if call.has_collision(margin) {
+        any group in groups { group.has_collision(margin) }
+      }
+    }
+      and every handover: Handover {
+        every arrived: Fraction {
+          if call.has_handover(handover, arrived) {
+            any group in groups { group.has_handover(handover, arrived) }
+          }
+        }
+      }
+  }
+}
+
+pub proof fn grouping_is_faithful(
+  groups: [CloseCall],
+  calls: [CloseCall],
+  one: Vehicle,
+  other: Vehicle,
+  limits: Limits,
+) {
+  require every call in calls { close_call.is_included(call, groups) }
+  require every group in groups { group.is_made_of(calls) }
+  claim shows_as_much(groups, calls)
+  claim if every call in calls { is_real(call, one, other, limits) } {
+    every group in groups { is_real(group, one, other, limits) }
+  }
+}
