@@ -1,7 +1,7 @@
 // Reads the two CSV files that describe a run. Columns are found by name, and others are ignored.
 import csv
 import ./outline { Outline }
-import ./survey { Vehicle }
+import ./survey { Vehicle, have_own_names }
 import ./track { Sample, Track }
 import ./vector { Point }
 
@@ -52,6 +52,8 @@ pub fn outlines(file: [u8]) -> Map<Text, Outline> {
 
 // Reads a row for each sample, and returns the vehicles that have any.
 pub fn vehicles(file: [u8], shapes: Map<Text, Outline>) -> List<Vehicle> {
+  claim if succeeds { have_own_names(result) }
+
   var samples = Map<Text, List<Sample>>()
   each_row<SampleRow>(file, row => {
     sample = Sample { time: row.time, place: Point { x: row.x, y: row.y } }
@@ -59,7 +61,10 @@ pub fn vehicles(file: [u8], shapes: Map<Text, Outline>) -> List<Vehicle> {
   })
 
   var found = List<Vehicle>()
-  for name in samples.keys().sorted() {
+  names = samples.keys().sorted()
+  for at, name in names {
+    invariant found.size == at and every done, vehicle in found { vehicle.name == names[done] }
+
     shape = shapes.get(name) else fail BadInput { message: "\"{name}\" has no outline" }
     route = Track(samples.swap_remove(name) else panic("the name is a key")) catch clash {
       fail BadInput { message: "\"{name}\" is in two places at time {clash.time}" }

@@ -50,34 +50,145 @@ fn Swept.new(vehicle: Vehicle, limits: Limits) -> Swept {
   }
 }
 
-// Lists the incidents by when they start, and then by name. No two vehicles may share a name.
-pub fn incidents(vehicles: [Vehicle], limits: Limits) -> List<Incident> {
-  var swept = vehicles.map(vehicle => Swept(vehicle, limits))
-  swept.sort_by_int(entry => entry.vehicle.track.first_time())
-  batches =
-    parallel.filled_by(swept.size, at => with_later_arrivals(swept[at], swept[at + 1..], limits))
-
-  var found = List<Incident>()
-  for batch in take batches { found.append(batch) }
-  found.sort_with((a, b) => a.is_before(b))
-  found
+pub spec fn have_own_names(vehicles: [Vehicle]) -> Bool {
+  every later in 0..vehicles.size {
+    every at in 0..later { vehicles[at].name != vehicles[later].name }
+  }
 }
 
-// `later` is in order of arrival, so the search can stop at the first that comes too late.
-fn with_later_arrivals(one: Swept, later: [Swept], limits: Limits) -> List<Incident> {
-  proved require one.limits == limits, every other in later { other.limits == limits }
+pub spec fn Incident.is_between(self, one: Vehicle, other: Vehicle) -> Bool {
+  @first == one.name and @second == other.name
+}
 
-  latest = i128(one.vehicle.track.last_time()) + limits.delay
-  var found = List<Incident>()
-  for other in later {
-    if other.vehicle.track.first_time() > latest { break }
-    if one.vehicle.name < other.vehicle.name {
-      found.append(between(one, other, limits))
-    } else {
-      found.append(between(other, one, limits))
+pub spec fn calls_between(found: [Incident], one: Vehicle, other: Vehicle) -> [CloseCall] {
+  opaque
+
+  found.filter(incident => incident.is_between(one, other)).map(incident => incident.call)
+}
+
+// They're of different pairs, or there's a gap between them.
+pub spec fn Incident.is_apart_from(self, other: Incident) -> Bool {
+  opaque
+
+  @first != other.first
+    or @second != other.second
+    or not at_most(@call.span.start, other.call.span.end)
+    or not at_most(other.call.span.start, @call.span.end)
+}
+
+pub spec fn are_apart(found: [Incident]) -> Bool {
+  every i in 0..found.size {
+    every j in 0..found.size { i == j or found[i].is_apart_from(found[j]) }
+  }
+}
+
+// Lists the incidents by when they start, and then by name.
+pub fn incidents(vehicles: [Vehicle], limits: Limits) -> List<Incident> {
+  proved require have_own_names(vehicles)
+
+  // Every contact, and every time to collision or delay within the limits, is in an incident of its
+  // pair. That shows it, or a shorter one, or an equal one that's earlier.
+  claim every one in vehicles {
+    every other in vehicles {
+      if one.name < other.name {
+        misses_nothing(calls_between(result, one, other), one, other, limits)
+      }
     }
   }
 
+  // Each margin that an incident shows really occurred during it.
+  claim every incident in result {
+    any one in vehicles {
+      any other in vehicles {
+        one.name < other.name
+          and incident.is_between(one, other)
+          and is_real(incident.call, one, other, limits)
+      }
+    }
+  }
+
+  // No close call is split in two, or listed twice.
+  claim are_apart(result)
+
+  swept = in_arrival_order(vehicles, limits)
+  found = of_each_pair(swept, limits)
+  spec unsorted = found
+  listed = in_start_order(found)
+  proof nothing_is_left_out(listed, unsorted, swept, vehicles, limits)
+  listed
+}
+
+// Vehicles that arrive together go by name, so that nothing depends on how they were listed.
+fn in_arrival_order(vehicles: [Vehicle], limits: Limits) -> List<Swept> {
+  proved require have_own_names(vehicles)
+  claim is_lineup(result, limits) and stand_for(result, vehicles)
+
+  var swept = vehicles.map(vehicle => Swept(vehicle, limits))
+  spec listed = swept
+  prove stand_for(swept, vehicles)
+  swept.sort_with((a, b) => a.arrives_before(b))
+  proof sorting_makes_a_lineup(swept, listed, vehicles, limits)
+  swept
+}
+
+fn Swept.arrives_before(self, other: Swept) -> Bool {
+  (time, other_time) = (@vehicle.track.first_time(), other.vehicle.track.first_time())
+  time < other_time or (time == other_time and @vehicle.name < other.vehicle.name)
+}
+
+fn of_each_pair(swept: [Swept], limits: Limits) -> List<Incident> {
+  proved require is_lineup(swept, limits)
+  claim covers_pairs(result, swept, swept.size, limits)
+
+  batches = parallel.filled_by(swept.size, at => with_later_arrivals(swept, at, limits))
+  spec all_batches = batches
+  prove every at, batch in batches { covers_row(batch, swept, at, swept.size, limits) }
+
+  var found = List<Incident>()
+  for at, batch in take batches {
+    invariant covers_pairs(found, swept, at, limits)
+
+    proof one_more_row(found, all_batches[at], swept, at, limits)
+    found.append(batch)
+  }
+
+  found
+}
+
+// The incidents of one vehicle with those that arrive after it, until they come too late.
+fn with_later_arrivals(swept: [Swept], at: Size, limits: Limits) -> List<Incident> {
+  proved require is_lineup(swept, limits), at < swept.size
+  claim covers_row(result, swept, at, swept.size, limits)
+
+  one = swept[at]
+  latest = i128(one.vehicle.track.last_time()) + limits.delay
+  var found = List<Incident>()
+  for later in at + 1..swept.size {
+    invariant covers_row(found, swept, at, later, limits)
+
+    other = swept[later]
+    if other.vehicle.track.first_time() > latest {
+      proof the_rest_come_too_late(found, swept, at, later, limits)
+      break
+    }
+
+    batch = if one.vehicle.name < other.vehicle.name {
+      between(one, other, limits)
+    } else {
+      between(other, one, limits)
+    }
+
+    proof one_more_pair(found, batch, swept, at, later, limits)
+    found.append(batch)
+  }
+
+  found
+}
+
+fn in_start_order(take found: List<Incident>) -> List<Incident> {
+  claim is_permutation(result, old found)
+
+  found.sort_with((a, b) => a.is_before(b))
   found
 }
 
@@ -89,14 +200,18 @@ fn Incident.is_before(self, other: Incident) -> Bool {
 
 fn between(first: Swept, second: Swept, limits: Limits) -> List<Incident> {
   proved require first.limits == limits, second.limits == limits
+  claim covers_pair(result, first.vehicle, second.vehicle, limits)
 
   groups = joined_calls(first, second, limits)
-  groups.map(call => Incident {
+  found = groups.map(call => Incident {
     first: first.vehicle.name,
     second: second.vehicle.name,
     kind: kind_of(call, first.compass, second.compass),
     call,
   })
+
+  proof groups_are_incidents(found, groups, first.vehicle, second.vehicle, limits)
+  found
 }
 
 // The close calls of each leg of one vehicle with each leg of the other, joined where they touch.

@@ -178,3 +178,350 @@ proof fn boxes_miss_nothing(first: Swept, second: Swept, limits: Limits) {
     }
   }
 }
+
+spec fn lists_all_of(found: [Incident], one: Vehicle, other: Vehicle, limits: Limits) -> Bool {
+  opaque
+
+  misses_nothing(calls_between(found, one, other), one, other, limits)
+}
+
+spec fn is_real_for(incident: Incident, one: Vehicle, other: Vehicle, limits: Limits) -> Bool {
+  incident.is_between(one, other) and is_real(incident.call, one, other, limits)
+}
+
+spec fn covers_pair(found: [Incident], one: Vehicle, other: Vehicle, limits: Limits) -> Bool {
+  opaque
+
+  lists_all_of(found, one, other, limits)
+    and every incident in found { is_real_for(incident, one, other, limits) }
+    and are_apart(found)
+}
+
+proof fn is_a_call_between(found: [Incident], one: Vehicle, other: Vehicle) {
+  claim every call: CloseCall {
+    calls_between(found, one, other).has(call)
+      == any incident in found { incident.is_between(one, other) and incident.call == call }
+  }
+}
+
+proof fn more_calls_miss_nothing(
+  calls: [CloseCall],
+  more: [CloseCall],
+  one: Vehicle,
+  other: Vehicle,
+  limits: Limits,
+) {
+  require every call in calls { more.has(call) }
+  claim if misses_nothing(calls, one, other, limits) { misses_nothing(more, one, other, limits) }
+}
+
+proof fn more_lists_as_much(
+  found: [Incident],
+  more: [Incident],
+  one: Vehicle,
+  other: Vehicle,
+  limits: Limits,
+) {
+  require every incident in found { more.has(incident) }
+  claim if lists_all_of(found, one, other, limits) { lists_all_of(more, one, other, limits) }
+
+  is_a_call_between(found, one, other)
+  is_a_call_between(more, one, other)
+  more_calls_miss_nothing(
+    calls_between(found, one, other),
+    calls_between(more, one, other),
+    one,
+    other,
+    limits,
+  )
+}
+
+proof fn gaps_add_up(groups: [CloseCall], at: Int, later: Int) {
+  require has_gaps(groups), 0 <= at < later < groups.size
+  decreases later
+  claim not at_most(groups[later].span.start, groups[at].span.end)
+
+  if at + 1 < later {
+    gaps_add_up(groups, at, later - 1)
+    prove at_most(groups[later - 1].span.start, groups[later - 1].span.end)
+  }
+}
+
+proof fn groups_are_incidents(
+  found: [Incident],
+  groups: [CloseCall],
+  one: Vehicle,
+  other: Vehicle,
+  limits: Limits,
+) {
+  require found.size == groups.size,
+    every at, incident in found {
+      incident.is_between(one, other) and incident.call == groups[at]
+    }
+
+  require misses_nothing(groups, one, other, limits), has_gaps(groups)
+  require every call in groups { is_real(call, one, other, limits) }
+  claim covers_pair(found, one, other, limits)
+
+  is_a_call_between(found, one, other)
+  prove every at, call in groups { calls_between(found, one, other).has(call) } by {
+    prove found[at].call == call
+  }
+
+  more_calls_miss_nothing(groups, calls_between(found, one, other), one, other, limits)
+  prove every i in 0..found.size {
+    every j in 0..found.size {
+      if i != j { found[i].is_apart_from(found[j]) }
+    }
+  } by {
+    gaps_add_up(groups, min(i, j), max(i, j))
+  }
+}
+
+spec fn is_lineup(swept: [Swept], limits: Limits) -> Bool {
+  every entry in swept { entry.limits == limits } and every later in 0..swept.size {
+    every at in 0..later {
+      swept[at].arrives_before(swept[later]) and swept[at].vehicle.name != swept[later].vehicle.name
+    }
+  }
+}
+
+spec fn stand_for(swept: [Swept], vehicles: [Vehicle]) -> Bool {
+  every vehicle in vehicles {
+    any entry in swept { identical(entry.vehicle, vehicle) }
+  }
+    and every entry in swept {
+      any vehicle in vehicles { identical(entry.vehicle, vehicle) }
+    }
+}
+
+proof fn sorting_makes_a_lineup(
+  swept: [Swept],
+  listed: [Swept],
+  vehicles: [Vehicle],
+  limits: Limits,
+) {
+  require have_own_names(vehicles), listed.size == vehicles.size
+  require every at, entry in listed {
+    identical(entry.vehicle, vehicles[at]) and entry.limits == limits
+  }
+
+  require is_permutation(swept, listed), swept.sorted((a, b) => a.arrives_before(b))
+  claim is_lineup(swept, limits) and stand_for(swept, vehicles)
+
+  permutation_all_pairs(swept, listed, (a, b) => a.vehicle.name != b.vehicle.name)
+  prove every at, vehicle in vehicles {
+    any entry in swept { identical(entry.vehicle, vehicle) }
+  } by {
+    prove identical(listed[at].vehicle, vehicle)
+  }
+}
+
+// Of two vehicles, the one whose name sorts first, and the other.
+spec fn first_of(a: Swept, b: Swept) -> Vehicle {
+  if a.vehicle.name < b.vehicle.name { a.vehicle } else { b.vehicle }
+}
+
+spec fn second_of(a: Swept, b: Swept) -> Vehicle {
+  if a.vehicle.name < b.vehicle.name { b.vehicle } else { a.vehicle }
+}
+
+spec fn lists_pair(found: [Incident], a: Swept, b: Swept, limits: Limits) -> Bool {
+  lists_all_of(found, first_of(a, b), second_of(a, b), limits)
+}
+
+spec fn is_of_pair(incident: Incident, a: Swept, b: Swept, limits: Limits) -> Bool {
+  is_real_for(incident, first_of(a, b), second_of(a, b), limits)
+}
+
+// Just the incidents of the vehicle at `at` with each one after it, up to `end`.
+spec fn covers_row(found: [Incident], swept: [Swept], at: Int, end: Int, limits: Limits) -> Bool {
+  opaque
+
+  0 <= at < end <= swept.size
+    and every later in at + 1..end { lists_pair(found, swept[at], swept[later], limits) }
+    and every incident in found {
+      any later in at + 1..end { is_of_pair(incident, swept[at], swept[later], limits) }
+    }
+    and are_apart(found)
+}
+
+// Just the incidents of the first `rows` vehicles with each one after them.
+spec fn covers_pairs(found: [Incident], swept: [Swept], rows: Int, limits: Limits) -> Bool {
+  opaque
+
+  0 <= rows <= swept.size
+    and every at in 0..rows {
+      every later in at + 1..swept.size { lists_pair(found, swept[at], swept[later], limits) }
+    }
+    and every incident in found {
+      any at in 0..rows {
+        any later in at + 1..swept.size { is_of_pair(incident, swept[at], swept[later], limits) }
+      }
+    }
+    and are_apart(found)
+}
+
+proof fn appending_keeps_both(found: [Incident], batch: [Incident], limits: Limits) {
+  require are_apart(found), are_apart(batch)
+  require every a in found {
+    every b in batch { a.first != b.first or a.second != b.second }
+  }
+
+  claim are_apart(found + batch)
+  claim every one: Vehicle {
+    every other: Vehicle {
+      if lists_all_of(found, one, other, limits) or lists_all_of(batch, one, other, limits) {
+        lists_all_of(found + batch, one, other, limits)
+      }
+    }
+  } by {
+    more_lists_as_much(found, found + batch, one, other, limits)
+    more_lists_as_much(batch, found + batch, one, other, limits)
+  }
+}
+
+proof fn one_more_pair(
+  found: [Incident],
+  batch: [Incident],
+  swept: [Swept],
+  at: Int,
+  later: Int,
+  limits: Limits,
+) {
+  require is_lineup(swept, limits),
+    0 <= at < later < swept.size,
+    covers_row(found, swept, at, later, limits)
+  require covers_pair(
+    batch,
+    first_of(swept[at], swept[later]),
+    second_of(swept[at], swept[later]),
+    limits,
+  )
+  claim covers_row(found + batch, swept, at, later + 1, limits)
+
+  appending_keeps_both(found, batch, limits)
+}
+
+proof fn one_more_row(
+  found: [Incident],
+  batch: [Incident],
+  swept: [Swept],
+  at: Int,
+  limits: Limits,
+) {
+  require is_lineup(swept, limits),
+    covers_pairs(found, swept, at, limits),
+    covers_row(batch, swept, at, swept.size, limits)
+  claim covers_pairs(found + batch, swept, at + 1, limits)
+
+  appending_keeps_both(found, batch, limits)
+}
+
+proof fn the_rest_come_too_late(
+  found: [Incident],
+  swept: [Swept],
+  at: Int,
+  late: Int,
+  limits: Limits,
+) {
+  require is_lineup(swept, limits),
+    0 <= at < late < swept.size,
+    covers_row(found, swept, at, late, limits)
+  require swept[late].vehicle.track.first_time()
+    > swept[at].vehicle.track.last_time() + limits.delay
+  claim covers_row(found, swept, at, swept.size, limits)
+
+  prove every later in late..swept.size { lists_pair(found, swept[at], swept[later], limits) } by {
+    never_close(
+      found,
+      first_of(swept[at], swept[later]),
+      second_of(swept[at], swept[later]),
+      limits,
+    )
+  }
+}
+
+proof fn never_close(found: [Incident], one: Vehicle, other: Vehicle, limits: Limits) {
+  require other.track.first_time() > one.track.last_time() + limits.delay
+    or one.track.first_time() > other.track.last_time() + limits.delay
+  claim lists_all_of(found, one, other, limits)
+
+  prove every margin: Margin {
+    if would_collide(one, other, margin, limits) { false }
+  } by {
+    closeness.collision_is_on_legs(one, other, margin, limits)
+    prove every a: Size {
+      every b: Size {
+        if legs_collide(one, a, other, b, margin) { false }
+      }
+    } by {
+      prove one.track.legs[a].has(margin.at) and other.track.legs[b].has(margin.at)
+      prove one.track.legs[a].start.time <= other.track.legs[b].end.time
+        and other.track.legs[b].start.time <= one.track.legs[a].end.time
+    }
+  }
+
+  prove every shared: Handover {
+    every arrived: Fraction {
+      if share_ground(one, other, shared, arrived, limits) { false }
+    }
+  } by {
+    closeness.handover_is_on_legs(one, other, shared, arrived, limits)
+    prove every a: Size {
+      every b: Size {
+        if legs_share_ground(one, a, other, b, shared, arrived) { false }
+      }
+    } by {
+      sweep.handover_is_soon(
+        shared,
+        arrived,
+        limits.delay,
+        one.outline,
+        one.track.legs[a],
+        other.outline,
+        other.track.legs[b],
+      )
+    }
+  }
+}
+
+proof fn nothing_is_left_out(
+  listed: [Incident],
+  found: [Incident],
+  swept: [Swept],
+  vehicles: [Vehicle],
+  limits: Limits,
+) {
+  require is_permutation(listed, found), covers_pairs(found, swept, swept.size, limits)
+  require is_lineup(swept, limits), stand_for(swept, vehicles)
+  claim every one in vehicles {
+    every other in vehicles {
+      if one.name < other.name { lists_all_of(listed, one, other, limits) }
+    }
+  } by {
+    prove every i in 0..swept.size {
+      every j in 0..swept.size {
+        if identical(swept[i].vehicle, one) and identical(swept[j].vehicle, other) {
+          lists_all_of(found, one, other, limits)
+        }
+      }
+    } by {
+      prove lists_pair(found, swept[min(i, j)], swept[max(i, j)], limits)
+    }
+
+    more_lists_as_much(found, listed, one, other, limits)
+  }
+
+  claim every incident in listed {
+    any one in vehicles {
+      any other in vehicles {
+        one.name < other.name and is_real_for(incident, one, other, limits)
+      }
+    }
+  }
+
+  claim are_apart(listed)
+
+  permutation_all_pairs(listed, found, (a, b) => a.is_apart_from(b))
+}
