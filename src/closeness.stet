@@ -10,6 +10,21 @@ import ./overlap { touching }
 import ./survey { Limits, Vehicle }
 import ./track { Leg, Side, Track, is_backed, is_slide }
 
+// The outlines touch at this time, as each vehicle slides from one of its samples to the next.
+pub spec fn touch_at(one: Vehicle, other: Vehicle, time: Fraction) -> Bool {
+  opaque
+
+  any first: Leg {
+    any second: Leg {
+      is_slide(first, one.track.samples)
+        and is_slide(second, other.track.samples)
+        and first.has(time)
+        and second.has(time)
+        and touching(one.outline, first.place_at(time), other.outline, second.place_at(time))
+    }
+  }
+}
+
 // At some moment of two slides, the vehicles have this time to collision, and it's within the
 // limit.
 pub spec fn would_collide(one: Vehicle, other: Vehicle, margin: Margin, limits: Limits) -> Bool {

@@ -57,6 +57,19 @@ pub fn Outline.new(points: [Point]) -> Outline {
 
   claim if succeeds { encloses(result.corners, points) }
 
+  var sorted = points.sorted()
+  sorted.dedup()
+  around(sorted)
+}
+
+// The points are in order, with no repeats.
+fn around(points: [Point]) -> Outline {
+  claim if succeeds {
+    every corner in result.corners { points.has(corner) }
+  }
+
+  claim if succeeds { encloses(result.corners, points) }
+
   ring = in_ring_order(points)
   var corners = List<Point>()
   for at, point in ring {
@@ -68,17 +81,21 @@ pub fn Outline.new(points: [Point]) -> Outline {
   if corners.size < 3 { fail BadOutline.no_area }
 
   // The proofs about contact rest on this, so it's checked. That costs less than one pair's walls.
-  if not is_convex_ring(corners) or not encloses(corners, points) {
+  if not is_convex_ring(corners) or not is_ring_around(corners, points) {
     panic("a ring that goes round once and only turns left is convex")
   }
 
   Outline { corners }
 }
 
-fn encloses(corners: [Point], points: [Point]) -> Bool {
-  claim result == every at in 0..corners.size {
+pub spec fn encloses(corners: [Point], points: [Point]) -> Bool {
+  every at in 0..corners.size {
     every point in points { beyond_edge(corners, at, point) <= 0 }
   }
+}
+
+fn is_ring_around(corners: [Point], points: [Point]) -> Bool {
+  claim result == encloses(corners, points)
 
   for at, corner in corners {
     next = corners[if at + 1 < corners.size { at + 1 } else { 0 }]
@@ -103,15 +120,23 @@ fn is_convex_ring(corners: [Point]) -> Bool {
   true
 }
 
+// The order of the corners changes nothing.
+pub proof fn order_is_ignored(some_way: [Point], another_way: [Point]) {
+  require is_permutation(some_way, another_way)
+  claim if Outline(some_way) returns shape {
+    Outline(another_way) returns other and identical(other, shape)
+  }
+
+  prove identical(some_way.sorted(), another_way.sorted())
+}
+
 // Goes out from the least point to the greatest by those below the line between them, and comes
 // back by those above it. If any convex polygon has all of the points on its edge, it's this one.
 fn in_ring_order(points: [Point]) -> List<Point> {
   claim every point in result { points.has(point) }
 
-  var sorted = points.sorted()
-  sorted.dedup()
-  [first, .., last] = sorted else return sorted
-  between = sorted[1..sorted.size - 1]
+  [first, .., last] = points else return points
+  between = points[1..points.size - 1]
   has_lower_side = between.any(point => turn(first, point, last).is_positive())
 
   var lower = List<Point>(), upper = List<Point>()

@@ -56,9 +56,9 @@ test "of all the sets of points on a small grid, just the convex ones are accept
 
 test "the checks refuse a star, a dent, a clockwise ring and a corner that was left out" {
   pentagon = points([(0, 0), (4, 0), (5, 3), (2, 5), (-1, 3)])
-  expect is_convex_ring(pentagon) and encloses(pentagon, pentagon)
+  expect is_convex_ring(pentagon) and is_ring_around(pentagon, pentagon)
   expect not is_convex_ring([0, 2, 4, 1, 3].map(at => pentagon[at]))
   expect not is_convex_ring(pentagon + points([(1, 2)]))
   expect not is_convex_ring(pentagon.reversed())
-  expect not encloses(pentagon[1..], pentagon)
+  expect not is_ring_around(pentagon[1..], pentagon)
 }

@@ -1,5 +1,5 @@
 // Measures every pair of vehicles in a run, and lists their incidents.
-part proofs/survey
+part guarantees, proofs/survey
 
 import parallel
 import ./box_tree { BoxTree, boxes_meet }
@@ -83,13 +83,13 @@ pub spec fn are_apart(found: [Incident]) -> Bool {
 }
 
 // Lists the incidents by when they start, and then by name.
-pub fn incidents(vehicles: [Vehicle], limits: Limits) -> List<Incident> {
+pub fn incidents(take vehicles: List<Vehicle>, limits: Limits) -> List<Incident> {
   proved require have_own_names(vehicles)
 
   // Every contact, and every time to collision or delay within the limits, is in an incident of its
   // pair. That shows it, or a shorter one, or an equal one that's earlier.
-  claim every one in vehicles {
-    every other in vehicles {
+  claim every one in old vehicles {
+    every other in old vehicles {
       if one.name < other.name {
         misses_nothing(calls_between(result, one, other), one, other, limits)
       }
@@ -98,8 +98,8 @@ pub fn incidents(vehicles: [Vehicle], limits: Limits) -> List<Incident> {
 
   // Each margin that an incident shows really occurred during it.
   claim every incident in result {
-    any one in vehicles {
-      any other in vehicles {
+    any one in old vehicles {
+      any other in old vehicles {
         one.name < other.name
           and incident.is_between(one, other)
           and is_real(incident.call, one, other, limits)
@@ -110,30 +110,40 @@ pub fn incidents(vehicles: [Vehicle], limits: Limits) -> List<Incident> {
   // No close call is split in two, or listed twice.
   claim are_apart(result)
 
-  swept = in_arrival_order(vehicles, limits)
-  found = of_each_pair(swept, limits)
-  spec unsorted = found
-  listed = in_start_order(found)
-  proof nothing_is_left_out(listed, unsorted, swept, vehicles, limits)
-  listed
+  spec given = vehicles
+  lineup = in_arrival_order(vehicles)
+  found = of_lineup(lineup, limits)
+  proof any_order_will_do(found, lineup, given, limits)
+  found
 }
 
 // Vehicles that arrive together go by name, so that nothing depends on how they were listed.
-fn in_arrival_order(vehicles: [Vehicle], limits: Limits) -> List<Swept> {
+fn in_arrival_order(take vehicles: List<Vehicle>) -> List<Vehicle> {
   proved require have_own_names(vehicles)
-  claim is_lineup(result, limits) and stand_for(result, vehicles)
+  claim is_permutation(result, old vehicles) and have_own_names(result)
+  claim result.strictly_sorted((a, b) => a.arrives_before(b))
 
-  var swept = vehicles.map(vehicle => Swept(vehicle, limits))
-  spec listed = swept
-  prove stand_for(swept, vehicles)
-  swept.sort_with((a, b) => a.arrives_before(b))
-  proof sorting_makes_a_lineup(swept, listed, vehicles, limits)
-  swept
+  spec given = vehicles
+  vehicles.sort_with((a, b) => a.arrives_before(b))
+  proof permutation_all_pairs(vehicles, given, (a, b) => a.name != b.name)
+  vehicles
 }
 
-fn Swept.arrives_before(self, other: Swept) -> Bool {
-  (time, other_time) = (@vehicle.track.first_time(), other.vehicle.track.first_time())
-  time < other_time or (time == other_time and @vehicle.name < other.vehicle.name)
+fn Vehicle.arrives_before(self, other: Vehicle) -> Bool {
+  (time, other_time) = (@track.first_time(), other.track.first_time())
+  time < other_time or (time == other_time and @name < other.name)
+}
+
+fn of_lineup(lineup: [Vehicle], limits: Limits) -> List<Incident> {
+  proved require have_own_names(lineup), lineup.strictly_sorted((a, b) => a.arrives_before(b))
+  claim is_faithful(result, lineup, limits)
+
+  swept = lineup.map(vehicle => Swept(vehicle, limits))
+  var found = of_each_pair(swept, limits)
+  spec unsorted = found
+  found.sort_with((a, b) => a.is_before(b))
+  proof nothing_is_left_out(found, unsorted, swept, lineup, limits)
+  found
 }
 
 fn of_each_pair(swept: [Swept], limits: Limits) -> List<Incident> {
@@ -182,13 +192,6 @@ fn with_later_arrivals(swept: [Swept], at: Size, limits: Limits) -> List<Inciden
     found.append(batch)
   }
 
-  found
-}
-
-fn in_start_order(take found: List<Incident>) -> List<Incident> {
-  claim is_permutation(result, old found)
-
-  found.sort_with((a, b) => a.is_before(b))
   found
 }
 

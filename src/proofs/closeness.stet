@@ -299,3 +299,55 @@ pub proof fn grouping_is_faithful(
     every group in groups { is_real(group, one, other, limits) }
   }
 }
+
+pub proof fn contact_is_a_collision(one: Vehicle, other: Vehicle, margin: Margin, limits: Limits) {
+  require margin.spare.top.value() == 0
+  claim touch_at(one, other, margin.at) == would_collide(one, other, margin, limits)
+
+  prove every first: Leg {
+    every second: Leg {
+      is_collision(margin, one.outline, first, other.outline, second)
+        == (first.has(margin.at)
+          and second.has(margin.at)
+          and touching(
+            one.outline,
+            first.place_at(margin.at),
+            other.outline,
+            second.place_at(margin.at),
+          ))
+    }
+  } by {
+    prove margin.ends_at(margin.at)
+    prove every hit: Fraction {
+      if margin.ends_at(hit) {
+        touching(one.outline, first.place_at(hit), other.outline, second.place_at(hit)) == touching(
+          one.outline,
+          first.place_at(margin.at),
+          other.outline,
+          second.place_at(margin.at),
+        )
+      }
+    } by {
+      prove fraction.gap(margin.at, hit) == 0
+      same_time_same_place(first, margin.at, hit)
+      same_time_same_place(second, margin.at, hit)
+      overlap.touching_goes_by_place(
+        one.outline,
+        first.place_at(margin.at),
+        first.place_at(hit),
+        other.outline,
+        second.place_at(margin.at),
+        second.place_at(hit),
+      )
+    }
+  }
+}
+
+proof fn same_time_same_place(leg: Leg, time: Fraction, also: Fraction) {
+  require fraction.gap(time, also) == 0
+  claim leg.place_at(time).equals(leg.place_at(also))
+
+  (here, there) = (leg.place_at(time), leg.place_at(also))
+  prove here.x * also.bottom.value() == there.x * time.bottom.value()
+  prove here.y * also.bottom.value() == there.y * time.bottom.value()
+}

@@ -281,39 +281,9 @@ proof fn groups_are_incidents(
 spec fn is_lineup(swept: [Swept], limits: Limits) -> Bool {
   every entry in swept { entry.limits == limits } and every later in 0..swept.size {
     every at in 0..later {
-      swept[at].arrives_before(swept[later]) and swept[at].vehicle.name != swept[later].vehicle.name
+      swept[at].vehicle.arrives_before(swept[later].vehicle)
+        and swept[at].vehicle.name != swept[later].vehicle.name
     }
-  }
-}
-
-spec fn stand_for(swept: [Swept], vehicles: [Vehicle]) -> Bool {
-  every vehicle in vehicles {
-    any entry in swept { identical(entry.vehicle, vehicle) }
-  }
-    and every entry in swept {
-      any vehicle in vehicles { identical(entry.vehicle, vehicle) }
-    }
-}
-
-proof fn sorting_makes_a_lineup(
-  swept: [Swept],
-  listed: [Swept],
-  vehicles: [Vehicle],
-  limits: Limits,
-) {
-  require have_own_names(vehicles), listed.size == vehicles.size
-  require every at, entry in listed {
-    identical(entry.vehicle, vehicles[at]) and entry.limits == limits
-  }
-
-  require is_permutation(swept, listed), swept.sorted((a, b) => a.arrives_before(b))
-  claim is_lineup(swept, limits) and stand_for(swept, vehicles)
-
-  permutation_all_pairs(swept, listed, (a, b) => a.vehicle.name != b.vehicle.name)
-  prove every at, vehicle in vehicles {
-    any entry in swept { identical(entry.vehicle, vehicle) }
-  } by {
-    prove identical(listed[at].vehicle, vehicle)
   }
 }
 
@@ -486,42 +456,85 @@ proof fn never_close(found: [Incident], one: Vehicle, other: Vehicle, limits: Li
   }
 }
 
+spec fn is_faithful(found: [Incident], vehicles: [Vehicle], limits: Limits) -> Bool {
+  are_apart(found)
+    and every one in vehicles {
+      every other in vehicles {
+        if one.name < other.name { lists_all_of(found, one, other, limits) }
+      }
+    }
+    and every incident in found {
+      any one in vehicles {
+        any other in vehicles {
+          one.name < other.name and is_real_for(incident, one, other, limits)
+        }
+      }
+    }
+}
+
 proof fn nothing_is_left_out(
   listed: [Incident],
   found: [Incident],
   swept: [Swept],
-  vehicles: [Vehicle],
+  lineup: [Vehicle],
   limits: Limits,
 ) {
   require is_permutation(listed, found), covers_pairs(found, swept, swept.size, limits)
-  require is_lineup(swept, limits), stand_for(swept, vehicles)
-  claim every one in vehicles {
-    every other in vehicles {
+  require is_lineup(swept, limits), swept.size == lineup.size
+  require every at, entry in swept { identical(entry.vehicle, lineup[at]) }
+  claim is_faithful(listed, lineup, limits)
+
+  permutation_all_pairs(listed, found, (a, b) => a.is_apart_from(b))
+  prove every i, one in lineup {
+    every j, other in lineup {
       if one.name < other.name { lists_all_of(listed, one, other, limits) }
     }
   } by {
-    prove every i in 0..swept.size {
-      every j in 0..swept.size {
-        if identical(swept[i].vehicle, one) and identical(swept[j].vehicle, other) {
-          lists_all_of(found, one, other, limits)
-        }
-      }
-    } by {
-      prove lists_pair(found, swept[min(i, j)], swept[max(i, j)], limits)
-    }
-
+    prove lists_pair(found, swept[min(i, j)], swept[max(i, j)], limits)
     more_lists_as_much(found, listed, one, other, limits)
   }
+}
 
-  claim every incident in listed {
-    any one in vehicles {
-      any other in vehicles {
-        one.name < other.name and is_real_for(incident, one, other, limits)
-      }
-    }
+proof fn any_order_will_do(found: [Incident], lineup: [Vehicle], given: [Vehicle], limits: Limits) {
+  require is_permutation(lineup, given), is_faithful(found, lineup, limits)
+  claim is_faithful(found, given, limits)
+}
+
+proof fn contact_is_listed(
+  found: [Incident],
+  vehicles: [Vehicle],
+  one: Vehicle,
+  other: Vehicle,
+  limits: Limits,
+  time: Fraction,
+) {
+  require is_faithful(found, vehicles, limits),
+    lists_all_of(found, one, other, limits),
+    closeness.touch_at(one, other, time)
+  claim any incident in found {
+    incident.is_between(one, other)
+      and incident.call.span.has(time)
+      and incident.call.contact() is some(contact)
+      and at_most(contact, time)
   }
 
-  claim are_apart(listed)
+  margin = Margin { spare: Fraction.of(0), at: time }
+  closeness.contact_is_a_collision(one, other, margin, limits)
+  is_a_call_between(found, one, other)
+  prove any call in calls_between(found, one, other) { call.has_collision(margin) }
+  prove any incident in found {
+    incident.is_between(one, other) and incident.call.has_collision(margin)
+  }
 
-  permutation_all_pairs(listed, found, (a, b) => a.is_apart_from(b))
+  prove every incident in found {
+    if incident.call.collision is some(shown) { shown.is_within(limits.collision) }
+  }
+
+  prove every incident in found {
+    if incident.call.has_collision(margin) {
+      incident.call.span.has(time)
+        and incident.call.contact() is some(contact)
+        and at_most(contact, time)
+    }
+  }
 }
