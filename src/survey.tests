@@ -1,5 +1,5 @@
 import random
-import ./close_call { Margin }
+import ./close_call { Margin, Span }
 import ./helpers { Row, outline_of, square, track_of }
 import ./model { Car }
 import ./traffic

@@ -1,0 +1,180 @@
+// Why skipping legs by their boxes loses no close call.
+part of encounter
+
+spec fn are_between(walls: Walls, one: Vehicle, other: Vehicle) -> Bool {
+  identical(walls.first, one.outline) and identical(walls.second, other.outline)
+}
+
+// The calls show all that there is to find on leg `a` of one vehicle and leg `b` of the other.
+spec fn has_collisions_of(
+  calls: [CloseCall],
+  one: Vehicle,
+  a: Int,
+  other: Vehicle,
+  b: Int,
+  limits: Limits,
+) -> Bool {
+  every margin: Margin {
+    if margin.is_within(limits.collision) and legs_collide(one, a, other, b, margin) {
+      any call in calls { call.has_collision(margin) }
+    }
+  }
+}
+
+spec fn has_handovers_led_by(
+  leader: Role,
+  calls: [CloseCall],
+  one: Vehicle,
+  a: Int,
+  other: Vehicle,
+  b: Int,
+  limits: Limits,
+) -> Bool {
+  every found: Handover {
+    every arrived: Fraction {
+      if found.leader == leader
+          and found.delay.is_within(limits.delay)
+          and legs_share_ground(one, a, other, b, found, arrived) {
+        any call in calls { call.has_handover(found, arrived) }
+      }
+    }
+  }
+}
+
+spec fn has_handovers_of(
+  calls: [CloseCall],
+  one: Vehicle,
+  a: Int,
+  other: Vehicle,
+  b: Int,
+  limits: Limits,
+) -> Bool {
+  has_handovers_led_by(:first, calls, one, a, other, b, limits)
+    and has_handovers_led_by(:second, calls, one, a, other, b, limits)
+}
+
+// Nothing has been lost, and nothing made up.
+spec fn builds_on(
+  calls: [CloseCall],
+  earlier: [CloseCall],
+  one: Vehicle,
+  other: Vehicle,
+  limits: Limits,
+) -> Bool {
+  closeness.shows_as_much(calls, earlier)
+    and if every call in earlier { is_real(call, one, other, limits) } {
+      every call in calls { is_real(call, one, other, limits) }
+    }
+}
+
+proof fn adding_builds_on(
+  calls: [CloseCall],
+  earlier: [CloseCall],
+  added: CloseCall,
+  one: Vehicle,
+  other: Vehicle,
+  limits: Limits,
+) {
+  require is_real(added, one, other, limits), close_call.is_included(added, calls)
+  require every call: CloseCall {
+    if close_call.is_included(call, earlier) { close_call.is_included(call, calls) }
+  }
+
+  require every group in calls { group.is_made_of(earlier + [added]) }
+  claim builds_on(calls, earlier, one, other, limits) and closeness.shows_as_much(calls, [added])
+
+  prove every call in earlier { call.includes(call) }
+
+  closeness.grouping_is_faithful(calls, earlier + [added], one, other, limits)
+  prove (earlier + [added])[earlier.size] == added
+  prove every at, call in earlier { (earlier + [added])[at] == call }
+}
+
+proof fn cutting_loses_nothing(
+  one: Vehicle,
+  a: Int,
+  other: Vehicle,
+  b: Int,
+  until: Fraction,
+  limits: Limits,
+) {
+  require until.top.value() == min(one.track.last_time(), other.track.last_time()),
+    until.bottom.value() == 1
+  claim every margin: Margin {
+    if margin.is_within(limits.collision) and legs_collide(one, a, other, b, margin) {
+      at_most(margin.at, until) and would_collide(one, other, margin, limits)
+    }
+  } by {
+    prove one.track.legs[a].has(margin.at) and other.track.legs[b].has(margin.at)
+    closeness.collision_is_on_slides(one, a, other, b, margin, limits)
+  }
+}
+
+proof fn boxes_miss_nothing(first: Swept, second: Swept, limits: Limits) {
+  require first.limits == limits, second.limits == limits
+
+  (one, other) = (first.vehicle, second.vehicle)
+  claim every margin: Margin {
+    if would_collide(one, other, margin, limits) {
+      margin.is_within(limits.collision) and any a: Size {
+        any b: Size {
+          legs_collide(one, a, other, b, margin) and boxes_meet(first.courses, a, second.courses, b)
+        }
+      }
+    }
+  } by {
+    closeness.collision_is_on_legs(one, other, margin, limits)
+    prove every a: Size {
+      every b: Size {
+        if legs_collide(one, a, other, b, margin) {
+          boxes_meet(first.courses, a, second.courses, b)
+        }
+      }
+    } by {
+      sweep.collision_is_boxed(
+        margin,
+        limits.collision,
+        one.outline,
+        one.track.legs[a],
+        first.courses.boxes()[a],
+        other.outline,
+        other.track.legs[b],
+        second.courses.boxes()[b],
+      )
+    }
+  }
+
+  claim every found: Handover {
+    every arrived: Fraction {
+      if share_ground(one, other, found, arrived, limits) {
+        found.delay.is_within(limits.delay) and any a: Size {
+          any b: Size {
+            legs_share_ground(one, a, other, b, found, arrived)
+              and boxes_meet(first.trail, a, second.trail, b)
+          }
+        }
+      }
+    }
+  } by {
+    closeness.handover_is_on_legs(one, other, found, arrived, limits)
+    prove every a: Size {
+      every b: Size {
+        if legs_share_ground(one, a, other, b, found, arrived) {
+          boxes_meet(first.trail, a, second.trail, b)
+        }
+      }
+    } by {
+      sweep.handover_is_boxed(
+        found,
+        arrived,
+        limits.delay,
+        one.outline,
+        one.track.legs[a],
+        first.trail.boxes()[a],
+        other.outline,
+        other.track.legs[b],
+        second.trail.boxes()[b],
+      )
+    }
+  }
+}
