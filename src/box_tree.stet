@@ -15,6 +15,11 @@ pub spec fn BoxTree.boxes(self) -> [Bounds] { @levels[0] }
 
 pub type Order = forward | backward
 
+// Going this way, `a` comes before `b`.
+pub spec fn Order.puts(self, a: Int, b: Int) -> Bool {
+  if self is :forward { a < b } else { a > b }
+}
+
 data Node { level: Size, index: Size }
 
 // Ends that don't fit an Int are moved to its limits, where extents that met before still meet.
@@ -144,28 +149,64 @@ pub fn Meetings.next(edit self) -> (Size, Size)? {
   none
 }
 
-// Calls `look` with the position of each box that passes `test`, until it finds something. If a box
-// passes, so must any box that covers it.
-pub fn BoxTree.search<T: Owned>(
-  self,
-  order: Order,
-  test: fn(Bounds) -> Bool,
-  look: fn(Size) -> T?,
-) -> T? {
-  var pending: List<Node> = [@root()]
-  while pending.pop() is some(node) {
-    if not test(@box(node)) { continue }
+// Goes through a tree's boxes in order, for a search that can rule out many by one that covers
+// them.
+pub type Walk { pub readonly tree: read BoxTree, pub readonly order: Order, pending: List<Node> }
+  claim is_stacked(@pending, @order)
 
-    if node.level > 0 {
-      (earlier, later) = @children(node)
-      if order is :backward { pending.push(earlier) }
-      if later is some(child) { pending.push(child) }
-      if order is :forward { pending.push(earlier) }
-    } else if look(node.index) is some(found) {
-      return found
+// The box at this position hasn't been given or skipped yet.
+pub spec fn Walk.owes(self, at: Int) -> Bool {
+  0 <= at < @tree.boxes().size and any node in @pending { node.holds(at) }
+}
+
+pub fn BoxTree.walk(self, order: Order) -> Walk {
+  claim identical(result.tree, self) and result.order == order
+  claim every at in 0..@boxes().size { result.owes(at) }
+
+  proof covers_its_leaves(self, @root())
+  Walk { tree: self, order, pending: [@root()] }
+}
+
+pub spec fn Walk.is_next(self, at: Int) -> Bool { @pending.last() is some(node) and node.holds(at) }
+
+// A box that covers the next one or more. It has to be skipped or entered.
+pub fn Walk.peek(self) -> Bounds? {
+  claim every at: Size {
+    if @owes(at) {
+      result is some(box) and if @is_next(at) { box.covers(@tree.boxes()[at]) }
     }
   }
 
+  node = try @pending.last()
+  proof covers_its_leaves(@tree, node)
+  @tree.box(node)
+}
+
+pub fn Walk.skip(edit self) {
+  claim identical(@tree, old @tree) and @order == old @order
+  claim every at: Size {
+    if (old self).owes(at) and not (old self).is_next(at) { @owes(at) }
+  }
+
+  _ = @pending.pop()
+}
+
+// Gives the box's position if it's one of the list's own, and otherwise goes on to those it covers.
+pub fn Walk.enter(edit self) -> Size? {
+  claim identical(@tree, old @tree) and @order == old @order
+  claim every at: Size {
+    if (old self).owes(at) and result != at {
+      @owes(at) and if result is some(given) { @order.puts(given, at) }
+    }
+  }
+
+  node = try @pending.pop()
+  if node.level == 0 { return node.index }
+
+  (earlier, later) = @tree.children(node)
+  if @order is :backward { @pending.push(earlier) }
+  if later is some(child) { @pending.push(child) }
+  if @order is :forward { @pending.push(earlier) }
   none
 }
 

@@ -38,11 +38,16 @@ test "a search finds the first or the last box that will do" (seed: u64) {
   matches =
     List.filled_by(boxes.size, at => at).filter(at => share(boxes[at].x, wanted) and at % 3 > 0)
   for (order, expected) in [(Order.forward, matches.first()), (Order.backward, matches.last())] {
-    found = BoxTree(boxes).search<Int>(
-      order,
-      box => box.x.meets(wanted),
-      at => if at % 3 > 0 { at } else { none },
-    )
+    tree = BoxTree(boxes)
+    var walk = tree.walk(order), found: Int? = none
+    while found is none and walk.peek() is some(box) {
+      if not box.x.meets(wanted) {
+        walk.skip()
+      } else if walk.enter() is some(at) and at % 3 > 0 {
+        found = at
+      }
+    }
+
     expect found == expected
   }
 }

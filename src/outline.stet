@@ -177,6 +177,16 @@ pub fn Outline.reach(self, direction: Vector) -> Whole {
 
 // Its size in x or in y, whichever is greater.
 pub fn Outline.extent(self) -> Whole {
+  claim result.value() > 0
+  claim every a in @corners {
+    every b in @corners { a.arrow_to(b).length() <= result.value() }
+  }
+
+  claim any a in @corners {
+    any b in @corners { a.arrow_to(b).length() == result.value() }
+  }
+
+  prove beyond_edge(@corners, 0, @corners[2]) < 0 and @corners[0] != @corners[1]
   (east, north) = (Point { x: 1, y: 0 }.vector(), Point { x: 0, y: 1 }.vector())
   width = @reach(east).plus(@reach(east.reversed()))
   height = @reach(north).plus(@reach(north.reversed()))

@@ -209,6 +209,31 @@ pub spec fn has_same_samples(some_way: [Sample], another_way: [Sample]) -> Bool 
     and every sample in another_way { some_way.has(sample) }
 }
 
+// The position of the first leg that ends no earlier than the time, or else of the last. The claims
+// of `partition_point` don't cover a comparison that may allocate.
+pub fn Track.leg_at(self, time: Fraction) -> Size {
+  claim result < @legs.size
+  claim result == 0 or @legs[result - 1].end.time * time.bottom.value() < time.top.value()
+  claim result == @legs.size - 1 or time.top.value() <= @legs[result].end.time * time.bottom.value()
+
+  var low = 0, high = @legs.size - 1
+  while low < high {
+    invariant 0 <= low <= high < @legs.size
+    invariant low == 0 or @legs[low - 1].end.time * time.bottom.value() < time.top.value()
+    invariant high == @legs.size - 1
+      or time.top.value() <= @legs[high].end.time * time.bottom.value()
+
+    middle = (low + high) / 2
+    if Fraction.of(@legs[middle].end.time).is_below(time) {
+      low = middle + 1
+    } else {
+      high = middle
+    }
+  }
+
+  low
+}
+
 pub fn Track.first_time(self) -> Int {
   claim every leg in @legs { result <= leg.start.time }
 

@@ -22,6 +22,11 @@ pub spec fn Arrow.dot(self, other: Arrow) -> Int { @x * other.x + @y * other.y }
 
 pub spec fn Arrow.cross(self, other: Arrow) -> Int { @x * other.y - @y * other.x }
 
+// In x or in y, whichever is greater.
+pub spec fn Arrow.length(self) -> Int { max(max(@x, -@x), max(@y, -@y)) }
+
+pub spec fn Arrow.reversed(self) -> Arrow { Arrow { x: -@x, y: -@y } }
+
 pub spec fn Point.arrow_to(self, other: Point) -> Arrow {
   Arrow { x: other.x - @x, y: other.y - @y }
 }
@@ -42,10 +47,14 @@ pub spec fn Vector.along(self, point: Point) -> Int { @x.value() * point.x + @y.
 pub spec fn Vector.toward(self, place: Place) -> Int { @x.value() * place.x + @y.value() * place.y }
 
 pub fn Vector.plus(self, other: Vector) -> Vector {
+  claim result.arrow() == Arrow { x: @x.value() + other.x.value(), y: @y.value() + other.y.value() }
+
   Vector { x: @x.plus(other.x), y: @y.plus(other.y) }
 }
 
 pub fn Vector.times(self, factor: Whole) -> Vector {
+  claim result.arrow() == Arrow { x: @x.value() * factor.value(), y: @y.value() * factor.value() }
+
   Vector { x: @x.times(factor), y: @y.times(factor) }
 }
 

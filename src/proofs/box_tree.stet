@@ -46,3 +46,16 @@ proof fn covers_its_leaves(tree: BoxTree, node: Node) {
 
   ancestors_exist(tree, node.level)
 }
+
+// Each node comes before all of the boxes of the nodes that are under it in the stack.
+spec fn is_stacked(pending: [Node], order: Order) -> Bool {
+  every above in 0..pending.size {
+    every under in 0..above {
+      every leaf: Size {
+        if pending[under].holds(leaf) {
+          order.puts(pending[above].index, ancestor(leaf, pending[above].level))
+        }
+      }
+    }
+  }
+}

@@ -15,8 +15,6 @@ spec fn Wall.is_tight(self, first: Outline, second: Outline) -> Bool {
     }
 }
 
-spec fn reversed(arrow: Arrow) -> Arrow { Arrow { x: -arrow.x, y: -arrow.y } }
-
 // A tight wall for each edge of the first outline, and then for each of the second.
 spec fn are_walls_of(walls: [Wall], first: Outline, second: Outline) -> Bool {
   count = first.corners.size
@@ -24,7 +22,7 @@ spec fn are_walls_of(walls: [Wall], first: Outline, second: Outline) -> Bool {
     and every wall in walls { wall.is_tight(first, second) }
     and every at in 0..count { walls[at].normal.arrow() == normal_at(first.corners, at) }
     and every at in 0..second.corners.size {
-      walls[count + at].normal.arrow() == reversed(normal_at(second.corners, at))
+      walls[count + at].normal.arrow() == normal_at(second.corners, at).reversed()
     }
 }
 
@@ -179,14 +177,14 @@ proof fn resting_wall(
   require wall.is_tight(first, second), wall.holds(here, there)
 
   (a, b, normal) = (first.corners[i], second.corners[j], wall.normal.arrow())
-  claim if fan_at(first, i).has(normal) and fan_at(second, j).has(reversed(normal)) {
+  claim if fan_at(first, i).has(normal) and fan_at(second, j).has(normal.reversed()) {
     normal.dot(across(a, here, b, there)) <= 0
   }
 
   farthest_in_its_fan(first, i, normal)
-  farthest_in_its_fan(second, j, reversed(normal))
+  farthest_in_its_fan(second, j, normal.reversed())
   prove if is_farthest(first.corners, a, normal)
-      and is_farthest(second.corners, b, reversed(normal)) {
+      and is_farthest(second.corners, b, normal.reversed()) {
     wall.limit.value() <= wall.normal.along(a) - wall.normal.along(b)
   }
 
@@ -210,9 +208,9 @@ proof fn nothing_separates(
   }
 
   (arrow, count) = (direction.arrow(), first.corners.size)
-  (i, j) = (farthest(first.corners, arrow), farthest(second.corners, reversed(arrow)))
+  (i, j) = (farthest(first.corners, arrow), farthest(second.corners, arrow.reversed()))
   farthest_in_its_fan(first, i, arrow)
-  farthest_in_its_fan(second, j, reversed(arrow))
+  farthest_in_its_fan(second, j, arrow.reversed())
   resting_wall(walls[before(i, count)], first, i, here, second, j, there)
   resting_wall(walls[i], first, i, here, second, j, there)
   resting_wall(walls[count + before(j, second.corners.size)], first, i, here, second, j, there)
@@ -226,14 +224,14 @@ proof fn nothing_separates(
 }
 
 proof fn opposite_fans(p: Fan, q: Fan, arrow: Arrow, step: Arrow) {
-  require p.has(arrow), q.has(reversed(arrow))
-  require every side in [p.from, p.to, reversed(q.from), reversed(q.to)] {
-    if p.has(side) and q.has(reversed(side)) { side.dot(step) <= 0 }
+  require p.has(arrow), q.has(arrow.reversed())
+  require every side in [p.from, p.to, q.from.reversed(), q.to.reversed()] {
+    if p.has(side) and q.has(side.reversed()) { side.dot(step) <= 0 }
   }
 
   claim arrow.dot(step) <= 0
 
-  shared_fan(p, Fan { from: reversed(q.from), to: reversed(q.to) }, arrow, step)
+  shared_fan(p, Fan { from: q.from.reversed(), to: q.to.reversed() }, arrow, step)
 }
 
 proof fn walls_are_exact(
