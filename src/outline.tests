@@ -1,3 +1,5 @@
+import random
+
 fn points(pairs: [(Int, Int)]) -> List<Point> { pairs.map(((x, y)) => Point { x, y }) }
 
 test "corners may be in any order, repeated, or along an edge" {
@@ -33,6 +35,20 @@ fn is_on_edge(point: Point, all: [Point]) -> Bool {
   all.any(other => other != point and all.all(third => side(point, other, third) >= 0))
 }
 
+fn expect_only_convex_accepted(chosen: [Point]) {
+  if chosen.all(a => chosen.all(b => chosen.all(c => side(a, b, c) == 0))) {
+    expect Outline(chosen) fails :no_area
+  } else if not chosen.all(point => is_on_edge(point, chosen)) {
+    expect Outline(chosen) fails :not_convex
+  } else {
+    corners = Outline(chosen).corners
+    for at, corner in corners {
+      next = corners[(at + 1) % corners.size]
+      expect corner != next and chosen.all(point => side(corner, next, point) >= 0)
+    }
+  }
+}
+
 test "of all the sets of points on a small grid, just the convex ones are accepted" {
   for members in 0..1 << 12 {
     var chosen = List<Point>()
@@ -40,17 +56,21 @@ test "of all the sets of points on a small grid, just the convex ones are accept
       if (members >> at) % 2 == 1 { chosen.push(Point { x: at % 4, y: at / 4 }) }
     }
 
-    if chosen.all(a => chosen.all(b => chosen.all(c => side(a, b, c) == 0))) {
-      expect Outline(chosen) fails :no_area
-    } else if not chosen.all(point => is_on_edge(point, chosen)) {
-      expect Outline(chosen) fails :not_convex
-    } else {
-      corners = Outline(chosen).corners
-      for at, corner in corners {
-        next = corners[(at + 1) % corners.size]
-        expect corner != next and chosen.all(point => side(corner, next, point) >= 0)
-      }
-    }
+    expect_only_convex_accepted(chosen)
+  }
+}
+
+test "points near a circle are accepted just if none makes a dent" (seed: u64) {
+  var rng = random.new(seed)
+  for _ in 0..20 {
+    radius = F64(3 + rng.below(1 << rng.below(12)))
+    chosen = List.filled_by(3 + rng.below(20), _ => {
+      angle = F64(rng.below(360)).to_radians()
+      (x, y) = ((radius * angle.cos()).round(), (radius * angle.sin()).round())
+      Point { x: x.to_int() else panic("it's near"), y: y.to_int() else panic("it's near") }
+    })
+
+    expect_only_convex_accepted(chosen)
   }
 }
 
