@@ -1,4 +1,6 @@
 // A vehicle's shape: a convex polygon, measured from the vehicle's position.
+part proofs/outline
+
 import ./vector { Arrow, Point, Vector }
 import ./whole { Whole }
 
@@ -36,6 +38,21 @@ pub spec fn is_convex(corners: [Point]) -> Bool {
   }
 }
 
+pub spec fn lies_between(point: Point, from: Point, to: Point) -> Bool {
+  opaque
+
+  edge = from.arrow_to(to)
+  edge.cross(from.arrow_to(point)) == 0
+    and edge.dot(from.arrow_to(point)) >= 0
+    and edge.dot(point.arrow_to(to)) >= 0
+}
+
+pub spec fn is_on_ring(point: Point, corners: [Point]) -> Bool {
+  any at in 0..corners.size {
+    lies_between(point, corners[at], corners[after(at, corners.size)])
+  }
+}
+
 pub table BadOutline | message: Str {
   no_area            | "has no area"
   not_convex         | "isn't convex"
@@ -43,19 +60,21 @@ pub table BadOutline | message: Str {
 
 // Positive if going from a through b to c turns left, and negative if it turns right.
 fn turn(a: Point, b: Point, c: Point) -> Whole {
-  claim result.value() == a.arrow_to(b).cross(a.arrow_to(c))
+  claim result.value() == area(a, b, c)
 
   a.to(b).cross(b.to(c))
 }
 
 // Takes the corners in any order. A point may be repeated, or lie along an edge.
 pub fn Outline.new(points: [Point]) -> Outline {
-  // It's the smallest convex shape that holds all of the points.
+  // Its corners are among the points, and all of the points are on its edges.
   claim if succeeds {
     every corner in result.corners { points.has(corner) }
   }
 
-  claim if succeeds { encloses(result.corners, points) }
+  claim if succeeds {
+    every point in points { is_on_ring(point, result.corners) }
+  }
 
   var sorted = points.sorted()
   sorted.dedup()
@@ -68,7 +87,9 @@ fn around(points: [Point]) -> Outline {
     every corner in result.corners { points.has(corner) }
   }
 
-  claim if succeeds { encloses(result.corners, points) }
+  claim if succeeds {
+    every point in points { is_on_ring(point, result.corners) }
+  }
 
   ring = in_ring_order(points)
   var corners = List<Point>()
@@ -80,43 +101,58 @@ fn around(points: [Point]) -> Outline {
 
   if corners.size < 3 { fail BadOutline.no_area }
 
-  // The proofs about contact rest on this, so it's checked. That costs less than one pair's walls.
-  if not is_convex_ring(corners) or not is_ring_around(corners, points) {
+  // The proofs about contact rest on this, so it's checked.
+  if not is_convex_ring(corners) or not is_ring_around(corners, ring) {
     panic("a ring that goes round once and only turns left is convex")
   }
 
   Outline { corners }
 }
 
-pub spec fn encloses(corners: [Point], points: [Point]) -> Bool {
-  every at in 0..corners.size {
-    every point in points { beyond_edge(corners, at, point) <= 0 }
-  }
-}
-
+// The points have to come in the order of the edges that they're on.
 fn is_ring_around(corners: [Point], points: [Point]) -> Bool {
-  claim result == encloses(corners, points)
+  claim if result {
+    every point in points { is_on_ring(point, corners) }
+  }
 
-  for at, corner in corners {
-    next = corners[if at + 1 < corners.size { at + 1 } else { 0 }]
-    if points.any(point => turn(corner, next, point).is_negative()) { return false }
+  var edge = 0
+  for at, point in points {
+    invariant every done in points[..at] { is_on_ring(done, corners) }
+
+    if edge + 1 < corners.size and point == corners[edge + 1] { edge += 1 }
+    next = if edge + 1 < corners.size { edge + 1 } else { 0 }
+    if not is_between(point, corners[edge], corners[next]) { return false }
   }
 
   true
 }
 
-fn is_convex_ring(corners: [Point]) -> Bool {
-  claim result == is_convex(corners)
+fn is_between(point: Point, from: Point, to: Point) -> Bool {
+  claim result == lies_between(point, from, to)
 
-  for at, corner in corners {
-    next = if at + 1 < corners.size { at + 1 } else { 0 }
-    for other, point in corners {
-      if other != at and other != next and not turn(corner, corners[next], point).is_positive() {
-        return false
-      }
+  edge = from.to(to)
+  edge.cross(from.to(point)).is_zero()
+    and not edge.dot(from.to(point)).is_negative()
+    and not edge.dot(point.to(to)).is_negative()
+}
+
+// It turns left at each corner, and seen from the first, the others run less than halfway round.
+fn is_convex_ring(corners: [Point]) -> Bool {
+  require corners.size >= 3
+  claim if result { is_convex(corners) }
+
+  for at in 2..corners.size {
+    invariant fans_out(corners, at)
+
+    (previous, corner) = (corners[at - 1], corners[at])
+    if not turn(corners[at - 2], previous, corner).is_positive()
+        or not turn(corners[0], previous, corner).is_positive()
+        or not turn(corners[0], corners[1], corner).is_positive() {
+      return false
     }
   }
 
+  proof a_fan_is_convex(corners)
   true
 }
 
@@ -134,13 +170,15 @@ pub proof fn order_is_ignored(some_way: [Point], another_way: [Point]) {
 // back by those above it. If any convex polygon has all of the points on its edge, it's this one.
 fn in_ring_order(points: [Point]) -> List<Point> {
   claim every point in result { points.has(point) }
+  claim every point in points { result.has(point) }
 
   [first, .., last] = points else return points
   between = points[1..points.size - 1]
   has_lower_side = between.any(point => turn(first, point, last).is_positive())
 
   var lower = List<Point>(), upper = List<Point>()
-  for point in between {
+  for at, point in between {
+    invariant every done in between[..at] { lower.has(done) or upper.has(done) }
     invariant every kept in lower { points.has(kept) }
     invariant every kept in upper { points.has(kept) }
 

@@ -81,4 +81,5 @@ test "the checks refuse a star, a dent, a clockwise ring and a corner that was l
   expect not is_convex_ring(pentagon + points([(1, 2)]))
   expect not is_convex_ring(pentagon.reversed())
   expect not is_ring_around(pentagon[1..], pentagon)
+  expect not is_ring_around(pentagon, points([(0, 0), (5, 0)]))
 }

@@ -4,7 +4,7 @@ part proofs/overlap
 
 import ./outline { Outline, after, normal_at }
 import ./track { Leg }
-import ./vector { Arrow, Place, Point, Vector }
+import ./vector { Arrow, Place, Point, Vector, four_crossings }
 import ./whole { Whole }
 
 // The outlines only overlap while `normal` · (second position - first position) <= `limit`.

@@ -22,6 +22,10 @@ pub spec fn Arrow.dot(self, other: Arrow) -> Int { @x * other.x + @y * other.y }
 
 pub spec fn Arrow.cross(self, other: Arrow) -> Int { @x * other.y - @y * other.x }
 
+pub proof fn four_crossings(a: Arrow, b: Arrow, c: Arrow, d: Arrow) {
+  claim a.cross(c) * b.cross(d) == a.cross(b) * c.cross(d) + a.cross(d) * b.cross(c)
+}
+
 // In x or in y, whichever is greater.
 pub spec fn Arrow.length(self) -> Int { max(max(@x, -@x), max(@y, -@y)) }
 

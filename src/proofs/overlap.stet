@@ -59,10 +59,6 @@ proof fn nearer_side(p: Fan, q: Fan, arrow: Arrow) {
   four_crossings(p.from, q.from, arrow, q.to)
 }
 
-proof fn four_crossings(a: Arrow, b: Arrow, c: Arrow, d: Arrow) {
-  claim a.cross(c) * b.cross(d) == a.cross(b) * c.cross(d) + a.cross(d) * b.cross(c)
-}
-
 proof fn shared_fan(p: Fan, q: Fan, arrow: Arrow, step: Arrow) {
   require p.has(arrow), q.has(arrow)
   require if q.has(p.from) { p.from.dot(step) <= 0 }, if q.has(p.to) { p.to.dot(step) <= 0 }
