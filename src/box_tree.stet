@@ -54,8 +54,6 @@ pub fn BoxTree.new(take boxes: List<Bounds>) -> BoxTree {
 
   var levels: List<List<Bounds>> = [boxes]
   while levels.last() is some(below) and below.size > 1 {
-    invariant is_layered(levels) and levels[0] == old boxes and levels[levels.size - 1].size > 0
-
     above = level_above(below)
     levels.push(above)
   }
@@ -121,7 +119,6 @@ pub fn Meetings.next(edit self) -> (Size, Size)? {
   }
 
   while @pending.pop() is some((ours, theirs)) {
-    invariant identical(@ours, old @ours) and identical(@theirs, old @theirs)
     invariant every a: Size {
       every b: Size {
         if (old self).owes(a, b) { @owes(a, b) }

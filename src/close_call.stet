@@ -202,8 +202,12 @@ pub fn joined(take calls: List<CloseCall>) -> List<CloseCall> {
   var groups = List<CloseCall>()
   for at, call in calls {
     invariant every time: Fraction { is_close_at(groups, time) == is_close_at(calls[..at], time) }
+
+    // The calls so far are all in groups, which have gaps between them.
     invariant every done in calls[..at] { is_included(done, groups) }
     invariant every group in groups { group.is_made_of(calls) }
+
+    // Sorting by start is what keeps this true.
     invariant has_gaps(groups)
 
     // The sort's own claims don't cover a comparison that may allocate, so its order is checked.

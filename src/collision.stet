@@ -153,12 +153,6 @@ pub fn find(walls: Walls, first: Leg, second: Leg, horizon: Int) -> CloseCall? {
 
   overlap = try overlap_span(walls.list, first, second, within)
   prove overlap.has(overlap.start)
-  prove touching(
-    walls.first,
-    first.place_at(overlap.start),
-    walls.second,
-    second.place_at(overlap.start),
-  )
   close_call_for(overlap, shared, horizon)
 }
 

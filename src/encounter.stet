@@ -71,7 +71,6 @@ fn collisions(walls: Walls, first: Swept, second: Swept, limits: Limits) -> List
   (one, other) = (first.vehicle, second.vehicle)
   var calls = List<CloseCall>(), meetings = first.courses.meetings(second.courses)
   while meetings.next() is some((ours, theirs)) {
-    invariant every call in calls { is_real(call, one, other, limits) }
     invariant every a: Size {
       every b: Size {
         if boxes_meet(first.courses, a, second.courses, b) {
@@ -105,11 +104,7 @@ fn add_collision(
   // A predicted collision may lie beyond the end of the recording.
   together_until = Fraction.of(min(one.track.last_time(), other.track.last_time()))
   proof cutting_loses_nothing(one, a, other, b, together_until, limits)
-  prove call.collision is some(margin)
-    and legs_collide(one, a, other, b, margin)
-    and at_most(margin.at, together_until)
   call.span = Span(call.span.start, least(call.span.end, together_until))
-  prove is_real(call, one, other, limits)
   prove every margin: Margin {
     if margin.is_within(limits.collision) and legs_collide(one, a, other, b, margin) {
       call.has_collision(margin)
@@ -134,7 +129,6 @@ fn handovers(walls: Walls, first: Swept, second: Swept, limits: Limits) -> List<
   (one, other) = (first.vehicle, second.vehicle)
   var calls = List<CloseCall>(), meetings = first.trail.meetings(second.trail)
   while meetings.next() is some((ours, theirs)) {
-    invariant every call in calls { is_real(call, one, other, limits) }
     invariant every a: Size {
       every b: Size {
         if boxes_meet(first.trail, a, second.trail, b) {

@@ -7,9 +7,7 @@ import ./fraction { Fraction, at_most, gap }
 import ./outline { Outline }
 import ./overlap { Condition, Wall, Walls, touching, within_walls }
 import ./proofs/signs
-import ./region {
-  Half, Line, Progress, Region, Spot, line_of, nothing_is_surrounded, surround, surrounds_itself,
-}
+import ./region { Half, Line, Progress, Region, Spot, line_of, nothing_is_surrounded, surround }
 import ./track { Leg }
 import ./vector { Vector }
 import ./whole { Whole }
@@ -67,7 +65,6 @@ pub fn find(walls: Walls, first: Leg, second: Leg, leader: Role, max_delay: Int)
   }
 
   points = shared_ground(walls, first, second, leader, max_delay)
-  proof surrounds_itself(points)
   var found: CloseCall? = none
   for at, point in points {
     invariant (found is none) == (at == 0)
@@ -128,7 +125,6 @@ fn call_at(point: Progress, first: Leg, second: Leg, leader: Role) -> CloseCall 
   }
 
   margin = Margin { spare: arrived.minus(left), at: left }
-  prove margin.ends_at(arrived)
   proof delay_is_read(Handover { delay: margin, leader }, arrived, point.spot(), first, second, 0)
   CloseCall { span: Span(left, arrived), handover: Handover { delay: margin, leader } }
 }

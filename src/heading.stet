@@ -49,9 +49,6 @@ fn around(track: Track, box: Size) -> Bounds {
   var bounds = box_at(track.legs[first].start)
   for at in first..end {
     invariant at >= end or bounds.covers(box_at(track.legs[at].start))
-    invariant every done in first..at {
-      bounds.covers(box_at(track.legs[done].start)) and bounds.covers(box_at(track.legs[done].end))
-    }
 
     bounds = bounds.union(box_at(track.legs[at].end))
   }
@@ -151,7 +148,6 @@ fn Compass.last_entry(self, vicinity: Vicinity, now: Leg) -> Leg? {
   until = now.start.time
   var walk = @path.walk(:backward)
   while walk.peek() is some(box) {
-    invariant identical(walk.tree, @path) and walk.order is :backward
     invariant every at, leg in @track.legs {
       if leg.start.time <= until and vicinity.lacks(leg.start.place) {
         walk.owes(at / legs_per_box)
@@ -182,7 +178,6 @@ fn Compass.next_exit(self, vicinity: Vicinity, now: Leg) -> Leg? {
   from = now.end.time
   var walk = @path.walk(:forward)
   while walk.peek() is some(box) {
-    invariant identical(walk.tree, @path) and walk.order is :forward
     invariant every at, leg in @track.legs {
       if leg.end.time >= from and vicinity.lacks(leg.end.place) { walk.owes(at / legs_per_box) }
     }

@@ -49,9 +49,6 @@ pub proof fn one_road_is_following(road: Arrow, first: Vector, second: Vector) {
   prove road.dot(road) > 0
   prove along * road.dot(road) == ahead + road.cross(a) * road.cross(b)
   prove across * road.dot(road) == road.dot(a) * road.cross(b) - road.cross(a) * road.dot(b)
-  prove 16 * along * road.dot(road) >= 15 * ahead
-  prove -ahead <= 2 * across * road.dot(road) <= ahead
   prove along > 0 and -8 * along <= 15 * across <= 8 * along
   prove 3 * across * across < along * along
-  lengths_multiply(a, b)
 }

@@ -116,9 +116,7 @@ fn is_ring_around(corners: [Point], points: [Point]) -> Bool {
   }
 
   var edge = 0
-  for at, point in points {
-    invariant every done in points[..at] { is_on_ring(done, corners) }
-
+  for point in points {
     if edge + 1 < corners.size and point == corners[edge + 1] { edge += 1 }
     next = if edge + 1 < corners.size { edge + 1 } else { 0 }
     if not is_between(point, corners[edge], corners[next]) { return false }
@@ -142,8 +140,6 @@ fn is_convex_ring(corners: [Point]) -> Bool {
   claim if result { is_convex(corners) }
 
   for at in 2..corners.size {
-    invariant fans_out(corners, at)
-
     (previous, corner) = (corners[at - 1], corners[at])
     if not turn(corners[at - 2], previous, corner).is_positive()
         or not turn(corners[0], previous, corner).is_positive()

@@ -84,10 +84,8 @@ pub fn incidents(take vehicles: List<Vehicle>, limits: Limits) -> List<Incident>
   // No close call is split in two, or listed twice.
   claim are_apart(result)
 
-  spec given = vehicles
   lineup = in_arrival_order(vehicles)
   found = of_lineup(lineup, limits)
-  proof any_order_will_do(found, lineup, given, limits)
   found
 }
 
@@ -97,9 +95,7 @@ fn in_arrival_order(take vehicles: List<Vehicle>) -> List<Vehicle> {
   claim is_permutation(result, old vehicles) and have_own_names(result)
   claim result.strictly_sorted((a, b) => a.arrives_before(b))
 
-  spec given = vehicles
   vehicles.sort_with((a, b) => a.arrives_before(b))
-  proof permutation_all_pairs(vehicles, given, (a, b) => a.name != b.name)
   vehicles
 }
 
@@ -126,10 +122,10 @@ fn of_each_pair(swept: [Swept], limits: Limits) -> List<Incident> {
 
   batches = parallel.filled_by(swept.size, at => with_later_arrivals(swept, at, limits))
   spec all_batches = batches
-  prove every at, batch in batches { covers_row(batch, swept, at, swept.size, limits) }
 
   var found = List<Incident>()
   for at, batch in take batches {
+    // Each vehicle so far has been measured against all who come after it.
     invariant covers_pairs(found, swept, at, limits)
 
     proof one_more_row(found, all_batches[at], swept, at, limits)
@@ -148,6 +144,7 @@ fn with_later_arrivals(swept: [Swept], at: Size, limits: Limits) -> List<Inciden
   latest = i128(one.vehicle.track.last_time()) + limits.delay
   var found = List<Incident>()
   for later in at + 1..swept.size {
+    // Each pair so far is measured just once.
     invariant covers_row(found, swept, at, later, limits)
 
     other = swept[later]

@@ -138,6 +138,8 @@ pub proof fn collision_is_boxed(
     }
   } by {
     ends_on_course(margin, hit, first, horizon)
+
+    // And likewise for the other vehicle.
     ends_on_course(margin, hit, second, horizon)
     touching_boxes_meet(one, first.place_at(hit), ours, other, second.place_at(hit), theirs)
     is_in_order(first.start.time, margin.at, second.end.time)
@@ -168,7 +170,6 @@ pub proof fn handover_is_boxed(
     (arrived, left)
   }
 
-  prove is_on_course(first, 0, first_time), is_on_course(second, 0, second_time)
   touching_boxes_meet(
     one,
     first.place_at(first_time),

@@ -172,6 +172,7 @@ fn legs_through(samples: [Sample]) -> List<Leg> {
 
   var legs = List<Leg>()
   for at in 1..samples.size {
+    // The legs so far follow the samples so far.
     invariant goes_through(legs, samples, at)
 
     spec earlier = legs
@@ -188,7 +189,6 @@ fn legs_through(samples: [Sample]) -> List<Leg> {
   }
 
   if legs.is_empty() { legs.push(Leg { start: samples[0], end: samples[0] }) }
-  proof follows_them_all(legs, samples)
   legs
 }
 
@@ -219,6 +219,8 @@ pub fn Track.leg_at(self, time: Fraction) -> Size {
   var low = 0, high = @legs.size - 1
   while low < high {
     invariant 0 <= low <= high < @legs.size
+
+    // The leg before `low` ends too soon, and the one at `high` doesn't.
     invariant low == 0 or @legs[low - 1].end.time * time.bottom.value() < time.top.value()
     invariant high == @legs.size - 1
       or time.top.value() <= @legs[high].end.time * time.bottom.value()

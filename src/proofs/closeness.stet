@@ -62,12 +62,15 @@ proof fn same_collision(
         == touching(one.outline, first.place_at(hit), other.outline, second.place_at(hit))
     }
   } by {
+    // With no time to spare, the hit is on both slides.
     if margin.spare.top.value() == 0 {
       has_equal_time(first, margin, hit)
       has_equal_time(second, margin, hit)
     }
 
     track.leg_agrees_with_slide(leg, first, hit)
+
+    // And likewise for the other vehicle.
     track.leg_agrees_with_slide(other_leg, second, hit)
     overlap.touching_goes_by_place(
       one.outline,
@@ -108,6 +111,8 @@ proof fn same_handover(
   leg_lasts_through_slide(leg, first, ours)
   leg_lasts_through_slide(other_leg, second, theirs)
   track.leg_agrees_with_slide(leg, first, ours)
+
+  // And likewise for the other vehicle.
   track.leg_agrees_with_slide(other_leg, second, theirs)
   overlap.touching_goes_by_place(
     one.outline,
@@ -155,7 +160,6 @@ pub proof fn collision_is_on_legs(one: Vehicle, other: Vehicle, margin: Margin, 
       other.track.legs[theirs],
       second,
     )
-    prove legs_collide(one, ours, other, theirs, margin)
   }
 }
 
@@ -194,7 +198,6 @@ pub proof fn handover_is_on_legs(
       other.track.legs[theirs],
       second,
     )
-    prove legs_share_ground(one, ours, other, theirs, handover, arrived)
   }
 }
 
@@ -231,7 +234,6 @@ pub proof fn collision_is_on_slides(
       }
     }
   } by {
-    prove side is :exactly or share_time(first, second)
     same_collision(margin, one, leg, first, other, other_leg, second)
   }
 }
@@ -317,7 +319,6 @@ pub proof fn contact_is_a_collision(one: Vehicle, other: Vehicle, margin: Margin
           ))
     }
   } by {
-    prove margin.ends_at(margin.at)
     prove every hit: Fraction {
       if margin.ends_at(hit) {
         touching(one.outline, first.place_at(hit), other.outline, second.place_at(hit)) == touching(
@@ -328,8 +329,9 @@ pub proof fn contact_is_a_collision(one: Vehicle, other: Vehicle, margin: Margin
         )
       }
     } by {
-      prove fraction.gap(margin.at, hit) == 0
       same_time_same_place(first, margin.at, hit)
+
+      // And likewise for the other vehicle.
       same_time_same_place(second, margin.at, hit)
       overlap.touching_goes_by_place(
         one.outline,
@@ -349,5 +351,7 @@ proof fn same_time_same_place(leg: Leg, time: Fraction, also: Fraction) {
 
   (here, there) = (leg.place_at(time), leg.place_at(also))
   prove here.x * also.bottom.value() == there.x * time.bottom.value()
+
+  // The same goes for y.
   prove here.y * also.bottom.value() == there.y * time.bottom.value()
 }

@@ -83,11 +83,7 @@ proof fn adding_builds_on(
   require every group in calls { group.is_made_of(earlier + [added]) }
   claim builds_on(calls, earlier, one, other, limits) and closeness.shows_as_much(calls, [added])
 
-  prove every call in earlier { call.includes(call) }
-
   closeness.grouping_is_faithful(calls, earlier + [added], one, other, limits)
-  prove (earlier + [added])[earlier.size] == added
-  prove every at, call in earlier { (earlier + [added])[at] == call }
 }
 
 proof fn cutting_loses_nothing(
@@ -105,7 +101,6 @@ proof fn cutting_loses_nothing(
       at_most(margin.at, until) and would_collide(one, other, margin, limits)
     }
   } by {
-    prove one.track.legs[a].has(margin.at) and other.track.legs[b].has(margin.at)
     closeness.collision_is_on_slides(one, a, other, b, margin, limits)
   }
 }

@@ -122,6 +122,10 @@ proof fn delay_is_read(
       * (arrived.bottom.value() * margin.at.bottom.value())
     == margin.spare.top.value() * spot.scale * (arrived.bottom.value() * margin.at.bottom.value())
   prove reads(line, spot, margin.spare)
+
+  // Without this step, the limit needs a long search.
+  prove (max_delay * spot.scale - line.excess(spot)) * margin.spare.bottom.value()
+    == (max_delay * margin.spare.bottom.value() - margin.spare.top.value()) * spot.scale
 }
 
 // At this time, the vehicle is `part` / `scale` of the way along its leg.
@@ -155,6 +159,8 @@ proof fn same_wall(
   claim wall.holds(here, there) == (wall_line(wall, first, second).excess(spot) <= 0)
 
   place_is_linear(first, spot.first, spot.scale, first_time, wall.normal)
+
+  // And likewise for the other vehicle.
   place_is_linear(second, spot.second, spot.scale, second_time, wall.normal)
   prove (overlap.lead(wall.normal, here, there) - wall.limit.value() * here.scale * there.scale)
       * spot.scale
@@ -186,6 +192,8 @@ proof fn is_shared_if_real(
   prove is_along(first, spot.first, spot.scale, first_time),
     is_along(second, spot.second, spot.scale, second_time)
   is_on_leg(first, spot.first, spot.scale, first_time)
+
+  // And likewise for the other vehicle.
   is_on_leg(second, spot.second, spot.scale, second_time)
   delay_is_read(handover, arrived, spot, first, second, max_delay)
   prove every wall in walls.list {
@@ -291,8 +299,6 @@ proof fn corners_bound_the_rest(
   require is_at(handover, arrived, spot, first, second), at_most(handover.delay.at, arrived)
   claim found.has_handover(handover, arrived)
 
-  prove found.handover is some(known) and known.leader == handover.leader
-
   if found.handover is some(shown) {
     (from_start, to_end, no_narrower) = halves(found.span, shown, first, second)
     prove every point in points {
@@ -311,7 +317,6 @@ proof fn corners_bound_the_rest(
       }
     }
 
-    prove from_start.has(spot) and to_end.has(spot) and no_narrower.has(spot)
     halves_say_so(found.span, shown, handover, arrived, spot, first, second)
   }
 }
@@ -353,7 +358,6 @@ proof fn corners_settle_it(
 
     prove is_at(handover, arrived, spot, first, second)
     is_shared_if_real(handover, arrived, spot, walls, first, second, max_delay)
-    prove surround(points, spot)
     if found is some(whole) {
       corners_bound_the_rest(whole, points, handover, arrived, spot, first, second)
     } else {
@@ -371,7 +375,6 @@ proof fn corners_settle_it(
       }
   }
 
-  surrounds_itself(points)
   if found is some(whole) {
     prove every point in points {
       every call: CloseCall {

@@ -16,14 +16,6 @@ proof fn is_the_first_leg(track: Track, at: Int, time: Fraction) {
   claim if track.legs.first_where(leg => leg.has(time)) is some(leg) {
     leg == track.legs[at] and leg.has(time)
   }
-
-  prove every earlier in 0..at { not track.legs[earlier].has(time) } by {
-    prove track.legs[earlier].end.time <= track.legs[at - 1].end.time
-  }
-
-  prove every later in at + 1..track.legs.size {
-    if track.legs[later].has(time) { track.legs[at].has(time) }
-  }
 }
 
 spec fn is_inside(start: Int, end: Int, stride: Int, portion: Portion) -> Bool {
@@ -56,7 +48,6 @@ proof fn passes_its_own_place(leg: Leg, time: Fraction, extent: Int) {
 
   part = time.top.value() - leg.start.time * time.bottom.value()
   (start, end) = (offset(here, leg.start.place), offset(here, leg.end.place))
-  prove 0 <= part <= here.scale, extent * here.scale * here.scale > 0
   prove start.x * here.scale + (end.x - start.x) * part == 0,
     start.y * here.scale + (end.y - start.y) * part == 0
   prove passes_at(here, extent, leg.start.place, leg.end.place, Portion { part, whole: here.scale })
@@ -92,10 +83,10 @@ proof fn slides_start_inside(track: Track, at: Int, time: Fraction, extent: Int)
   if legs.find_last_where(
     leg => leg.start.time <= now.start.time and is_away(here, extent, leg.start.place)
   ) is some(last) and last != at {
-    prove last < at and legs[last + 1].start == legs[last].end
     passes_where_it_starts(here, extent, legs[last].end.place, legs[last].start.place)
   }
 
+  // The way out mirrors the way in.
   if legs.find_where(leg => leg.end.time >= now.end.time and is_away(here, extent, leg.end.place))
         is some(first)
       and first != at {
@@ -147,23 +138,9 @@ proof fn exit_on_axis(start: Int, end: Int, stride: Int, inside: Portion, exit: 
   claim if max(end, -end) >= stride { exit.part <= exit.whole }
 
   step = end - start
-  prove (start * exit.whole + step * exit.part) * inside.whole
-    == (start * inside.whole + step * inside.part) * exit.whole
-      + step * (exit.part * inside.whole - inside.part * exit.whole)
   prove -stride * inside.whole * exit.whole
     < (start * inside.whole + step * inside.part) * exit.whole
     < stride * inside.whole * exit.whole
-  prove if step > 0 and past == 0 {
-    step * (exit.part * inside.whole - inside.part * exit.whole) > 0
-  }
-
-  prove if step < 0 and past == 0 {
-    step * (exit.part * inside.whole - inside.part * exit.whole) < 0
-  }
-
-  prove end * inside.whole
-    == start * inside.whole + step * inside.part + step * (inside.whole - inside.part)
-  prove if step >= 0 { end > -stride }, if step <= 0 { end < stride }
 }
 
 proof fn nearest_side_is_the_exit(
@@ -196,6 +173,5 @@ proof fn nearest_side_is_the_exit(
   } by {
     exit_on_axis(start.x, end.x, stride, inside, exit)
     exit_on_axis(start.y, end.y, stride, inside, exit)
-    prove exit.part > 0
   }
 }

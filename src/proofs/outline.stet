@@ -26,7 +26,6 @@ proof fn seen_from(apex: Point, a: Point, b: Point, c: Point, d: Point) {
   claim (area(apex, a, c) > 0) == (area(apex, b, d) > 0)
 
   vector.four_crossings(apex.arrow_to(a), apex.arrow_to(b), apex.arrow_to(c), apex.arrow_to(d))
-  prove area(apex, a, c) * area(apex, b, d) > 0
 }
 
 proof fn in_order_from_first(corners: [Point], i: Int, j: Int) {
@@ -49,22 +48,15 @@ proof fn in_order(corners: [Point], i: Int, j: Int, k: Int) {
   if i > 0 and i + 2 < k {
     (first, early, apex, late) = (corners[0], corners[i], corners[j], corners[k])
     in_order_from_first(corners, i, j)
-    rotates(first, apex, late)
-    rotates(first, early, apex)
-    rotates(early, apex, late)
     if j + 1 < k {
       in_order(corners, i, j, k - 1)
       in_order(corners, j, k - 1, k)
       in_order_from_first(corners, j, k - 1)
-      rotates(early, apex, corners[k - 1])
       rotates(first, apex, corners[k - 1])
       seen_from(apex, corners[k - 1], late, first, early)
     } else {
       in_order(corners, i, j - 1, j)
-      in_order_from_first(corners, j - 1, j)
-      rotates(early, corners[j - 1], apex)
       rotates(first, corners[j - 1], apex)
-      rotates(corners[j - 1], apex, late)
       seen_from(apex, late, first, early, corners[j - 1])
     }
   }
@@ -90,8 +82,5 @@ proof fn a_fan_is_convex(corners: [Point]) {
     } else {
       in_order(corners, at, next, other)
     }
-
-    prove beyond_edge(corners, at, corners[other])
-      == -area(corners[at], corners[next], corners[other])
   }
 }

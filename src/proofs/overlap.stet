@@ -50,6 +50,8 @@ proof fn nearer_side(p: Fan, q: Fan, arrow: Arrow) {
   claim if q.to.cross(p.to) >= 0 { p.has(q.to) }
 
   prove arrow.x * q.from.cross(q.to) == arrow.cross(q.to) * q.from.x + q.from.cross(arrow) * q.to.x
+
+  // The same goes for y.
   prove arrow.y * q.from.cross(q.to) == arrow.cross(q.to) * q.from.y + q.from.cross(arrow) * q.to.y
   prove q.from.cross(arrow) > 0 or arrow.cross(q.to) > 0
 
@@ -70,7 +72,6 @@ proof fn shared_fan(p: Fan, q: Fan, arrow: Arrow, step: Arrow) {
     nearer_side(q, p, arrow)
     from = if p.from.cross(q.from) >= 0 { q.from } else { p.from }
     to = if q.to.cross(p.to) >= 0 { q.to } else { p.to }
-    prove from.dot(step) <= 0 and to.dot(step) <= 0
     if from.cross(arrow) == 0 {
       along_a_side(if p.from.cross(q.from) >= 0 { q } else { p }, arrow, step)
     } else if arrow.cross(to) == 0 {
@@ -80,8 +81,6 @@ proof fn shared_fan(p: Fan, q: Fan, arrow: Arrow, step: Arrow) {
       prove from.cross(arrow) > 0, arrow.cross(to) > 0, from.cross(last) > 0
       prove to.cross(last) >= 0, arrow.cross(last) >= 0
       four_crossings(from, arrow, to, last)
-      prove from.cross(to) > 0
-      prove Fan { from, to }.has(arrow)
       fan_follows_its_sides(Fan { from, to }, arrow, step)
     }
   }
@@ -129,15 +128,13 @@ proof fn farthest_in_its_fan(shape: Outline, at: Int, arrow: Arrow) {
 
   (corners, fan) = (shape.corners, fan_at(shape, at))
   (previous, next) = (before(at, corners.size), after(at, corners.size))
-  prove outline.beyond_edge(corners, previous, corners[next]) < 0
-  prove fan.from.cross(fan.to) > 0
-  prove fan.from.cross(arrow) == -arrow.dot(corners[at].arrow_to(corners[previous]))
-  prove arrow.cross(fan.to) == -arrow.dot(corners[at].arrow_to(corners[next]))
   if fan.has(arrow) {
     prove every other in 0..corners.size {
       arrow.dot(corners[at].arrow_to(corners[other])) <= 0
     } by {
       prove outline.beyond_edge(corners, previous, corners[other]) <= 0
+
+      // The other corner is behind both edges.
       prove outline.beyond_edge(corners, at, corners[other]) <= 0
       fan_follows_its_sides(fan, arrow, corners[at].arrow_to(corners[other]))
     }
@@ -178,6 +175,8 @@ proof fn resting_wall(
   }
 
   farthest_in_its_fan(first, i, normal)
+
+  // The second outline faces the other way.
   farthest_in_its_fan(second, j, normal.reversed())
   prove if is_farthest(first.corners, a, normal)
       and is_farthest(second.corners, b, normal.reversed()) {
@@ -206,6 +205,8 @@ proof fn nothing_separates(
   (arrow, count) = (direction.arrow(), first.corners.size)
   (i, j) = (farthest(first.corners, arrow), farthest(second.corners, arrow.reversed()))
   farthest_in_its_fan(first, i, arrow)
+
+  // The second outline faces the other way.
   farthest_in_its_fan(second, j, arrow.reversed())
   resting_wall(walls[before(i, count)], first, i, here, second, j, there)
   resting_wall(walls[i], first, i, here, second, j, there)
@@ -215,8 +216,6 @@ proof fn nothing_separates(
   (a, b) = (first.corners[i], second.corners[j])
   opposite_fans(fan_at(first, i), fan_at(second, j), arrow, across(a, here, b, there))
   reaches_across(direction, a, here, b, there)
-  prove lead(direction, here, there)
-    <= (direction.along(a) - direction.along(b)) * here.scale * there.scale
 }
 
 proof fn opposite_fans(p: Fan, q: Fan, arrow: Arrow, step: Arrow) {
@@ -299,6 +298,8 @@ proof fn lead_goes_by_place(
     == (lead(direction, also_here, also_there) <= limit * also_here.scale * also_there.scale)
 
   prove direction.toward(here) * also_here.scale == direction.toward(also_here) * here.scale
+
+  // And likewise for the other vehicle.
   prove direction.toward(there) * also_there.scale == direction.toward(also_there) * there.scale
   prove (lead(direction, here, there) - limit * here.scale * there.scale)
       * (also_here.scale * also_there.scale)

@@ -34,13 +34,7 @@ proof fn is_monotonic(along: Line, from: Spot, to: Spot, other: Line) {
   length = along.first * along.first + along.second * along.second
   rise = later * from.scale - before * to.scale
   prove length > 0
-  prove rise * length
-    == turn * along.advance(from, to)
-      + (along.first * other.first + along.second * other.second) * (
-        along.excess(to) * from.scale - along.excess(from) * to.scale
-      )
   prove rise * length == turn * along.advance(from, to)
-  prove sign(rise) == if along.advance(from, to) == 0 { 0 } else { sign(turn) }
 }
 
 proof fn is_between(along: Line, from: Spot, middle: Spot, to: Spot, half: Half) {
@@ -84,8 +78,6 @@ proof fn stays_in_half(corners: [Corner], half: Half, spot: Spot) {
 proof fn holds_its_corner(corners: [Corner], at: Int) {
   require 0 <= at < corners.size
   claim holds(corners, corners[at].point.spot())
-
-  prove points_of(corners)[at] == corners[at].point
 }
 
 proof fn stays_inside(corners: [Corner], fence: Line, spot: Spot) {
@@ -103,7 +95,6 @@ proof fn stays_outside(corners: [Corner], fence: Line, spot: Spot) {
   flipped = Line { first: -fence.first, second: -fence.second, limit: -fence.limit }
   half = Half { main: flipped, tiebreak: Line { first: 0, second: 0, limit: -1 } }
   prove every any_spot: Spot { half.has(any_spot) == (fence.excess(any_spot) > 0) }
-  stays_in_half(corners, half, spot)
 }
 
 // The ends of the stretch of the cutting line that's in the polygon.
@@ -152,8 +143,6 @@ proof fn crossing_bounds_the_cut(edge: Line, cut: Line, meeting: Spot, spot: Spo
   require edge.excess(spot) <= 0, cut.excess(spot) == 0
   claim if edge.turn_to(cut) > 0 { cut.leads(meeting, spot) } else { cut.leads(spot, meeting) }
 
-  prove cut.has_direction()
-
   if cut.advance(meeting, spot) >= 0 {
     is_monotonic(cut, meeting, spot, edge)
   } else {
@@ -176,13 +165,10 @@ proof fn crossing_is_an_end(corners: [Corner], cut: Line, at: Int, meeting: Spot
   }
 
   from = corners[at].point.spot()
-  prove corners[at].leads_to(next) and is_fence(corners, edge)
   crossing_is_on_edge(edge, from, next, cut, meeting)
   prove every half: Half {
     if every point in points_of(corners) { half.has(point.spot()) } { half.has(meeting) }
   } by {
-    prove half.has(points_of(corners)[at].spot()),
-      half.has(points_of(corners)[after(at, corners.size)].spot())
     is_between(edge, from, meeting, next, half)
   }
 
@@ -284,14 +270,10 @@ proof fn cut_one_more(corners: [Corner], cut: Line, at: Int, earlier: [Corner], 
   prove corners[at].leads_to(corners[next].point.spot())
     and is_fence(corners, line_of(corners[at].onward))
   holds_its_corner(corners, at)
-  holds_its_corner(corners, next)
   if crosses(corners, cut, at) and kept.size > earlier.size {
     crossing_is_an_end(corners, cut, at, kept[kept.size - 1].point.spot())
   }
 
-  prove every i in 0..earlier.size { identical(kept[i], earlier[i]) }
-  prove are_sound(corners, cut, kept)
-  prove every done in 0..at { is_served(corners, cut, done, kept) }
   prove is_served(corners, cut, at, kept)
   prove if kept.size > 0 { are_linked(corners, cut, next, kept) }
 }
@@ -330,9 +312,6 @@ proof fn cut_is_kept(
     (out, back) =
       (next_crossing(corners, cut, inside, outside), next_crossing(corners, cut, outside, inside))
     landing = after(back, corners.size)
-    prove is_served(corners, cut, out, kept),
-      is_served(corners, cut, back, kept),
-      is_served(corners, cut, landing, kept)
     prove corners[back].leads_to(corners[landing].point.spot())
     if excess_at(corners, cut, landing) == 0 {
       crossing_is_an_end(corners, cut, back, corners[landing].point.spot())
@@ -392,21 +371,18 @@ proof fn nothing_is_lost(corners: [Corner], cut: Line, kept: [Corner], spot: Spo
   require every corner in kept { half.has(corner.point.spot()) }
   claim half.has(spot)
 
-  stays_in_half(corners, half, spot)
   if not half.has(spot)
       and corners.find_where(corner => not half.has(corner.point.spot())) is some(lost) {
     far = corners[lost].point.spot()
     prove is_served(corners, cut, lost, kept)
-    prove cut.excess(far) > 0
     between = mix(spot, cut.excess(far), far, -cut.excess(spot))
-    prove cut.excess(between) == 0
-    holds_its_corner(corners, lost)
     prove every other: Half {
       if every point in points_of(corners) { other.has(point.spot()) } { other.has(between) }
     } by {
       mix_agrees(spot, cut.excess(far), far, -cut.excess(spot), other)
     }
 
+    // So the spot on the cut is out of the half, though both ends of the cut are in it.
     mix_agrees(spot, cut.excess(far), far, -cut.excess(spot), half)
     cut_is_kept(corners, cut, kept, lost, between, half)
   }
@@ -426,28 +402,12 @@ proof fn cut_is_exact(corners: [Corner], cut: Line, kept: [Corner]) {
     stays_inside(corners, line_of(corner.onward), other.point.spot())
   }
 
-  prove if kept.size > 0 { kept[kept.size - 1].leads_to(kept[0].point.spot()) }
-  prove every spot: Spot {
-    if holds(kept, spot) { holds(corners, spot) and cut.excess(spot) <= 0 }
-  } by {
-    stays_inside(kept, cut, spot)
-    prove every half: Half {
-      if every point in points_of(corners) { half.has(point.spot()) } { half.has(spot) }
-    } by {
-      stays_in_half(kept, half, spot)
-    }
-  }
-
   prove every spot: Spot {
     if holds(corners, spot) and cut.excess(spot) <= 0 { holds(kept, spot) }
   } by {
     prove every half: Half {
       if every point in points_of(kept) { half.has(point.spot()) } { half.has(spot) }
     } by {
-      prove every at, corner in kept { half.has(corner.point.spot()) } by {
-        prove half.has(points_of(kept)[at].spot())
-      }
-
       nothing_is_lost(corners, cut, kept, spot, half)
     }
   }
@@ -501,8 +461,4 @@ pub proof fn nothing_is_surrounded(points: [Progress]) {
   prove every spot: Spot { not surround(points, spot) } by {
     prove not Half { main: never_met, tiebreak: never_met }.has(spot)
   }
-}
-
-pub proof fn surrounds_itself(points: [Progress]) {
-  claim every point in points { surround(points, point.spot()) }
 }

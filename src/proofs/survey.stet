@@ -26,17 +26,6 @@ proof fn is_a_call_between(found: [Incident], one: Vehicle, other: Vehicle) {
   }
 }
 
-proof fn more_calls_miss_nothing(
-  calls: [CloseCall],
-  more: [CloseCall],
-  one: Vehicle,
-  other: Vehicle,
-  limits: Limits,
-) {
-  require every call in calls { more.has(call) }
-  claim if misses_nothing(calls, one, other, limits) { misses_nothing(more, one, other, limits) }
-}
-
 proof fn more_lists_as_much(
   found: [Incident],
   more: [Incident],
@@ -49,13 +38,6 @@ proof fn more_lists_as_much(
 
   is_a_call_between(found, one, other)
   is_a_call_between(more, one, other)
-  more_calls_miss_nothing(
-    calls_between(found, one, other),
-    calls_between(more, one, other),
-    one,
-    other,
-    limits,
-  )
 }
 
 proof fn gaps_add_up(groups: [CloseCall], at: Int, later: Int) {
@@ -63,10 +45,7 @@ proof fn gaps_add_up(groups: [CloseCall], at: Int, later: Int) {
   decreases later
   claim not at_most(groups[later].span.start, groups[at].span.end)
 
-  if at + 1 < later {
-    gaps_add_up(groups, at, later - 1)
-    prove at_most(groups[later - 1].span.start, groups[later - 1].span.end)
-  }
+  if at + 1 < later { gaps_add_up(groups, at, later - 1) }
 }
 
 proof fn groups_are_incidents(
@@ -85,12 +64,6 @@ proof fn groups_are_incidents(
   require every call in groups { is_real(call, one, other, limits) }
   claim covers_pair(found, one, other, limits)
 
-  is_a_call_between(found, one, other)
-  prove every at, call in groups { calls_between(found, one, other).has(call) } by {
-    prove found[at].call == call
-  }
-
-  more_calls_miss_nothing(groups, calls_between(found, one, other), one, other, limits)
   prove every i in 0..found.size {
     every j in 0..found.size {
       if i != j { found[i].is_apart_from(found[j]) }
@@ -169,6 +142,8 @@ proof fn appending_keeps_both(found: [Incident], batch: [Incident], limits: Limi
     }
   } by {
     more_lists_as_much(found, found + batch, one, other, limits)
+
+    // And likewise for the batch.
     more_lists_as_much(batch, found + batch, one, other, limits)
   }
 }
@@ -243,15 +218,6 @@ proof fn never_close(found: [Incident], one: Vehicle, other: Vehicle, limits: Li
     if would_collide(one, other, margin, limits) { false }
   } by {
     closeness.collision_is_on_legs(one, other, margin, limits)
-    prove every a: Size {
-      every b: Size {
-        if legs_collide(one, a, other, b, margin) { false }
-      }
-    } by {
-      prove one.track.legs[a].has(margin.at) and other.track.legs[b].has(margin.at)
-      prove one.track.legs[a].start.time <= other.track.legs[b].end.time
-        and other.track.legs[b].start.time <= one.track.legs[a].end.time
-    }
   }
 
   prove every shared: Handover {
@@ -306,7 +272,6 @@ proof fn nothing_is_left_out(
   require every at, entry in swept { identical(entry.vehicle, lineup[at]) }
   claim is_faithful(listed, lineup, limits)
 
-  permutation_all_pairs(listed, found, (a, b) => a.is_apart_from(b))
   prove every i, one in lineup {
     every j, other in lineup {
       if one.name < other.name { lists_all_of(listed, one, other, limits) }
@@ -315,11 +280,6 @@ proof fn nothing_is_left_out(
     prove lists_pair(found, swept[min(i, j)], swept[max(i, j)], limits)
     more_lists_as_much(found, listed, one, other, limits)
   }
-}
-
-proof fn any_order_will_do(found: [Incident], lineup: [Vehicle], given: [Vehicle], limits: Limits) {
-  require is_permutation(lineup, given), is_faithful(found, lineup, limits)
-  claim is_faithful(found, given, limits)
 }
 
 proof fn contact_is_listed(
@@ -342,7 +302,6 @@ proof fn contact_is_listed(
 
   margin = Margin { spare: Fraction.of(0), at: time }
   closeness.contact_is_a_collision(one, other, margin, limits)
-  is_a_call_between(found, one, other)
   prove any call in calls_between(found, one, other) { call.has_collision(margin) }
   prove any incident in found {
     incident.is_between(one, other) and incident.call.has_collision(margin)
@@ -350,13 +309,5 @@ proof fn contact_is_listed(
 
   prove every incident in found {
     if incident.call.collision is some(shown) { shown.is_within(limits.collision) }
-  }
-
-  prove every incident in found {
-    if incident.call.has_collision(margin) {
-      incident.call.span.has(time)
-        and incident.call.contact() is some(contact)
-        and at_most(contact, time)
-    }
   }
 }

@@ -17,15 +17,6 @@ proof fn stays_on_course(leg: Leg, ahead: Int, from: Int, to: Int, beyond: Int, 
 
   elapsed = time.top.value() - leg.start.time * bottom
   left = (step_time + ahead) * bottom - elapsed
-  prove elapsed >= 0, left >= 0
-  signs.weighted_sum(
-    leg.coordinate(from, to, time) - from * (step_time * bottom),
-    1,
-    to - from,
-    elapsed,
-    0,
-    0,
-  )
   signs.weighted_sum(
     (to + beyond) * (step_time * bottom) - leg.coordinate(from, to, time),
     1,
@@ -34,13 +25,6 @@ proof fn stays_on_course(leg: Leg, ahead: Int, from: Int, to: Int, beyond: Int, 
     beyond * step_time - (to - from) * ahead,
     bottom,
   )
-}
-
-proof fn is_taken_in(extent: Extent, low: Int, high: Int, top: Int, bottom: Int, offset: Int) {
-  require bottom > 0, low * bottom <= top <= high * bottom
-  require extent.low == Int.min_value() or extent.low <= low + offset
-  require extent.high == Int.max_value() or extent.high >= high + offset
-  claim takes_in(extent, top + offset * bottom, bottom)
 }
 
 // It takes in a corner that's `offset` from the vehicle's position, all along the course.
@@ -86,14 +70,6 @@ proof fn rounding_outward_is_enough(
       }
     } by {
       stays_on_course(leg, ahead, from, to, beyond, time)
-      is_taken_in(
-        extent,
-        low,
-        high,
-        leg.coordinate(from, to, time),
-        step_time * time.bottom.value(),
-        offset,
-      )
     }
   }
 }
@@ -108,11 +84,6 @@ proof fn axes_make_a_box(box: Bounds, outline: Outline, leg: Leg, ahead: Int) {
 
   claim every time: Fraction {
     if is_on_course(leg, ahead, time) { holds_outline(box, outline, leg.place_at(time)) }
-  } by {
-    place = leg.place_at(time)
-    prove place.x == leg.coordinate(from.x, to.x, time)
-      and place.y == leg.coordinate(from.y, to.y, time)
-    prove place.scale == leg.exact_step_time() * time.bottom.value()
   }
 }
 
@@ -126,7 +97,6 @@ proof fn ends_on_course(margin: Margin, end: Fraction, leg: Leg, limit: Int) {
   claim is_on_course(leg, limit, end)
 
   (at, spare) = (margin.at, margin.spare)
-  prove at_most(at, end)
   signs.weighted_sum(
     (leg.end.time + limit) * end.bottom.value() - end.top.value(),
     at.bottom.value() * spare.bottom.value(),

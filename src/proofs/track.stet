@@ -41,8 +41,6 @@ proof fn keeps_its_rate(
 ) {
   require time > 0, step * next_time == next_step * time, moved * time == step * elapsed
   claim moved * (time + next_time) == (step + next_step) * elapsed
-
-  prove moved * next_time * time == next_step * elapsed * time
 }
 
 spec fn slide_to(samples: [Sample], at: Int) -> Leg {
@@ -75,10 +73,6 @@ proof fn add_leg(earlier: [Leg], legs: [Leg], samples: [Sample], at: Int) {
   claim goes_through(legs, samples, at + 1)
 
   passes_its_ends(leg)
-  prove is_slide(leg, samples)
-  prove is_backed(leg, samples)
-  prove is_chain(legs)
-  prove legs[earlier.size] == leg
 }
 
 proof fn lengthen_last(earlier: [Leg], legs: [Leg], samples: [Sample], at: Int) {
@@ -103,56 +97,10 @@ proof fn lengthen_last(earlier: [Leg], legs: [Leg], samples: [Sample], at: Int) 
     joined_leg_passes(last, next, sample)
   }
 
-  passes_its_ends(last)
   passes_its_ends(joined)
   prove is_slide(next, samples) and joined.carries(next) and is_backed(last, samples)
-  prove every time: Fraction {
-    every side: Side {
-      if joined.lasts(side, time) { last.lasts(side, time) or next.lasts(side, time) }
-    }
-  }
 
   prove is_backed(joined, samples)
-  prove is_chain(legs)
-  prove legs[earlier.size - 1] == joined
-  prove every i, leg in earlier {
-    every sample: Sample {
-      if leg.passes(sample) { legs[i].passes(sample) }
-    }
-  }
-}
-
-proof fn follows_them_all(legs: [Leg], samples: [Sample]) {
-  require samples.size > 0, times_rise(samples)
-  require if samples.size == 1 {
-    legs == [Leg { start: samples[0], end: samples[0] }]
-  } else {
-    goes_through(legs, samples, samples.size)
-  }
-
-  claim follows(legs, samples)
-
-  passes_its_ends(legs[0])
-  prove every slide: Leg {
-    if is_slide(slide, samples) {
-      any leg in legs { leg.carries(slide) }
-    }
-  } by {
-    if samples.size > 1
-        and samples.find(slide.start) is some(from)
-        and samples.find(slide.end) is some(to) {
-      prove from <= to
-      prove if from + 1 < to {
-        samples[from].time < samples[from + 1].time < samples[to].time
-      }
-
-      at = max(to, 1)
-      prove any leg in legs { leg.passes(samples[at - 1]) and leg.passes(samples[at]) }
-    }
-  }
-
-  prove if samples.size == 1 { is_slide(legs[0], samples) }
-  prove every leg in legs { is_backed(leg, samples) }
 }
 
 // On a slide, or anywhere if it has a course, the leg that it's part of gives the same place.
@@ -160,15 +108,12 @@ pub proof fn leg_agrees_with_slide(leg: Leg, slide: Leg, time: Fraction) {
   require leg.carries(slide), slide.has(time) or slide.start.time < slide.end.time
   claim leg.place_at(time).equals(slide.place_at(time))
 
-  (here, there) = (leg.place_at(time), slide.place_at(time))
   agrees_on_axis(
     leg, slide, time, leg.start.place.x, leg.end.place.x, slide.start.place.x, slide.end.place.x,
   )
   agrees_on_axis(
     leg, slide, time, leg.start.place.y, leg.end.place.y, slide.start.place.y, slide.end.place.y,
   )
-  prove here.x * slide.exact_step_time() == there.x * leg.exact_step_time()
-  prove here.y * slide.exact_step_time() == there.y * leg.exact_step_time()
 }
 
 proof fn agrees_on_axis(
@@ -192,6 +137,4 @@ proof fn agrees_on_axis(
   elapsed = time.top.value() - slide.start.time * time.bottom.value()
   prove (slide_to - slide_from) * long == (to - from) * (slide.end.time - slide.start.time)
   prove (slide_to - slide_from) * long * elapsed == (to - from) * short * elapsed
-  prove (slide_from - from) * long * short * time.bottom.value()
-    == (to - from) * (slide.start.time - leg.start.time) * short * time.bottom.value()
 }
