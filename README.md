@@ -68,23 +68,43 @@ So rounding and slight wavering aren't taken for a turn, but **wavering that nea
 mislead**, and give an incident the wrong kind.
 
 ## What's proved, and what's tested
-A *leg* is a stretch of one vehicle's motion at one velocity. These are proved:
-- Adding, subtracting and comparing times is exact, at any size.
-- If two outlines touch at any moment of two legs, measuring those legs reports contact at that
-  moment or earlier.
-- Given the outlines' overlap as a list of inequalities, the contact or collision that's reported for
-  two legs meets them all. If the legs share more than an instant, no moment of them has a shorter
-  time to collision within the limit. That the inequalities admit nothing but real overlap is only
-  tested.
-- Joining a pair's close calls splits none, bridges no gap, and loses no shorter time to collision
-  or delay. It leaves a gap between each incident and the next, provided that no close call ends
-  before it starts, and that the sort did its job, which is checked on every call.
+The proofs start from each vehicle's outline and samples, as they've been read, and end at the list of
+incidents, before it's printed. They cover any run that finishes. src/closeness.stet defines contact
+and the two margins, and src/guarantees.stet and `incidents` in src/survey.stet state the main claims.
 
-The rest is only tested: building legs from samples, choosing which legs to measure, the delay on the
-same ground, the headings and kinds, that the order of the input changes nothing, and reading and
-printing. Random runs are compared with a plain model that shares no code with the program
-(src/model.tests). Others drive and stop on straight roads at any bearing, with positions that are off
-by up to a twentieth of a stride, and have to get the kind that the roads make.
+**Proved**
+- Adding, subtracting and comparing times is exact, at any size.
+- If two outlines touch at any moment, an incident of that pair takes in the moment, and shows contact
+  then or earlier. They do touch when an incident says so.
+- Every moment with a time to collision within `--ttc`, and the whole of every delay within `--pet`,
+  is in an incident of that pair. The incident shows that margin or a narrower one, with ties settled
+  as NOTES.md says. Each margin that it shows really occurred during it, and is within its limit.
+- No incident ends before it starts, and there's a gap between any two of the same pair. Joining close
+  calls into incidents bridges no gap between them.
+- The order of the vehicles changes nothing, and nor does that of one vehicle's samples or corners.
+- A vehicle's samples are refused just when they put it in two places at once.
+- A heading at a given moment follows the stride rule above. Two headings give the kind that their
+  angle says, so two that are within 14° of one direction are `following`.
+
+**Checked on every run,** which stops if one is false. The proofs rest on these:
+- An outline that's accepted is convex, and has all of its given corners on its edges.
+- A pair's close calls were sorted by their starts before they were joined.
+
+**Only tested**
+- That an incident starts no sooner and ends no later than it should, and lasts until a predicted
+  collision. So it's only tested that two close calls with a gap between them make two incidents.
+- Which moment's headings decide an incident's kind, and that wavering positions keep them near the
+  road's direction.
+- That a sample on a steady slide changes no start, end or kind.
+- Reading the files, refusing any other bad input, accepting every convex outline, the order of the
+  output, rounding, printing and `--pairs`.
+- That a run never panics.
+
+Random runs are compared with a plain model that shares no code with the program (src/model.tests):
+a few vehicles in a huddle, two on drives of up to 160 samples, and a dozen that come and go, which
+run through the whole command from jumbled files to both reports. Others drive and stop on straight
+roads at any bearing, with positions that are off by up to a twentieth of a stride, and have to get
+the kind that the roads make.
 
 On four cores, a busy junction with 2,000 vehicles and 1.2 million samples took about 2 seconds and
 400 MB. A longer `--pet` or denser samples take longer, since more legs then share ground.
