@@ -163,13 +163,17 @@ fn on_road(bearing: Int, along: Int, across: Int) -> (Int, Int) {
   (x.round().to_int() else panic("it's near"), y.round().to_int() else panic("it's near"))
 }
 
+fn corners_on_road(bearing: Int, length: Int, width: Int) -> List<(Int, Int)> {
+  [(1, 1), (1, -1), (-1, -1), (-1, 1)].map(
+    ((along, across)) => on_road(bearing, along * length / 2, across * width / 2)
+  )
+}
+
 // Anything from a bike to a truck, in millimetres. It drives, creeps and stands by turns, and is at
 // the origin at the time `passing`. Each position is off by up to a twentieth of its stride.
 fn stop_and_go(edit rng: random.Rng, name: Str, bearing: Int, passing: Int) -> Vehicle {
   (length, width) = (1500 + rng.below(10_000), 600 + rng.below(900))
-  corners = [(1, 1), (1, -1), (-1, -1), (-1, 1)].map(
-    ((along, across)) => on_road(bearing, along * length / 2, across * width / 2)
-  )
+  corners = corners_on_road(bearing, length, width)
   extent = 2 * (corners.map(((x, y)) => max(x, y)).max() else panic("there are four"))
   error = rng.below(extent / 200 + 1)
 
@@ -198,6 +202,40 @@ test "the roads decide the kind, at any bearing, moving or stopped" (seed: u64) 
     found = incidents(pair, Limits { collision: 1500, delay: lag })
     expect Set.of(found.map(incident => incident.kind)).keys() == [expected]
   }
+}
+
+// A car that wavers by 1 mm, with a sample every millisecond. It drives at `pace` for as long as
+// `driving`, and then stands.
+fn densely_sampled(
+  edit rng: random.Rng,
+  name: Str,
+  bearing: Int,
+  start: Row,
+  pace: Int,
+  driving: Int,
+) -> Vehicle {
+  rows = List.filled_by(10_000, at => {
+    (x, y) = on_road(bearing, start.1 + pace * min(at, driving), start.2)
+    (start.0 + at, x + rng.below(2), y + rng.below(2))
+  })
+
+  Vehicle { name, outline: outline_of(corners_on_road(bearing, 4000, 1800)), track: track_of(rows) }
+}
+
+// This relies on the limit that stet puts on a test's steps, so don't give it a time limit instead.
+// There are up to 100 million pairs of legs within the delay, and it can't afford to visit them.
+test "two vehicles that stay near each other take little work, whatever the delay" (seed: u64) {
+  var rng = random.new(seed)
+  (bearing, pace, driving) = (rng.below(360), rng.below(2) * rng.below(15), rng.below(20_000))
+  start = (rng.below(2) * rng.below(12_000), -rng.below(8000), rng.below(2) * rng.below(3000))
+  pair = [
+    densely_sampled(edit rng, "a", bearing, (0, 0, 0), pace, driving),
+    densely_sampled(edit rng, "b", bearing, start, pace, driving),
+  ]
+
+  delay = [1000, 5000, Int.max_value()][rng.below(3)]
+  found = incidents(pair, Limits { collision: 0, delay })
+  expect found.all(incident => incident.kind == :following)
 }
 
 test "a sample on the steady slide between its neighbors changes nothing" (seed: u64) {
