@@ -107,4 +107,7 @@ roads at any bearing, with positions that are off by up to a twentieth of a stri
 the kind that the roads make.
 
 On four cores, a busy junction with 2,000 vehicles and 1.2 million samples took about 2 seconds and
-400 MB. A longer `--pet` or denser samples take longer, since more legs then share ground.
+400 MB. Two vehicles that queue, follow or stand crashed for two minutes, with a sample every
+millisecond, take about a second, whatever `--pet` is. It's still slow when outlines run side by side
+on a diagonal road, and miss by no more than they move from one sample to the next: a minute of that,
+10 mm apart, took 9 seconds with `--pet 60000`.

@@ -76,6 +76,14 @@ pub spec fn boxes_meet(ours: BoxTree, a: Int, theirs: BoxTree, b: Int) -> Bool {
     and ours.boxes()[a].meets(theirs.boxes()[b])
 }
 
+// The box that covers all of the others.
+pub fn BoxTree.whole(self) -> Bounds {
+  claim every box in @boxes() { result.covers(box) }
+
+  proof covers_its_leaves(self, @root())
+  @box(@root())
+}
+
 pub fn BoxTree.is_near(self, other: BoxTree) -> Bool {
   claim every a: Size {
     every b: Size {
@@ -83,64 +91,91 @@ pub fn BoxTree.is_near(self, other: BoxTree) -> Bool {
     }
   }
 
-  proof covers_its_leaves(self, @root())
-  proof covers_its_leaves(other, other.root())
-  @box(@root()).meets(other.box(other.root()))
+  @whole().meets(other.whole())
 }
 
-// Gives the positions of each box of one tree and box of another that meet.
-pub type Meetings {
+// Goes through each box of one tree with each box of another, for a search that can rule out many
+// such pairs by two boxes that cover them.
+pub type PairWalk {
   pub readonly ours: read BoxTree,
   pub readonly theirs: read BoxTree,
   pending: List<(Node, Node)>,
 }
 
-// These two boxes meet, and haven't been given yet.
-pub spec fn Meetings.owes(self, a: Int, b: Int) -> Bool {
-  boxes_meet(@ours, a, @theirs, b)
+// The boxes at these positions haven't been given or skipped yet.
+pub spec fn PairWalk.owes(self, a: Int, b: Int) -> Bool {
+  0 <= a < @ours.boxes().size
+    and 0 <= b < @theirs.boxes().size
     and any nodes in @pending { nodes.0.holds(a) and nodes.1.holds(b) }
 }
 
-pub fn BoxTree.meetings(self, other: BoxTree) -> Meetings {
-  claim every a: Size {
-    every b: Size { result.owes(a, b) == boxes_meet(self, a, other, b) }
+pub fn BoxTree.walk_with(self, other: BoxTree) -> PairWalk {
+  claim identical(result.ours, self) and identical(result.theirs, other)
+  claim every a in 0..@boxes().size {
+    every b in 0..other.boxes().size { result.owes(a, b) }
   }
 
   proof covers_its_leaves(self, @root())
   proof covers_its_leaves(other, other.root())
-  Meetings { ours: self, theirs: other, pending: [(@root(), other.root())] }
+  PairWalk { ours: self, theirs: other, pending: [(@root(), other.root())] }
 }
 
-pub fn Meetings.next(edit self) -> (Size, Size)? {
+pub spec fn PairWalk.is_next(self, a: Int, b: Int) -> Bool {
+  @pending.last() is some(nodes) and nodes.0.holds(a) and nodes.1.holds(b)
+}
+
+// Two boxes that cover the next pair or more. They have to be skipped or entered.
+pub fn PairWalk.peek(self) -> (Bounds, Bounds)? {
   claim every a: Size {
     every b: Size {
-      if (old self).owes(a, b) { result is some(given) and (given == (a, b) or @owes(a, b)) }
+      if @owes(a, b) {
+        result is some(boxes)
+          and if @is_next(a, b) {
+            boxes.0.covers(@ours.boxes()[a]) and boxes.1.covers(@theirs.boxes()[b])
+          }
+      }
     }
   }
 
-  while @pending.pop() is some((ours, theirs)) {
-    invariant every a: Size {
-      every b: Size {
-        if (old self).owes(a, b) { @owes(a, b) }
-      }
-    }
+  (ours, theirs) = try @pending.last()
+  proof covers_its_leaves(@ours, ours)
+  proof covers_its_leaves(@theirs, theirs)
+  (@ours.box(ours), @theirs.box(theirs))
+}
 
-    proof covers_its_leaves(@ours, ours)
-    proof covers_its_leaves(@theirs, theirs)
-    if not @ours.box(ours).meets(@theirs.box(theirs)) { continue }
-
-    // The later child goes on first, so that the meetings are roughly in order.
-    if ours.level > theirs.level {
-      (earlier, later) = @ours.children(ours)
-      if later is some(child) { @pending.push((child, theirs)) }
-      @pending.push((earlier, theirs))
-    } else if theirs.level > 0 {
-      (earlier, later) = @theirs.children(theirs)
-      if later is some(child) { @pending.push((ours, child)) }
-      @pending.push((ours, earlier))
-    } else {
-      return (ours.index, theirs.index)
+pub fn PairWalk.skip(edit self) {
+  claim identical(@ours, old @ours) and identical(@theirs, old @theirs)
+  claim every a: Size {
+    every b: Size {
+      if (old self).owes(a, b) and not (old self).is_next(a, b) { @owes(a, b) }
     }
+  }
+
+  _ = @pending.pop()
+}
+
+// Gives the boxes' positions if both are the lists' own, and otherwise goes on to those they cover.
+pub fn PairWalk.enter(edit self) -> (Size, Size)? {
+  claim identical(@ours, old @ours) and identical(@theirs, old @theirs)
+  claim every a: Size {
+    every b: Size {
+      if (old self).owes(a, b) { (result is some(given) and given == (a, b)) or @owes(a, b) }
+    }
+  }
+
+  (ours, theirs) = try @pending.pop()
+
+  // The later child goes on first, so that the pairs are roughly in order.
+  if ours.level > theirs.level {
+    (earlier, later) = @ours.children(ours)
+    if later is some(child) { @pending.push((child, theirs)) }
+    @pending.push((earlier, theirs))
+  } else if theirs.level > 0 {
+    (earlier, later) = @theirs.children(theirs)
+    if later is some(child) { @pending.push((ours, child)) }
+    @pending.push((ours, earlier))
+  } else {
+    return (ours.index, theirs.index)
   }
 
   none

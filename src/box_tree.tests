@@ -20,8 +20,11 @@ test "each two boxes that meet are visited once, and no others" (seed: u64) {
   (ours, theirs) = (random_boxes(edit rng), random_boxes(edit rng))
   var visited = List<(Int, Int)>(), expected = List<(Int, Int)>()
   (one, other) = (BoxTree(ours), BoxTree(theirs))
-  var meetings = one.meetings(other)
-  while meetings.next() is some((i, j)) { visited.push((i, j)) }
+  var walk = one.walk_with(other)
+  while walk.peek() is some((a, b)) {
+    if not a.meets(b) { walk.skip() } else if walk.enter() is some((i, j)) { visited.push((i, j)) }
+  }
+
   for i, a in ours {
     for j, b in theirs {
       if share(a.x, b.x) and share(a.y, b.y) and share(a.time, b.time) { expected.push((i, j)) }

@@ -96,6 +96,21 @@ pub spec fn CloseCall.includes(self, other: CloseCall) -> Bool {
     and if other.handover is some(theirs) { @handover is some(ours) and ours.is_as_narrow(theirs) }
 }
 
+// Absorbing the other would change nothing.
+pub fn CloseCall.covers(self, other: CloseCall) -> Bool {
+  claim result == @includes(other)
+
+  if other.collision is some(theirs) {
+    if @collision.map(ours => theirs.is_narrower(ours)) else true { return false }
+  }
+
+  if other.handover is some(theirs) {
+    if @handover.map(ours => theirs.is_narrower(ours)) else true { return false }
+  }
+
+  not other.span.start.is_below(@span.start) and not @span.end.is_below(other.span.end)
+}
+
 // It takes in the moment of this time to collision, and shows that one or a narrower one.
 pub spec fn CloseCall.has_collision(self, margin: Margin) -> Bool {
   opaque

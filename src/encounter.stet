@@ -1,7 +1,7 @@
 // Finds the close calls of one pair of vehicles, by measuring the legs whose boxes meet.
 part proofs/encounter
 
-import ./box_tree { BoxTree, boxes_meet }
+import ./box_tree { Bounds, BoxTree, boxes_meet }
 import ./close_call { CloseCall, Handover, Margin, Role, Span, has_gaps }
 import ./closeness {
   is_real, legs_collide, legs_share_ground, misses_nothing, share_ground, would_collide,
@@ -13,17 +13,18 @@ import ./heading { Compass }
 import ./overlap { Walls }
 import ./survey { Limits, Vehicle }
 import ./sweep
+import ./trail { Trail }
 
 // A vehicle, with the boxes that say which legs are worth measuring, and its headings.
 pub type Swept {
   pub readonly vehicle: read Vehicle,
   pub readonly limits: Limits,
   courses: BoxTree,
-  trail: BoxTree,
+  trail: Trail,
   pub readonly compass: Compass,
 }
-  claim sweep.sweeps_all(@courses, @vehicle.outline, @vehicle.track, @limits.collision, 0)
-  claim sweep.sweeps_all(@trail, @vehicle.outline, @vehicle.track, 0, @limits.delay)
+  claim sweep.sweeps_all(@courses, @vehicle.outline, @vehicle.track, @limits.collision)
+  claim @trail.is_of(@vehicle.outline, @vehicle.track, @limits.delay)
 
 pub fn Swept.new(vehicle: Vehicle, limits: Limits) -> Swept {
   claim identical(result.vehicle, vehicle) and result.limits == limits
@@ -32,7 +33,7 @@ pub fn Swept.new(vehicle: Vehicle, limits: Limits) -> Swept {
     vehicle,
     limits,
     courses: sweep.courses(vehicle.outline, vehicle.track, limits.collision),
-    trail: sweep.trail(vehicle.outline, vehicle.track, limits.delay),
+    trail: Trail(vehicle.outline, vehicle.track, limits.delay),
     compass: Compass(vehicle.outline, vehicle.track),
   }
 }
@@ -46,10 +47,12 @@ pub fn close_calls(first: Swept, second: Swept, limits: Limits) -> List<CloseCal
 
   proof boxes_miss_nothing(first, second, limits)
   if not first.courses.is_near(second.courses) and not first.trail.is_near(second.trail) {
+    proof far_trails_share_nothing(first, second, limits)
     return []
   }
 
   walls = overlap.walls_between(first.vehicle.outline, second.vehicle.outline)
+  proof handovers_are_on_legs(first.vehicle, second.vehicle, limits)
   calls = collisions(walls, first, second, limits) + handovers(walls, first, second, limits)
   spec apart = calls
   groups = close_call.joined(calls)
@@ -69,17 +72,21 @@ fn collisions(walls: Walls, first: Swept, second: Swept, limits: Limits) -> List
   }
 
   (one, other) = (first.vehicle, second.vehicle)
-  var calls = List<CloseCall>(), meetings = first.courses.meetings(second.courses)
-  while meetings.next() is some((ours, theirs)) {
+  var calls = List<CloseCall>(), walk = first.courses.walk_with(second.courses)
+  while walk.peek() is some((ours, theirs)) {
     invariant every a: Size {
       every b: Size {
         if boxes_meet(first.courses, a, second.courses, b) {
-          meetings.owes(a, b) or has_collisions_of(calls, one, a, other, b, limits)
+          walk.owes(a, b) or has_collisions_of(calls, one, a, other, b, limits)
         }
       }
     }
 
-    add_collision(edit calls, walls, one, ours, other, theirs, limits)
+    if not ours.meets(theirs) {
+      walk.skip()
+    } else if walk.enter() is some((a, b)) {
+      add_collision(edit calls, walls, one, a, other, b, limits)
+    }
   }
 
   calls
@@ -117,31 +124,48 @@ fn add_collision(
 
 fn handovers(walls: Walls, first: Swept, second: Swept, limits: Limits) -> List<CloseCall> {
   proved require are_between(walls, first.vehicle, second.vehicle)
+  proved require first.limits == limits, second.limits == limits
   claim every call in result { is_real(call, first.vehicle, second.vehicle, limits) }
   claim every a: Size {
     every b: Size {
-      if boxes_meet(first.trail, a, second.trail, b) {
-        has_handovers_of(result, first.vehicle, a, second.vehicle, b, limits)
-      }
+      has_handovers_of(result, first.vehicle, a, second.vehicle, b, limits)
     }
   }
 
   (one, other) = (first.vehicle, second.vehicle)
-  var calls = List<CloseCall>(), meetings = first.trail.meetings(second.trail)
-  while meetings.next() is some((ours, theirs)) {
+  var calls = List<CloseCall>(), walk = first.trail.path.walk_with(second.trail.path)
+  while walk.peek() is some((ours, theirs)) {
     invariant every a: Size {
       every b: Size {
-        if boxes_meet(first.trail, a, second.trail, b) {
-          meetings.owes(a, b) or has_handovers_of(calls, one, a, other, b, limits)
-        }
+        walk.owes(a, b) or has_handovers_of(calls, one, a, other, b, limits)
       }
     }
 
-    add_handover(edit calls, walls, one, ours, other, theirs, :first, limits)
-    add_handover(edit calls, walls, one, ours, other, theirs, :second, limits)
+    if adds_nothing(calls, walls, first, ours, second, theirs) {
+      proof skipping_loses_nothing(calls, walls, first, ours, second, theirs, limits)
+      walk.skip()
+    } else if walk.enter() is some((a, b)) {
+      add_handover(edit calls, walls, one, a, other, b, :first, limits)
+      add_handover(edit calls, walls, one, a, other, b, :second, limits)
+    }
   }
 
   calls
+}
+
+// The legs in these boxes share no ground soon enough, or else they could neither lengthen the
+// latest close call nor narrow it.
+fn adds_nothing(
+  calls: [CloseCall],
+  walls: Walls,
+  first: Swept,
+  ours: Bounds,
+  second: Swept,
+  theirs: Bounds,
+) -> Bool {
+  not first.trail.ground(ours).meets(second.trail.ground(theirs))
+    or (calls.last() is some(latest) and latest.covers(trail.worst_case(ours, theirs)))
+    or trail.are_walled_off(walls, ours, theirs)
 }
 
 fn add_handover(

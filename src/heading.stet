@@ -3,10 +3,11 @@
 // whichever is greater.
 part proofs/heading
 
-import ./box_tree { Bounds, BoxTree, Extent }
+import ./box_tree { Bounds, BoxTree }
 import ./fraction { Fraction, at_most, least }
 import ./outline { Outline }
 import ./track { Leg, Sample, Track }
+import ./trail { box_at }
 import ./vector { Arrow, Place, Point, Vector }
 import ./whole { Whole }
 
@@ -54,14 +55,6 @@ fn around(track: Track, box: Size) -> Bounds {
   }
 
   bounds
-}
-
-fn box_at(sample: Sample) -> Bounds {
-  Bounds {
-    x: Extent { low: sample.place.x, high: sample.place.x },
-    y: Extent { low: sample.place.y, high: sample.place.y },
-    time: Extent { low: sample.time, high: sample.time },
-  }
 }
 
 // From the vehicle to a point, multiplied by ten and by the place's scale. So a stride is the

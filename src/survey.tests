@@ -111,6 +111,13 @@ test "long drives match the model, with trees of unequal depth" (
   expect survey(cars.map(vehicle), horizon, delay) == model.expected(cars, horizon, delay)
 }
 
+test "long delays match the model, though most of the legs within them are skipped" (seed: u64) {
+  set_time_limit(120s)
+  var rng = random.new(seed)
+  (cars, delay) = (traffic.huddle(edit rng, 2, 40), rng.below(60))
+  expect survey(cars.map(vehicle), 0, delay) == model.expected(cars, 0, delay)
+}
+
 // A tie for the lead goes to the first by name.
 fn without_leader(line: Text) -> Text { line.trim_suffix(" first").trim_suffix(" second") }
 

@@ -48,41 +48,28 @@ pub spec fn holds_outline(box: Bounds, outline: Outline, place: Place) -> Bool {
   }
 }
 
-pub spec fn sweeps_all(
-  tree: BoxTree,
-  outline: Outline,
-  track: Track,
-  ahead: Int,
-  linger: Int,
-) -> Bool {
+pub spec fn sweeps_all(tree: BoxTree, outline: Outline, track: Track, ahead: Int) -> Bool {
   tree.boxes().size == track.legs.size
-    and every at, leg in track.legs { sweeps(tree.boxes()[at], outline, leg, ahead, linger) }
+    and every at, leg in track.legs { sweeps(tree.boxes()[at], outline, leg, ahead, 0) }
 }
 
 // For collisions: each box also has the ground ahead, if the course were held for `horizon`.
 pub fn courses(outline: Outline, track: Track, horizon: Int) -> BoxTree {
   proved require horizon >= 0
-  claim sweeps_all(result, outline, track, horizon, 0)
+  claim sweeps_all(result, outline, track, horizon)
 
-  BoxTree(track.legs.map(leg => swept(outline, leg, ahead: horizon, linger: 0)))
+  BoxTree(track.legs.map(leg => swept(outline, leg, horizon)))
 }
 
-// For delays: each box lasts until `max_delay` after its leg.
-pub fn trail(outline: Outline, track: Track, max_delay: Int) -> BoxTree {
-  claim sweeps_all(result, outline, track, 0, max_delay)
-
-  BoxTree(track.legs.map(leg => swept(outline, leg, ahead: 0, linger: max_delay)))
-}
-
-fn swept(outline: Outline, leg: Leg, ahead: Int, linger: Int) -> Bounds {
+fn swept(outline: Outline, leg: Leg, ahead: Int) -> Bounds {
   proved require ahead >= 0
-  claim sweeps(result, outline, leg, ahead, linger)
+  claim sweeps(result, outline, leg, ahead, 0)
 
   (from, to) = (leg.start.place, leg.end.place)
   box = Bounds {
     x: along_axis(leg, ahead, from.x, to.x, body(outline, point => point.x)),
     y: along_axis(leg, ahead, from.y, to.y, body(outline, point => point.y)),
-    time: Extent.covering(leg.start.time, i128(leg.end.time) + linger),
+    time: Extent { low: leg.start.time, high: leg.end.time },
   }
 
   proof axes_make_a_box(box, outline, leg, ahead)
@@ -90,7 +77,7 @@ fn swept(outline: Outline, leg: Leg, ahead: Int, linger: Int) -> Bounds {
 }
 
 // From the outline's least coordinate on an axis to its greatest.
-fn body(outline: Outline, axis: fn(Point) -> Int) -> Extent {
+pub fn body(outline: Outline, axis: fn(Point) -> Int) -> Extent {
   claim every corner in outline.corners { result.low <= axis(corner) <= result.high }
 
   var low = axis(outline.corners[0]), high = low

@@ -4,21 +4,22 @@ import ./collision
 import ./handover
 import ./helpers { leg, outline_of, square, track_of }
 import ./overlap { walls_between }
+import ./trail { Trail }
 
 test "a box covers the outline, the leg and the course ahead, rounded outward" {
   wedge = outline_of([(-1, 0), (3, 0), (0, 2)])
-  expect swept(wedge, leg((0, 0, 0), (3, 10, -10)), ahead: 1, linger: 5) == Bounds {
+  expect swept(wedge, leg((0, 0, 0), (3, 10, -10)), ahead: 1) == Bounds {
     x: Extent { low: -1, high: 17 },
     y: Extent { low: -14, high: 2 },
-    time: Extent { low: 0, high: 8 },
+    time: Extent { low: 0, high: 3 },
   }
 }
 
 test "the fastest course for the longest time doesn't overflow" {
   (low, high) = (Int.min_value(), Int.max_value())
   huge = outline_of([(low, low), (high, low), (low, high)])
-  bounds = swept(each(huge, square()), leg((0, low, high), (1, high, low)), high, high)
-  expect bounds.x == Extent { low, high } and bounds.y == bounds.x and bounds.time.high == high
+  bounds = swept(each(huge, square()), leg((0, low, high), (1, high, low)), high)
+  expect bounds.x == Extent { low, high } and bounds.y == bounds.x
 }
 
 fn random_track(edit rng: random.Rng) -> Track {
@@ -39,7 +40,7 @@ test "two legs that have a close call have boxes that meet" (seed: u64) {
     if Role.all.any(
       leader => handover.find(walls, a.legs[0], b.legs[0], leader, limit) is not none
     ) {
-      expect trail(wedge, a, limit).is_near(trail(square(), b, limit))
+      expect Trail(wedge, a, limit).is_near(Trail(square(), b, limit))
     }
   }
 }

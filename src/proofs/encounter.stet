@@ -138,38 +138,134 @@ proof fn boxes_miss_nothing(first: Swept, second: Swept, limits: Limits) {
       )
     }
   }
+}
 
+proof fn handovers_are_on_legs(one: Vehicle, other: Vehicle, limits: Limits) {
   claim every found: Handover {
     every arrived: Fraction {
       if share_ground(one, other, found, arrived, limits) {
         found.delay.is_within(limits.delay) and any a: Size {
-          any b: Size {
-            legs_share_ground(one, a, other, b, found, arrived)
-              and boxes_meet(first.trail, a, second.trail, b)
-          }
+          any b: Size { legs_share_ground(one, a, other, b, found, arrived) }
         }
       }
     }
   } by {
     closeness.handover_is_on_legs(one, other, found, arrived, limits)
-    prove every a: Size {
-      every b: Size {
-        if legs_share_ground(one, a, other, b, found, arrived) {
-          boxes_meet(first.trail, a, second.trail, b)
+  }
+}
+
+// Both legs are in these boxes of the vehicles' paths.
+spec fn are_boxed(
+  first: Swept,
+  a: Int,
+  ours: Bounds,
+  second: Swept,
+  b: Int,
+  theirs: Bounds,
+) -> Bool {
+  0 <= a < first.trail.path.boxes().size
+    and 0 <= b < second.trail.path.boxes().size
+    and ours.covers(first.trail.path.boxes()[a])
+    and theirs.covers(second.trail.path.boxes()[b])
+}
+
+proof fn grounds_meet(
+  found: Handover,
+  arrived: Fraction,
+  first: Swept,
+  a: Int,
+  ours: Bounds,
+  second: Swept,
+  b: Int,
+  theirs: Bounds,
+  limits: Limits,
+) {
+  (one, other) = (first.vehicle, second.vehicle)
+
+  require first.limits == limits,
+    second.limits == limits,
+    are_boxed(first, a, ours, second, b, theirs)
+  require found.delay.is_within(limits.delay), legs_share_ground(one, a, other, b, found, arrived)
+
+  claim first.trail.ground(ours).meets(second.trail.ground(theirs))
+
+  trail.handover_is_boxed(
+    found,
+    arrived,
+    limits.delay,
+    one.outline,
+    one.track.legs[a],
+    ours,
+    first.trail,
+    other.outline,
+    other.track.legs[b],
+    theirs,
+    second.trail,
+  )
+}
+
+proof fn skipping_loses_nothing(
+  calls: [CloseCall],
+  walls: Walls,
+  first: Swept,
+  ours: Bounds,
+  second: Swept,
+  theirs: Bounds,
+  limits: Limits,
+) {
+  (one, other) = (first.vehicle, second.vehicle)
+
+  require are_between(walls, one, other), first.limits == limits, second.limits == limits
+  require adds_nothing(calls, walls, first, ours, second, theirs)
+
+  claim every a: Size {
+    every b: Size {
+      if are_boxed(first, a, ours, second, b, theirs) {
+        has_handovers_of(calls, one, a, other, b, limits)
+      }
+    }
+  } by {
+    prove every found: Handover {
+      every arrived: Fraction {
+        if found.delay.is_within(limits.delay)
+            and legs_share_ground(one, a, other, b, found, arrived) {
+          any call in calls { call.has_handover(found, arrived) }
         }
       }
     } by {
-      sweep.handover_is_boxed(
+      grounds_meet(found, arrived, first, a, ours, second, b, theirs, limits)
+      trail.handover_is_bounded(
         found,
         arrived,
-        limits.delay,
-        one.outline,
+        walls,
         one.track.legs[a],
-        first.trail.boxes()[a],
-        other.outline,
+        ours,
         other.track.legs[b],
-        second.trail.boxes()[b],
+        theirs,
       )
+    }
+  }
+}
+
+proof fn far_trails_share_nothing(first: Swept, second: Swept, limits: Limits) {
+  (one, other) = (first.vehicle, second.vehicle)
+
+  require first.limits == limits, second.limits == limits, not first.trail.is_near(second.trail)
+
+  claim every found: Handover {
+    every arrived: Fraction { not share_ground(one, other, found, arrived, limits) }
+  } by {
+    handovers_are_on_legs(one, other, limits)
+    prove every a: Size {
+      every b: Size {
+        if found.delay.is_within(limits.delay)
+            and legs_share_ground(one, a, other, b, found, arrived) {
+          false
+        }
+      }
+    } by {
+      (ours, theirs) = (first.trail.path.boxes()[a], second.trail.path.boxes()[b])
+      grounds_meet(found, arrived, first, a, ours, second, b, theirs, limits)
     }
   }
 }

@@ -1,7 +1,14 @@
 // Why a box is never too small.
 part of sweep
 
-proof fn stays_on_course(leg: Leg, ahead: Int, from: Int, to: Int, beyond: Int, time: Fraction) {
+pub proof fn stays_on_course(
+  leg: Leg,
+  ahead: Int,
+  from: Int,
+  to: Int,
+  beyond: Int,
+  time: Fraction,
+) {
   (step_time, bottom) = (leg.exact_step_time(), time.bottom.value())
 
   require ahead >= 0, is_on_course(leg, ahead, time)

@@ -1,0 +1,108 @@
+// Why two boxes bound the delays of all of the legs in them.
+part of trail
+
+// It takes in the number `top` / `bottom`.
+spec fn spans(extent: Extent, top: Int, bottom: Int) -> Bool {
+  extent.low * bottom <= top <= extent.high * bottom
+}
+
+spec fn has_place(box: Bounds, place: Place) -> Bool {
+  spans(box.x, place.x, place.scale) and spans(box.y, place.y, place.scale)
+}
+
+spec fn has_time(box: Bounds, time: Fraction) -> Bool {
+  spans(box.time, time.top.value(), time.bottom.value())
+}
+
+proof fn stays_in_its_box(box: Bounds, leg: Leg, time: Fraction) {
+  require holds(box, leg), leg.has(time)
+  claim has_place(box, leg.place_at(time)) and has_time(box, time)
+
+  sweep.stays_on_course(leg, 0, leg.start.place.x, leg.end.place.x, 0, time)
+  sweep.stays_on_course(leg, 0, leg.start.place.y, leg.end.place.y, 0, time)
+}
+
+proof fn sum_takes_in(extent: Extent, top: Int, bottom: Int, padding: Extent, offset: Int) {
+  require bottom > 0, spans(extent, top, bottom), padding.low <= offset <= padding.high
+  claim sweep.takes_in(sum(extent, padding), top + offset * bottom, bottom)
+}
+
+proof fn ground_is_swept(route: Trail, box: Bounds, outline: Outline, leg: Leg, max_delay: Int) {
+  require route.is_padded_for(outline, max_delay), holds(box, leg)
+  claim sweep.sweeps(route.ground(box), outline, leg, 0, max_delay)
+
+  prove every time: Fraction {
+    if sweep.is_on_course(leg, 0, time) {
+      sweep.holds_outline(route.ground(box), outline, leg.place_at(time))
+    }
+  } by {
+    stays_in_its_box(box, leg, time)
+    place = leg.place_at(time)
+    prove every corner in outline.corners {
+      sweep.takes_in(route.ground(box).x, place.x + corner.x * place.scale, place.scale)
+        and sweep.takes_in(route.ground(box).y, place.y + corner.y * place.scale, place.scale)
+    } by {
+      sum_takes_in(box.x, place.x, place.scale, route.padding.x, corner.x)
+      sum_takes_in(box.y, place.y, place.scale, route.padding.y, corner.y)
+    }
+  }
+}
+
+proof fn corner_is_farthest(box: Bounds, place: Place, direction: Vector) {
+  require has_place(box, place)
+  claim direction.toward(place) <= direction.along(corner_toward(box, direction)) * place.scale
+
+  corner = corner_toward(box, direction)
+  prove direction.x.value() * place.x <= direction.x.value() * corner.x * place.scale
+  prove direction.y.value() * place.y <= direction.y.value() * corner.y * place.scale
+}
+
+proof fn wall_parts_all_places(
+  wall: Wall,
+  ours: Bounds,
+  here: Place,
+  theirs: Bounds,
+  there: Place,
+) {
+  require has_place(ours, here), has_place(theirs, there), wall.holds(here, there)
+  claim not is_between(wall, ours, theirs)
+
+  normal = wall.normal
+  corner_is_farthest(ours, here, normal)
+  corner_is_farthest(theirs, there, normal.reversed())
+  a = normal.along(corner_toward(ours, normal))
+  b = normal.along(corner_toward(theirs, normal.reversed()))
+  prove b * there.scale <= normal.toward(there)
+  signs.weighted_sum(
+    overlap.lead(normal, here, there) - (b - a) * here.scale * there.scale,
+    1,
+    normal.toward(there) - b * there.scale,
+    here.scale,
+    a * here.scale - normal.toward(here),
+    there.scale,
+  )
+  prove b - a <= wall.limit.value()
+}
+
+proof fn worst_case_is_a_bound(
+  handover: Handover,
+  arrived: Fraction,
+  ours: Bounds,
+  first_time: Fraction,
+  theirs: Bounds,
+  second_time: Fraction,
+) {
+  require has_time(ours, first_time), has_time(theirs, second_time)
+  require handover.delay.ends_at(arrived), handover.delay.spare.top.value() >= 0
+  require (first_time == handover.delay.at and second_time == arrived)
+    or (second_time == handover.delay.at and first_time == arrived)
+  claim worst_case(ours, theirs).has_handover(handover, arrived)
+
+  (early, late) = (min(ours.time.high, theirs.time.high), max(ours.time.low, theirs.time.low))
+  prove at_most(handover.delay.at, arrived)
+  prove at_most(handover.delay.at, Fraction.of(early)), at_most(Fraction.of(late), arrived)
+  wait = Margin { spare: Fraction.of(i128(late) - early), at: Fraction.of(early) }
+  prove wait.ends_at(Fraction.of(late))
+  close_call.ends_in_order(handover.delay, arrived, wait, Fraction.of(late))
+  prove at_most(wait.spare, handover.delay.spare)
+}

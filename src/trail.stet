@@ -1,0 +1,182 @@
+// What can be told about delays from boxes around two vehicles' positions. A vehicle that's sampled
+// densely has thousands of legs within the delay of each of the other's, so they have to be ruled
+// out a stretch at a time.
+part proofs/trail
+
+import ./box_tree { Bounds, BoxTree, Extent }
+import ./close_call { CloseCall, Handover, Margin, Span }
+import ./fraction { Fraction, at_most }
+import ./handover { is_handover }
+import ./outline { Outline }
+import ./overlap { Wall, Walls }
+import ./proofs/signs
+import ./sweep
+import ./track { Leg, Sample, Track }
+import ./vector { Place, Point, Vector }
+
+pub type Trail {
+  pub readonly path: BoxTree,  // It has a box around each leg.
+  // How far the outline reaches beyond a position, and the longest delay beyond a time.
+  padding: Bounds,
+  all_ground: Bounds,
+}
+  claim every box in @path.boxes() { @all_ground.covers(padded(box, @padding)) }
+
+pub spec fn Trail.is_of(self, outline: Outline, track: Track, max_delay: Int) -> Bool {
+  @is_padded_for(outline, max_delay)
+    and @path.boxes().size == track.legs.size
+    and every at, leg in track.legs { holds(@path.boxes()[at], leg) }
+}
+
+pub spec fn Trail.is_padded_for(self, outline: Outline, max_delay: Int) -> Bool {
+  @padding.time == Extent { low: 0, high: max_delay } and every corner in outline.corners {
+    @padding.x.low <= corner.x <= @padding.x.high and @padding.y.low <= corner.y <= @padding.y.high
+  }
+}
+
+pub spec fn holds(box: Bounds, leg: Leg) -> Bool {
+  box.covers(box_at(leg.start)) and box.covers(box_at(leg.end))
+}
+
+pub fn Trail.new(outline: Outline, track: Track, max_delay: Int) -> Trail {
+  claim result.is_of(outline, track, max_delay)
+
+  path = BoxTree(track.legs.map(leg => box_at(leg.start).union(box_at(leg.end))))
+  padding = Bounds {
+    x: sweep.body(outline, point => point.x),
+    y: sweep.body(outline, point => point.y),
+    time: Extent { low: 0, high: max_delay },
+  }
+
+  all_ground = padded(path.whole(), padding)
+  Trail { path, padding, all_ground }
+}
+
+pub fn box_at(sample: Sample) -> Bounds {
+  Bounds {
+    x: Extent { low: sample.place.x, high: sample.place.x },
+    y: Extent { low: sample.place.y, high: sample.place.y },
+    time: Extent { low: sample.time, high: sample.time },
+  }
+}
+
+// Around the ground that the vehicle covers while it's in the box, until the longest delay is over.
+pub fn Trail.ground(self, box: Bounds) -> Bounds { padded(box, @padding) }
+
+fn padded(box: Bounds, padding: Bounds) -> Bounds {
+  Bounds { x: sum(box.x, padding.x), y: sum(box.y, padding.y), time: sum(box.time, padding.time) }
+}
+
+fn sum(a: Extent, b: Extent) -> Extent {
+  Extent.covering(i128(a.low) + b.low, i128(a.high) + b.high)
+}
+
+pub fn Trail.is_near(self, other: Trail) -> Bool {
+  claim every ours in @path.boxes() {
+    every theirs in other.path.boxes() {
+      if @ground(ours).meets(other.ground(theirs)) { result }
+    }
+  }
+
+  @all_ground.meets(other.all_ground)
+}
+
+// The outlines can't touch while the vehicles are in these boxes. On a diagonal road, that's often
+// so though the boxes around their ground meet.
+pub fn are_walled_off(walls: Walls, ours: Bounds, theirs: Bounds) -> Bool {
+  walls.list.any(wall => is_between(wall, ours, theirs))
+}
+
+fn is_between(wall: Wall, ours: Bounds, theirs: Bounds) -> Bool {
+  nearest = corner_toward(ours, wall.normal).to(corner_toward(theirs, wall.normal.reversed()))
+  wall.limit.is_below(wall.normal.dot(nearest))
+}
+
+fn corner_toward(box: Bounds, direction: Vector) -> Point {
+  Point {
+    x: if direction.x.is_positive() { box.x.high } else { box.x.low },
+    y: if direction.y.is_positive() { box.y.high } else { box.y.low },
+  }
+}
+
+// No delay between legs in these boxes lies outside this close call, or is narrower than its own.
+pub fn worst_case(ours: Bounds, theirs: Bounds) -> CloseCall {
+  require ours.time.low <= ours.time.high
+
+  (first, second) = (ours.time, theirs.time)
+  start = Fraction.of(min(first.low, second.low))
+  end = Fraction.of(max(first.high, second.high))
+  wait = max(i128(max(first.low, second.low)) - min(first.high, second.high), 0)
+  CloseCall {
+    span: Span(start, end),
+    handover: Handover { delay: Margin { spare: Fraction.of(wait), at: start }, leader: :first },
+  }
+}
+
+// So two legs that have a short delay are in boxes whose ground meets.
+pub proof fn handover_is_boxed(
+  handover: Handover,
+  arrived: Fraction,
+  max_delay: Int,
+  one: Outline,
+  first: Leg,
+  ours: Bounds,
+  our_trail: Trail,
+  other: Outline,
+  second: Leg,
+  theirs: Bounds,
+  their_trail: Trail,
+) {
+  require our_trail.is_padded_for(one, max_delay), their_trail.is_padded_for(other, max_delay)
+  require holds(ours, first), holds(theirs, second)
+  require handover.delay.is_within(max_delay),
+    is_handover(handover, arrived, one, first, other, second)
+  claim our_trail.ground(ours).meets(their_trail.ground(theirs))
+
+  ground_is_swept(our_trail, ours, one, first, max_delay)
+  ground_is_swept(their_trail, theirs, other, second, max_delay)
+  sweep.handover_is_boxed(
+    handover,
+    arrived,
+    max_delay,
+    one,
+    first,
+    our_trail.ground(ours),
+    other,
+    second,
+    their_trail.ground(theirs),
+  )
+}
+
+// Those boxes aren't walled off, and their worst case takes in the delay.
+pub proof fn handover_is_bounded(
+  handover: Handover,
+  arrived: Fraction,
+  walls: Walls,
+  first: Leg,
+  ours: Bounds,
+  second: Leg,
+  theirs: Bounds,
+) {
+  require holds(ours, first), holds(theirs, second), handover.delay.spare.top.value() >= 0
+  require is_handover(handover, arrived, walls.first, first, walls.second, second)
+  claim not are_walled_off(walls, ours, theirs)
+  claim worst_case(ours, theirs).has_handover(handover, arrived)
+
+  left = handover.delay.at
+  (first_time, second_time) = if handover.leader is :first {
+    (left, arrived)
+  } else {
+    (arrived, left)
+  }
+
+  stays_in_its_box(ours, first, first_time)
+  stays_in_its_box(theirs, second, second_time)
+  (here, there) = (first.place_at(first_time), second.place_at(second_time))
+  prove overlap.within_walls(walls.list, here, there)
+  prove every wall in walls.list { not is_between(wall, ours, theirs) } by {
+    wall_parts_all_places(wall, ours, here, theirs, there)
+  }
+
+  worst_case_is_a_bound(handover, arrived, ours, first_time, theirs, second_time)
+}
