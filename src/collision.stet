@@ -130,7 +130,6 @@ pub fn find(walls: Walls, first: Leg, second: Leg, horizon: Int) -> CloseCall? {
   shared = Span(Fraction.of(start), Fraction.of(end))
   within = Span(shared.start, Fraction.of(look_until))
   prove every time: Fraction { shared.has(time) == (first.has(time) and second.has(time)) }
-  prove at_most(shared.end, within.end)
   prove every margin: Margin {
     every hit: Fraction {
       if shared.has(margin.at)

@@ -218,8 +218,6 @@ pub fn Track.leg_at(self, time: Fraction) -> Size {
 
   var low = 0, high = @legs.size - 1
   while low < high {
-    invariant 0 <= low <= high < @legs.size
-
     // The leg before `low` ends too soon, and the one at `high` doesn't.
     invariant low == 0 or @legs[low - 1].end.time * time.bottom.value() < time.top.value()
     invariant high == @legs.size - 1

@@ -134,6 +134,8 @@ pub proof fn handover_is_boxed(
   claim our_trail.ground(ours).meets(their_trail.ground(theirs))
 
   ground_is_swept(our_trail, ours, one, first, max_delay)
+
+  // And likewise for the other vehicle.
   ground_is_swept(their_trail, theirs, other, second, max_delay)
   sweep.handover_is_boxed(
     handover,
@@ -171,9 +173,10 @@ pub proof fn handover_is_bounded(
   }
 
   stays_in_its_box(ours, first, first_time)
+
+  // And likewise for the other vehicle.
   stays_in_its_box(theirs, second, second_time)
   (here, there) = (first.place_at(first_time), second.place_at(second_time))
-  prove overlap.within_walls(walls.list, here, there)
   prove every wall in walls.list { not is_between(wall, ours, theirs) } by {
     wall_parts_all_places(wall, ours, here, theirs, there)
   }

@@ -118,10 +118,6 @@ proof fn delay_is_read(
       - clock(first, second, handover.leader).excess(spot)
   prove line.excess(spot) * arrived.bottom.value() * margin.at.bottom.value()
     == gap(margin.at, arrived) * spot.scale
-  prove line.excess(spot) * margin.spare.bottom.value()
-      * (arrived.bottom.value() * margin.at.bottom.value())
-    == margin.spare.top.value() * spot.scale * (arrived.bottom.value() * margin.at.bottom.value())
-  prove reads(line, spot, margin.spare)
 
   // Without this step, the limit needs a long search.
   prove (max_delay * spot.scale - line.excess(spot)) * margin.spare.bottom.value()

@@ -51,12 +51,10 @@ proof fn in_order(corners: [Point], i: Int, j: Int, k: Int) {
     if j + 1 < k {
       in_order(corners, i, j, k - 1)
       in_order(corners, j, k - 1, k)
-      in_order_from_first(corners, j, k - 1)
       rotates(first, apex, corners[k - 1])
       seen_from(apex, corners[k - 1], late, first, early)
     } else {
       in_order(corners, i, j - 1, j)
-      rotates(first, corners[j - 1], apex)
       seen_from(apex, late, first, early, corners[j - 1])
     }
   }

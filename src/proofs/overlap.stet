@@ -49,6 +49,7 @@ proof fn nearer_side(p: Fan, q: Fan, arrow: Arrow) {
   claim if p.from.cross(q.from) >= 0 { p.has(q.from) }
   claim if q.to.cross(p.to) >= 0 { p.has(q.to) }
 
+  // The arrow is a weighted sum of the sides of `q`.
   prove arrow.x * q.from.cross(q.to) == arrow.cross(q.to) * q.from.x + q.from.cross(arrow) * q.to.x
 
   // The same goes for y.

@@ -274,7 +274,6 @@ proof fn cut_one_more(corners: [Corner], cut: Line, at: Int, earlier: [Corner], 
     crossing_is_an_end(corners, cut, at, kept[kept.size - 1].point.spot())
   }
 
-  prove is_served(corners, cut, at, kept)
   prove if kept.size > 0 { are_linked(corners, cut, next, kept) }
 }
 
@@ -374,7 +373,6 @@ proof fn nothing_is_lost(corners: [Corner], cut: Line, kept: [Corner], spot: Spo
   if not half.has(spot)
       and corners.find_where(corner => not half.has(corner.point.spot())) is some(lost) {
     far = corners[lost].point.spot()
-    prove is_served(corners, cut, lost, kept)
     between = mix(spot, cut.excess(far), far, -cut.excess(spot))
     prove every other: Half {
       if every point in points_of(corners) { other.has(point.spot()) } { other.has(between) }

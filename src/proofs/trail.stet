@@ -54,6 +54,8 @@ proof fn corner_is_farthest(box: Bounds, place: Place, direction: Vector) {
 
   corner = corner_toward(box, direction)
   prove direction.x.value() * place.x <= direction.x.value() * corner.x * place.scale
+
+  // The same goes for y.
   prove direction.y.value() * place.y <= direction.y.value() * corner.y * place.scale
 }
 
@@ -98,11 +100,11 @@ proof fn worst_case_is_a_bound(
     or (second_time == handover.delay.at and first_time == arrived)
   claim worst_case(ours, theirs).has_handover(handover, arrived)
 
+  // The leader has left by the time that one box ends, and the other arrives once both have begun.
   (early, late) = (min(ours.time.high, theirs.time.high), max(ours.time.low, theirs.time.low))
   prove at_most(handover.delay.at, arrived)
   prove at_most(handover.delay.at, Fraction.of(early)), at_most(Fraction.of(late), arrived)
   wait = Margin { spare: Fraction.of(i128(late) - early), at: Fraction.of(early) }
-  prove wait.ends_at(Fraction.of(late))
   close_call.ends_in_order(handover.delay, arrived, wait, Fraction.of(late))
   prove at_most(wait.spare, handover.delay.spare)
 }
