@@ -1,7 +1,11 @@
 # Notes
 
 ## Open questions
-None.
+- **Should a delay's close call run only from leaving the ground to arriving on it?** SPEC.md speaks
+  both of "occupying the same ground" and of "one leaving and another arriving". The shortest delay
+  is the same either way. As built, any two moments on the same ground count, so two touches of a
+  parked car 1.9 s apart are one incident with `--ttc 0 --pet 1000`. The alternative makes them two,
+  and moves the start and end of most incidents that have a delay.
 
 ## Rules that must always hold
 1. Contact between samples is never missed, however brief, and none is reported that didn't happen.

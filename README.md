@@ -39,9 +39,13 @@ the default limits suit milliseconds.
   slides steadily from each to the next. Vehicles needn't be sampled at the same times.
 
 ## Output
-A pair is *close* while its outlines touch, from any moment with a time to collision within `--ttc`
-until that predicted collision, and from one leaving some ground until the other arrives within
-`--pet`. Each unbroken stretch of that is one incident. They're listed by start, and then by name.
+A pair is *close*:
+- while its outlines touch,
+- from any moment with a time to collision within `--ttc` until that predicted collision, and
+- from any moment that one is on some ground until any moment, within `--pet`, that the other is on
+  it. So an incident can start before the leader has left that ground, and outlast a contact.
+
+Each unbroken stretch of that is one incident. They're listed by start, and then by name.
 
 | Column | What it holds |
 |-|-|

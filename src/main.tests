@@ -132,7 +132,7 @@ fn late_braker() -> Listed {
   listed("ego", along_x, "0,-30000,0 2000,-10000,0 3000,-6000,0 5000,-6000,0")
 }
 
-fn run_pair(one: Listed, other: Listed) -> CommandResult {
+fn run_pair(one: Listed, other: Listed, options: Str = "") -> CommandResult {
   var corners = "vehicle,x,y\n", samples = "vehicle,time,x,y\n"
   for vehicle in [one, other] {
     for row in vehicle.corners.words() { corners.add("{vehicle.name},{row}\n") }
@@ -140,7 +140,7 @@ fn run_pair(one: Listed, other: Listed) -> CommandResult {
   }
 
   scenarios.write_file("pair", corners)
-  run_command("pair", input: samples)
+  run_command("pair {options}", input: samples)
 }
 
 test "a car that stops with a last step of 1 mm is still followed" with scenarios {
@@ -200,6 +200,20 @@ test "a parked car that only wavers has no heading" with scenarios {
     parked = listed("parked", along_x, "0,0,0 1000,0,2 2000,0,-1 5000,0,1")
     expect run_pair(late_braker(), parked)
       == printed(["ego,parked,following,1100,3500,,500,3000,,,"])
+  })
+}
+
+test "a delay counts from any moment on the ground, and not just from leaving it" with scenarios {
+  with_tool(() => {
+    // The ego touches the parked car at 5000 and at 6900.
+    ego = listed("ego", along_x, "0,-4500,0 5000,-4000,0 5950,-4500,0 6900,-4000,0 9000,-4500,0")
+    parked = listed("parked", along_x, "0,0,0 9000,0,0")
+    expect run_pair(ego, parked, "--ttc 0 --pet 950")
+      == printed(["ego,parked,following,4050,7850,5000,0,5000,0,5000,"])
+    expect run_pair(ego, parked, "--ttc 0 --pet 949") == printed([
+      "ego,parked,following,4051,5949,5000,0,5000,0,5000,",
+      "ego,parked,following,5951,7849,6900,0,6900,0,6900,",
+    ])
   })
 }
 
