@@ -6,6 +6,15 @@
   is the same either way. As built, any two moments on the same ground count, so two touches of a
   parked car 1.9 s apart are one incident with `--ttc 0 --pet 1000`. The alternative makes them two,
   and moves the start and end of most incidents that have a delay.
+- **Should wavering count as a course?** As built it does, since motion is a steady slide between
+  samples. A car that stands 500 mm behind another, and wavers by 1 mm in 1 ms, gets an incident with
+  a time to collision of 499 ms. The alternative is to take a course over some least time.
+- **Should a unit that's too coarse for headings be refused?** As built it's measured. With whole
+  metres, braking behind a stopped car got the wrong kind at 28 of 90 bearings, and with decimetres at
+  none. The alternative is to refuse, or warn of, an outline whose stride is under a few units.
+- **Should a file have to end with a line break?** As built it needn't, which is usual for CSV. So a
+  file that's cut off inside its last number is measured with that shorter number, and can show a
+  close call that never happened. The alternative refuses it, along with some files written by hand.
 
 ## Rules that must always hold
 1. Contact between samples is never missed, however brief, and none is reported that didn't happen.

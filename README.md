@@ -30,8 +30,8 @@ file that can't be read, and 3 if the output couldn't be written.
 
 ## Input
 There are two CSV files, each with a header. Rows and columns may be in any order, and other columns
-are ignored. Numbers are whole and fit in 64 bits. Lengths may be in any one unit. So may times, but
-the default limits suit milliseconds.
+are ignored. Numbers are whole and fit in 64 bits. Lengths may be in any one unit, but whole
+metres are too coarse for a car's heading. Times may too, but the default limits suit milliseconds.
 
 - **Outlines** have `vehicle,x,y`, with a row for each corner, measured from the vehicle's position.
   An outline has to be convex. It slides with its vehicle, and never rotates.
@@ -68,8 +68,11 @@ A vehicle's heading points from where it last was a stride away, which may be be
 where it is. If it hasn't yet been a stride away, the heading points to where it first will be. If it
 never is, it has no heading, and the incident is `following`.
 
-So rounding and slight wavering aren't taken for a turn, but **wavering that nears a stride can still
-mislead**, and give an incident the wrong kind.
+So rounding and wavering aren't taken for a turn while they're much less than a stride. But **wavering
+that nears a stride can still mislead**, and give an incident the wrong kind. So can rounding.
+
+A time to collision has no stride. It goes by each slide from one sample to the next, so wavering by
+1 mm in 1 ms counts as a course at 1 m/s.
 
 ## What's proved, and what's tested
 The proofs start from each vehicle's outline and samples, as they've been read, and end at the list of
