@@ -1,32 +1,25 @@
 # Notes
 
 ## Open questions
-- **Should a delay's close call run only from leaving the ground to arriving on it?** SPEC.md speaks
-  both of "occupying the same ground" and of "one leaving and another arriving". The shortest delay
-  is the same either way. As built, any two moments on the same ground count, so two touches of a
-  parked car 1.9 s apart are one incident with `--ttc 0 --pet 1000`. The alternative makes them two,
-  and moves the start and end of most incidents that have a delay.
-- **Should wavering count as a course?** As built it does, since motion is a steady slide between
-  samples. A car that stands 500 mm behind another, and wavers by 1 mm in 1 ms, gets an incident with
-  a time to collision of 499 ms. The alternative is to take a course over some least time.
-- **Should a unit that's too coarse for headings be refused?** As built it's measured. With whole
-  metres, braking behind a stopped car got the wrong kind at 28 of 90 bearings, and with decimetres at
-  none. The alternative is to refuse, or warn of, an outline whose stride is under a few units.
-- **Should a file have to end with a line break?** As built it needn't, which is usual for CSV. So a
-  file that's cut off inside its last number is measured with that shorter number, and can show a
-  close call that never happened. The alternative refuses it, along with some files written by hand.
+None.
 
 ## Rules that must always hold
 1. Contact between samples is never missed, however brief, and none is reported that didn't happen.
+   With `--turn`, that's contact between the turned outlines.
 2. Times are exact. Nothing is rounded until it's printed, however large the numbers are.
-3. One continuous close call makes one incident, and two with a gap between them make two.
+3. One continuous close call makes one incident, whatever turns fall within it, and two with a gap
+   between them make two.
 4. The order in which vehicles are listed changes nothing.
 5. An incident shows the shortest time to collision and the shortest delay that it had, if they
    were within the limits.
 6. Input that doesn't make sense is refused, and never measured.
-7. Two vehicles going the same way along a straight road are `following`, at any bearing, moving or
-   stopped, while their positions are off by much less than a stride (README.md defines it).
-8. A sample that lies on the steady slide between its neighbors changes nothing.
+7. Two vehicles with no facing that go the same way along a straight road are `following`, at any
+   bearing, moving or stopped, while their positions are off by much less than a stride (README.md
+   defines it).
+8. A sample that lies on the steady slide between its neighbors, and faces as the one before it does,
+   changes nothing.
+9. Turning never distorts a vehicle. Each turned corner is within half a unit of its exact place, in
+   x and in y, however large the numbers and however often it has turned.
 
 ## Other rules
 - Outlines that only touch at an edge or a corner are in contact, and a margin equal to its limit is
@@ -42,3 +35,12 @@
 - A corner may be repeated or lie along an edge, and a sample may be repeated. An outline with no
   area, two places at one time, and positions with no outline are refused. An outline with no
   positions is checked, and then ignored.
+- A vehicle that turns at a sample is on the ground of both outlines at that instant, and of none
+  between them. If two turn at once, either outline of one can touch either of the other's.
+- A time to collision holds the facing of a slide, as well as its course. The last sample's facing has
+  no slide, so it counts for contact, delays and kinds, and predicts nothing.
+- A facing is its vehicle's heading. At a sample, it's that sample's facing, even if the contact or
+  the margin there was the earlier outline's.
+- A point along an edge isn't a corner, so it isn't turned. A dent from rounding is no error.
+- A facing of `0,0`, a mix of blank and filled facing cells, two facings at one time, and a turned
+  outline with no area or with a corner beyond 64 bits are refused. `1,1` and `7,7` are one facing.

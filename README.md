@@ -33,6 +33,10 @@ There are two CSV files, each with a header. Rows and columns may be in any orde
 are ignored. Numbers are whole and fit in 64 bits. Lengths may be in any one unit, but whole
 metres are too coarse for a car's heading. Times may too, but the default limits suit milliseconds.
 
+A file needn't end with a line break. So **a file that's cut off can't be told from a whole one**: if
+the cut falls inside its last number, it's measured with that shorter number, and can show a close
+call that never happened.
+
 - **Outlines** have `vehicle,x,y`, with a row for each corner, measured from the vehicle's position.
   An outline has to be convex. It slides with its vehicle, and never rotates.
 - **Positions** have `vehicle,time,x,y`. A vehicle exists from its first sample to its last, and
