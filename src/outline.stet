@@ -186,6 +186,39 @@ fn in_ring_order(points: [Point]) -> List<Point> {
   [first] + lower + [last] + upper.reversed()
 }
 
+// The smallest convex shape around the points, which may have dents.
+pub fn Outline.hull(points: [Point]) -> Outline {
+  var sorted = points.sorted()
+  sorted.dedup()
+  var corners = left_turns(sorted)
+  sorted.reverse()
+  var upper = left_turns(sorted)
+
+  // Each side ends where the other starts.
+  _ = corners.pop()
+  _ = upper.pop()
+  corners.append(upper)
+  if corners.size < 3 { fail BadOutline.no_area }
+
+  // The proofs about contact rest on this, so it's checked.
+  if not is_convex_ring(corners) { panic("a hull is convex") }
+  Outline { corners }
+}
+
+// The way from the first of some sorted points to the last that has none of them on its right.
+fn left_turns(points: [Point]) -> List<Point> {
+  var way = List<Point>()
+  for point in points {
+    while way is [.., before, last] and not turn(before, last, point).is_positive() {
+      _ = way.pop()
+    }
+
+    way.push(point)
+  }
+
+  way
+}
+
 // For each edge, a vector that points straight out of it.
 pub fn Outline.normals(self) -> List<Vector> {
   claim result.size == @corners.size

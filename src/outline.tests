@@ -35,8 +35,10 @@ fn is_on_edge(point: Point, all: [Point]) -> Bool {
   all.any(other => other != point and all.all(third => side(point, other, third) >= 0))
 }
 
+fn is_flat(all: [Point]) -> Bool { all.all(a => all.all(b => all.all(c => side(a, b, c) == 0))) }
+
 fn expect_only_convex_accepted(chosen: [Point]) {
-  if chosen.all(a => chosen.all(b => chosen.all(c => side(a, b, c) == 0))) {
+  if is_flat(chosen) {
     expect Outline(chosen) fails :no_area
   } else if not chosen.all(point => is_on_edge(point, chosen)) {
     expect Outline(chosen) fails :not_convex
@@ -49,15 +51,18 @@ fn expect_only_convex_accepted(chosen: [Point]) {
   }
 }
 
-test "of all the sets of points on a small grid, just the convex ones are accepted" {
-  for members in 0..1 << 12 {
-    var chosen = List<Point>()
-    for at in 0..12 {
-      if (members >> at) % 2 == 1 { chosen.push(Point { x: at % 4, y: at / 4 }) }
-    }
-
-    expect_only_convex_accepted(chosen)
+// Each bit of `members` stands for a point of a grid that's 4 by 3.
+fn on_grid(members: Int) -> List<Point> {
+  var chosen = List<Point>()
+  for at in 0..12 {
+    if (members >> at) % 2 == 1 { chosen.push(Point { x: at % 4, y: at / 4 }) }
   }
+
+  chosen
+}
+
+test "of all the sets of points on a small grid, just the convex ones are accepted" {
+  for members in 0..1 << 12 { expect_only_convex_accepted(on_grid(members)) }
 }
 
 test "points near a circle are accepted just if none makes a dent" (seed: u64) {
@@ -82,4 +87,20 @@ test "the checks refuse a star, a dent, a clockwise ring and a corner that was l
   expect not is_convex_ring(pentagon.reversed())
   expect not is_ring_around(pentagon[1..], pentagon)
   expect not is_ring_around(pentagon, points([(0, 0), (5, 0)]))
+}
+
+test "a hull leaves out a dent, and a point along an edge" {
+  square = points([(0, 0), (4, 0), (4, 4), (0, 4)])
+  expect Outline.hull(points([(3, 2), (0, 1), (4, 4)]) + square).corners == square
+}
+
+test "each set of points on a small grid has the hull that its outermost points make" {
+  for members in 0..1 << 12 {
+    chosen = on_grid(members)
+    if is_flat(chosen) {
+      expect Outline.hull(chosen) fails :no_area
+    } else {
+      expect Outline.hull(chosen) == Outline(chosen.filter(point => is_on_edge(point, chosen)))
+    }
+  }
 }
