@@ -1,4 +1,5 @@
 // Short ways to write outlines, legs and tracks in tests.
+import ./facing { Facing }
 import ./outline { Outline }
 import ./track { Leg, Sample, Track }
 import ./vector { Point }
@@ -18,3 +19,5 @@ pub fn outline_of(corners: [(Int, Int)]) -> Outline {
 
 // A square of side 2, around the vehicle's position.
 pub fn square() -> Outline { outline_of([(-1, -1), (1, -1), (1, 1), (-1, 1)]) }
+
+pub fn toward(x: Int, y: Int) -> Facing { Facing.toward(x, y) else panic("it has a direction") }

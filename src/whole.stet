@@ -26,6 +26,14 @@ pub fn Whole.to_big(self) -> big.Integer {
   }
 }
 
+// It's rounded, so it's only good for an estimate.
+pub fn Whole.to_float(self) -> F64 {
+  match self {
+    :small(number) => F64(number)
+    :large(number) => number.value.to_float() else panic("it's far below a float's limit")
+  }
+}
+
 fn from_big(take number: big.Integer) -> Whole {
   claim result.value() == (old number).value()
 
