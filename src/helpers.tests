@@ -21,3 +21,10 @@ pub fn outline_of(corners: [(Int, Int)]) -> Outline {
 pub fn square() -> Outline { outline_of([(-1, -1), (1, -1), (1, 1), (-1, 1)]) }
 
 pub fn toward(x: Int, y: Int) -> Facing { Facing.toward(x, y) else panic("it has a direction") }
+
+// A time, an x and a y, and then a facing's x and y.
+pub type FacingRow = (Int, Int, Int, Int, Int)
+
+pub fn turning_track(rows: [FacingRow]) -> Track {
+  Track(rows.map(row => Sample { ..sample((row.0, row.1, row.2)), facing: toward(row.3, row.4) }))
+}

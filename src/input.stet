@@ -67,7 +67,12 @@ pub fn vehicles(file: [u8], shapes: Map<Text, Outline>) -> List<Vehicle> {
 
     shape = shapes.get(name) else fail BadInput { message: "\"{name}\" has no outline" }
     route = Track(samples.swap_remove(name) else panic("the name is a key")) catch clash {
-      fail BadInput { message: "\"{name}\" is in two places at time {clash.time}" }
+      problem = match clash {
+        track.TwoPlacesAtOnce(at_once) => "is in two places at time {at_once.time}"
+        track.TwoFacingsAtOnce(at_once) => "has two facings at time {at_once.time}"
+      }
+
+      fail BadInput { message: "\"{name}\" {problem}" }
     }
 
     found.push(Vehicle { name, outline: shape, track: route })

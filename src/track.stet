@@ -1,16 +1,19 @@
-// A vehicle's motion: a steady slide from each sample to the next.
+// A vehicle's motion: a steady slide from each sample to the next, with the facing of the earlier
+// one.
 part proofs/track
 
+import ./facing { Facing }
 import ./fraction { Fraction }
 import ./vector { Place, Point, Vector }
 import ./whole { Whole }
 
-pub data Sample { time: Int, place: Point }
+pub data Sample { time: Int, place: Point, facing: Facing? = none }
 
-// A stretch of motion at one velocity. It only takes no time if its vehicle has just one sample.
+// A stretch of motion at one velocity, with the facing of its start. It only takes no time if its
+// vehicle has just one sample, or turns at its last.
 pub data Leg { start: Sample, end: Sample } where start.time < end.time or start == end
 
-// The legs are in order, and each has a different velocity from the one before.
+// The legs are in order, and each has a different velocity or facing from the one before.
 pub type Track { pub readonly legs: List<Leg>, pub readonly samples: ProofOnly<List<Sample>> }
   where legs.size > 0
   claim is_chain(@legs)
@@ -19,12 +22,13 @@ pub type Track { pub readonly legs: List<Leg>, pub readonly samples: ProofOnly<L
 pub spec fn is_chain(legs: [Leg]) -> Bool {
   every at in 1..legs.size { legs[at - 1].end == legs[at].start } and every later in 0..legs.size {
     every at in 0..later {
-      legs[at].start.time < legs[at].end.time <= legs[later].start.time < legs[later].end.time
+      legs[at].start.time < legs[at].end.time <= legs[later].start.time
     }
   }
 }
 
 pub data TwoPlacesAtOnce { time: Int }
+pub data TwoFacingsAtOnce { time: Int }
 
 pub fn Leg.step(self) -> Vector { @start.place.to(@end.place) }
 
@@ -81,10 +85,12 @@ pub spec fn Leg.passes(self, sample: Sample) -> Bool {
     and (sample.place.y - from.y) * @exact_step_time() == (to.y - from.y) * elapsed
 }
 
-pub spec fn Leg.carries(self, slide: Leg) -> Bool { @passes(slide.start) and @passes(slide.end) }
+pub spec fn Leg.carries(self, slide: Leg) -> Bool {
+  @passes(slide.start) and @passes(slide.end) and @start.facing == slide.start.facing
+}
 
 // The motion that the spec describes, from one of the samples to the next. A sample alone counts
-// too.
+// too, so a vehicle has both facings at the instant that it turns.
 pub spec fn is_slide(slide: Leg, samples: [Sample]) -> Bool {
   samples.has(slide.start)
     and samples.has(slide.end)
@@ -138,7 +144,7 @@ fn Leg.has_velocity_of(self, other: Leg) -> Bool {
 // Takes the samples in any order. One may be repeated.
 pub fn Track.new(take samples: List<Sample>) -> Track {
   require samples.size > 0
-  claim fails == has_two_places_at_once(old samples)
+  claim fails == (has_two_places_at_once(old samples) or has_two_facings_at_once(old samples))
   claim if succeeds { has_same_samples(result.samples, old samples) }
 
   ordered = in_time_order(samples)
@@ -151,8 +157,14 @@ pub spec fn has_two_places_at_once(samples: [Sample]) -> Bool {
   }
 }
 
+pub spec fn has_two_facings_at_once(samples: [Sample]) -> Bool {
+  any a in samples {
+    any b in samples { a.time == b.time and a.facing != b.facing }
+  }
+}
+
 fn in_time_order(take samples: List<Sample>) -> List<Sample> {
-  claim fails == has_two_places_at_once(old samples)
+  claim fails == (has_two_places_at_once(old samples) or has_two_facings_at_once(old samples))
   claim if succeeds { times_rise(result) and has_same_samples(result, old samples) }
 
   samples.sort_by_int(sample => sample.time)
@@ -160,7 +172,15 @@ fn in_time_order(take samples: List<Sample>) -> List<Sample> {
   for at in 1..samples.size {
     invariant times_rise(samples[..min(at, samples.size)])
 
-    if samples[at - 1].time == samples[at].time { fail TwoPlacesAtOnce { time: samples[at].time } }
+    Sample { time, place, .. } = samples[at]
+    if samples[at - 1].time == time {
+      // Looking at all of that time's samples keeps their order from choosing the complaint.
+      if samples.any(other => other.time == time and other.place != place) {
+        fail TwoPlacesAtOnce { time }
+      }
+
+      fail TwoFacingsAtOnce { time }
+    }
   }
 
   samples
@@ -179,7 +199,9 @@ fn legs_through(samples: [Sample]) -> List<Leg> {
     leg = Leg { start: samples[at - 1], end: samples[at] }
 
     // Joining legs changes no result, but a long wait or a steady cruise is then measured once.
-    if legs.last() is some(last) and last.has_velocity_of(leg) {
+    if legs.last() is some(last)
+        and last.start.facing == leg.start.facing
+        and last.has_velocity_of(leg) {
       legs[legs.size - 1] = Leg { start: last.start, end: leg.end }
       proof lengthen_last(earlier, legs, samples, at)
     } else {
@@ -188,7 +210,12 @@ fn legs_through(samples: [Sample]) -> List<Leg> {
     }
   }
 
-  if legs.is_empty() { legs.push(Leg { start: samples[0], end: samples[0] }) }
+  // No slide starts at the last sample, so a facing that's new there needs a leg of its own.
+  final = samples[samples.size - 1]
+  if legs.is_empty() or legs[legs.size - 1].start.facing != final.facing {
+    legs.push(Leg { start: final, end: final })
+  }
+
   legs
 }
 
@@ -232,6 +259,12 @@ pub fn Track.leg_at(self, time: Fraction) -> Size {
   }
 
   low
+}
+
+// The facing of the latest sample, at a time on the track.
+pub fn Track.facing_at(self, time: Fraction) -> Facing? {
+  leg = @legs[@leg_at(time)]
+  if time.is_below(Fraction.of(leg.end.time)) { leg.start.facing } else { leg.end.facing }
 }
 
 pub fn Track.first_time(self) -> Int {
