@@ -7,8 +7,9 @@ import ./collision { is_collision, share_time }
 import ./fraction { Fraction }
 import ./handover { is_handover }
 import ./overlap { touching }
-import ./survey { Limits, Vehicle }
+import ./survey { Limits }
 import ./track { Leg, Side, Track, is_backed, is_slide }
+import ./vehicle { Vehicle }
 
 // The outlines touch at this time, as each vehicle slides from one of its samples to the next.
 pub spec fn touch_at(one: Vehicle, other: Vehicle, time: Fraction) -> Bool {

@@ -11,9 +11,10 @@ import ./fraction { Fraction, at_most, least }
 import ./handover
 import ./heading { Compass }
 import ./overlap { Walls }
-import ./survey { Limits, Vehicle }
+import ./survey { Limits }
 import ./sweep
 import ./trail { Trail }
+import ./vehicle { Vehicle }
 
 // A vehicle, with the boxes that say which legs are worth measuring, and its headings.
 pub type Swept {

@@ -1,9 +1,10 @@
 // Reads the two CSV files that describe a run. Columns are found by name, and others are ignored.
 import csv
 import ./outline { Outline }
-import ./survey { Vehicle, have_own_names }
+import ./survey { have_own_names }
 import ./track { Sample, Track }
 import ./vector { Point }
+import ./vehicle { Vehicle }
 
 pub data BadInput { message: Text }
 
@@ -63,7 +64,7 @@ pub fn vehicles(file: [u8], shapes: Map<Text, Outline>) -> List<Vehicle> {
   var found = List<Vehicle>()
   names = samples.keys().sorted()
   for at, name in names {
-    invariant found.size == at and every done, vehicle in found { vehicle.name == names[done] }
+    invariant found.size == at and every done, listed in found { listed.name == names[done] }
 
     shape = shapes.get(name) else fail BadInput { message: "\"{name}\" has no outline" }
     route = Track(samples.swap_remove(name) else panic("the name is a key")) catch clash {
@@ -75,7 +76,10 @@ pub fn vehicles(file: [u8], shapes: Map<Text, Outline>) -> List<Vehicle> {
       fail BadInput { message: "\"{name}\" {problem}" }
     }
 
-    found.push(Vehicle { name, outline: shape, track: route })
+    found.push(Vehicle(name, shape, route) catch turn {
+      problem = "{turn.flaw.message} when it's turned at time {turn.time}"
+      fail BadInput { message: "the outline of \"{name}\" {problem}" }
+    })
   }
 
   found

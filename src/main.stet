@@ -5,7 +5,7 @@ import system
 import ./input
 import ./pairs
 import ./report
-import ./survey { Limit, Limits, Vehicle }
+import ./survey { Limit, Limits }
 
 // Lists the close calls in a simulated run, as CSV. OUTLINES is a CSV file with the columns
 // vehicle,x,y, and a row for each corner of each vehicle. POSITIONS has vehicle,time,x,y, and is

@@ -186,8 +186,8 @@ fn in_ring_order(points: [Point]) -> List<Point> {
   [first] + lower + [last] + upper.reversed()
 }
 
-// The smallest convex shape around the points, which may have dents.
-pub fn Outline.hull(points: [Point]) -> Outline {
+// The smallest convex shape around the points, which may have dents. It's none if it has no area.
+pub fn Outline.hull(points: [Point]) -> Outline? {
   var sorted = points.sorted()
   sorted.dedup()
   var corners = left_turns(sorted)
@@ -198,7 +198,7 @@ pub fn Outline.hull(points: [Point]) -> Outline {
   _ = corners.pop()
   _ = upper.pop()
   corners.append(upper)
-  if corners.size < 3 { fail BadOutline.no_area }
+  if corners.size < 3 { return none }
 
   // The proofs about contact rest on this, so it's checked.
   if not is_convex_ring(corners) { panic("a hull is convex") }

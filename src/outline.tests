@@ -91,14 +91,14 @@ test "the checks refuse a star, a dent, a clockwise ring and a corner that was l
 
 test "a hull leaves out a dent, and a point along an edge" {
   square = points([(0, 0), (4, 0), (4, 4), (0, 4)])
-  expect Outline.hull(points([(3, 2), (0, 1), (4, 4)]) + square).corners == square
+  expect Outline.hull(points([(3, 2), (0, 1), (4, 4)]) + square) == Outline(square)
 }
 
 test "each set of points on a small grid has the hull that its outermost points make" {
   for members in 0..1 << 12 {
     chosen = on_grid(members)
     if is_flat(chosen) {
-      expect Outline.hull(chosen) fails :no_area
+      expect Outline.hull(chosen) is none
     } else {
       expect Outline.hull(chosen) == Outline(chosen.filter(point => is_on_edge(point, chosen)))
     }

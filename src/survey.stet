@@ -10,11 +10,8 @@ import ./encounter { Swept }
 import ./fraction { Fraction, at_most }
 import ./heading { Compass }
 import ./kind { Kind }
-import ./outline { Outline }
 import ./sweep
-import ./track { Track }
-
-pub data Vehicle { name: Text, outline: Outline, track: Track }
+import ./vehicle { Vehicle }
 
 pub type Limit = Int where it >= 0, "can't be negative"
 
@@ -97,11 +94,6 @@ fn in_arrival_order(take vehicles: List<Vehicle>) -> List<Vehicle> {
 
   vehicles.sort_with((a, b) => a.arrives_before(b))
   vehicles
-}
-
-fn Vehicle.arrives_before(self, other: Vehicle) -> Bool {
-  (time, other_time) = (@track.first_time(), other.track.first_time())
-  time < other_time or (time == other_time and @name < other.name)
 }
 
 fn of_lineup(lineup: [Vehicle], limits: Limits) -> List<Incident> {

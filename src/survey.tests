@@ -5,9 +5,7 @@ import ./model { Car }
 import ./traffic
 import ./whole { Whole }
 
-fn car(name: Str, rows: [Row]) -> Vehicle {
-  Vehicle { name, outline: square(), track: track_of(rows) }
-}
+fn car(name: Str, rows: [Row]) -> Vehicle { Vehicle(name, square(), track_of(rows)) }
 
 fn margin_text(margin: Margin?) -> Text {
   margin.map(known => "{known.spare.exact_text()}@{known.at.exact_text()}") else "-"
@@ -53,8 +51,7 @@ test "each vehicle has its own stride" {
   passing = car(other_name, [(20, 0, 5), (30, 100, 5)])
   limits = Limits { collision: 0, delay: 0 }
   expect incidents([car(name, rows), passing], limits)[0].kind == :crossing
-  expect incidents([Vehicle { ..car(name, rows), outline: large }, passing], limits)[0].kind
-    == :following
+  expect incidents([Vehicle(name, large, track_of(rows)), passing], limits)[0].kind == :following
 }
 
 test "an incident doesn't outlast the recording" {
@@ -74,8 +71,8 @@ test "incidents that start together are listed by name" {
   expect found.map(line => Text(line[..3])) == ["a b", "a c", "b c"]
 }
 
-fn vehicle(plan: Car) -> Vehicle {
-  Vehicle { name: plan.name, outline: outline_of(plan.corners), track: track_of(plan.rows) }
+fn built(plan: Car) -> Vehicle {
+  Vehicle(plan.name, outline_of(plan.corners), track_of(plan.rows))
 }
 
 type SmallLimit = Int where 0 <= it <= 6
@@ -89,7 +86,7 @@ test "the survey matches the model, in any order" (
   var rng = random.new(seed)
   var cars = traffic.huddle(edit rng, 3, 7)
   expected = model.expected(cars, horizon, delay)
-  expect survey(cars.map(vehicle), horizon, delay) == expected
+  expect survey(cars.map(built), horizon, delay) == expected
 
   rng.shuffle(edit cars)
   for edit plan in cars {
@@ -97,7 +94,7 @@ test "the survey matches the model, in any order" (
     rng.shuffle(edit plan.rows)
   }
 
-  expect survey(cars.map(vehicle), horizon, delay) == expected
+  expect survey(cars.map(built), horizon, delay) == expected
 }
 
 test "long drives match the model, with trees of unequal depth" (
@@ -108,14 +105,14 @@ test "long drives match the model, with trees of unequal depth" (
   set_time_limit(120s)
   var rng = random.new(seed)
   cars = traffic.long_drives(edit rng)
-  expect survey(cars.map(vehicle), horizon, delay) == model.expected(cars, horizon, delay)
+  expect survey(cars.map(built), horizon, delay) == model.expected(cars, horizon, delay)
 }
 
 test "long delays match the model, though most of the legs within them are skipped" (seed: u64) {
   set_time_limit(120s)
   var rng = random.new(seed)
   (cars, delay) = (traffic.huddle(edit rng, 2, 40), rng.below(60))
-  expect survey(cars.map(vehicle), 0, delay) == model.expected(cars, 0, delay)
+  expect survey(cars.map(built), 0, delay) == model.expected(cars, 0, delay)
 }
 
 // A tie for the lead goes to the first by name.
@@ -126,8 +123,8 @@ test "swapping two vehicles' names changes no measure" (seed: u64) {
   cars = traffic.huddle(edit rng, 2, 7)
   renamed = [Car { ..cars[0], name: cars[1].name }, Car { ..cars[1], name: cars[0].name }]
 
-  expect survey(renamed.map(vehicle), 2, 3).map(without_leader)
-    == survey(cars.map(vehicle), 2, 3).map(without_leader)
+  expect survey(renamed.map(built), 2, 3).map(without_leader)
+    == survey(cars.map(built), 2, 3).map(without_leader)
 }
 
 fn stretched(plan: Car, space: Int, time: Int) -> Car {
@@ -144,7 +141,7 @@ test "stretching time and space past 128 bits only stretches the answers" (seed:
   (space, time) = (100_000_000_000_000_003, 200_000_000_000_000_009)
   huge = cars.map(plan => stretched(plan, space, time))
 
-  var found = incidents(huge.map(vehicle), Limits { collision: 2 * time, delay: 3 * time })
+  var found = incidents(huge.map(built), Limits { collision: 2 * time, delay: 3 * time })
   for edit incident in found {
     edit call = incident.call
     call.span = Span(shrunk(call.span.start, time), shrunk(call.span.end, time))
@@ -152,7 +149,7 @@ test "stretching time and space past 128 bits only stretches the answers" (seed:
     if edit call.handover is some(shortest) { shrink(edit shortest.delay, time) }
   }
 
-  expect found.map(describe) == survey(cars.map(vehicle), 2, 3)
+  expect found.map(describe) == survey(cars.map(built), 2, 3)
 }
 
 fn shrunk(time: Fraction, factor: Int) -> Fraction {
@@ -197,7 +194,7 @@ fn stop_and_go(edit rng: random.Rng, name: Str, bearing: Int, passing: Int) -> V
     (passing + (at - 8) * 500, x + off_x, y + off_y)
   })
 
-  Vehicle { name, outline: outline_of(corners), track: track_of(rows) }
+  Vehicle(name, outline_of(corners), track_of(rows))
 }
 
 test "the roads decide the kind, at any bearing, moving or stopped" (seed: u64) {
@@ -226,7 +223,7 @@ fn densely_sampled(
     (start.0 + at, x + rng.below(2), y + rng.below(2))
   })
 
-  Vehicle { name, outline: outline_of(corners_on_road(bearing, 4000, 1800)), track: track_of(rows) }
+  Vehicle(name, outline_of(corners_on_road(bearing, 4000, 1800)), track_of(rows))
 }
 
 // This relies on the limit that stet puts on a test's steps, so don't give it a time limit instead.
@@ -250,7 +247,7 @@ test "a sample on the steady slide between its neighbors changes nothing" (seed:
 
   // Everything is six times as large, so that each sixth of a slide is whole.
   var cars = traffic.huddle(edit rng, 3, 7).map(plan => stretched(plan, 6, 6))
-  expected = survey(cars.map(vehicle), 12, 18)
+  expected = survey(cars.map(built), 12, 18)
   for edit plan in cars {
     for at in 1..plan.rows.size {
       (from, to, sixths) = (plan.rows[at - 1], plan.rows[at], 1 + rng.below(5))
@@ -264,5 +261,5 @@ test "a sample on the steady slide between its neighbors changes nothing" (seed:
     }
   }
 
-  expect survey(cars.map(vehicle), 12, 18) == expected
+  expect survey(cars.map(built), 12, 18) == expected
 }
