@@ -21,7 +21,12 @@ pub spec fn touch_at(one: Vehicle, other: Vehicle, time: Fraction) -> Bool {
         and is_slide(second, other.track.samples)
         and first.has(time)
         and second.has(time)
-        and touching(one.outline, first.place_at(time), other.outline, second.place_at(time))
+        and touching(
+          one.outline_on(first),
+          first.place_at(time),
+          other.outline_on(second),
+          second.place_at(time),
+        )
     }
   }
 }
@@ -35,7 +40,7 @@ pub spec fn would_collide(one: Vehicle, other: Vehicle, margin: Margin, limits: 
     any second: Leg {
       is_slide(first, one.track.samples)
         and is_slide(second, other.track.samples)
-        and is_collision(margin, one.outline, first, other.outline, second)
+        and is_collision(margin, one.outline_on(first), first, other.outline_on(second), second)
     }
   }
 }
@@ -54,7 +59,14 @@ pub spec fn share_ground(
     any second: Leg {
       is_slide(first, one.track.samples)
         and is_slide(second, other.track.samples)
-        and is_handover(handover, arrived, one.outline, first, other.outline, second)
+        and is_handover(
+          handover,
+          arrived,
+          one.outline_on(first),
+          first,
+          other.outline_on(second),
+          second,
+        )
     }
   }
 }

@@ -14,6 +14,7 @@ import ./overlap { Walls }
 import ./survey { Limits }
 import ./sweep
 import ./trail { Trail }
+import ./vector { Vector }
 import ./vehicle { Vehicle }
 
 // A vehicle, with the boxes that say which legs are worth measuring, and its headings.
@@ -22,10 +23,10 @@ pub type Swept {
   pub readonly limits: Limits,
   courses: BoxTree,
   trail: Trail,
-  pub readonly compass: Compass,
+  compass: Compass,
 }
-  claim sweep.sweeps_all(@courses, @vehicle.outline, @vehicle.track, @limits.collision)
-  claim @trail.is_of(@vehicle.outline, @vehicle.track, @limits.delay)
+  claim sweep.sweeps_all(@courses, @vehicle, @limits.collision)
+  claim @trail.is_of(@vehicle, @limits.delay)
 
 pub fn Swept.new(vehicle: Vehicle, limits: Limits) -> Swept {
   claim identical(result.vehicle, vehicle) and result.limits == limits
@@ -33,9 +34,32 @@ pub fn Swept.new(vehicle: Vehicle, limits: Limits) -> Swept {
   Swept {
     vehicle,
     limits,
-    courses: sweep.courses(vehicle.outline, vehicle.track, limits.collision),
-    trail: Trail(vehicle.outline, vehicle.track, limits.delay),
+    courses: sweep.courses(vehicle, limits.collision),
+    trail: Trail(vehicle, limits.delay),
     compass: Compass(vehicle.outline, vehicle.track),
+  }
+}
+
+// A vehicle that has a facing heads that way, however it moves.
+pub fn Swept.heading(self, time: Fraction) -> Vector? {
+  if @vehicle.track.facing_at(time) is some(facing) {
+    facing.vector()
+  } else {
+    @compass.heading(time)
+  }
+}
+
+// The walls between two vehicles, as they face on the legs at these positions.
+type Fence { walls: Walls, ours: Size, theirs: Size }
+
+fn Fence.new(one: Vehicle, a: Size, other: Vehicle, b: Size) -> Fence {
+  Fence { walls: overlap.walls_between(one.outline_of(a), other.outline_of(b)), ours: a, theirs: b }
+}
+
+// Walls take a while to find, so they're kept until either vehicle turns.
+fn Fence.move_to(edit self, one: Vehicle, a: Size, other: Vehicle, b: Size) {
+  if not one.faces_alike(a, @ours) or not other.faces_alike(b, @theirs) {
+    self = Fence(one, a, other, b)
   }
 }
 
@@ -52,17 +76,18 @@ pub fn close_calls(first: Swept, second: Swept, limits: Limits) -> List<CloseCal
     return []
   }
 
-  walls = overlap.walls_between(first.vehicle.outline, second.vehicle.outline)
+  var fence = Fence(first.vehicle, 0, second.vehicle, 0)
   proof handovers_are_on_legs(first.vehicle, second.vehicle, limits)
-  calls = collisions(walls, first, second, limits) + handovers(walls, first, second, limits)
+  calls =
+    collisions(edit fence, first, second, limits) + handovers(edit fence, first, second, limits)
   spec apart = calls
   groups = close_call.joined(calls)
   proof closeness.grouping_is_faithful(groups, apart, first.vehicle, second.vehicle, limits)
   groups
 }
 
-fn collisions(walls: Walls, first: Swept, second: Swept, limits: Limits) -> List<CloseCall> {
-  proved require are_between(walls, first.vehicle, second.vehicle)
+fn collisions(edit fence: Fence, first: Swept, second: Swept, limits: Limits) -> List<CloseCall> {
+  proved require fence.is_between(first.vehicle, second.vehicle)
   claim every call in result { is_real(call, first.vehicle, second.vehicle, limits) }
   claim every a: Size {
     every b: Size {
@@ -86,7 +111,8 @@ fn collisions(walls: Walls, first: Swept, second: Swept, limits: Limits) -> List
     if not ours.meets(theirs) {
       walk.skip()
     } else if walk.enter() is some((a, b)) {
-      add_collision(edit calls, walls, one, a, other, b, limits)
+      fence.move_to(one, a, other, b)
+      add_collision(edit calls, fence.walls, one, a, other, b, limits)
     }
   }
 
@@ -102,7 +128,7 @@ fn add_collision(
   b: Size,
   limits: Limits,
 ) {
-  proved require are_between(walls, one, other)
+  proved require are_between(walls, one, a, other, b)
   claim builds_on(calls, old calls, one, other, limits)
   claim has_collisions_of(calls, one, a, other, b, limits)
 
@@ -123,8 +149,8 @@ fn add_collision(
   proof adding_builds_on(calls, old calls, call, one, other, limits)
 }
 
-fn handovers(walls: Walls, first: Swept, second: Swept, limits: Limits) -> List<CloseCall> {
-  proved require are_between(walls, first.vehicle, second.vehicle)
+fn handovers(edit fence: Fence, first: Swept, second: Swept, limits: Limits) -> List<CloseCall> {
+  proved require fence.is_between(first.vehicle, second.vehicle)
   proved require first.limits == limits, second.limits == limits
   claim every call in result { is_real(call, first.vehicle, second.vehicle, limits) }
   claim every a: Size {
@@ -142,12 +168,13 @@ fn handovers(walls: Walls, first: Swept, second: Swept, limits: Limits) -> List<
       }
     }
 
-    if adds_nothing(calls, walls, first, ours, second, theirs) {
-      proof skipping_loses_nothing(calls, walls, first, ours, second, theirs, limits)
+    if adds_nothing(calls, fence.walls, first, ours, second, theirs) {
+      proof skipping_loses_nothing(calls, fence.walls, first, ours, second, theirs, limits)
       walk.skip()
     } else if walk.enter() is some((a, b)) {
-      add_handover(edit calls, walls, one, a, other, b, :first, limits)
-      add_handover(edit calls, walls, one, a, other, b, :second, limits)
+      fence.move_to(one, a, other, b)
+      add_handover(edit calls, fence.walls, one, a, other, b, :first, limits)
+      add_handover(edit calls, fence.walls, one, a, other, b, :second, limits)
     }
   }
 
@@ -166,7 +193,9 @@ fn adds_nothing(
 ) -> Bool {
   not first.trail.ground(ours).meets(second.trail.ground(theirs))
     or (calls.last() is some(latest) and latest.covers(trail.worst_case(ours, theirs)))
-    or trail.are_walled_off(walls, ours, theirs)
+    or (not first.vehicle.has_facing()
+      and not second.vehicle.has_facing()
+      and trail.are_walled_off(walls, ours, theirs))
 }
 
 fn add_handover(
@@ -179,7 +208,7 @@ fn add_handover(
   leader: Role,
   limits: Limits,
 ) {
-  proved require are_between(walls, one, other)
+  proved require are_between(walls, one, a, other, b)
   claim builds_on(calls, old calls, one, other, limits)
   claim has_handovers_led_by(leader, calls, one, a, other, b, limits)
 

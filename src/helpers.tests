@@ -3,6 +3,7 @@ import ./facing { Facing }
 import ./outline { Outline }
 import ./track { Leg, Sample, Track }
 import ./vector { Point }
+import ./vehicle { Vehicle }
 
 // A time, an x and a y.
 pub type Row = (Int, Int, Int)
@@ -19,6 +20,8 @@ pub fn outline_of(corners: [(Int, Int)]) -> Outline {
 
 // A square of side 2, around the vehicle's position.
 pub fn square() -> Outline { outline_of([(-1, -1), (1, -1), (1, 1), (-1, 1)]) }
+
+pub fn sliding(shape: Outline, route: Track) -> Vehicle { Vehicle("car", shape, route) }
 
 pub fn toward(x: Int, y: Int) -> Facing { Facing.toward(x, y) else panic("it has a direction") }
 

@@ -4,7 +4,8 @@
 pub data Car {
   name: Text,
   corners: List<(Int, Int)>,
-  rows: List<(Int, Int, Int)>,  // Each is a time, an x and a y. The times rise.
+  rows: List<(Int, Int, Int)>,     // Each is a time, an x and a y. The times rise.
+  facings: List<(Int, Int)> = [],  // There's one for each row, or else none.
 }
 
 data Ratio { n: Int, d: Int }
@@ -30,14 +31,47 @@ fn show(a: Ratio) -> Text {
 }
 
 // Motion from time `start` to `end`, which at time t is at (x + dx * t, y + dy * t) / per.
-data Slide { start: Int, end: Int, x: Int, y: Int, dx: Int, dy: Int, per: Int }
+data Slide {
+  start: Int,
+  end: Int,
+  x: Int,
+  y: Int,
+  dx: Int,
+  dy: Int,
+  per: Int,
+  corners: List<(Int, Int)>,
+}
 
+// The corners as they face at a row. No rounding is near enough to a tie to mislead a float.
+fn corners_at(car: Car, row: Int) -> List<(Int, Int)> {
+  (east, north) = car.facings.get(row) else return car.corners
+  bearing = F64(north).atan2(F64(east))
+  car.corners.map(
+    ((x, y)) => (
+      whole(F64(x) * bearing.cos() - F64(y) * bearing.sin()),
+      whole(F64(x) * bearing.sin() + F64(y) * bearing.cos()),
+    )
+  )
+}
+
+fn whole(number: F64) -> Int { number.round().to_int() else panic("the numbers are small") }
+
+// One starts at each row. The last takes no time.
 fn slides(car: Car) -> List<Slide> {
-  List.filled_by(max(car.rows.size - 1, 1), at => {
+  List.filled_by(car.rows.size, at => {
     (start, x0, y0) = car.rows[at]
     (end, x1, y1) = car.rows[min(at + 1, car.rows.size - 1)]
     (dx, dy, per) = (x1 - x0, y1 - y0, max(end - start, 1))
-    Slide { start, end, x: x0 * per - dx * start, y: y0 * per - dy * start, dx, dy, per }
+    Slide {
+      start,
+      end,
+      x: x0 * per - dx * start,
+      y: y0 * per - dy * start,
+      dx,
+      dy,
+      per,
+      corners: corners_at(car, at),
+    }
   })
 }
 
@@ -46,8 +80,8 @@ type Rule = (Int, Int, Int)
 
 // The cars overlap when the second's position, less the first's, is in the hull of the differences
 // of their corners. These are that hull's sides.
-fn hull(first: Car, second: Car) -> List<Rule> {
-  points = first.corners.flat_map(a => second.corners.map(b => (a.0 - b.0, a.1 - b.1)))
+fn hull(first: [(Int, Int)], second: [(Int, Int)]) -> List<Rule> {
+  points = first.flat_map(a => second.map(b => (a.0 - b.0, a.1 - b.1)))
   var rules = List<Rule>()
   for p in points {
     for q in points {
@@ -99,11 +133,12 @@ fn meeting(ground: [Rule], start: Int, end: Int) -> (Ratio, Ratio)? {
 data Finding { start: Ratio, end: Ratio, spare: Ratio, at: Ratio, leader: Int }
 
 fn findings(first: Car, second: Car, horizon: Int, max_delay: Int) -> List<Finding> {
-  sides = hull(first, second)
   last = ratio(min(first.rows[first.rows.size - 1].0, second.rows[second.rows.size - 1].0))
-  var found = List<Finding>()
+  var found = List<Finding>(), hulls = Map<(List<(Int, Int)>, List<(Int, Int)>), List<Rule>>()
+  theirs = slides(second)
   for p in slides(first) {
-    for q in slides(second) {
+    for q in theirs {
+      sides = hulls.get_or_insert_by((p.corners, q.corners), () => hull(p.corners, q.corners))
       ground = same_ground(sides, p, q)
       (from, until) = (max(p.start, q.start), min(p.end, q.end))
       if meeting(ground, from, until) is some((touch, part)) {
@@ -231,6 +266,9 @@ pub fn direction(car: Car, top: Int, bottom: Int) -> (Int, Int)? {
 }
 
 fn angle(car: Car, time: Ratio) -> F64? {
+  latest = car.rows.count(row => not less(time, ratio(row.0))) - 1
+  if car.facings.get(latest) is some((east, north)) { return F64(north).atan2(F64(east)) }
+
   (x, y) = try heading(car, time)
   (F64(y.n) / F64(y.d)).atan2(F64(x.n) / F64(x.d))
 }

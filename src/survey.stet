@@ -8,7 +8,6 @@ import ./closeness {
 }
 import ./encounter { Swept }
 import ./fraction { Fraction, at_most }
-import ./heading { Compass }
 import ./kind { Kind }
 import ./sweep
 import ./vehicle { Vehicle }
@@ -172,7 +171,7 @@ fn between(first: Swept, second: Swept, limits: Limits) -> List<Incident> {
   found = groups.map(call => Incident {
     first: first.vehicle.name,
     second: second.vehicle.name,
-    kind: kind_of(call, first.compass, second.compass),
+    kind: kind_of(call, first, second),
     call,
   })
 
@@ -182,7 +181,7 @@ fn between(first: Swept, second: Swept, limits: Limits) -> List<Incident> {
 
 // Goes by the headings at the narrowest time to collision, or if there's none, as each vehicle
 // covered the ground that had the shortest delay.
-fn kind_of(call: CloseCall, first: Compass, second: Compass) -> Kind {
+fn kind_of(call: CloseCall, first: Swept, second: Swept) -> Kind {
   if call.collision is some(margin) {
     return kind.classify(first.heading(margin.at), second.heading(margin.at))
   }

@@ -1,6 +1,6 @@
 import random
 import ./close_call { Margin, Span }
-import ./helpers { Row, outline_of, square, track_of }
+import ./helpers { Row, outline_of, square, track_of, turning_track }
 import ./model { Car }
 import ./traffic
 import ./whole { Whole }
@@ -72,7 +72,16 @@ test "incidents that start together are listed by name" {
 }
 
 fn built(plan: Car) -> Vehicle {
-  Vehicle(plan.name, outline_of(plan.corners), track_of(plan.rows))
+  route = if plan.facings.is_empty() {
+    track_of(plan.rows)
+  } else {
+    turning_track(List.filled_by(plan.rows.size, at => {
+      ((time, x, y), (east, north)) = (plan.rows[at], plan.facings[at])
+      (time, x, y, east, north)
+    }))
+  }
+
+  Vehicle(plan.name, outline_of(plan.corners), route)
 }
 
 type SmallLimit = Int where 0 <= it <= 6
@@ -242,15 +251,20 @@ test "two vehicles that stay near each other take little work, whatever the dela
   expect found.all(incident => incident.kind == :following)
 }
 
-test "a sample on the steady slide between its neighbors changes nothing" (seed: u64) {
+test "a sample on the steady slide between its neighbors changes nothing" (
+  seed: u64,
+  is_turning: Bool,
+) {
   var rng = random.new(seed)
 
   // Everything is six times as large, so that each sixth of a slide is whole.
   var cars = traffic.huddle(edit rng, 3, 7).map(plan => stretched(plan, 6, 6))
+  if is_turning { traffic.give_facings(edit rng, edit cars) }
   expected = survey(cars.map(built), 12, 18)
   for edit plan in cars {
     for at in 1..plan.rows.size {
       (from, to, sixths) = (plan.rows[at - 1], plan.rows[at], 1 + rng.below(5))
+      if plan.facings.get(at - 1) is some(facing) { plan.facings.push(facing) }
       plan.rows.push(
         (
           from.0 + (to.0 - from.0) / 6 * sixths,
@@ -262,4 +276,55 @@ test "a sample on the steady slide between its neighbors changes nothing" (seed:
   }
 
   expect survey(cars.map(built), 12, 18) == expected
+}
+
+// It's 8 long and 2 wide.
+fn bus(name: Str, rows: [helpers.FacingRow]) -> Vehicle {
+  Vehicle(name, outline_of([(-4, -1), (4, -1), (4, 1), (-4, 1)]), turning_track(rows))
+}
+
+test "a vehicle that turns is on the ground of both outlines, and of none between them" {
+  turning = bus("a", [(0, 0, 0, 1, 0), (5, 0, 0, 0, 1), (9, 0, 0, 0, 1)])
+  expect survey([turning, car("b", [each((5, 5, 0), (5, 0, 5))])], 0, 0)
+    == ["a b following 5..5 ttc 0@5 pet 0@5 first"]
+  expect survey([turning, car("b", [(0, 3, 3), (9, 3, 3)])], 9, 9) == []
+}
+
+test "if both turn at once, the old outline of one can touch the new one of the other" {
+  one = bus("a", [(0, 0, 0, 1, 0), (5, 0, 0, 0, 1), (9, 0, 0, 0, 1)])
+  other = bus("b", [(0, 8, 0, 0, 1), (5, 8, 0, 1, 0), (9, 8, 0, 1, 0)])
+  expect survey([one, other], 0, 0) == ["a b crossing 5..5 ttc 0@5 pet 0@5 first"]
+}
+
+test "the last sample's facing predicts nothing" {
+  turning = bus("a", [(0, 0, 0, 1, 0), (5, 0, 0, 0, 1)])
+  expect survey([turning, car("b", [(0, -9, 4), (5, -4, 4)])], 100, 0) == []
+}
+
+test "a contact that lasts through many turns is one incident" {
+  spinning = bus("a", List.filled_by(50, at => (at, 0, 0, at % 7 - 3, 1 - 2 * (at % 2))))
+  expect survey([spinning, car("b", [(0, 0, 0), (49, 0, 0)])], 0, 0)
+    == ["a b following 0..49 ttc 0@0 pet 0@0 first"]
+}
+
+test "turning vehicles match the model" (seed: u64, horizon: SmallLimit, delay: SmallLimit) {
+  set_time_limit(120s)
+  var rng = random.new(seed)
+  var cars = traffic.huddle(edit rng, 3, 7)
+  traffic.give_facings(edit rng, edit cars)
+  expect survey(cars.map(built), horizon, delay) == model.expected(cars, horizon, delay)
+}
+
+test "long drives with turns and long delays match the model" (seed: u64, horizon: SmallLimit) {
+  set_time_limit(120s)
+  var rng = random.new(seed)
+  var cars = if rng.below(2) == 0 {
+    traffic.long_drives(edit rng)
+  } else {
+    traffic.huddle(edit rng, 2, 40)
+  }
+
+  traffic.give_facings(edit rng, edit cars)
+  delay = rng.below(1 + rng.below(30))
+  expect survey(cars.map(built), horizon, delay) == model.expected(cars, horizon, delay)
 }

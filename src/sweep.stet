@@ -11,8 +11,9 @@ import ./handover { is_handover }
 import ./outline { Outline }
 import ./overlap { touching }
 import ./proofs/signs
-import ./track { Leg, Track }
+import ./track { Leg }
 import ./vector { Place, Point }
+import ./vehicle { Vehicle }
 
 // It takes in the number `top` / `bottom`. An end that's at an Int's limit stands for all beyond
 // it.
@@ -48,17 +49,19 @@ pub spec fn holds_outline(box: Bounds, outline: Outline, place: Place) -> Bool {
   }
 }
 
-pub spec fn sweeps_all(tree: BoxTree, outline: Outline, track: Track, ahead: Int) -> Bool {
-  tree.boxes().size == track.legs.size
-    and every at, leg in track.legs { sweeps(tree.boxes()[at], outline, leg, ahead, 0) }
+pub spec fn sweeps_all(tree: BoxTree, one: Vehicle, ahead: Int) -> Bool {
+  tree.boxes().size == one.track.legs.size and every at, leg in one.track.legs {
+    sweeps(tree.boxes()[at], one.outline_on(leg), leg, ahead, 0)
+  }
 }
 
 // For collisions: each box also has the ground ahead, if the course were held for `horizon`.
-pub fn courses(outline: Outline, track: Track, horizon: Int) -> BoxTree {
+pub fn courses(one: Vehicle, horizon: Int) -> BoxTree {
   proved require horizon >= 0
-  claim sweeps_all(result, outline, track, horizon)
+  claim sweeps_all(result, one, horizon)
 
-  BoxTree(track.legs.map(leg => swept(outline, leg, horizon)))
+  legs = one.track.legs
+  BoxTree(List.filled_by(legs.size, at => swept(one.outline_of(at), legs[at], horizon)))
 }
 
 fn swept(outline: Outline, leg: Leg, ahead: Int) -> Bounds {

@@ -2,8 +2,9 @@ import random
 import ./close_call { Role }
 import ./collision
 import ./handover
-import ./helpers { leg, outline_of, square, track_of }
+import ./helpers { leg, outline_of, sliding, square, track_of }
 import ./overlap { walls_between }
+import ./track { Track }
 import ./trail { Trail }
 
 test "a box covers the outline, the leg and the course ahead, rounded outward" {
@@ -34,13 +35,13 @@ test "two legs that have a close call have boxes that meet" (seed: u64) {
   for _ in 0..100 {
     (a, b, limit) = (random_track(edit rng), random_track(edit rng), rng.below(8))
     if collision.find(walls, a.legs[0], b.legs[0], limit) is not none {
-      expect courses(wedge, a, limit).is_near(courses(square(), b, limit))
+      expect courses(sliding(wedge, a), limit).is_near(courses(sliding(square(), b), limit))
     }
 
     if Role.all.any(
       leader => handover.find(walls, a.legs[0], b.legs[0], leader, limit) is not none
     ) {
-      expect Trail(wedge, a, limit).is_near(Trail(square(), b, limit))
+      expect Trail(sliding(wedge, a), limit).is_near(Trail(sliding(square(), b), limit))
     }
   }
 }

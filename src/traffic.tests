@@ -54,3 +54,28 @@ pub fn procession(edit rng: random.Rng) -> List<Car> {
     wander(edit rng, number, start, samples, range: 3)
   })
 }
+
+// Gives most of the cars facings. Some turn at every sample, and others now and then.
+pub fn give_facings(edit rng: random.Rng, edit cars: List<Car>) {
+  for edit car in cars {
+    if rng.below(5) == 0 { continue }
+
+    // Rounding can flatten a smaller outline.
+    car.corners =
+      car.corners.map(((x, y)) => if car.corners.size == 3 { (2 * x, 2 * y) } else { (x, y) })
+    calm = 1 + rng.below(8)
+    var facing = any_facing(edit rng)
+    for _ in car.rows {
+      if rng.below(calm) == 0 { facing = any_facing(edit rng) }
+      length = 1 + rng.below(3)
+      car.facings.push((facing.0 * length, facing.1 * length))
+    }
+  }
+}
+
+fn any_facing(edit rng: random.Rng) -> (Int, Int) {
+  loop {
+    facing = (rng.below(7) - 3, rng.below(7) - 3)
+    if facing != (0, 0) { return facing }
+  }
+}

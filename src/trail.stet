@@ -11,21 +11,22 @@ import ./outline { Outline }
 import ./overlap { Wall, Walls }
 import ./proofs/signs
 import ./sweep
-import ./track { Leg, Sample, Track }
+import ./track { Leg, Sample }
 import ./vector { Place, Point, Vector }
+import ./vehicle { Vehicle }
 
 pub type Trail {
   pub readonly path: BoxTree,  // It has a box around each leg.
-  // How far the outline reaches beyond a position, and the longest delay beyond a time.
+  // How far any of its outlines reaches beyond a position, and the longest delay beyond a time.
   padding: Bounds,
   all_ground: Bounds,
 }
   claim every box in @path.boxes() { @all_ground.covers(padded(box, @padding)) }
 
-pub spec fn Trail.is_of(self, outline: Outline, track: Track, max_delay: Int) -> Bool {
-  @is_padded_for(outline, max_delay)
-    and @path.boxes().size == track.legs.size
-    and every at, leg in track.legs { holds(@path.boxes()[at], leg) }
+pub spec fn Trail.is_of(self, one: Vehicle, max_delay: Int) -> Bool {
+  @path.boxes().size == one.track.legs.size and every at, leg in one.track.legs {
+    holds(@path.boxes()[at], leg) and @is_padded_for(one.outline_on(leg), max_delay)
+  }
 }
 
 pub spec fn Trail.is_padded_for(self, outline: Outline, max_delay: Int) -> Bool {
@@ -38,18 +39,25 @@ pub spec fn holds(box: Bounds, leg: Leg) -> Bool {
   box.covers(box_at(leg.start)) and box.covers(box_at(leg.end))
 }
 
-pub fn Trail.new(outline: Outline, track: Track, max_delay: Int) -> Trail {
-  claim result.is_of(outline, track, max_delay)
+pub fn Trail.new(one: Vehicle, max_delay: Int) -> Trail {
+  claim result.is_of(one, max_delay)
 
-  path = BoxTree(track.legs.map(leg => box_at(leg.start).union(box_at(leg.end))))
-  padding = Bounds {
-    x: sweep.body(outline, point => point.x),
-    y: sweep.body(outline, point => point.y),
-    time: Extent { low: 0, high: max_delay },
+  path = BoxTree(one.track.legs.map(leg => box_at(leg.start).union(box_at(leg.end))))
+  var padding = padding_for(one.outline_of(0), max_delay)
+  for pose in one.poses {
+    padding = padding.union(padding_for(pose.outline, max_delay))
   }
 
   all_ground = padded(path.whole(), padding)
   Trail { path, padding, all_ground }
+}
+
+fn padding_for(outline: Outline, max_delay: Int) -> Bounds {
+  Bounds {
+    x: sweep.body(outline, point => point.x),
+    y: sweep.body(outline, point => point.y),
+    time: Extent { low: 0, high: max_delay },
+  }
 }
 
 pub fn box_at(sample: Sample) -> Bounds {

@@ -63,6 +63,10 @@ pub fn Vehicle.outline_of(self, leg: Size) -> read Outline {
   if @has_facing() { @poses[leg].outline } else { @outline }
 }
 
+pub fn Vehicle.faces_alike(self, leg: Size, other_leg: Size) -> Bool {
+  @track.legs[leg].start.facing == @track.legs[other_leg].start.facing
+}
+
 // The outline that the spec gives the vehicle on a slide.
 pub spec fn Vehicle.outline_on(self, slide: Leg) -> Outline {
   if slide.start.facing is some(facing) and Pose(@outline, facing) returns pose {

@@ -4,7 +4,13 @@ part of closeness
 pub spec fn legs_collide(one: Vehicle, a: Int, other: Vehicle, b: Int, margin: Margin) -> Bool {
   0 <= a < one.track.legs.size
     and 0 <= b < other.track.legs.size
-    and is_collision(margin, one.outline, one.track.legs[a], other.outline, other.track.legs[b])
+    and is_collision(
+      margin,
+      one.outline_on(one.track.legs[a]),
+      one.track.legs[a],
+      other.outline_on(other.track.legs[b]),
+      other.track.legs[b],
+    )
 }
 
 pub spec fn legs_share_ground(
@@ -20,9 +26,9 @@ pub spec fn legs_share_ground(
     and is_handover(
       handover,
       arrived,
-      one.outline,
+      one.outline_on(one.track.legs[a]),
       one.track.legs[a],
-      other.outline,
+      other.outline_on(other.track.legs[b]),
       other.track.legs[b],
     )
 }
@@ -51,15 +57,25 @@ proof fn same_collision(
 ) {
   require leg.carries(first), other_leg.carries(second), first.has(margin.at), second.has(margin.at)
   require margin.spare.top.value() == 0 or share_time(first, second)
-  claim is_collision(margin, one.outline, leg, other.outline, other_leg)
-    == is_collision(margin, one.outline, first, other.outline, second)
+  claim is_collision(margin, one.outline_on(leg), leg, other.outline_on(other_leg), other_leg)
+    == is_collision(margin, one.outline_on(first), first, other.outline_on(second), second)
 
   leg_lasts_through_slide(leg, first, margin.at)
   leg_lasts_through_slide(other_leg, second, margin.at)
   prove every hit: Fraction {
     if margin.ends_at(hit) {
-      touching(one.outline, leg.place_at(hit), other.outline, other_leg.place_at(hit))
-        == touching(one.outline, first.place_at(hit), other.outline, second.place_at(hit))
+      touching(
+        one.outline_on(leg),
+        leg.place_at(hit),
+        other.outline_on(other_leg),
+        other_leg.place_at(hit),
+      )
+        == touching(
+          one.outline_on(first),
+          first.place_at(hit),
+          other.outline_on(second),
+          second.place_at(hit),
+        )
     }
   } by {
     // With no time to spare, the hit is on both slides.
@@ -73,10 +89,10 @@ proof fn same_collision(
     // And likewise for the other vehicle.
     track.leg_agrees_with_slide(other_leg, second, hit)
     overlap.touching_goes_by_place(
-      one.outline,
+      one.outline_on(leg),
       leg.place_at(hit),
       first.place_at(hit),
-      other.outline,
+      other.outline_on(other_leg),
       other_leg.place_at(hit),
       second.place_at(hit),
     )
@@ -105,8 +121,22 @@ proof fn same_handover(
 
   require leg.carries(first), other_leg.carries(second), first.has(ours), second.has(theirs)
 
-  claim is_handover(handover, arrived, one.outline, leg, other.outline, other_leg)
-    == is_handover(handover, arrived, one.outline, first, other.outline, second)
+  claim is_handover(
+    handover,
+    arrived,
+    one.outline_on(leg),
+    leg,
+    other.outline_on(other_leg),
+    other_leg,
+  )
+    == is_handover(
+      handover,
+      arrived,
+      one.outline_on(first),
+      first,
+      other.outline_on(second),
+      second,
+    )
 
   leg_lasts_through_slide(leg, first, ours)
   leg_lasts_through_slide(other_leg, second, theirs)
@@ -115,10 +145,10 @@ proof fn same_handover(
   // And likewise for the other vehicle.
   track.leg_agrees_with_slide(other_leg, second, theirs)
   overlap.touching_goes_by_place(
-    one.outline,
+    one.outline_on(leg),
     leg.place_at(ours),
     first.place_at(ours),
-    other.outline,
+    other.outline_on(other_leg),
     other_leg.place_at(theirs),
     second.place_at(theirs),
   )
@@ -143,7 +173,7 @@ pub proof fn collision_is_on_legs(one: Vehicle, other: Vehicle, margin: Margin, 
     every second: Leg {
       if is_slide(first, one.track.samples)
           and is_slide(second, other.track.samples)
-          and is_collision(margin, one.outline, first, other.outline, second) {
+          and is_collision(margin, one.outline_on(first), first, other.outline_on(second), second) {
         any a: Size {
           any b: Size { legs_collide(one, a, other, b, margin) }
         }
@@ -180,7 +210,14 @@ pub proof fn handover_is_on_legs(
     every second: Leg {
       if is_slide(first, one.track.samples)
           and is_slide(second, other.track.samples)
-          and is_handover(handover, arrived, one.outline, first, other.outline, second) {
+          and is_handover(
+            handover,
+            arrived,
+            one.outline_on(first),
+            first,
+            other.outline_on(second),
+            second,
+          ) {
         any a: Size {
           any b: Size { legs_share_ground(one, a, other, b, handover, arrived) }
         }
@@ -230,7 +267,7 @@ pub proof fn collision_is_on_slides(
           and first.lasts(side, now)
           and other_leg.carries(second)
           and second.lasts(side, now) {
-        is_collision(margin, one.outline, first, other.outline, second)
+        is_collision(margin, one.outline_on(first), first, other.outline_on(second), second)
       }
     }
   } by {
@@ -261,7 +298,14 @@ pub proof fn handover_is_on_slides(
           and first.has(ours)
           and other_leg.carries(second)
           and second.has(theirs) {
-        is_handover(handover, arrived, one.outline, first, other.outline, second)
+        is_handover(
+          handover,
+          arrived,
+          one.outline_on(first),
+          first,
+          other.outline_on(second),
+          second,
+        )
       }
     }
   } by {
@@ -308,25 +352,31 @@ pub proof fn contact_is_a_collision(one: Vehicle, other: Vehicle, margin: Margin
 
   prove every first: Leg {
     every second: Leg {
-      is_collision(margin, one.outline, first, other.outline, second)
+      is_collision(margin, one.outline_on(first), first, other.outline_on(second), second)
         == (first.has(margin.at)
           and second.has(margin.at)
           and touching(
-            one.outline,
+            one.outline_on(first),
             first.place_at(margin.at),
-            other.outline,
+            other.outline_on(second),
             second.place_at(margin.at),
           ))
     }
   } by {
     prove every hit: Fraction {
       if margin.ends_at(hit) {
-        touching(one.outline, first.place_at(hit), other.outline, second.place_at(hit)) == touching(
-          one.outline,
-          first.place_at(margin.at),
-          other.outline,
-          second.place_at(margin.at),
+        touching(
+          one.outline_on(first),
+          first.place_at(hit),
+          other.outline_on(second),
+          second.place_at(hit),
         )
+          == touching(
+            one.outline_on(first),
+            first.place_at(margin.at),
+            other.outline_on(second),
+            second.place_at(margin.at),
+          )
       }
     } by {
       same_time_same_place(first, margin.at, hit)
@@ -334,10 +384,10 @@ pub proof fn contact_is_a_collision(one: Vehicle, other: Vehicle, margin: Margin
       // And likewise for the other vehicle.
       same_time_same_place(second, margin.at, hit)
       overlap.touching_goes_by_place(
-        one.outline,
+        one.outline_on(first),
         first.place_at(margin.at),
         first.place_at(hit),
-        other.outline,
+        other.outline_on(second),
         second.place_at(margin.at),
         second.place_at(hit),
       )

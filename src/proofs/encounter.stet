@@ -1,8 +1,15 @@
 // Why skipping legs by their boxes loses no close call.
 part of encounter
 
-spec fn are_between(walls: Walls, one: Vehicle, other: Vehicle) -> Bool {
-  identical(walls.first, one.outline) and identical(walls.second, other.outline)
+spec fn are_between(walls: Walls, one: Vehicle, a: Int, other: Vehicle, b: Int) -> Bool {
+  0 <= a < one.track.legs.size
+    and 0 <= b < other.track.legs.size
+    and identical(walls.first, one.outline_on(one.track.legs[a]))
+    and identical(walls.second, other.outline_on(other.track.legs[b]))
+}
+
+spec fn Fence.is_between(self, one: Vehicle, other: Vehicle) -> Bool {
+  are_between(@walls, one, @ours, other, @theirs)
 }
 
 // The calls show all that there is to find on leg `a` of one vehicle and leg `b` of the other.
@@ -129,10 +136,10 @@ proof fn boxes_miss_nothing(first: Swept, second: Swept, limits: Limits) {
       sweep.collision_is_boxed(
         margin,
         limits.collision,
-        one.outline,
+        one.outline_on(one.track.legs[a]),
         one.track.legs[a],
         first.courses.boxes()[a],
-        other.outline,
+        other.outline_on(other.track.legs[b]),
         other.track.legs[b],
         second.courses.boxes()[b],
       )
@@ -193,11 +200,11 @@ proof fn grounds_meet(
     found,
     arrived,
     limits.delay,
-    one.outline,
+    one.outline_on(one.track.legs[a]),
     one.track.legs[a],
     ours,
     first.trail,
-    other.outline,
+    other.outline_on(other.track.legs[b]),
     other.track.legs[b],
     theirs,
     second.trail,
@@ -215,7 +222,7 @@ proof fn skipping_loses_nothing(
 ) {
   (one, other) = (first.vehicle, second.vehicle)
 
-  require are_between(walls, one, other), first.limits == limits, second.limits == limits
+  require are_between(walls, one, 0, other, 0), first.limits == limits, second.limits == limits
   require adds_nothing(calls, walls, first, ours, second, theirs)
 
   claim every a: Size {

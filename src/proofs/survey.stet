@@ -235,9 +235,9 @@ proof fn never_close(found: [Incident], one: Vehicle, other: Vehicle, limits: Li
         shared,
         arrived,
         limits.delay,
-        one.outline,
+        one.outline_on(one.track.legs[a]),
         one.track.legs[a],
-        other.outline,
+        other.outline_on(other.track.legs[b]),
         other.track.legs[b],
       )
     }
