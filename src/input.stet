@@ -1,5 +1,6 @@
 // Reads the two CSV files that describe a run. Columns are found by name, and others are ignored.
 import csv
+import ./facing { Facing }
 import ./outline { Outline }
 import ./survey { have_own_names }
 import ./track { Sample, Track }
@@ -12,6 +13,15 @@ type Name = Text where not it.is_empty(), "can't be blank"
 
 data CornerRow is csv.Csv { vehicle: Name, x: Int, y: Int }
 data SampleRow is csv.Csv { vehicle: Name, time: Int, x: Int, y: Int }
+
+data FacingRow is csv.Csv {
+  vehicle: Name,
+  time: Int,
+  x: Int,
+  y: Int,
+  facing_x: Int?,
+  facing_y: Int?,
+}
 
 fn each_row<Row: csv.Csv + Owned>(file: [u8], handle: fn(Row)) {
   text = file.utf8() else fail BadInput { message: "the file isn't UTF-8 text" }
@@ -51,36 +61,79 @@ pub fn outlines(file: [u8]) -> Map<Text, Outline> {
   by_name
 }
 
+// One vehicle's rows. Their facing cells are judged together, so that the same mistake is reported
+// whatever their order.
+data Rows {
+  samples: List<Sample> = [],
+  has_blank_cell: Bool = false,
+  has_filled_cell: Bool = false,
+  has_zero_facing: Bool = false,
+}
+
+fn Rows.add(edit self, row: FacingRow) {
+  var facing: Facing? = none
+  if (row.facing_x, row.facing_y) is (some(x), some(y)) {
+    facing = Facing.toward(x, y)
+    if facing is none { @has_zero_facing = true }
+  }
+
+  if row.facing_x is none or row.facing_y is none { @has_blank_cell = true }
+  if row.facing_x is not none or row.facing_y is not none { @has_filled_cell = true }
+  @samples.push(Sample { time: row.time, place: Point { x: row.x, y: row.y }, facing })
+}
+
+fn rows_by_vehicle(file: [u8], has_facings: Bool) -> Map<Text, Rows> {
+  var rows = Map<Text, Rows>()
+  if has_facings {
+    each_row<FacingRow>(file, row => rows.get_or_insert(row.vehicle, Rows {}).add(row))
+  } else {
+    each_row<SampleRow>(file, row => {
+      sample = Sample { time: row.time, place: Point { x: row.x, y: row.y } }
+      rows.get_or_insert(row.vehicle, Rows {}).samples.push(sample)
+    })
+  }
+
+  rows
+}
+
 // Reads a row for each sample, and returns the vehicles that have any.
-pub fn vehicles(file: [u8], shapes: Map<Text, Outline>) -> List<Vehicle> {
+pub fn vehicles(
+  file: [u8],
+  shapes: Map<Text, Outline>,
+  has_facings: Bool = false,
+) -> List<Vehicle> {
   claim if succeeds { have_own_names(result) }
 
-  var samples = Map<Text, List<Sample>>()
-  each_row<SampleRow>(file, row => {
-    sample = Sample { time: row.time, place: Point { x: row.x, y: row.y } }
-    samples.get_or_insert(row.vehicle, []).push(sample)
-  })
-
-  var found = List<Vehicle>()
-  names = samples.keys().sorted()
+  var rows = rows_by_vehicle(file, has_facings), found = List<Vehicle>()
+  names = rows.keys().sorted()
   for at, name in names {
     invariant found.size == at and every done, listed in found { listed.name == names[done] }
 
     shape = shapes.get(name) else fail BadInput { message: "\"{name}\" has no outline" }
-    route = Track(samples.swap_remove(name) else panic("the name is a key")) catch clash {
-      problem = match clash {
-        track.TwoPlacesAtOnce(at_once) => "is in two places at time {at_once.time}"
-        track.TwoFacingsAtOnce(at_once) => "has two facings at time {at_once.time}"
-      }
-
-      fail BadInput { message: "\"{name}\" {problem}" }
-    }
-
-    found.push(Vehicle(name, shape, route) catch turn {
-      problem = "{turn.flaw.message} when it's turned at time {turn.time}"
-      fail BadInput { message: "the outline of \"{name}\" {problem}" }
-    })
+    found.push(checked(name, shape, rows.swap_remove(name) else panic("the name is a key")))
   }
 
   found
+}
+
+fn checked(name: Text, shape: Outline, take rows: Rows) -> Vehicle {
+  claim if succeeds { result.name == name }
+
+  if rows.has_zero_facing { fail BadInput { message: "\"{name}\" has a facing of 0,0" } }
+  if rows.has_blank_cell and rows.has_filled_cell {
+    fail BadInput {
+      message: "\"{name}\" has some facing cells that are blank and some that aren't",
+    }
+  }
+
+  Vehicle(name, shape, Track(take rows.samples)) catch e {
+    message = match e {
+      track.TwoPlacesAtOnce(clash) => "\"{name}\" is in two places at time {clash.time}"
+      track.TwoFacingsAtOnce(clash) => "\"{name}\" has two facings at time {clash.time}"
+      vehicle.BadTurn(turn) =>
+        "the outline of \"{name}\" {turn.flaw.message} when it's turned at time {turn.time}"
+    }
+
+    fail BadInput { message }
+  }
 }

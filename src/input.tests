@@ -2,8 +2,11 @@ import ./helpers { outline_of, track_of }
 
 const triangles = "vehicle,x,y\na,0,0\nb,0,0\na,1,0\nb,2,0\na,0,1\nb,0,2\n"
 
-fn complaint(outline_rows: Str, position_rows: Str) -> Text {
-  _ = vehicles(position_rows, outlines(outline_rows)) catch problem { return problem.message }
+fn complaint(outline_rows: Str, position_rows: Str, has_facings: Bool = false) -> Text {
+  _ = vehicles(position_rows, outlines(outline_rows), has_facings) catch problem {
+    return problem.message
+  }
+
   "none"
 }
 
@@ -33,3 +36,36 @@ expect complaint("", "") == `the header has no column "vehicle"`
 expect complaint("vehicle,x,y\na,0,0\na,1,1", "") == `the outline of "a" has no area`
 expect complaint(triangles + "b,9,9\nb,2,2", "") == `the outline of "b" isn't convex`
 expect outlines([0xff]) fails BadInput { message: "the file isn't UTF-8 text" }
+
+const turning_header = "vehicle,time,x,y,facing_x,facing_y\n"
+
+fn facing_complaint(rows: Str, outline_rows: Str = triangles) -> Text {
+  complaint(outline_rows, turning_header + rows, has_facings: true)
+}
+
+expect facing_complaint("a,0,0,0,,\na,1,0,0,\"\",\nb,0,0,0,1,1\nb,0,0,0,7,7") == "none"
+expect facing_complaint("b,0,0,0,1,0\nb,1,0,0,0,0") == `"b" has a facing of 0,0`
+expect facing_complaint("b,4,0,0,1,0\nb,4,0,0,-1,0") == `"b" has two facings at time 4`
+expect facing_complaint("b,0,0,0,0.5,1") == "facing_x: must be a whole number, on line 2"
+expect facing_complaint("b,0,0,0, , ") == "facing_x: must be a whole number, on line 2"
+
+expect facing_complaint("b,0,0,0,1,9223372036854775808")
+  == "facing_y: must be a whole number, on line 2"
+
+test "a vehicle's facing cells are all blank or all filled" {
+  rows = each("b,0,0,0,1,", "b,0,0,0,,0", "b,0,0,0,,\nb,1,0,0,1,0", "b,0,0,0,1,0\nb,0,0,0,,")
+  expect facing_complaint(rows) == `"b" has some facing cells that are blank and some that aren't`
+}
+
+test "a turned outline has to have area and fit in 64 bits, even at the last sample" {
+  expect facing_complaint("a,0,0,0,1,0\na,3,0,0,1,2", "vehicle,x,y\na,0,0\na,1,0\na,2,1")
+    == `the outline of "a" has no area when it's turned at time 3`
+  expect facing_complaint("a,3,0,0,-1,0", "vehicle,x,y\na,0,0\na,1,0\na,-9223372036854775808,1")
+    == `the outline of "a" has a corner beyond 64 bits when it's turned at time 3`
+}
+
+test "the facing columns are needed if they're used, and otherwise ignored" {
+  expect complaint(triangles, "vehicle,time,x,y,facing_x\n", has_facings: true)
+    == `the header has no column "facing_y"`
+  expect complaint(triangles, turning_header + "a,0,0,0,0,0\na,0,0,0,north,") == "none"
+}

@@ -15,6 +15,7 @@ data Options {
   positions: cli.File?,
   ttc: Limit = 1500,  // the longest time to collision that counts as close
   pet: Limit = 1000,  // the longest delay on the same ground that counts as close
+  turn: Bool,         // turn each outline by the columns facing_x and facing_y of POSITIONS
   exact: Bool,        // print times as fractions, without rounding
   pairs: Bool,        // print a row for each pair that had any incident
 }
@@ -45,7 +46,10 @@ fn load<T: Owned>(file: cli.File?, parse: fn([u8]) -> T fails input.BadInput) ->
 
 fn run(options: Options) {
   outlines = load(options.outlines, contents => input.outlines(contents))
-  vehicles = load(options.positions, contents => input.vehicles(contents, outlines))
+  vehicles = load(
+    options.positions,
+    contents => input.vehicles(contents, outlines, has_facings: options.turn),
+  )
   incidents = survey.incidents(vehicles, Limits { collision: options.ttc, delay: options.pet })
   style: report.Style = if options.exact { :exact } else { :decimals }
   output = if options.pairs {

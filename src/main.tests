@@ -96,23 +96,40 @@ fn jumbled(edit rng: random.Rng, names: [Str], take rows: List<List<Text>>) -> T
   rows.map(row => columns.map(at => row[at]).join(",") + "\n").join("")
 }
 
-test "both reports match the model, from the files to the output" (seed: u64, is_exact: Bool)
-    with scenarios {
+// The last two are its facing, or blank.
+fn sample_cells(car: model.Car, at: Size) -> List<Text> {
+  (time, x, y) = car.rows[at]
+  (east, north) = car.facings.get(at).map(facing => ("{facing.0}", "{facing.1}")) else ("", "")
+  [car.name, "{time}", "{x}", "{y}", east, north]
+}
+
+test "both reports match the model, from the files to the output" (
+  seed: u64,
+  is_exact: Bool,
+  is_turning: Bool,
+) with scenarios {
   set_time_limit(120s)
   var rng = random.new(seed)
-  (cars, ttc, pet) = (traffic.procession(edit rng), rng.below(7), rng.below(7))
+  var cars = traffic.procession(edit rng)
+  (ttc, pet) = (rng.below(7), rng.below(7))
+  var columns: List<Str> = ["vehicle", "time", "x", "y"]
+  var command = "corners --ttc {ttc} --pet {pet}"
+  if is_exact { command.add(" --exact") }
+  if is_turning {
+    traffic.give_facings(edit rng, edit cars)
+    columns.append(["facing_x", "facing_y"])
+    command.add(" --turn")
+  }
+
   corners =
     cars.flat_map(car => car.corners.map(((x, y)) => List<Text>() + [car.name, "{x}", "{y}"]))
-  samples = cars.flat_map(
-    car => car.rows.map(((time, x, y)) => List<Text>() + [car.name, "{time}", "{x}", "{y}"])
-  )
+  samples = cars.flat_map(car => List.filled_by(car.rows.size, at => sample_cells(car, at)))
   (each_incident, each_pair) = model.reports(cars, ttc, pet, is_exact)
 
   with_tool(() => {
-    command = "corners --ttc {ttc} --pet {pet}" + if is_exact { " --exact" } else { "" }
     for (option, expected) in [("", each_incident), (" --pairs", each_pair)] {
       scenarios.write_file("corners", jumbled(edit rng, ["vehicle", "x", "y"], corners))
-      run = jumbled(edit rng, ["vehicle", "time", "x", "y"], samples)
+      run = jumbled(edit rng, columns, samples)
       expect run_command(command + option, input: run) == CommandResult { stdout: expected }
     }
   })
@@ -133,8 +150,16 @@ fn late_braker() -> Listed {
 }
 
 fn run_pair(one: Listed, other: Listed, options: Str = "") -> CommandResult {
-  var corners = "vehicle,x,y\n", samples = "vehicle,time,x,y\n"
-  for vehicle in [one, other] {
+  run_listed([one, other], "vehicle,time,x,y", options)
+}
+
+fn run_facing(vehicles: [Listed], options: Str) -> CommandResult {
+  run_listed(vehicles, "vehicle,time,x,y,facing_x,facing_y", options)
+}
+
+fn run_listed(vehicles: [Listed], columns: Str, options: Str) -> CommandResult {
+  var corners = "vehicle,x,y\n", samples = "{columns}\n"
+  for vehicle in vehicles {
     for row in vehicle.corners.words() { corners.add("{vehicle.name},{row}\n") }
     for row in vehicle.samples.words() { samples.add("{vehicle.name},{row}\n") }
   }
@@ -214,6 +239,85 @@ test "a delay counts from any moment on the ground, and not just from leaving it
       "ego,parked,following,4051,5949,5000,0,5000,0,5000,",
       "ego,parked,following,5951,7849,6900,0,6900,0,6900,",
     ])
+  })
+}
+
+test "a car that rounds a corner passes a waiting one, but only with --turn" with scenarios {
+  with_tool(() => {
+    run = [
+      listed("ego", along_x, "0,-8500,0,1,0 1000,1500,0,0,1 3000,1500,20000,0,1"),
+      listed("lead", along_x, "0,1500,27000,0,1 3000,1500,27000,0,1"),
+      listed("waiting", along_x, "0,-1500,12000,0,-1 3000,-1500,12000,0,-1"),
+    ]
+
+    expect run_facing(run, "--turn") == printed(["ego,lead,following,1800,3000,,300,3000,,,"])
+    expect run_facing(run, "") == printed([
+      "ego,waiting,following,1000,3000,2020,0,2020,0,2020,",
+      "ego,lead,following,2020,3000,,520,3000,,,",
+    ])
+  })
+}
+
+test "a facing is the heading of a parked or reversing car, and a walker needs none"
+    with scenarios {
+  with_tool(() => {
+    run = [
+      listed("ego", along_x, "0,-20000,0,1,0 2000,0,0,1,0"),
+      listed("parked", along_x, "0,0,0,0,1 2000,0,0,0,1"),
+      listed("reversing", along_x, "0,7000,50000,1,0 2000,5000,50000,1,0"),
+      listed("behind", along_x, "0,0,50000,1,0 2000,0,50000,1,0"),
+      listed("taxi", along_x, "0,-20000,90000,1,0 1500,-5000,90000,1,0"),
+      listed("walker", "-250,-250 250,-250 250,250 -250,250", "0,0,88000,, 1500,0,89500,,"),
+    ]
+
+    expect run_facing(run, "--turn --pet 0") == printed([
+      "ego,parked,crossing,210,2000,1710,0,1710,0,1710,",
+      "taxi,walker,crossing,275,1500,,275,1500,,,",
+      "behind,reversing,following,1500,2000,,1000,2000,,,",
+    ])
+  })
+}
+
+test "a van that turns into its neighbor at its last sample makes contact" with scenarios {
+  with_tool(() => {
+    neighbor = listed("neighbor", along_x, "0,0,2500,1,0 2000,0,2500,1,0")
+    van = listed("van", along_x, "0,0,0,1,0 1000,0,0,0,1")
+    expect run_facing([neighbor, van], "--turn --pet 200")
+      == printed(["neighbor,van,crossing,800,1200,1000,0,1000,0,1000,"])
+  })
+}
+
+test "turned corners are rounded, whatever the facing's length" with scenarios {
+  with_tool(() => {
+    askew = listed("askew", along_x, "0,0,0,1,1 1000,0,0,7,7 1000,0,0,1,1")
+    ego = listed("ego", along_x, "0,-20000,0,1,0 500,-14000,0,1000,20 1000,-8000,0,1000,20")
+    expect run_facing([askew, ego], "--turn --exact")
+      == printed(["askew,ego,crossing,0,1000,,8193/25,1000,,,"])
+  })
+}
+
+test "a truck that swings out of the way leaves that ground as it turns" with scenarios {
+  with_tool(() => {
+    car = listed("car", along_x, "0,20000,5000,-1,0 3000,-10000,5000,-1,0")
+    long = "-1000,-1200 7000,-1200 7000,1200 -1000,1200"
+    truck = listed("truck", long, "0,0,0,0,1 1000,0,0,1,0 3000,0,0,1,0")
+    expect run_facing([car, truck], "--turn --pairs").stdout.lines() == [
+      "first,second,incidents,contact_at,ttc,ttc_at,pet,pet_at,leader",
+      "car,truck,1,,680,1000,680,1000,truck",
+    ]
+  })
+}
+
+test "a vehicle whose facings don't make sense is named" with scenarios {
+  with_tool(() => {
+    ego = listed("ego", along_x, "0,0,0,1,0 1000,9000,0,1,0")
+    (samples, problem) = each(
+      ("0,0,5000,1,0 1000,9000,5000,,", "some facing cells that are blank and some that aren't"),
+      ("0,0,5000,1,0 1000,9000,5000,1,0 1000,9000,5000,-1,0", "two facings at time 1000"),
+    )
+
+    expect run_facing([ego, listed("taxi", along_x, samples)], "--turn")
+      == refused(1, "standard input: \"taxi\" has {problem}")
   })
 }
 
