@@ -20,7 +20,19 @@ pub spec fn Order.puts(self, a: Int, b: Int) -> Bool {
   if self is :forward { a < b } else { a > b }
 }
 
-data Node { level: Size, index: Size }
+// A box of a tree, which stands for a stretch of the list's own boxes: its leaves.
+pub type Node { level: Size, index: Size }
+
+pub fn Node.first_leaf(self) -> Size { @index << @level }
+
+// The node that takes in the same stretch in a tree that has one leaf for each two of this one's.
+pub fn Node.halved(self) -> Node {
+  if @level == 0 {
+    Node { level: 0, index: @index / 2 }
+  } else {
+    Node { level: @level - 1, index: @index }
+  }
+}
 
 // Ends that don't fit an Int are moved to its limits, where extents that met before still meet.
 pub fn Extent.covering(low: i128, high: i128) -> Extent {
@@ -143,6 +155,9 @@ pub fn PairWalk.peek(self) -> (Bounds, Bounds)? {
   (@ours.box(ours), @theirs.box(theirs))
 }
 
+// The nodes of the boxes that `peek` gave.
+pub fn PairWalk.nodes(self) -> (Node, Node) { @pending[@pending.size - 1] }
+
 pub fn PairWalk.skip(edit self) {
   claim identical(@ours, old @ours) and identical(@theirs, old @theirs)
   claim every a: Size {
@@ -244,7 +259,7 @@ pub fn Walk.enter(edit self) -> Size? {
 
 fn BoxTree.root(self) -> Node { Node { level: @levels.size - 1, index: 0 } }
 
-fn BoxTree.box(self, node: Node) -> Bounds { @levels[node.level][node.index] }
+pub fn BoxTree.box(self, node: Node) -> Bounds { @levels[node.level][node.index] }
 
 // The last node of a level may have only one.
 fn BoxTree.children(self, node: Node) -> (Node, Node?) {

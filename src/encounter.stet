@@ -1,7 +1,7 @@
 // Finds the close calls of one pair of vehicles, by measuring the legs whose boxes meet.
 part proofs/encounter
 
-import ./box_tree { Bounds, BoxTree, boxes_meet }
+import ./box_tree { Bounds, BoxTree, Node, boxes_meet }
 import ./close_call { CloseCall, Handover, Margin, Role, Span, has_gaps }
 import ./closeness {
   is_real, legs_collide, legs_share_ground, misses_nothing, share_ground, would_collide,
@@ -13,6 +13,7 @@ import ./heading { Compass }
 import ./overlap { Walls }
 import ./survey { Limits }
 import ./sweep
+import ./swing { Swing }
 import ./trail { Trail }
 import ./vector { Vector }
 import ./vehicle { Vehicle }
@@ -23,6 +24,7 @@ pub type Swept {
   pub readonly limits: Limits,
   courses: BoxTree,
   trail: Trail,
+  swing: Swing,
   compass: Compass,
 }
   claim sweep.sweeps_all(@courses, @vehicle, @limits.collision)
@@ -36,6 +38,7 @@ pub fn Swept.new(vehicle: Vehicle, limits: Limits) -> Swept {
     limits,
     courses: sweep.courses(vehicle, limits.collision),
     trail: Trail(vehicle, limits.delay),
+    swing: Swing(vehicle),
     compass: Compass(vehicle.outline, vehicle.track),
   }
 }
@@ -168,8 +171,10 @@ fn handovers(edit fence: Fence, first: Swept, second: Swept, limits: Limits) -> 
       }
     }
 
-    if adds_nothing(calls, fence.walls, first, ours, second, theirs) {
-      proof skipping_loses_nothing(calls, fence.walls, first, ours, second, theirs, limits)
+    if adds_nothing(calls, first, ours, second, theirs) {
+      proof skipping_loses_nothing(calls, first, ours, second, theirs, limits)
+      walk.skip()
+    } else if fence.parts(first, ours, second, theirs, walk.nodes()) {
       walk.skip()
     } else if walk.enter() is some((a, b)) {
       fence.move_to(one, a, other, b)
@@ -185,7 +190,6 @@ fn handovers(edit fence: Fence, first: Swept, second: Swept, limits: Limits) -> 
 // latest close call nor narrow it.
 fn adds_nothing(
   calls: [CloseCall],
-  walls: Walls,
   first: Swept,
   ours: Bounds,
   second: Swept,
@@ -193,9 +197,28 @@ fn adds_nothing(
 ) -> Bool {
   not first.trail.ground(ours).meets(second.trail.ground(theirs))
     or (calls.last() is some(latest) and latest.covers(trail.worst_case(ours, theirs)))
-    or (not first.vehicle.has_facing()
-      and not second.vehicle.has_facing()
-      and trail.are_walled_off(walls, ours, theirs))
+}
+
+// The outlines can't touch on these stretches of legs, whose positions are in these boxes. A wall
+// that parts them as they face at the start is tried again with room for their later turns.
+fn Fence.parts(
+  edit self,
+  first: Swept,
+  ours: Bounds,
+  second: Swept,
+  theirs: Bounds,
+  legs: (Node, Node),
+) -> Bool {
+  (one, other) = (first.vehicle, second.vehicle)
+  if not one.has_facing() and not other.has_facing() {
+    return trail.are_walled_off(@walls, ours, theirs)
+  }
+
+  @move_to(one, legs.0.first_leaf(), other, legs.1.first_leaf())
+  @walls.list.any(
+    wall => trail.is_between(wall, ours, theirs)
+      and trail.is_between(swing.widened(wall, first.swing, second.swing, legs), ours, theirs)
+  )
 }
 
 fn add_handover(

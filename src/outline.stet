@@ -233,6 +233,14 @@ pub fn Outline.reach(self, direction: Vector) -> Whole {
   claim every corner in @corners { direction.along(corner) <= result.value() }
   claim any corner in @corners { direction.along(corner) == result.value() }
 
+  // Vehicles that turn need this millions of times, and it's far quicker in machine integers.
+  if direction.x.to_i32() is some(x) and direction.y.to_i32() is some(y) {
+    var most = i128(x) * @corners[0].x + i128(y) * @corners[0].y
+    for corner in @corners { most = max(most, i128(x) * corner.x + i128(y) * corner.y) }
+
+    return Whole(most)
+  }
+
   var farthest = direction.dot(@corners[0].vector())
   for corner in @corners {
     distance = direction.dot(corner.vector())

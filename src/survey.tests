@@ -328,3 +328,37 @@ test "long drives with turns and long delays match the model" (seed: u64, horizo
   delay = rng.below(1 + rng.below(30))
   expect survey(cars.map(built), horizon, delay) == model.expected(cars, horizon, delay)
 }
+
+// A car with a sample every millisecond, whose facing wavers by enough to move its corners.
+fn densely_turned(edit rng: random.Rng, name: Str, bearing: Int, start: Row, pace: Int) -> Vehicle {
+  (east, north) = on_road(bearing, 1000, 0)
+  rows = List.filled_by(5000, at => {
+    (x, y) = on_road(bearing, start.1 + pace * at, start.2)
+    (start.0 + at, x + rng.below(2), y + rng.below(2), east + rng.below(2), north + rng.below(2))
+  })
+
+  Vehicle(name, outline_of(corners_on_road(0, 4000, 1800)), turning_track(rows))
+}
+
+// This too relies on the limit on a test's steps.
+test "two vehicles that stay near each other take little work, though they keep turning" (
+  seed: u64,
+) {
+  var rng = random.new(seed)
+  (bearing, pace) = (rng.below(360), rng.below(2) * rng.below(15))
+  start = (rng.below(2) * rng.below(6000), -rng.below(8000), rng.below(2) * rng.below(3000))
+  pair = [
+    densely_turned(edit rng, "a", bearing, (0, 0, 0), pace),
+    densely_turned(edit rng, "b", bearing, start, pace),
+  ]
+
+  found = incidents(pair, Limits { collision: 0, delay: [1000, Int.max_value()][rng.below(2)] })
+  expect found.all(incident => incident.kind == :following)
+}
+
+test "a brief swing is found wherever it falls in a long wait" {
+  swing_at = each(0..40)
+  waiting =
+    bus("a", List.filled_by(40, at => (at, at % 2, 0, if at == swing_at { 0 } else { 99 }, 1)))
+  expect survey([waiting, car("b", [(100, 0, 5)])], 0, 100).size == 1
+}

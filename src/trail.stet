@@ -95,12 +95,12 @@ pub fn are_walled_off(walls: Walls, ours: Bounds, theirs: Bounds) -> Bool {
   walls.list.any(wall => is_between(wall, ours, theirs))
 }
 
-fn is_between(wall: Wall, ours: Bounds, theirs: Bounds) -> Bool {
+pub fn is_between(wall: Wall, ours: Bounds, theirs: Bounds) -> Bool {
   nearest = corner_toward(ours, wall.normal).to(corner_toward(theirs, wall.normal.reversed()))
   wall.limit.is_below(wall.normal.dot(nearest))
 }
 
-fn corner_toward(box: Bounds, direction: Vector) -> Point {
+pub fn corner_toward(box: Bounds, direction: Vector) -> Point {
   Point {
     x: if direction.x.is_positive() { box.x.high } else { box.x.low },
     y: if direction.y.is_positive() { box.y.high } else { box.y.low },
@@ -158,19 +158,24 @@ pub proof fn handover_is_boxed(
   )
 }
 
-// Those boxes aren't walled off, and their worst case takes in the delay.
+// No wall that holds for their outlines is between those boxes, and their worst case takes in the
+// delay.
 pub proof fn handover_is_bounded(
   handover: Handover,
   arrived: Fraction,
-  walls: Walls,
+  one: Outline,
   first: Leg,
   ours: Bounds,
+  other: Outline,
   second: Leg,
   theirs: Bounds,
 ) {
   require holds(ours, first), holds(theirs, second), handover.delay.spare.top.value() >= 0
-  require is_handover(handover, arrived, walls.first, first, walls.second, second)
-  claim not are_walled_off(walls, ours, theirs)
+  require is_handover(handover, arrived, one, first, other, second)
+  claim every wall: Wall {
+    if wall.is_valid_for(one, other) { not is_between(wall, ours, theirs) }
+  }
+
   claim worst_case(ours, theirs).has_handover(handover, arrived)
 
   left = handover.delay.at
@@ -185,7 +190,9 @@ pub proof fn handover_is_bounded(
   // And likewise for the other vehicle.
   stays_in_its_box(theirs, second, second_time)
   (here, there) = (first.place_at(first_time), second.place_at(second_time))
-  prove every wall in walls.list { not is_between(wall, ours, theirs) } by {
+  prove every wall: Wall {
+    if wall.is_valid_for(one, other) { not is_between(wall, ours, theirs) }
+  } by {
     wall_parts_all_places(wall, ours, here, theirs, there)
   }
 

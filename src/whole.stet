@@ -26,6 +26,12 @@ pub fn Whole.to_big(self) -> big.Integer {
   }
 }
 
+pub inline fn Whole.to_i32(self) -> i32? {
+  claim if result is some(number) { number == @value() }
+
+  if self is :small(number) { i32.of(number) } else { none }
+}
+
 // It's rounded, so it's only good for an estimate.
 pub fn Whole.to_float(self) -> F64 {
   match self {

@@ -213,7 +213,6 @@ proof fn grounds_meet(
 
 proof fn skipping_loses_nothing(
   calls: [CloseCall],
-  walls: Walls,
   first: Swept,
   ours: Bounds,
   second: Swept,
@@ -222,8 +221,8 @@ proof fn skipping_loses_nothing(
 ) {
   (one, other) = (first.vehicle, second.vehicle)
 
-  require are_between(walls, one, 0, other, 0), first.limits == limits, second.limits == limits
-  require adds_nothing(calls, walls, first, ours, second, theirs)
+  require first.limits == limits, second.limits == limits
+  require adds_nothing(calls, first, ours, second, theirs)
 
   claim every a: Size {
     every b: Size {
@@ -244,9 +243,10 @@ proof fn skipping_loses_nothing(
       trail.handover_is_bounded(
         found,
         arrived,
-        walls,
+        one.outline_on(one.track.legs[a]),
         one.track.legs[a],
         ours,
+        other.outline_on(other.track.legs[b]),
         other.track.legs[b],
         theirs,
       )
