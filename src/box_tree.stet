@@ -27,6 +27,12 @@ pub fn Node.first_leaf(self) -> Size { @index << @level }
 
 // The node that takes in the same stretch in a tree that has one leaf for each two of this one's.
 pub fn Node.halved(self) -> Node {
+  claim every leaf: Size {
+    if @holds(leaf) { result.holds(leaf / 2) }
+  } by {
+    halving_climbs(leaf, @level)
+  }
+
   if @level == 0 {
     Node { level: 0, index: @index / 2 }
   } else {
@@ -150,13 +156,19 @@ pub fn PairWalk.peek(self) -> (Bounds, Bounds)? {
   }
 
   (ours, theirs) = try @pending.last()
-  proof covers_its_leaves(@ours, ours)
-  proof covers_its_leaves(@theirs, theirs)
   (@ours.box(ours), @theirs.box(theirs))
 }
 
 // The nodes of the boxes that `peek` gave.
-pub fn PairWalk.nodes(self) -> (Node, Node) { @pending[@pending.size - 1] }
+pub fn PairWalk.nodes(self) -> (Node, Node) {
+  claim every a: Size {
+    every b: Size {
+      if @is_next(a, b) { result.0.holds(a) and result.1.holds(b) }
+    }
+  }
+
+  @pending[@pending.size - 1]
+}
 
 pub fn PairWalk.skip(edit self) {
   claim identical(@ours, old @ours) and identical(@theirs, old @theirs)
@@ -225,7 +237,6 @@ pub fn Walk.peek(self) -> Bounds? {
   }
 
   node = try @pending.last()
-  proof covers_its_leaves(@tree, node)
   @tree.box(node)
 }
 
@@ -259,7 +270,14 @@ pub fn Walk.enter(edit self) -> Size? {
 
 fn BoxTree.root(self) -> Node { Node { level: @levels.size - 1, index: 0 } }
 
-pub fn BoxTree.box(self, node: Node) -> Bounds { @levels[node.level][node.index] }
+pub fn BoxTree.box(self, node: Node) -> Bounds {
+  claim every leaf, box in @boxes() {
+    if node.holds(leaf) { result.covers(box) }
+  }
+
+  proof covers_its_leaves(self, node)
+  @levels[node.level][node.index]
+}
 
 // The last node of a level may have only one.
 fn BoxTree.children(self, node: Node) -> (Node, Node?) {

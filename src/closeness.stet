@@ -8,7 +8,7 @@ import ./fraction { Fraction }
 import ./handover { is_handover }
 import ./overlap { touching }
 import ./survey { Limits }
-import ./track { Leg, Side, Track, is_backed, is_slide }
+import ./track { Leg, Side, is_backed, is_slide, leg_of }
 import ./vehicle { Vehicle }
 
 // The outlines touch at this time, as each vehicle slides from one of its samples to the next.

@@ -10,10 +10,11 @@ import ./collision
 import ./fraction { Fraction, at_most, least }
 import ./handover
 import ./heading { Compass }
-import ./overlap { Walls }
+import ./overlap { Wall, Walls }
 import ./survey { Limits }
 import ./sweep
 import ./swing { Swing }
+import ./track { Leg, is_slide }
 import ./trail { Trail }
 import ./vector { Vector }
 import ./vehicle { Vehicle }
@@ -29,6 +30,7 @@ pub type Swept {
 }
   claim sweep.sweeps_all(@courses, @vehicle, @limits.collision)
   claim @trail.is_of(@vehicle, @limits.delay)
+  claim identical(@swing.vehicle, @vehicle)
 
 pub fn Swept.new(vehicle: Vehicle, limits: Limits) -> Swept {
   claim identical(result.vehicle, vehicle) and result.limits == limits
@@ -45,6 +47,14 @@ pub fn Swept.new(vehicle: Vehicle, limits: Limits) -> Swept {
 
 // A vehicle that has a facing heads that way, however it moves.
 pub fn Swept.heading(self, time: Fraction) -> Vector? {
+  claim every slide: Leg {
+    if is_slide(slide, @vehicle.track.samples)
+        and slide.gives_facing_at(time)
+        and slide.start.facing is some(facing) {
+      result == facing.vector()
+    }
+  }
+
   if @vehicle.track.facing_at(time) is some(facing) {
     facing.vector()
   } else {
@@ -56,11 +66,16 @@ pub fn Swept.heading(self, time: Fraction) -> Vector? {
 type Fence { walls: Walls, ours: Size, theirs: Size }
 
 fn Fence.new(one: Vehicle, a: Size, other: Vehicle, b: Size) -> Fence {
+  claim result.is_between(one, other) and are_between(result.walls, one, a, other, b)
+
   Fence { walls: overlap.walls_between(one.outline_of(a), other.outline_of(b)), ours: a, theirs: b }
 }
 
 // Walls take a while to find, so they're kept until either vehicle turns.
 fn Fence.move_to(edit self, one: Vehicle, a: Size, other: Vehicle, b: Size) {
+  proved require @is_between(one, other)
+  claim @is_between(one, other) and are_between(@walls, one, a, other, b)
+
   if not one.faces_alike(a, @ours) or not other.faces_alike(b, @theirs) {
     self = Fence(one, a, other, b)
   }
@@ -91,6 +106,7 @@ pub fn close_calls(first: Swept, second: Swept, limits: Limits) -> List<CloseCal
 
 fn collisions(edit fence: Fence, first: Swept, second: Swept, limits: Limits) -> List<CloseCall> {
   proved require fence.is_between(first.vehicle, second.vehicle)
+  claim fence.is_between(first.vehicle, second.vehicle)
   claim every call in result { is_real(call, first.vehicle, second.vehicle, limits) }
   claim every a: Size {
     every b: Size {
@@ -103,6 +119,7 @@ fn collisions(edit fence: Fence, first: Swept, second: Swept, limits: Limits) ->
   (one, other) = (first.vehicle, second.vehicle)
   var calls = List<CloseCall>(), walk = first.courses.walk_with(second.courses)
   while walk.peek() is some((ours, theirs)) {
+    invariant fence.is_between(one, other)
     invariant every a: Size {
       every b: Size {
         if boxes_meet(first.courses, a, second.courses, b) {
@@ -165,6 +182,7 @@ fn handovers(edit fence: Fence, first: Swept, second: Swept, limits: Limits) -> 
   (one, other) = (first.vehicle, second.vehicle)
   var calls = List<CloseCall>(), walk = first.trail.path.walk_with(second.trail.path)
   while walk.peek() is some((ours, theirs)) {
+    invariant fence.is_between(one, other)
     invariant every a: Size {
       every b: Size {
         walk.owes(a, b) or has_handovers_of(calls, one, a, other, b, limits)
@@ -175,6 +193,7 @@ fn handovers(edit fence: Fence, first: Swept, second: Swept, limits: Limits) -> 
       proof skipping_loses_nothing(calls, first, ours, second, theirs, limits)
       walk.skip()
     } else if fence.parts(first, ours, second, theirs, walk.nodes()) {
+      proof parted_legs_share_nothing(calls, first, ours, second, theirs, walk.nodes(), limits)
       walk.skip()
     } else if walk.enter() is some((a, b)) {
       fence.move_to(one, a, other, b)
@@ -209,16 +228,25 @@ fn Fence.parts(
   theirs: Bounds,
   legs: (Node, Node),
 ) -> Bool {
+  proved require @is_between(first.vehicle, second.vehicle)
+  claim @is_between(first.vehicle, second.vehicle)
+  claim if result { are_parted(first, ours, second, theirs, legs) }
+
   (one, other) = (first.vehicle, second.vehicle)
   if not one.has_facing() and not other.has_facing() {
+    proof fixed_walls_part(self, first, ours, second, theirs, legs)
     return trail.are_walled_off(@walls, ours, theirs)
   }
 
   @move_to(one, legs.0.first_leaf(), other, legs.1.first_leaf())
-  @walls.list.any(
-    wall => trail.is_between(wall, ours, theirs)
-      and trail.is_between(swing.widened(wall, first.swing, second.swing, legs), ours, theirs)
-  )
+  for wall in @walls.list {
+    if trail.is_between(wall, ours, theirs)
+        and trail.is_between(swing.widened(wall, first.swing, second.swing, legs), ours, theirs) {
+      return true
+    }
+  }
+
+  false
 }
 
 fn add_handover(

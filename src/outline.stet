@@ -186,18 +186,36 @@ fn in_ring_order(points: [Point]) -> List<Point> {
   [first] + lower + [last] + upper.reversed()
 }
 
+// In this direction, the point doesn't stick out beyond the corners.
+pub spec fn is_within(point: Point, corners: [Point], direction: Vector) -> Bool {
+  any corner in corners { direction.along(point) <= direction.along(corner) }
+}
+
+// Its corners are among the points, and no point sticks out of it in any direction.
+pub spec fn Outline.is_hull_of(self, points: [Point]) -> Bool {
+  every corner in @corners { points.has(corner) } and every direction: Vector {
+    every point in points { is_within(point, @corners, direction) }
+  }
+}
+
 // The smallest convex shape around the points, which may have dents. It's none if it has no area.
 pub fn Outline.hull(points: [Point]) -> Outline? {
+  claim if result is some(shape) { shape.is_hull_of(points) }
+
   var sorted = points.sorted()
   sorted.dedup()
+  if sorted.size < 3 { return none }
+
+  spec forward = sorted
   var corners = left_turns(sorted)
   sorted.reverse()
-  var upper = left_turns(sorted)
+  upper = left_turns(sorted)
+  spec lower = corners
 
   // Each side ends where the other starts.
   _ = corners.pop()
-  _ = upper.pop()
-  corners.append(upper)
+  corners.extend(upper[..upper.size - 1])
+  proof two_sides_make_a_hull(corners, lower, upper, forward, sorted)
   if corners.size < 3 { return none }
 
   // The proofs about contact rest on this, so it's checked.
@@ -207,9 +225,26 @@ pub fn Outline.hull(points: [Point]) -> Outline? {
 
 // The way from the first of some sorted points to the last that has none of them on its right.
 fn left_turns(points: [Point]) -> List<Point> {
+  require points.size >= 2
+  claim is_side_of(result, points)
+
   var way = List<Point>()
-  for point in points {
+  for at, point in points {
+    invariant way.size >= min(at, 2)
+    invariant if at == 0 {
+      way.size == 0
+    } else {
+      way[0] == points[0] and way[way.size - 1] == points[at - 1]
+    }
+
+    invariant goes_around(way, points, at)
+
+    proof add_point(way, points, at)
     while way is [.., before, last] and not turn(before, last, point).is_positive() {
+      invariant if at == 0 { way.size == 0 } else { way.size > 0 and way[0] == points[0] }
+      invariant goes_around(way + [point], points, at + 1)
+
+      proof drop_dent(way, point, points, at + 1)
       _ = way.pop()
     }
 

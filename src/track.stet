@@ -18,6 +18,7 @@ pub type Track { pub readonly legs: List<Leg>, pub readonly samples: ProofOnly<L
   where legs.size > 0
   claim is_chain(@legs)
   claim follows(@legs, @samples)
+  claim times_rise(@samples) and every leg in @legs { @samples.has(leg.end) }
 
 pub spec fn is_chain(legs: [Leg]) -> Bool {
   every at in 1..legs.size { legs[at - 1].end == legs[at].start } and every later in 0..legs.size {
@@ -189,6 +190,7 @@ fn in_time_order(take samples: List<Sample>) -> List<Sample> {
 fn legs_through(samples: [Sample]) -> List<Leg> {
   proved require samples.size > 0, times_rise(samples)
   claim result.size > 0 and is_chain(result) and follows(result, samples)
+  claim every leg in result { samples.has(leg.end) }
 
   var legs = List<Leg>()
   for at in 1..samples.size {
@@ -212,10 +214,12 @@ fn legs_through(samples: [Sample]) -> List<Leg> {
 
   // No slide starts at the last sample, so a facing that's new there needs a leg of its own.
   final = samples[samples.size - 1]
+  spec slides = legs
   if legs.is_empty() or legs[legs.size - 1].start.facing != final.facing {
     legs.push(Leg { start: final, end: final })
   }
 
+  proof finish(slides, legs, samples)
   legs
 }
 
@@ -261,8 +265,19 @@ pub fn Track.leg_at(self, time: Fraction) -> Size {
   low
 }
 
+// The slide starts at the latest sample at this time.
+pub spec fn Leg.gives_facing_at(self, time: Fraction) -> Bool {
+  @lasts(:just_after, time) or (@start == @end and @has(time))
+}
+
 // The facing of the latest sample, at a time on the track.
 pub fn Track.facing_at(self, time: Fraction) -> Facing? {
+  claim every slide: Leg {
+    if is_slide(slide, @samples) and slide.gives_facing_at(time) { result == slide.start.facing }
+  } by {
+    finds_the_facing(self, @leg_at(time), time, slide)
+  }
+
   leg = @legs[@leg_at(time)]
   if time.is_below(Fraction.of(leg.end.time)) { leg.start.facing } else { leg.end.facing }
 }

@@ -10,9 +10,31 @@ pub type Vehicle {
   pub readonly track: Track,
   pub readonly poses: List<Frozen<Pose>>,  // There's one for each leg, or none if it has no facing.
 }
+  claim if @poses.is_empty() {
+    every leg in @track.legs { leg.start.facing is none }
+  } else {
+    are_poses(@poses, @track.legs, @outline)
+  }
+
+pub spec fn are_poses(poses: [Frozen<Pose>], legs: [Leg], drawn: Outline) -> Bool {
+  poses.size == legs.size and every at, leg in legs {
+    leg.start.facing is some(facing)
+      and Pose(drawn, facing) returns pose
+      and pose == poses[at].value
+      and pose.is_turned(drawn, facing)
+  }
+}
 
 // An outline that's been turned. `corners` has where each of the drawn ones went, in their order.
 pub data Pose { corners: List<Point>, outline: Outline }
+
+// Each corner is within half a unit of its exact place, and the outline is the smallest convex
+// shape around them.
+pub spec fn Pose.is_turned(self, drawn: Outline, facing: Facing) -> Bool {
+  @corners.size == drawn.corners.size
+    and every at, corner in drawn.corners { facing.takes(corner, @corners[at]) }
+    and @outline.is_hull_of(@corners)
+}
 
 pub table Flaw | message: Str {
   no_area      | "has no area"
@@ -22,8 +44,15 @@ pub table Flaw | message: Str {
 pub data BadTurn { time: Int, flaw: Flaw }
 
 pub fn Pose.new(drawn: Outline, facing: Facing) -> Pose {
+  claim if succeeds { result.is_turned(drawn, facing) }
+
   var corners = List<Point>()
-  for corner in drawn.corners { corners.push(facing.turn(corner) else fail Flaw.too_large) }
+  for at, corner in drawn.corners {
+    invariant corners.size == at
+      and every done, turned in corners { facing.takes(drawn.corners[done], turned) }
+
+    corners.push(facing.turn(corner) else fail Flaw.too_large)
+  }
 
   shape = Outline.hull(corners) else fail Flaw.no_area
   Pose { corners, outline: shape }
@@ -31,6 +60,10 @@ pub fn Pose.new(drawn: Outline, facing: Facing) -> Pose {
 
 // Either all of the track's samples have a facing, or none does.
 pub fn Vehicle.new(take name: Text, take outline: Outline, take track: Track) -> Vehicle {
+  claim if succeeds {
+    result.name == old name and result.outline == old outline and identical(result.track, old track)
+  }
+
   var poses = List<Frozen<Pose>>()
   if track.legs.any(leg => leg.start.facing is not none) {
     poses = poses_along(track.legs, outline)
@@ -41,8 +74,12 @@ pub fn Vehicle.new(take name: Text, take outline: Outline, take track: Track) ->
 
 // Each is turned from the drawing, and not from the one before, so that rounding never adds up.
 fn poses_along(legs: [Leg], drawn: Outline) -> List<Frozen<Pose>> {
+  claim if succeeds { are_poses(result, legs, drawn) }
+
   var poses = List<Frozen<Pose>>()
   for at, leg in legs {
+    invariant are_poses(poses, legs[..at], drawn)
+
     facing = leg.start.facing else panic("a vehicle has a facing at all of its samples or at none")
     pose = if at > 0 and legs[at - 1].start.facing == facing {
       poses[at - 1]
@@ -60,6 +97,9 @@ pub fn Vehicle.has_facing(self) -> Bool { not @poses.is_empty() }
 
 // The outline that the vehicle has on the leg at this position.
 pub fn Vehicle.outline_of(self, leg: Size) -> read Outline {
+  require leg < @track.legs.size
+  claim identical(result, @outline_on(@track.legs[leg]))
+
   if @has_facing() { @poses[leg].outline } else { @outline }
 }
 
@@ -69,6 +109,8 @@ pub fn Vehicle.faces_alike(self, leg: Size, other_leg: Size) -> Bool {
 
 // The outline that the spec gives the vehicle on a slide.
 pub spec fn Vehicle.outline_on(self, slide: Leg) -> Outline {
+  opaque
+
   if slide.start.facing is some(facing) and Pose(@outline, facing) returns pose {
     pose.outline
   } else {
@@ -79,4 +121,29 @@ pub spec fn Vehicle.outline_on(self, slide: Leg) -> Outline {
 pub fn Vehicle.arrives_before(self, other: Vehicle) -> Bool {
   (time, other_time) = (@track.first_time(), other.track.first_time())
   time < other_time or (time == other_time and @name < other.name)
+}
+
+// The claims about contact use these outlines. Each is the drawing, turned just once.
+pub proof fn turning_never_distorts(one: Vehicle, slide: Leg) {
+  require track.is_slide(slide, one.track.samples)
+  claim if slide.start.facing is some(facing) {
+    any pose: Pose {
+      pose.is_turned(one.outline, facing) and pose.outline == one.outline_on(slide)
+    }
+  } else {
+    one.outline_on(slide) == one.outline
+  }
+
+  at = track.leg_of(one.track, slide)
+  if slide.start.facing is some(way) {
+    prove one.has_facing() and one.poses[at].value.is_turned(one.outline, way)
+    prove one.poses[at].outline == one.outline_on(slide)
+  }
+}
+
+pub proof fn outline_goes_by_facing(one: Vehicle, leg: Leg, other_leg: Leg) {
+  about one.outline_on(leg), one.outline_on(other_leg)
+  claim if leg.start.facing == other_leg.start.facing {
+    identical(one.outline_on(leg), one.outline_on(other_leg))
+  }
 }

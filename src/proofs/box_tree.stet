@@ -15,7 +15,16 @@ spec fn ancestor(leaf: Int, level: Int) -> Int {
   if level <= 0 { leaf } else { ancestor(leaf, level - 1) / 2 }
 }
 
-spec fn Node.holds(self, leaf: Int) -> Bool { ancestor(leaf, @level) == @index }
+pub spec fn Node.holds(self, leaf: Int) -> Bool { ancestor(leaf, @level) == @index }
+
+proof fn halving_climbs(leaf: Int, level: Int) {
+  require level >= 0
+  decreases level
+  claim ancestor(leaf / 2, level) == ancestor(leaf, level + 1)
+  claim if level > 0 { ancestor(leaf / 2, level - 1) == ancestor(leaf, level) }
+
+  if level > 0 { halving_climbs(leaf, level - 1) }
+}
 
 proof fn ancestors_exist(tree: BoxTree, level: Int) {
   require level >= 0

@@ -154,14 +154,6 @@ proof fn same_handover(
   )
 }
 
-// The position of the leg that a slide is part of.
-spec fn leg_of(route: Track, slide: Leg) -> Int {
-  require is_slide(slide, route.samples)
-  claim 0 <= result < route.legs.size and route.legs[result].carries(slide)
-
-  route.legs.find_where(leg => leg.carries(slide)) else 0
-}
-
 pub proof fn collision_is_on_legs(one: Vehicle, other: Vehicle, margin: Margin, limits: Limits) {
   require would_collide(one, other, margin, limits)
   claim margin.is_within(limits.collision)

@@ -1,4 +1,5 @@
-// Why three turns at each corner are enough to show that a ring is convex.
+// Why three turns at each corner are enough to show that a ring is convex, and why a hull leaves
+// no point out.
 part of outline
 
 // Twice the triangle's area, which is negative if its corners run clockwise.
@@ -81,4 +82,100 @@ proof fn a_fan_is_convex(corners: [Point]) {
       in_order(corners, at, next, other)
     }
   }
+}
+
+// The lower side of a hull runs forward through the sorted points, and the upper side runs back.
+spec fn precedes(a: Point, b: Point, facing_up: Bool) -> Bool {
+  (low, high) = if facing_up { (b, a) } else { (a, b) }
+  low.x < high.x or (low.x == high.x and low.y < high.y)
+}
+
+spec fn is_ordered(points: [Point], facing_up: Bool) -> Bool {
+  every later in 0..points.size {
+    every at in 0..later { precedes(points[at], points[later], facing_up) }
+  }
+}
+
+// The way is made of the first `count` points, and none of those sticks out on its side.
+spec fn goes_around(way: [Point], points: [Point], count: Int) -> Bool {
+  opaque
+
+  0 <= count <= points.size
+    and every kept in way {
+      any at in 0..count { points[at] == kept }
+    }
+    and every direction: Vector {
+      if is_ordered(points, direction.y.value() > 0) {
+        is_ordered(way, direction.y.value() > 0)
+          and every at in 0..count { is_within(points[at], way, direction) }
+      }
+    }
+}
+
+spec fn is_side_of(way: [Point], points: [Point]) -> Bool {
+  way.size >= 2
+    and points.size >= 2
+    and way[0] == points[0]
+    and way[way.size - 1] == points[points.size - 1]
+    and goes_around(way, points, points.size)
+}
+
+proof fn add_point(way: [Point], points: [Point], at: Int) {
+  require 0 <= at < points.size, goes_around(way, points, at)
+  claim goes_around(way + [points[at]], points, at + 1)
+}
+
+proof fn a_dent_is_within(a: Point, b: Point, c: Point, direction: Vector) {
+  y = direction.y.value()
+
+  require precedes(a, b, y > 0), precedes(b, c, y > 0), area(a, b, c) <= 0
+
+  claim direction.along(b) <= direction.along(a) or direction.along(b) <= direction.along(c)
+
+  (rise, fall) = (direction.along(b) - direction.along(a), direction.along(b) - direction.along(c))
+  prove rise * (c.x - b.x) + fall * (b.x - a.x) == -y * area(a, b, c)
+  prove if a.x == c.x { rise == y * (b.y - a.y) and fall == y * (b.y - c.y) }
+}
+
+proof fn drop_dent(way: [Point], next: Point, points: [Point], count: Int) {
+  require way.size >= 2, area(way[way.size - 2], way[way.size - 1], next) <= 0
+  require goes_around(way + [next], points, count)
+
+  (longer, shorter) = (way + [next], way[..way.size - 1] + [next])
+  claim goes_around(shorter, points, count)
+
+  prove every direction: Vector {
+    if is_ordered(longer, direction.y.value() > 0) {
+      is_ordered(shorter, direction.y.value() > 0)
+        and every corner in longer { is_within(corner, shorter, direction) }
+    }
+  } by {
+    prove longer[way.size - 2] == way[way.size - 2],
+      longer[way.size - 1] == way[way.size - 1],
+      longer[way.size] == next
+    a_dent_is_within(way[way.size - 2], way[way.size - 1], next, direction)
+    prove shorter[way.size - 2] == way[way.size - 2], shorter[way.size - 1] == next
+    prove is_within(way[way.size - 1], shorter, direction)
+  }
+}
+
+proof fn two_sides_make_a_hull(
+  corners: [Point],
+  lower: [Point],
+  upper: [Point],
+  forward: [Point],
+  backward: [Point],
+) {
+  require is_ordered(forward, false), backward == forward.reversed()
+  require is_side_of(lower, forward), is_side_of(upper, backward)
+  require corners == lower[..lower.size - 1] + upper[..upper.size - 1]
+  claim every corner in corners { forward.has(corner) }
+  claim every direction: Vector {
+    every point in forward { is_within(point, corners, direction) }
+  }
+
+  prove is_ordered(backward, true)
+  prove every corner in lower { corners.has(corner) }
+  prove every corner in upper { corners.has(corner) }
+  prove every point in forward { backward.has(point) }
 }

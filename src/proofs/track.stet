@@ -57,9 +57,15 @@ spec fn goes_through(legs: [Leg], samples: [Sample], count: Int) -> Bool {
     and is_chain(legs)
     and (legs.size == 0) == (count == 1)
     and if legs.size > 0 { legs[legs.size - 1].end == samples[count - 1] }
-    and every leg in legs { leg.start.time < leg.end.time and is_backed(leg, samples) }
+    and every leg in legs {
+      leg.start.time < leg.end.time and samples.has(leg.end) and is_backed(leg, samples)
+    }
     and every at in 1..count {
-      any leg in legs { leg.passes(samples[at - 1]) and leg.passes(samples[at]) }
+      any leg in legs {
+        leg.passes(samples[at - 1])
+          and leg.passes(samples[at])
+          and leg.start.facing == samples[at - 1].facing
+      }
     }
 }
 
@@ -83,7 +89,9 @@ proof fn lengthen_last(earlier: [Leg], legs: [Leg], samples: [Sample], at: Int) 
 
   (last, next) = (earlier[earlier.size - 1], slide_to(samples, at))
 
-  require same_velocity(last, next), last.start.time < next.end.time
+  require same_velocity(last, next),
+    last.start.facing == next.start.facing,
+    last.start.time < next.end.time
 
   joined = Leg { start: last.start, end: next.end }
 
@@ -101,6 +109,72 @@ proof fn lengthen_last(earlier: [Leg], legs: [Leg], samples: [Sample], at: Int) 
   prove is_slide(next, samples) and joined.carries(next) and is_backed(last, samples)
 
   prove is_backed(joined, samples)
+}
+
+proof fn finish(earlier: [Leg], legs: [Leg], samples: [Sample]) {
+  require samples.size > 0, times_rise(samples), goes_through(earlier, samples, samples.size)
+
+  final = samples[samples.size - 1]
+  alone = Leg { start: final, end: final }
+
+  require legs == earlier + [alone]
+    or (legs == earlier and legs.size > 0 and legs[legs.size - 1].start.facing == final.facing)
+
+  claim is_chain(legs) and follows(legs, samples) and every leg in legs { samples.has(leg.end) }
+
+  passes_its_ends(alone)
+  passes_its_ends(legs[legs.size - 1])
+  prove is_slide(alone, samples) and legs[legs.size - 1].carries(alone)
+  prove is_backed(alone, samples)
+  prove every slide: Leg {
+    if is_slide(slide, samples) {
+      any leg in legs { leg.carries(slide) }
+    }
+  } by {
+    at = samples.find(slide.start) else 0
+    if at + 1 < samples.size {
+      prove slide.end == samples[at] or slide.end == samples[at + 1]
+      prove any leg in earlier { leg.carries(slide_to(samples, at + 1)) }
+    } else {
+      prove slide == alone
+    }
+  }
+}
+
+// The position of the leg that a slide is part of.
+pub spec fn leg_of(route: Track, slide: Leg) -> Int {
+  require is_slide(slide, route.samples)
+  claim 0 <= result < route.legs.size and route.legs[result].carries(slide)
+
+  route.legs.find_where(leg => leg.carries(slide)) else 0
+}
+
+// The first leg that reaches the time is the slide's own, or ends at the sample where that starts.
+proof fn finds_the_facing(route: Track, at: Int, time: Fraction, slide: Leg) {
+  legs = route.legs
+
+  require 0 <= at < legs.size, is_slide(slide, route.samples), slide.gives_facing_at(time)
+  require at == 0 or legs[at - 1].end.time * time.bottom.value() < time.top.value()
+  require at == legs.size - 1 or time.top.value() <= legs[at].end.time * time.bottom.value()
+
+  claim slide.start.facing
+    == if time.top.value() < legs[at].end.time * time.bottom.value() {
+      legs[at].start.facing
+    } else {
+      legs[at].end.facing
+    }
+
+  own = leg_of(route, slide)
+  prove legs[own].start.time <= slide.start.time and slide.end.time <= legs[own].end.time
+  prove legs[own].has(time)
+  prove at <= own
+  if time.top.value() < legs[at].end.time * time.bottom.value() {
+    prove at == own
+  } else {
+    prove time.top.value() == legs[at].end.time * time.bottom.value()
+    prove slide.start.time == legs[at].end.time
+    prove slide.start == legs[at].end
+  }
 }
 
 // On a slide, or anywhere if it has a course, the leg that it's part of gives the same place.
