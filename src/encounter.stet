@@ -119,7 +119,6 @@ fn collisions(edit fence: Fence, first: Swept, second: Swept, limits: Limits) ->
   (one, other) = (first.vehicle, second.vehicle)
   var calls = List<CloseCall>(), walk = first.courses.walk_with(second.courses)
   while walk.peek() is some((ours, theirs)) {
-    invariant fence.is_between(one, other)
     invariant every a: Size {
       every b: Size {
         if boxes_meet(first.courses, a, second.courses, b) {

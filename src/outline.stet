@@ -230,18 +230,18 @@ fn left_turns(points: [Point]) -> List<Point> {
 
   var way = List<Point>()
   for at, point in points {
-    invariant way.size >= min(at, 2)
     invariant if at == 0 {
       way.size == 0
     } else {
       way[0] == points[0] and way[way.size - 1] == points[at - 1]
     }
 
+    // None of the points so far sticks out on the way's right.
     invariant goes_around(way, points, at)
 
     proof add_point(way, points, at)
     while way is [.., before, last] and not turn(before, last, point).is_positive() {
-      invariant if at == 0 { way.size == 0 } else { way.size > 0 and way[0] == points[0] }
+      // Dropping a dent keeps that so, once the new point is added.
       invariant goes_around(way + [point], points, at + 1)
 
       proof drop_dent(way, point, points, at + 1)

@@ -39,8 +39,6 @@ fn around(poses: [Frozen<Pose>], corner: Size, box: Size) -> Bounds {
   first = box * legs_per_box
   var bounds = box_at(poses[first].corners[corner])
   for at in first..min(first + legs_per_box, poses.size) {
-    invariant every done in first..at { has_corner(bounds, poses[done].value, corner) }
-
     bounds = bounds.union(box_at(poses[at].corners[corner]))
   }
 

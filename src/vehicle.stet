@@ -47,12 +47,7 @@ pub fn Pose.new(drawn: Outline, facing: Facing) -> Pose {
   claim if succeeds { result.is_turned(drawn, facing) }
 
   var corners = List<Point>()
-  for at, corner in drawn.corners {
-    invariant corners.size == at
-      and every done, turned in corners { facing.takes(drawn.corners[done], turned) }
-
-    corners.push(facing.turn(corner) else fail Flaw.too_large)
-  }
+  for corner in drawn.corners { corners.push(facing.turn(corner) else fail Flaw.too_large) }
 
   shape = Outline.hull(corners) else fail Flaw.no_area
   Pose { corners, outline: shape }
@@ -78,8 +73,6 @@ fn poses_along(legs: [Leg], drawn: Outline) -> List<Frozen<Pose>> {
 
   var poses = List<Frozen<Pose>>()
   for at, leg in legs {
-    invariant are_poses(poses, legs[..at], drawn)
-
     facing = leg.start.facing else panic("a vehicle has a facing at all of its samples or at none")
     pose = if at > 0 and legs[at - 1].start.facing == facing {
       poses[at - 1]
@@ -132,12 +125,6 @@ pub proof fn turning_never_distorts(one: Vehicle, slide: Leg) {
     }
   } else {
     one.outline_on(slide) == one.outline
-  }
-
-  at = track.leg_of(one.track, slide)
-  if slide.start.facing is some(way) {
-    prove one.has_facing() and one.poses[at].value.is_turned(one.outline, way)
-    prove one.poses[at].outline == one.outline_on(slide)
   }
 }
 

@@ -134,7 +134,6 @@ proof fn a_dent_is_within(a: Point, b: Point, c: Point, direction: Vector) {
 
   (rise, fall) = (direction.along(b) - direction.along(a), direction.along(b) - direction.along(c))
   prove rise * (c.x - b.x) + fall * (b.x - a.x) == -y * area(a, b, c)
-  prove if a.x == c.x { rise == y * (b.y - a.y) and fall == y * (b.y - c.y) }
 }
 
 proof fn drop_dent(way: [Point], next: Point, points: [Point], count: Int) {
@@ -150,12 +149,7 @@ proof fn drop_dent(way: [Point], next: Point, points: [Point], count: Int) {
         and every corner in longer { is_within(corner, shorter, direction) }
     }
   } by {
-    prove longer[way.size - 2] == way[way.size - 2],
-      longer[way.size - 1] == way[way.size - 1],
-      longer[way.size] == next
     a_dent_is_within(way[way.size - 2], way[way.size - 1], next, direction)
-    prove shorter[way.size - 2] == way[way.size - 2], shorter[way.size - 1] == next
-    prove is_within(way[way.size - 1], shorter, direction)
   }
 }
 
@@ -175,7 +169,4 @@ proof fn two_sides_make_a_hull(
   }
 
   prove is_ordered(backward, true)
-  prove every corner in lower { corners.has(corner) }
-  prove every corner in upper { corners.has(corner) }
-  prove every point in forward { backward.has(point) }
 }

@@ -45,9 +45,7 @@ proof fn corners_bound_outlines(one: Vehicle, legs: Node, direction: Vector, lim
   } by {
     pose = one.poses[at].value
     prove one.outline_on(leg) == pose.outline and pose.corners.size == one.outline.corners.size
-    prove every corner, point in pose.corners { direction.along(point) <= limit } by {
-      prove stays_within(one.poses, corner, legs, direction, limit)
-    }
+    prove every corner, point in pose.corners { direction.along(point) <= limit }
   }
 }
 

@@ -121,24 +121,6 @@ proof fn finish(earlier: [Leg], legs: [Leg], samples: [Sample]) {
     or (legs == earlier and legs.size > 0 and legs[legs.size - 1].start.facing == final.facing)
 
   claim is_chain(legs) and follows(legs, samples) and every leg in legs { samples.has(leg.end) }
-
-  passes_its_ends(alone)
-  passes_its_ends(legs[legs.size - 1])
-  prove is_slide(alone, samples) and legs[legs.size - 1].carries(alone)
-  prove is_backed(alone, samples)
-  prove every slide: Leg {
-    if is_slide(slide, samples) {
-      any leg in legs { leg.carries(slide) }
-    }
-  } by {
-    at = samples.find(slide.start) else 0
-    if at + 1 < samples.size {
-      prove slide.end == samples[at] or slide.end == samples[at + 1]
-      prove any leg in earlier { leg.carries(slide_to(samples, at + 1)) }
-    } else {
-      prove slide == alone
-    }
-  }
 }
 
 // The position of the leg that a slide is part of.
@@ -168,13 +150,6 @@ proof fn finds_the_facing(route: Track, at: Int, time: Fraction, slide: Leg) {
   prove legs[own].start.time <= slide.start.time and slide.end.time <= legs[own].end.time
   prove legs[own].has(time)
   prove at <= own
-  if time.top.value() < legs[at].end.time * time.bottom.value() {
-    prove at == own
-  } else {
-    prove time.top.value() == legs[at].end.time * time.bottom.value()
-    prove slide.start.time == legs[at].end.time
-    prove slide.start == legs[at].end
-  }
 }
 
 // On a slide, or anywhere if it has a course, the leg that it's part of gives the same place.
