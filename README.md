@@ -22,6 +22,7 @@ Build it with `stet build`, which writes tmp/main.
 |-|-|
 | `--ttc TIME` | The longest time to collision that counts as close. The default is 1500. |
 | `--pet TIME` | The longest delay on the same ground that counts as close. The default is 1000. |
+| `--turn` | Turns each outline to the way that its vehicle faces. See [Turning](#turning). |
 | `--exact` | Prints times as fractions. Otherwise they're rounded up to three places, so a miss never reads as 0. |
 | `--pairs` | Prints one row for each pair that had any incident, with its narrowest margins. |
 
@@ -38,9 +39,34 @@ the cut falls inside its last number, it's measured with that shorter number, an
 call that never happened.
 
 - **Outlines** have `vehicle,x,y`, with a row for each corner, measured from the vehicle's position.
-  An outline has to be convex. It slides with its vehicle, and never rotates.
+  An outline has to be convex. It slides with its vehicle, and only turns with `--turn`.
 - **Positions** have `vehicle,time,x,y`. A vehicle exists from its first sample to its last, and
   slides steadily from each to the next. Vehicles needn't be sampled at the same times.
+
+### Turning
+With `--turn`, positions need the columns `facing_x` and `facing_y` too. These whole numbers give the
+direction that the vehicle faces, and their length doesn't matter. Draw each outline facing `1,0`, so
+that `0,1` takes the corner (2000, 900) to (-900, 2000). A vehicle with both cells blank in all of its
+rows has no facing, and is measured as it is without `--turn`.
+
+To make a facing from an angle that runs counterclockwise from the x axis, scale its cosine and sine
+up, and round them. So 30° is `866025,500000`:
+
+    facing_x = round(1000000 * cos(angle))
+    facing_y = round(1000000 * sin(angle))
+
+For a compass bearing, which runs clockwise from the y axis, swap `cos` and `sin`.
+
+Each corner is turned exactly, about the vehicle's position, and rounded to whole numbers. The turned
+outline is the smallest convex shape around those points.
+
+**Turning goes in steps, so a sharp turn needs close samples.** A vehicle slides from each sample to
+the next with the facing of the earlier one, and turns at once on arriving, even at its last. At that
+instant it's on the ground of both outlines, but of none between them. So whatever it would only have
+hit partway through the turn is missed.
+
+A facing of `0,0` is invalid input. So are a vehicle with only some of its facing cells blank, two
+facings at one time, and a turned outline with no area or with a corner beyond 64 bits.
 
 ## Output
 A pair is *close*:
@@ -57,12 +83,15 @@ Each unbroken stretch of that is one incident. They're listed by start, and then
 | `kind` | `following` if their headings are under 30° apart, `oncoming` if over 150°, and otherwise `crossing`. |
 | `start`, `end` | When the incident began and ended. |
 | `contact_at` | When the outlines first touched, if they did. Then `ttc` and `pet` are 0. |
-| `ttc`, `ttc_at` | The shortest time to collision if both had held their course, and when that was. |
+| `ttc`, `ttc_at` | The shortest time to collision if both had held their course and facing, and when that was. |
 | `pet`, `pet_at`, `leader` | The shortest delay on the same ground (the post-encroachment time), when that ground was left, and by whom. |
 
 A measure that was never within its limit is blank. NOTES.md has the finer rules.
 
 ### Headings
+A vehicle that has a facing heads that way, whether it's moving, parked or reversing. At a sample,
+that's the sample's own facing. The stride rule below is for vehicles with no facing.
+
 Positions can't always tell a wobble from a move, so a heading is taken over a *stride*. That's
 exactly a tenth of the outline's extent, in x or in y, whichever is greater, so an outline of 4000 by
 1800 has a stride of 400. Two places are a stride apart when the greater of their differences in x
@@ -81,24 +110,31 @@ A time to collision has no stride. It goes by each slide from one sample to the 
 ## What's proved, and what's tested
 The proofs start from each vehicle's outline and samples, as they've been read, and end at the list of
 incidents, before it's printed. They cover any run that finishes. src/closeness.stet defines contact
-and the two margins, and src/guarantees.stet and `incidents` in src/survey.stet state the main claims.
+and the two margins, and src/guarantees.stet, `incidents` in src/survey.stet and
+`turning_never_distorts` in src/vehicle.stet state the main claims.
 
 **Proved**
 - Adding, subtracting and comparing times is exact, at any size.
+- Each turned corner is within half a unit of its exact place, in x and in y, at any size and after any
+  number of turns. The turned outline's corners are among those points, and none of them sticks out of
+  it. All that follows is about the outline that each vehicle has at its own moment.
 - If two outlines touch at any moment, an incident of that pair takes in the moment, and shows contact
   then or earlier. They do touch when an incident says so.
 - Every moment with a time to collision within `--ttc`, and the whole of every delay within `--pet`,
   is in an incident of that pair. The incident shows that margin or a narrower one, with ties settled
   as NOTES.md says. Each margin that it shows really occurred during it, and is within its limit.
-- No incident ends before it starts, and there's a gap between any two of the same pair. Joining close
-  calls into incidents bridges no gap between them.
+- No incident ends before it starts, and there's a gap between any two of the same pair, so no turn
+  splits a close call. Joining close calls into incidents bridges no gap between them.
 - The order of the vehicles changes nothing, and nor does that of one vehicle's samples or corners.
-- A vehicle's samples are refused just when they put it in two places at once.
-- A heading at a given moment follows the stride rule above. Two headings give the kind that their
-  angle says, so two that are within 14° of one direction are `following`.
+- A vehicle's samples are refused as clashing just when they give it two places or two facings at
+  once. That `1,1` and `7,7` are one facing is only tested.
+- A heading at a given moment is the latest sample's facing. Working one out from positions follows
+  the stride rule above. Two headings give the kind that their angle says, so two that are within 14°
+  of one direction are `following`.
 
 **Checked on every run,** which stops if one is false. The proofs rest on these:
 - An outline that's accepted is convex, and has all of its given corners on its edges.
+- A turned outline is convex.
 - A pair's close calls were sorted by their starts before they were joined.
 
 **Only tested**
@@ -106,19 +142,26 @@ and the two margins, and src/guarantees.stet and `incidents` in src/survey.stet 
   collision. So it's only tested that two close calls with a gap between them make two incidents.
 - Which moment's headings decide an incident's kind, and that wavering positions keep them near the
   road's direction.
-- That a sample on a steady slide changes no start, end or kind.
+- That a sample on a steady slide, which faces as the one before it does, changes no start, end or
+  kind.
+- That a turned outline is only refused if it has no area or a corner beyond 64 bits.
 - Reading the files, refusing any other bad input, accepting every convex outline, the order of the
   output, rounding, printing and `--pairs`.
 - That a run never panics.
 
 Random runs are compared with a plain model that shares no code with the program (src/model.tests):
 a few vehicles in a huddle, two on drives of up to 160 samples, and a dozen that come and go, which
-run through the whole command from jumbled files to both reports. Others drive and stop on straight
-roads at any bearing, with positions that are off by up to a twentieth of a stride, and have to get
-the kind that the roads make.
+run through the whole command from jumbled files to both reports. Each sort is run with facings
+too. Others drive and stop on straight roads at any bearing, with positions that are off by up to a
+twentieth of a stride, and have to get the kind that the roads make.
 
-On four cores, a busy junction with 2,000 vehicles and 1.2 million samples took about 2 seconds and
-400 MB. Two vehicles that queue, follow or stand crashed for two minutes, with a sample every
-millisecond, take about a second, whatever `--pet` is. It's still slow when outlines run side by side
-on a diagonal road, and miss by no more than they move from one sample to the next: a minute of that,
-10 mm apart, took 9 seconds with `--pet 60000`.
+On four cores, a busy junction with 2,000 vehicles and 1.2 million samples took 2 to 6 seconds, by how
+crowded it was, and 450 MB. Two vehicles that queue, follow or stand crashed for two minutes, with a
+sample every millisecond, take about a second, whatever `--pet` is. It's still slow when outlines run
+side by side on a diagonal road, and miss by no more than they move from one sample to the next: a
+minute of that, 10 mm apart, took 9 seconds with `--pet 60000`.
+
+With `--turn`, and every facing changing at every sample, the more crowded junction took 11 to 16
+seconds and 750 MB. The work of a turn grows with the square of an outline's corners: with 16 in place
+of 4, that run took about 35 seconds and 1.4 GB. Two vehicles that stay near each other for two
+minutes, and turn every millisecond, take a second or two.
