@@ -123,8 +123,9 @@ and the two margins, and src/guarantees.stet, `incidents` in src/survey.stet and
 - Every moment with a time to collision within `--ttc`, and the whole of every delay within `--pet`,
   is in an incident of that pair. The incident shows that margin or a narrower one, with ties settled
   as NOTES.md says. Each margin that it shows really occurred during it, and is within its limit.
-- No incident ends before it starts, and there's a gap between any two of the same pair, so no turn
-  splits a close call. Joining close calls into incidents bridges no gap between them.
+- No incident ends before it starts, and there's a gap between any two of the same pair. So no turn
+  splits a stretch of contact, or of margins within their limits. Joining close calls into incidents
+  bridges no gap between them.
 - The order of the vehicles changes nothing, and nor does that of one vehicle's samples or corners.
 - A vehicle's samples are refused as clashing just when they give it two places or two facings at
   once. That `1,1` and `7,7` are one facing is only tested.
@@ -139,7 +140,8 @@ and the two margins, and src/guarantees.stet, `incidents` in src/survey.stet and
 
 **Only tested**
 - That an incident starts no sooner and ends no later than it should, and lasts until a predicted
-  collision. So it's only tested that two close calls with a gap between them make two incidents.
+  collision. So it's only tested that two close calls with a gap between them make two incidents,
+  and that an incident lasts until a collision that a vehicle has turned away from.
 - Which moment's headings decide an incident's kind, and that wavering positions keep them near the
   road's direction.
 - That a sample on a steady slide, which faces as the one before it does, changes no start, end or
