@@ -1,14 +1,17 @@
 # Notes
 
 ## Open questions
-None.
+1. **Should `--min-speed` leave out a contact at a crawl?** Its ticket leaves out any incident in which
+   both vehicles stay slower than SPEED, and doesn't mention contact. But SPEC.md and rule 1 say that
+   contact is never missed. So for now an incident with contact is listed at any speed, and counts in
+   `--pairs`. That includes two parked vehicles whose outlines overlap.
 
 ## Rules that must always hold
 1. Contact between samples is never missed, however brief, and none is reported that didn't happen.
-   With `--turn`, that's contact between the turned outlines.
+   With `--turn`, that's contact between the turned outlines. `--min-speed` leaves out no contact.
 2. Times are exact. Nothing is rounded until it's printed, however large the numbers are.
 3. One continuous close call makes one incident, whatever turns fall within it, and two with a gap
-   between them make two.
+   between them make two. `--min-speed` lists or leaves out each incident whole.
 4. The order in which vehicles are listed changes nothing.
 5. An incident shows the shortest time to collision and the shortest delay that it had, if they
    were within the limits.
@@ -20,6 +23,9 @@ None.
    changes nothing.
 9. Turning never distorts a vehicle. Each turned corner is within half a unit of its exact place, in
    x and in y, however large the numbers and however often it has turned.
+10. An incident in which either vehicle reaches `--min-speed` is never left out. Speeds are compared
+    exactly, on every slide that shares a moment with the incident, even just its start or its end.
+11. An incident that's listed with `--min-speed` reads just as it does without it.
 
 ## Other rules
 - Outlines that only touch at an edge or a corner are in contact, and a margin equal to its limit is
@@ -44,3 +50,4 @@ None.
 - A point along an edge isn't a corner, so it isn't turned. A dent from rounding is no error.
 - A facing of `0,0`, a mix of blank and filled facing cells, two facings at one time, and a turned
   outline with no area or with a corner beyond 64 bits are refused. `1,1` and `7,7` are one facing.
+- `--min-speed` has to fit in 64 bits, as `--ttc` and `--pet` do.
