@@ -2,7 +2,9 @@
 import cli
 import io
 import system
+import ./crawl
 import ./input
+import ./pace { Speed }
 import ./pairs
 import ./report
 import ./survey { Limit, Limits }
@@ -13,15 +15,20 @@ import ./survey { Limit, Limits }
 data Options {
   outlines: cli.File,
   positions: cli.File?,
-  ttc: Limit = 1500,  // the longest time to collision that counts as close
-  pet: Limit = 1000,  // the longest delay on the same ground that counts as close
-  turn: Bool,         // turn each outline by the columns facing_x and facing_y of POSITIONS
-  exact: Bool,        // print times as fractions, without rounding
-  pairs: Bool,        // print a row for each pair that had any incident
+  ttc: Limit = 1500,     // the longest time to collision that counts as close
+  pet: Limit = 1000,     // the longest delay on the same ground that counts as close
+  min_speed: Speed = 0,  // leave out near misses if both stay slower, in length per 1000 of time
+  turn: Bool,            // turn each outline by the columns facing_x and facing_y of POSITIONS
+  exact: Bool,           // print times as fractions, without rounding
+  pairs: Bool,           // print a row for each pair that had any incident
 }
 
 Options is cli.Cli {
-  outlines as "OUTLINES", positions as "POSITIONS", ttc as "--ttc TIME", pet as "--pet TIME"
+  outlines as "OUTLINES",
+  positions as "POSITIONS",
+  ttc as "--ttc TIME",
+  pet as "--pet TIME",
+  min_speed as "--min-speed SPEED"
 }
 
 table Problem | exit_code: u8 {
@@ -50,7 +57,8 @@ fn run(options: Options) {
     options.positions,
     contents => input.vehicles(contents, outlines, has_facings: options.turn),
   )
-  incidents = survey.incidents(vehicles, Limits { collision: options.ttc, delay: options.pet })
+  limits = Limits { collision: options.ttc, delay: options.pet }
+  incidents = crawl.incidents(vehicles, limits, options.min_speed)
   style: report.Style = if options.exact { :exact } else { :decimals }
   output = if options.pairs {
     report.by_pair(pairs.summarize(incidents), style)

@@ -321,6 +321,98 @@ test "a vehicle whose facings don't make sense is named" with scenarios {
   })
 }
 
+test "--min-speed leaves out a car that creeps up on a queue, and not one that brakes hard"
+    with scenarios {
+  with_tool(() => {
+    run = [
+      listed("creeper", along_x, "0,-8500,0 4000,-4500,0 6000,-4500,0"),
+      listed("queued", along_x, "0,0,0 6000,0,0"),
+      listed("ego", along_x, "0,-44000,20000 3000,-14000,20000 6000,-14000,20000"),
+      listed("lead", along_x, "0,0,20000 6000,0,20000"),
+    ]
+
+    scare = "ego,lead,following,2500,4000,,1000,3000,,,"
+    expect run_listed(run, "vehicle,time,x,y", "--min-speed 2000") == printed([scare])
+    expect run_listed(run, "vehicle,time,x,y", "--min-speed 0")
+      == printed([scare, "creeper,queued,following,3000,4500,,500,4000,,,"])
+  })
+}
+
+test "a speed equal to --min-speed isn't slower" with scenarios {
+  with_tool(() => {
+    ego = listed("ego", along_x, "0,-3000,-6200 5000,0,-2200 7000,0,-2200")
+    parked = listed("parked", along_x, "0,0,0 7000,0,0")
+    expect run_pair(ego, parked, "--min-speed 1000")
+      == printed(["ego,parked,following,4000,5500,,500,5000,,,"])
+    expect run_pair(ego, parked, "--min-speed 1001") == printed([])
+  })
+}
+
+test "speed before or after an incident doesn't count" with scenarios {
+  with_tool(() => {
+    ego = listed(
+      "ego",
+      along_x,
+      "0,-7400,-50000,1,0 5000,-7400,0,1,0 9000,-3400,0,1,0 12000,-3400,0,1,0 13000,-13400,0,1,0",
+    )
+    parked = listed("parked", along_x, "0,0,0,0,1 13000,0,0,0,1")
+    expect run_facing([ego, parked], "--min-speed 2000 --turn") == printed([])
+  })
+}
+
+test "an incident that slows to a crawl is listed whole" with scenarios {
+  with_tool(() => {
+    van = listed(
+      "van",
+      along_x,
+      "0,-25000,0 3000,-10000,0 4000,-7000,0 5000,-5500,0 6300,-4200,0 9000,-4200,0",
+    )
+    expect run_pair(van, listed("parked", along_x, "0,0,0 9000,0,0"), "--min-speed 5000")
+      == printed(["parked,van,following,2700,6500,,200,6300,,,"])
+  })
+}
+
+test "a fast slide counts though it ends as the incident starts" with scenarios {
+  with_tool(() => {
+    ego = listed("ego", along_x, "0,-5000,-10000 2000,-5000,0 2500,-4500,0 5000,-4500,0")
+    expect run_pair(ego, listed("parked", along_x, "0,0,0 5000,0,0"), "--min-speed 5000")
+      == printed(["ego,parked,following,2000,3000,,500,2500,,,"])
+  })
+}
+
+test "--pairs sums up just the incidents that --min-speed leaves" with scenarios {
+  with_tool(() => {
+    run = [
+      listed("ego", along_x, "0,-44000,0 3000,-14000,0 6000,-14000,0 15500,-4500,0 18000,-4500,0"),
+      listed("lead", along_x, "0,0,0 18000,0,0"),
+      listed("next", along_x, "0,8500,0 8000,8500,0 12000,4500,0 18000,4500,0"),
+    ]
+
+    expect run_listed(run, "vehicle,time,x,y", "--min-speed 2000 --pairs") == CommandResult {
+      stdout: "first,second,incidents,contact_at,ttc,ttc_at,pet,pet_at,leader\n"
+        + "ego,lead,1,,1000,3000,,,\n",
+    }
+  })
+}
+
+test "contact is listed at any speed" with scenarios {
+  with_tool(() => {
+    ego = listed("ego", along_x, "0,-8000,0 4000,-4000,0 6000,-4000,0")
+    parked = listed("parked", along_x, "0,0,0 6000,0,0")
+    expect run_pair(ego, parked, "--min-speed 2000")
+      == printed(["ego,parked,following,2500,6000,4000,0,4000,0,4000,"])
+  })
+}
+
+test "a speed that's negative or isn't whole is a wrong option" with scenarios {
+  with_tool(() => {
+    expect run_command("outlines run --min-speed -1")
+      == refused(2, "--min-speed: can't be negative (see --help)")
+    expect run_command("outlines run --min-speed 1.5")
+      == refused(2, "--min-speed has to be an integer (see --help)")
+  })
+}
+
 test "a run with no samples has no incidents" with scenarios {
   with_tool(() => {
     expect run_command("outlines", input: "vehicle,time,x,y\n") == printed([])
