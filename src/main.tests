@@ -126,8 +126,18 @@ test "both reports match the model, from the files to the output" (
   samples = cars.flat_map(car => List.filled_by(car.rows.size, at => sample_cells(car, at)))
   (each_incident, each_pair) = model.reports(cars, ttc, pet, is_exact)
 
+  // Many slides have just such a speed, so there are ties.
+  speed = 500 * rng.below(13)
+  (fast_incidents, fast_pairs) = model.reports(cars, ttc, pet, is_exact, min_speed: speed)
+  cases: List<(Text, Text)> = [
+    ("", each_incident),
+    (" --pairs", each_pair),
+    (" --min-speed {speed}", fast_incidents),
+    (" --min-speed {speed} --pairs", fast_pairs),
+  ]
+
   with_tool(() => {
-    for (option, expected) in [("", each_incident), (" --pairs", each_pair)] {
+    for (option, expected) in cases {
       scenarios.write_file("corners", jumbled(edit rng, ["vehicle", "x", "y"], corners))
       run = jumbled(edit rng, columns, samples)
       expect run_command(command + option, input: run) == CommandResult { stdout: expected }

@@ -350,9 +350,29 @@ fn margin_cells(first: Str, second: Str, group: [Finding], is_exact: Bool) -> Te
   ",{cells.join(",")},{leader}"
 }
 
+// It's slower than the speed on each slide that shares a moment with the group.
+fn stays_slower(car: Car, speed: Int, group: [Finding]) -> Bool {
+  (start, end) = span(group)
+  slides(car)
+    .filter(slide => not less(lower(end, ratio(slide.end)), higher(start, ratio(slide.start))))
+    .all(slide => (slide.dx.pow(2) + slide.dy.pow(2)) * 1_000_000 < (speed * slide.per).pow(2))
+}
+
+fn is_left_out(incident: Incident, cars: [Car], min_speed: Int) -> Bool {
+  pair = cars.filter(car => car.name == incident.first or car.name == incident.second)
+  incident.group.all(finding => finding.spare.n > 0)
+    and pair.all(car => stays_slower(car, min_speed, incident.group))
+}
+
 // What the command prints without --pairs, and with it. The names mustn't need quotes.
-pub fn reports(cars: [Car], horizon: Int, max_delay: Int, is_exact: Bool) -> (Text, Text) {
-  found = incidents(cars, horizon, max_delay)
+pub fn reports(
+  cars: [Car],
+  horizon: Int,
+  max_delay: Int,
+  is_exact: Bool,
+  min_speed: Int = 0,
+) -> (Text, Text) {
+  found = incidents(cars, horizon, max_delay).filter(it => not is_left_out(it, cars, min_speed))
   var each_incident = "first,second,kind,start,end,contact_at,ttc,ttc_at,pet,pet_at,leader\n"
   for it in found {
     (start, end) = (cell(span(it.group).0, is_exact), cell(span(it.group).1, is_exact))
