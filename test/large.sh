@@ -29,3 +29,9 @@ cmp expected out
 { head -n 1 positions.csv; tail -n +2 positions.csv | sort -t , -k 3,3nr -k 1,1nr; } > reordered.csv
 "$PROGRAM" outlines.csv reordered.csv > out
 cmp expected out
+
+# Weaving takes each car a hair over 10 m/s.
+"$PROGRAM" outlines.csv positions.csv --min-speed 10000 > out
+cmp expected out
+"$PROGRAM" outlines.csv positions.csv --min-speed 10001 > out
+head -n 1 expected | cmp - out
