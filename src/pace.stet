@@ -51,6 +51,7 @@ pub fn Pace.new(route: Track, speed: Speed) -> Pace {
 
   var spurts = List<Spurt>()
   for at, leg in route.legs {
+    // There's a spurt for each fast leg so far, and for nothing else.
     invariant are_spurts_of(spurts, route.legs[..at], speed) and are_in_order(spurts)
 
     if reaches(leg, speed) {
@@ -94,6 +95,7 @@ fn Pace.count_before(self, time: Fraction) -> Size {
 
   var low = 0, high = @spurts.size
   while low < high {
+    // The spurt before `low` is over, and the one at `high` isn't.
     invariant low == 0 or @spurts[low - 1].is_over_before(time)
     invariant high == @spurts.size or not @spurts[high].is_over_before(time)
 

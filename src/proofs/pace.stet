@@ -39,13 +39,6 @@ proof fn squares_decide(leg: Leg, speed: Int, x: Int, y: Int, needed: Int) {
   require needed == speed * leg.exact_step_time()
 
   claim is_slower(leg, speed) == (x * x + y * y < needed * needed)
-
-  if leg.start == leg.end {
-    prove x == 0 and y == 0 and needed == speed
-  } else {
-    prove needed == speed * (leg.end.time - leg.start.time)
-    prove x * x + y * y == 1_000_000 * step.dot(step)
-  }
 }
 
 proof fn same_speed(leg: Leg, slide: Leg, speed: Int) {
@@ -56,7 +49,6 @@ proof fn same_speed(leg: Leg, slide: Leg, speed: Int) {
     (leg.start.place.arrow_to(leg.end.place), slide.start.place.arrow_to(slide.end.place))
   (long, short) = (leg.end.time - leg.start.time, slide.end.time - slide.start.time)
   prove part.x * long == step.x * short and part.y * long == step.y * short
-  prove part.dot(part) * (long * long) == step.dot(step) * (short * short)
   signs.weighted_sum(
     1_000_000 * part.dot(part) - (speed * short) * (speed * short),
     long * long,
@@ -74,7 +66,6 @@ proof fn fast_leg_has_a_fast_slide(route: Track, leg: Leg, speed: Int, span: Spa
 
   time = if leg.has(span.start) { span.start } else { Fraction.of(leg.start.time) }
   side: Side = if leg.lasts(:just_after, time) { :just_after } else { :just_before }
-  prove leg.start.time < leg.end.time
   prove span.has(time) and leg.lasts(side, time) and is_backed(leg, route.samples)
   prove every slide: Leg {
     if slide.lasts(side, time) and leg.carries(slide) { not is_slower(slide, speed) }
