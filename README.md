@@ -22,6 +22,7 @@ Build it with `stet build`, which writes tmp/main.
 |-|-|
 | `--ttc TIME` | The longest time to collision that counts as close. The default is 1500. |
 | `--pet TIME` | The longest delay on the same ground that counts as close. The default is 1000. |
+| `--min-speed SPEED` | Leaves out an incident if both vehicles stay slower than this throughout it, unless they touch. The default is 0, which leaves out nothing. See [Crawling](#crawling). |
 | `--turn` | Turns each outline to the way that its vehicle faces. See [Turning](#turning). |
 | `--exact` | Prints times as fractions. Otherwise they're rounded up to three places, so a miss never reads as 0. |
 | `--pairs` | Prints one row for each pair that had any incident, with its narrowest margins. |
@@ -88,6 +89,23 @@ Each unbroken stretch of that is one incident. They're listed by start, and then
 
 A measure that was never within its limit is blank. NOTES.md has the finer rules.
 
+### Crawling
+A car that creeps up on a queue gets as short a time to collision as a real scare. `--min-speed SPEED`
+leaves out an incident if both vehicles stay slower than SPEED throughout it. SPEED is a whole number
+of length units for each 1000 time units, so in a run of mm and ms, `--min-speed 2000` is 2 m/s.
+
+A vehicle's speed on a slide is the straight distance between its two positions, over the time between
+them. A speed equal to SPEED isn't slower. Turning adds no speed, and a vehicle with just one sample
+has a speed of 0. Every slide that shares a moment with the incident counts, even one that only meets
+its start or its end.
+
+**An incident with contact is listed at any speed,** since contact is never missed. Whatever is listed
+reads just as it does without the option. With `--pairs`, the count and the margins come from the
+incidents that remain, and a pair with none has no row.
+
+**Wavering positions count as speed.** A parked car that wavers by 1 mm in 1 ms is going at 1 m/s, and
+one such slide keeps an incident in the list at `--min-speed 1000`.
+
 ### Headings
 A vehicle that has a facing heads that way, whether it's moving, parked or reversing. At a sample,
 that's the sample's own facing. The stride rule below is for vehicles with no facing.
@@ -111,7 +129,8 @@ A time to collision has no stride. It goes by each slide from one sample to the 
 The proofs start from each vehicle's outline and samples, as they've been read, and end at the list of
 incidents, before it's printed. They cover any run that finishes. src/closeness.stet defines contact
 and the two margins, and src/guarantees.stet, `incidents` in src/survey.stet and
-`turning_never_distorts` in src/vehicle.stet state the main claims.
+`turning_never_distorts` in src/vehicle.stet state the main claims. Those on `--min-speed` are in
+src/crawl.stet. The others are about the incidents before it has left any out.
 
 **Proved**
 - Adding, subtracting and comparing times is exact, at any size.
@@ -132,6 +151,10 @@ and the two margins, and src/guarantees.stet, `incidents` in src/survey.stet and
 - A heading at a given moment is the latest sample's facing. Working one out from positions follows
   the stride rule above. Two headings give the kind that their angle says, so two that are within 14°
   of one direction are `following`.
+- `--min-speed` leaves out just the incidents that have no contact, and in which both vehicles are
+  slower than SPEED on every slide that shares a moment with the incident. The rest are unchanged, and
+  in the same order. So it never leaves out a contact, or an incident in which either vehicle reaches
+  SPEED, and 0 leaves out nothing. Speeds are compared exactly, at any size.
 
 **Checked on every run,** which stops if one is false. The proofs rest on these:
 - An outline that's accepted is convex, and has all of its given corners on its edges.
@@ -147,21 +170,22 @@ and the two margins, and src/guarantees.stet, `incidents` in src/survey.stet and
 - That a sample on a steady slide, which faces as the one before it does, changes no start, end or
   kind.
 - That a turned outline is only refused if it has no area or a corner beyond 64 bits.
-- Reading the files, refusing any other bad input, accepting every convex outline, the order of the
-  output, rounding, printing and `--pairs`.
+- Reading the options and the files, refusing any other bad input, accepting every convex outline, the
+  order of the output, rounding, printing and `--pairs`.
 - That a run never panics.
 
 Random runs are compared with a plain model that shares no code with the program (src/model.tests):
 a few vehicles in a huddle, two on drives of up to 160 samples, and a dozen that come and go, which
-run through the whole command from jumbled files to both reports. Each sort is run with facings
-too. Others drive and stop on straight roads at any bearing, with positions that are off by up to a
-twentieth of a stride, and have to get the kind that the roads make.
+run through the whole command from jumbled files to both reports, with and without `--min-speed`.
+Each sort is run with facings too. Others drive and stop on straight roads at any bearing, with
+positions that are off by up to a twentieth of a stride, and have to get the kind that the roads make.
 
 On four cores, a busy junction with 2,000 vehicles and 1.2 million samples took 2 to 6 seconds, by how
 crowded it was, and 450 MB. Two vehicles that queue, follow or stand crashed for two minutes, with a
 sample every millisecond, take about a second, whatever `--pet` is. It's still slow when outlines run
 side by side on a diagonal road, and miss by no more than they move from one sample to the next: a
-minute of that, 10 mm apart, took 9 seconds with `--pet 60000`.
+minute of that, 10 mm apart, took 9 seconds with `--pet 60000`. A junction takes about as long with
+`--min-speed` as without it.
 
 With `--turn`, and every facing changing at every sample, the more crowded junction took 11 to 16
 seconds and 750 MB. The work of a turn grows with the square of an outline's corners: with 16 in place
