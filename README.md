@@ -127,34 +127,36 @@ A time to collision has no stride. It goes by each slide from one sample to the 
 
 ## What's proved, and what's tested
 The proofs start from each vehicle's outline and samples, as they've been read, and end at the list of
-incidents, before it's printed. They cover any run that finishes. src/closeness.stet defines contact
-and the two margins, and src/guarantees.stet, `incidents` in src/survey.stet and
-`turning_never_distorts` in src/vehicle.stet state the main claims. Those on `--min-speed` are in
-src/crawl.stet. The others are about the incidents before it has left any out.
+incidents, before it's printed. They cover any run that finishes. They take motion as it's described
+above: a vehicle slides steadily between samples, and turns only at a sample.
 
 **Proved**
 - Adding, subtracting and comparing times is exact, at any size.
-- Each turned corner is within half a unit of its exact place, in x and in y, at any size and after any
-  number of turns. The turned outline's corners are among those points, and none of them sticks out of
-  it. All that follows is about the outline that each vehicle has at its own moment.
-- If two outlines touch at any moment, an incident of that pair takes in the moment, and shows contact
-  then or earlier. They do touch when an incident says so.
-- Every moment with a time to collision within `--ttc`, and the whole of every delay within `--pet`,
-  is in an incident of that pair. The incident shows that margin or a narrower one, with ties settled
-  as NOTES.md says. Each margin that it shows really occurred during it, and is within its limit.
-- No incident ends before it starts, and there's a gap between any two of the same pair. So no turn
-  splits a stretch of contact, or of margins within their limits. Joining close calls into incidents
-  bridges no gap between them.
+- Turning never distorts a vehicle. Each turned corner is within half a unit of its exact place, in x
+  and in y, at any size and after any number of turns. The turned outline is the smallest convex shape
+  around those points, and it's the one that contact and margins are measured with.
+- No contact is missed, and none is made up. If two outlines touch at any moment, an incident of that
+  pair includes the moment, and shows contact then or earlier.
+- Without `--min-speed`, no close call is lost. Every moment with a time to collision within `--ttc`,
+  and the whole of every delay within `--pet`, is in an incident of that pair.
+- An incident shows the shortest time to collision and the shortest delay that it had within the
+  limits, with ties settled as NOTES.md says. Each really occurred during it.
+- No incident ends before it starts, and two of the same pair never overlap or meet. So an unbroken
+  stretch of contact, or of margins within their limits, is never split, even by a turn.
 - The order of the vehicles changes nothing, and nor does that of one vehicle's samples or corners.
-- A vehicle's samples are refused as clashing just when they give it two places or two facings at
-  once. That `1,1` and `7,7` are one facing is only tested.
-- A heading at a given moment is the latest sample's facing. Working one out from positions follows
-  the stride rule above. Two headings give the kind that their angle says, so two that are within 14°
-  of one direction are `following`.
-- `--min-speed` leaves out just the incidents that have no contact, and in which both vehicles are
-  slower than SPEED on every slide that shares a moment with the incident. The rest are unchanged, and
-  in the same order. So it never leaves out a contact, or an incident in which either vehicle reaches
-  SPEED, and 0 leaves out nothing. Speeds are compared exactly, at any size.
+- A vehicle's samples are refused as clashing if they give it two places or two facings at once, and
+  only then.
+- `--min-speed` leaves out an incident if it has no contact and both vehicles are slower than SPEED on
+  every slide that shares a moment with it, and only then. The rest are unchanged, and in the same
+  order, and 0 leaves out nothing. Speeds are compared exactly, at any size.
+- Three steps toward an incident's kind are proved, but **the kind that it shows is only tested**:
+  - A vehicle with a facing heads as its latest sample faces.
+  - A heading that's worked out from positions follows the stride rule above.
+  - Two headings give the kind that their angle says. So two that are within 14° of one direction are
+    `following`.
+
+src/closeness.stet defines contact and the two margins. The main claims are in src/guarantees.stet,
+src/survey.stet, src/vehicle.stet and src/crawl.stet.
 
 **Checked on every run,** which stops if one is false. The proofs rest on these:
 - An outline that's accepted is convex, and has all of its given corners on its edges.
@@ -162,11 +164,12 @@ src/crawl.stet. The others are about the incidents before it has left any out.
 - A pair's close calls were sorted by their starts before they were joined.
 
 **Only tested**
-- That an incident starts no sooner and ends no later than it should, and lasts until a predicted
-  collision. So it's only tested that two close calls with a gap between them make two incidents,
-  and that an incident lasts until a collision that a vehicle has turned away from.
-- Which moment's headings decide an incident's kind, and that wavering positions keep them near the
-  road's direction.
+- That an incident starts no sooner and ends no later than it should. So it's only tested that two
+  close calls with a gap between them make two incidents.
+- That an incident lasts until a predicted collision, even one that a vehicle has turned away from.
+- That an incident's kind comes from its own two vehicles' headings, at the right moments, and that
+  wavering positions keep those near the road's direction.
+- That `1,1` and `7,7` are one facing.
 - That a sample on a steady slide, which faces as the one before it does, changes no start, end or
   kind.
 - That a turned outline is only refused if it has no area or a corner beyond 64 bits.
