@@ -67,3 +67,83 @@ The owner has already accepted these, in the tickets on turning and on `--min-sp
 6. **Whole metres can give the wrong kind.** Two cars of 4 by 2 share the road y = 0.26x. `a` is at
    -8,-2, -6,-2 and -5,-1 at times 0, 600 and 1000. `b` waits at 0,0 from 0 to 2000, and is at 4,1 at
    3000. They're called `crossing`.
+
+## 2027-01-09, at 1a684d2
+This looked where the review above didn't. No wrong measure or panic was found. There are two more
+bugs: one is slowness, and the other refuses a good file. The code hasn't changed since that review,
+so its bug is still open.
+
+### What was tried
+- Four junctions of 250 vehicles, with 17,830 incidents, each with and without `--turn`. They were
+  mirrored, turned by 90°, renamed, thinned to half the vehicles, given samples midway, given wider
+  limits, moved to nanoseconds and to places near 2^62, and, for delays without `--turn`, run
+  backward. Every answer changed just as it should. The order of the rows was right too.
+- A junction of 2,000 vehicles with real clock times and map coordinates, down to ns and µm: under
+  5 seconds. A day of 43,200 cars with `--pet 60000` took 38 s, for 1.3 million incidents. A drive past
+  40,000 cones took 19 s.
+- 232 timed runs, mostly of two vehicles that tow, creep, weave, spin, circle, jitter or have unlike
+  sample rates. Besides the day and the cones, only those whose facings jitter or flip took over 12 s.
+- 4.5 GB through a pipe, slow and non-blocking pipes, closed input and output, one core against four,
+  odd extra columns, `NA` for a facing, NULs at the end, and more ways to write numbers and options.
+
+### Bug 1: facings that jump take minutes, even a metre apart
+Nobody moves in these inputs, and nobody is close. A facing jumps like this when it's worked out from
+the velocity of something that's standing still.
+
+    (echo vehicle,x,y; for v in a b; do
+      printf "$v,%s\n" 2000,900 -2000,900 -2000,-900 2000,-900; done) > outlines.csv
+    (echo vehicle,x,y; for v in a b; do
+      printf "$v,%s\n" 250,0 177,177 0,250 -177,177 -250,0 -177,-177 0,-250 177,-177; done) > walkers.csv
+
+    # Each takes b's x and y, and the time between samples.
+    # Two cars are parked side by side, and their facings flip by 180° at each sample.
+    flip() { awk -v OFS=, -v x=$1 -v y=$2 -v step=$3 'BEGIN { print "vehicle,time,x,y,facing_x,facing_y"
+      for (k = 0; k <= 120000; k++) { s = k % 2 ? 1 : -1
+        print "a", k * step, 0, 0, s * y, -s * x; print "b", k * step, x, y, s * y, -s * x } }'; }
+
+    # Two walkers stand, and face any way at each sample.
+    stand() { awk -v OFS=, -v x=$1 -v y=$2 -v step=$3 'BEGIN { print "vehicle,time,x,y,facing_x,facing_y"
+      for (k = 0; k <= 120000; k++) {
+        print "a", k * step, 0, 0, int(1e6 * cos(k * k)), int(1e6 * sin(k * k))
+        print "b", k * step, x, y, int(1e6 * sin(k * k)), int(1e6 * cos(k * k)) } }'; }
+
+    flip -2000 2000 10 | tmp/main outlines.csv --turn
+    stand 450 450 10 | tmp/main walkers.csv --turn
+
+| Positions | Clear space | Time, at the default limits | The same, lined up with an axis |
+|-|-|-|-|
+| `flip -2000 2000 1` | 1,028 mm | **stopped after 560 s** | 0.4 s for `flip 0 2828 1` |
+| `stand 450 450 1` | 135 mm | **stopped after 560 s** | 0.9 s for `stand 636 0 1` |
+| `stand 450 450 10` | 135 mm | **168 s** | 0.8 s for `stand 636 0 10` |
+| `flip -2000 2000 10` | 1,028 mm | **68 s** | 0.4 s for `flip 0 2828 10` |
+
+**The right answer** is the header alone, in a second or two. README.md gives that time for "two
+vehicles that stay near each other for two minutes, and turn every millisecond", which is just what the
+first two rows are. **The program** hadn't finished those two after nine minutes. For the others it
+printed the header alone, after the times above.
+
+The earlier review's bug needed a gap of millimetres and a sample every millisecond. This needs
+neither, so try a cure for that one on these too. README.md's warning about diagonals doesn't cover
+it, since nothing moves. A flip doesn't even change the ground that these cars cover. Parked at 20°
+(`flip -967 2657 10`) they took 57 s, but with a flip only at every tenth sample, under a second.
+
+### Bug 2: two ignored columns with one name are refused
+    printf '%s\n' vehicle,time,x,y,lane,lane a,0,0,0,1,1 b,0,3000,0,1,1 | tmp/main outlines.csv
+
+**The right answer** is `a,b,following,0,0,0,0,0,0,0,`, as it is with one `lane`, since README.md says
+that "other columns are ignored". Joining two logs can give such a header. **The program** exits with
+1, and says "two columns have the same name, on line 1". It's a small bug, since nothing is mismeasured.
+
+### For the owner to decide
+The cars are those of outlines.csv, and the samples are `vehicle,time,x,y`.
+
+1. **A parked car with no facing gets its kind from how the crash throws it.** `b` runs straight into
+   the back of `a`: `a,0,0,0 a,1000,0,0 a,2000,1000,700 b,0,-14000,0 b,1000,-4000,0 b,2000,-3500,0`.
+   That's `crossing`. Make `a`'s last sample `a,2000,1000,0`, and it's `following`. It's the stride
+   rule as you gave it ("where it first will be"), but what happens after a contact then decides its
+   kind. A car that has waited since the run began, and is hit head-on and pushed back, is `following`.
+2. **At a vehicle's first sample, the other's earlier course doesn't count.** `a` stops dead just as `b`
+   appears 500 mm ahead: `a,0,0,0 a,1000,10000,0 a,2000,10000,0 b,1000,14500,0 b,2000,14500,0`. There's
+   no incident. If `b` appears at 999, there's a time to collision of 50, at 1000. The claims leave this
+   case out on purpose, but NOTES.md says that at a sample "the course that leads to it and the course
+   that leaves it both count", and only excepts vehicles that exist together for an instant.
