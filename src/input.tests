@@ -69,3 +69,18 @@ test "the facing columns are needed if they're used, and otherwise ignored" {
     == `the header has no column "facing_y"`
   expect complaint(triangles, turning_header + "a,0,0,0,0,0\na,0,0,0,north,") == "none"
 }
+
+test "ignored columns may share a name, in either file" {
+  expect complaint(triangles, "vehicle,time,x,y,lane,lane\na,0,0,0,1,1") == "none"
+  expect complaint("note,vehicle,x,note,y\n,a,0,,0\n,a,1,,0\n,a,0,,1", "vehicle,time,x,y") == "none"
+  expect complaint(triangles, "vehicle,time,x,y,facing_x,facing_y,facing_x\na,0,0,0,1,0,1")
+    == "none"
+}
+
+test "a column that's read can't appear twice, even with the same cells" {
+  twice = "two columns have the same name, on line 1"
+  expect complaint("vehicle,x,y,y\n", "") == twice
+  expect complaint(triangles, "vehicle,time,x,y,x\na,0,0,0,0") == twice
+  expect complaint(triangles, "vehicle,time,x,y,facing_x,facing_y,facing_x\n", has_facings: true)
+    == twice
+}
