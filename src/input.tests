@@ -1,3 +1,4 @@
+import random
 import ./helpers { outline_of, track_of }
 
 const triangles = "vehicle,x,y\na,0,0\nb,0,0\na,1,0\nb,2,0\na,0,1\nb,0,2\n"
@@ -83,4 +84,57 @@ test "a column that's read can't appear twice, even with the same cells" {
   expect complaint(triangles, "vehicle,time,x,y,x\na,0,0,0,0") == twice
   expect complaint(triangles, "vehicle,time,x,y,facing_x,facing_y,facing_x\n", has_facings: true)
     == twice
+}
+
+// Some differ from a name that's read only by case or a space.
+const odd_names: List<Text> = [
+  "lane",
+  "",
+  "X",
+  " y",
+  "Vehicle",
+  "time",
+  "facing_x",
+  "facing_y",
+  "x,y",
+  "x\ny",
+  `"x"`,
+]
+
+// Adds columns anywhere among the file's own. They have any names but those, and any cells.
+fn with_more_columns(edit rng: random.Rng, file: Str, name: Str, cell: Str) -> Text {
+  var rows = csv.rows(file, ',')
+  names = (odd_names + [name]).filter(other => not rows[0].has(other))
+  for _ in 0..rng.below(12) {
+    place = rng.below(rows[0].size + 1)
+    for at, edit row in rows {
+      choices = if at == 0 { copy names } else { odd_names + [cell, "7"] }
+      row.insert(place, choices[rng.below(choices.size)])
+    }
+  }
+
+  var writer =
+    csv.Writer.for_programs(',', line_ending: if rng.below(2) == 0 { :lf } else { :crlf })
+  for row in rows { writer.write_row(row) }
+  writer.take_text()
+}
+
+test "ignored columns change nothing that's read, whatever their names and cells" (
+  seed: u64,
+  name: Text,
+  cell: Text,
+  has_facings: Bool,
+) {
+  var rng = random.new(seed)
+  run = if has_facings {
+    turning_header + "a,0,1,2,,\nb,3,4,5,0,1\nb,6,7,8,-1,0"
+  } else {
+    "vehicle,time,x,y\na,0,1,2\nb,3,4,5\nb,6,7,8"
+  }
+
+  shapes = outlines(with_more_columns(edit rng, triangles, name, cell))
+  found = vehicles(with_more_columns(edit rng, run, name, cell), shapes, has_facings)
+  expect shapes == outlines(triangles)
+  expect found.map(one => (one.name, one.track.legs))
+    == vehicles(run, shapes, has_facings).map(one => (one.name, one.track.legs))
 }
