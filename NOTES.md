@@ -26,6 +26,8 @@
 10. An incident in which either vehicle reaches `--min-speed` is never left out. Speeds are compared
     exactly, on every slide that shares a moment with the incident, even just its start or its end.
 11. An incident that's listed with `--min-speed` reads just as it does without it.
+12. Ignored columns change no answer, whatever their names. Without `--turn`, that includes the facing
+    columns.
 
 ## Other rules
 - Outlines that only touch at an edge or a corner are in contact, and a margin equal to its limit is

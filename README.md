@@ -32,8 +32,9 @@ file that can't be read, and 3 if the output couldn't be written.
 
 ## Input
 There are two CSV files, each with a header. Rows and columns may be in any order, and other columns
-are ignored. Numbers are whole and fit in 64 bits. Lengths may be in any one unit, but whole
-metres are too coarse for a car's heading. Times may too, but the default limits suit milliseconds.
+are ignored, even if they share a name. A column that's read may only appear once. Numbers are whole
+and fit in 64 bits. Lengths may be in any one unit, but whole metres are too coarse for a car's
+heading. Times may too, but the default limits suit milliseconds.
 
 A file needn't end with a line break. So **a file that's cut off can't be told from a whole one**: if
 the cut falls inside its last number, it's measured with that shorter number, and can show a close

@@ -32,6 +32,9 @@ expect position_complaint(",0,0,0") == "vehicle: can't be blank, on line 2"
 expect position_complaint("a,0,0")
   == "a row has a different number of cells than the header, on line 2"
 
+expect position_complaint("a,0,0,0\n\"a,1,0,0\n") == "a quote isn't closed, on line 3"
+expect position_complaint("\"a\r\nb\",0,0,0") == "\"a\r\nb\" has no outline"
+expect complaint(triangles, "vehicle,time,x,y,note\na,0,0,0," + "z".repeat(2 << 20)) == "none"
 expect complaint(triangles, "vehicle,t,x,y\n") == `the header has no column "time"`
 expect complaint("", "") == `the header has no column "vehicle"`
 expect complaint("vehicle,x,y\na,0,0\na,1,1", "") == `the outline of "a" has no area`

@@ -414,6 +414,26 @@ test "contact is listed at any speed" with scenarios {
   })
 }
 
+test "a column may be repeated unless it's read" with scenarios {
+  with_tool(() => {
+    lanes = [listed("a", along_x, "0,0,0,1,1"), listed("b", along_x, "0,3000,0,1,2")]
+    expect run_listed(lanes, "vehicle,time,x,y,lane,lane", "")
+      == printed(["a,b,following,0,0,0,0,0,0,0,"])
+
+    twice = refused(1, "standard input: two columns have the same name, on line 1")
+    expect run_listed(lanes, "vehicle,time,x,y,lane,x", "") == twice
+
+    columns = "vehicle,time,x,y,facing_x,facing_y,facing_x"
+    run = [
+      listed("a", along_x, "0,0,0,1,0,1 1000,10000,0,1,0,1"),
+      listed("b", along_x, "0,14500,0,1,0,1 1000,14500,0,1,0,1"),
+    ]
+
+    expect run_listed(run, columns, "") == printed(["a,b,following,0,1000,,50,1000,,,"])
+    expect run_listed(run, columns, "--turn") == twice
+  })
+}
+
 test "a speed that's negative or isn't whole is a wrong option" with scenarios {
   with_tool(() => {
     expect run_command("outlines run --min-speed -1")
