@@ -1,10 +1,7 @@
 # Notes
 
 ## Open questions
-1. **Should `--min-speed` leave out a contact at a crawl?** Its ticket leaves out any incident in which
-   both vehicles stay slower than SPEED, and doesn't mention contact. But SPEC.md and rule 1 say that
-   contact is never missed. So for now an incident with contact is listed at any speed, and counts in
-   `--pairs`. That includes two parked vehicles whose outlines overlap.
+None.
 
 ## Rules that must always hold
 1. Contact between samples is never missed, however brief, and none is reported that didn't happen.
@@ -34,8 +31,9 @@
   close.
 - Of equal margins, the earliest is shown. If both vehicles led by the same delay at the same moment,
   the leader is the first by name. Names are compared byte by byte, so 10 comes before 9.
-- At a sample, the course that leads to it and the course that leaves it both count.
-- Vehicles that exist together for only an instant can touch, but have no time to collision.
+- Two courses only give a time to collision if their slides share more than an instant. So at one
+  vehicle's first sample, the other's earlier course doesn't count, and vehicles that exist together
+  for only an instant can touch, but have no time to collision.
 - A collision that's predicted for after either vehicle's last sample is still reported, but doesn't
   make its incident last beyond that sample.
 - An incident's kind comes from the headings at its first contact, or else at its shortest time to

@@ -123,6 +123,10 @@ never is, it has no heading, and the incident is `following`.
 So rounding and wavering aren't taken for a turn while they're much less than a stride. But **wavering
 that nears a stride can still mislead**, and give an incident the wrong kind. So can rounding.
 
+**A parked vehicle with no facing takes its heading from where it first goes, even if a crash throws
+it there.** So a straight hit from behind that knocks it aside can be `crossing`. To avoid that, give
+it a facing, and use [`--turn`](#turning).
+
 A time to collision has no stride. It goes by each slide from one sample to the next, so wavering by
 1 mm in 1 ms counts as a course at 1 m/s.
 

@@ -414,6 +414,35 @@ test "contact is listed at any speed" with scenarios {
   })
 }
 
+test "a car that nudges a parked one is listed at any speed" with scenarios {
+  with_tool(() => {
+    nudging = listed("a", along_x, "0,0,0 1000,500,0 3000,500,0")
+    expect run_pair(nudging, listed("b", along_x, "0,4500,0 3000,4500,0"), "--min-speed 2000")
+      == printed(["a,b,following,0,3000,1000,0,1000,0,1000,"])
+  })
+}
+
+test "at a vehicle's first sample, the other's earlier course doesn't count" with scenarios {
+  with_tool(() => {
+    stopping = listed("a", along_x, "0,0,0 1000,10000,0 2000,10000,0")
+    expect run_pair(stopping, listed("b", along_x, "1000,14500,0 2000,14500,0")) == printed([])
+    expect run_pair(stopping, listed("b", along_x, "999,14500,0 2000,14500,0"))
+      == printed(["a,b,following,999,1050,,50,1000,,,"])
+  })
+}
+
+test "a parked car with no facing heads the way that a crash throws it" with scenarios {
+  with_tool(() => {
+    run = [
+      listed("a", along_x, "0,0,0,1,0 1000,0,0,1,0 2000,1000,700,1,0"),
+      listed("b", along_x, "0,-14000,0,1,0 1000,-4000,0,1,0 2000,-3500,0,1,0"),
+    ]
+
+    expect run_facing(run, "").stdout.contains("a,b,crossing,")
+    expect run_facing(run, "--turn").stdout.contains("a,b,following,")
+  })
+}
+
 test "a column may be repeated unless it's read" with scenarios {
   with_tool(() => {
     lanes = [listed("a", along_x, "0,0,0,1,1"), listed("b", along_x, "0,3000,0,1,2")]
