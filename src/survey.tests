@@ -362,3 +362,72 @@ test "a brief swing is found wherever it falls in a long wait" {
     bus("a", List.filled_by(40, at => (at, at % 2, 0, if at == swing_at { 0 } else { 99 }, 1)))
   expect survey([waiting, car("b", [(100, 0, 5)])], 0, 100).size == 1
 }
+
+// It faces along the road, or that wavers, flips or jumps anywhere. Or else it has no facing.
+fn any_facings(edit rng: random.Rng, bearing: Int, count: Size) -> List<(Int, Int)> {
+  manner = rng.below(5)
+  List.filled_by(if manner == 0 { 0 } else { count }, _ => match manner {
+    1 => on_road(bearing, 1_000_000, 0)
+    2 => on_road(bearing, 1000, rng.below(3) - 1)
+    3 => on_road(bearing + 180 * rng.below(2), 1_000_000, 0)
+    else => on_road(rng.below(360), 1_000_000, 0)
+  })
+}
+
+// How far a point is to the left of the road through the origin.
+fn left_of(bearing: Int, x: Int, y: Int) -> F64 {
+  F64(y) * F64(bearing).to_radians().cos() - F64(x) * F64(bearing).to_radians().sin()
+}
+
+// A car or a walker that wavers and rocks, with a sample every millisecond. It keeps just clear of
+// the middle of the road, on the left if `side` is 1, and on the right if it's -1.
+fn at_the_roadside(edit rng: random.Rng, name: Str, bearing: Int, side: Int, pace: Int) -> Car {
+  samples = 3000
+  facings = any_facings(edit rng, bearing, samples)
+  drawn_at = if facings.is_empty() { bearing } else { 0 }
+  corners = if rng.below(2) == 0 {
+    corners_on_road(drawn_at, 4000, 1800)
+  } else {
+    List.filled_by(8, at => on_road(drawn_at + 45 * at, 250, 0))
+  }
+
+  var width = 0.0
+  for (east, north) in if facings.is_empty() { [(1, 0)] } else { Set.of(facings).keys() } {
+    length = F64(east * east + north * north).sqrt()
+    for (x, y) in corners {
+      left = left_of(bearing, x * east - y * north, x * north + y * east) / length
+      width = max(width, -F64(side) * left)
+    }
+  }
+
+  // Rounding a corner and a position moves them across the road by less than 1.5.
+  across = side * ((width + 1.5).ceil().to_int() else panic("it's near"))
+  (start, sway) = (rng.below(2) * rng.below(3000), 2 + rng.below(1 + rng.below(40)))
+  rows = List.filled_by(samples, at => {
+    (x, y) = on_road(bearing, start + pace * at + rng.below(sway), across)
+    (at, x, y)
+  })
+
+  Car { name, corners, rows, facings }
+}
+
+// This too relies on the limit on a test's steps.
+test "two vehicles on either side of a line take little work, at any bearing and however they face" (
+  seed: u64,
+) {
+  var rng = random.new(seed)
+  (bearing, pace) = (rng.below(360), rng.below(2) * rng.below(15))
+  right = at_the_roadside(edit rng, "a", bearing, -1, pace)
+  var left = at_the_roadside(edit rng, "b", bearing, 1, pace)
+  limits = Limits { collision: 0, delay: [1000, Int.max_value()][rng.below(2)] }
+  expect incidents([built(right), built(left)], limits).is_empty()
+
+  // One lunges at the other, for a single sample.
+  lunge = rng.below(left.rows.size)
+  left.rows[lunge] = right.rows[lunge]
+  contacts =
+    incidents([built(right), built(left)], limits).filter_map(found => found.call.contact())
+  expect contacts is [contact]
+    and Fraction.of(lunge - 1).is_below(contact)
+    and not Fraction.of(lunge).is_below(contact)
+}
