@@ -21,7 +21,7 @@ pub spec fn Order.puts(self, a: Int, b: Int) -> Bool {
 }
 
 // A box of a tree, which stands for a stretch of the list's own boxes: its leaves.
-pub type Node { level: Size, index: Size }
+pub type Node { pub readonly level: Size, pub readonly index: Size }
 
 pub fn Node.first_leaf(self) -> Size { @index << @level }
 

@@ -191,20 +191,30 @@ pub spec fn is_within(point: Point, corners: [Point], direction: Vector) -> Bool
   any corner in corners { direction.along(point) <= direction.along(corner) }
 }
 
-// Its corners are among the points, and no point sticks out of it in any direction.
-pub spec fn Outline.is_hull_of(self, points: [Point]) -> Bool {
-  every corner in @corners { points.has(corner) } and every direction: Vector {
-    every point in points { is_within(point, @corners, direction) }
+// The corners are among the points, and no point sticks out of them in any direction.
+pub spec fn are_hull_of(corners: [Point], points: [Point]) -> Bool {
+  every corner in corners { points.has(corner) } and every direction: Vector {
+    every point in points { is_within(point, corners, direction) }
   }
 }
+
+pub spec fn Outline.is_hull_of(self, points: [Point]) -> Bool { are_hull_of(@corners, points) }
 
 // The smallest convex shape around the points, which may have dents. It's none if it has no area.
 pub fn Outline.hull(points: [Point]) -> Outline? {
   claim if result is some(shape) { shape.is_hull_of(points) }
 
+  corners = hull_corners(points)
+  if corners.size < 3 { none } else { Outline { corners } }
+}
+
+// The corners of that shape. There are under three if it has no area.
+pub fn hull_corners(points: [Point]) -> List<Point> {
+  claim are_hull_of(result, points) and (result.size < 3 or is_convex(result))
+
   var sorted = points.sorted()
   sorted.dedup()
-  if sorted.size < 3 { return none }
+  if sorted.size < 3 { return sorted }
 
   spec forward = sorted
   var corners = left_turns(sorted)
@@ -216,11 +226,10 @@ pub fn Outline.hull(points: [Point]) -> Outline? {
   _ = corners.pop()
   corners.extend(upper[..upper.size - 1])
   proof two_sides_make_a_hull(corners, lower, upper, forward, sorted)
-  if corners.size < 3 { return none }
 
   // The proofs about contact rest on this, so it's checked.
-  if not is_convex_ring(corners) { panic("a hull is convex") }
-  Outline { corners }
+  if corners.size >= 3 and not is_convex_ring(corners) { panic("a hull is convex") }
+  corners
 }
 
 // The way from the first of some sorted points to the last that has none of them on its right.
@@ -268,21 +277,25 @@ pub fn Outline.reach(self, direction: Vector) -> Whole {
   claim every corner in @corners { direction.along(corner) <= result.value() }
   claim any corner in @corners { direction.along(corner) == result.value() }
 
-  // Vehicles that turn need this millions of times, and it's far quicker in machine integers.
-  if direction.x.to_i32() is some(x) and direction.y.to_i32() is some(y) {
-    var most = i128(x) * @corners[0].x + i128(y) * @corners[0].y
-    for corner in @corners { most = max(most, i128(x) * corner.x + i128(y) * corner.y) }
+  direction.reach(@farthest(direction))
+}
 
-    return Whole(most)
+pub fn Outline.farthest(self, direction: Vector) -> Point {
+  @corners[find_farthest(@corners, direction)]
+}
+
+// The position of a corner that sticks out as far as any in the direction.
+pub fn find_farthest(corners: [Point], direction: Vector) -> Size {
+  require corners.size > 0
+  claim result < corners.size
+  claim every corner in corners { direction.along(corner) <= direction.along(corners[result]) }
+
+  var best = 0
+  for at in 1..corners.size {
+    if direction.prefers(corners[at], corners[best]) { best = at }
   }
 
-  var farthest = direction.dot(@corners[0].vector())
-  for corner in @corners {
-    distance = direction.dot(corner.vector())
-    if farthest.is_below(distance) { farthest = distance }
-  }
-
-  farthest
+  best
 }
 
 // Its size in x or in y, whichever is greater.

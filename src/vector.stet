@@ -68,6 +68,28 @@ pub fn Vector.dot(self, other: Vector) -> Whole {
   @x.times(other.x).plus(@y.times(other.y))
 }
 
+// Vehicles that turn need this millions of times, and it's far quicker in machine integers.
+pub inline fn Vector.reach(self, point: Point) -> Whole {
+  claim result.value() == @along(point)
+
+  if @x.to_i32() is some(x) and @y.to_i32() is some(y) {
+    return Whole(i128(x) * point.x + i128(y) * point.y)
+  }
+
+  @dot(point.vector())
+}
+
+// The point lies farther in this direction than the other. It's in machine integers, likewise.
+pub inline fn Vector.prefers(self, point: Point, other: Point) -> Bool {
+  claim result == (@along(point) > @along(other))
+
+  if @x.to_i32() is some(x) and @y.to_i32() is some(y) {
+    return i128(x) * point.x + i128(y) * point.y > i128(x) * other.x + i128(y) * other.y
+  }
+
+  @dot(other.to(point)).is_positive()
+}
+
 // Positive if the other vector points to the left of this one, and negative if to the right.
 pub fn Vector.cross(self, other: Vector) -> Whole { @x.times(other.y).minus(@y.times(other.x)) }
 

@@ -11,7 +11,7 @@ spec fn is_layered(levels: [List<Bounds>]) -> Bool {
 }
 
 // The position on a level of the box that's above one on level 0.
-spec fn ancestor(leaf: Int, level: Int) -> Int {
+pub spec fn ancestor(leaf: Int, level: Int) -> Int {
   if level <= 0 { leaf } else { ancestor(leaf, level - 1) / 2 }
 }
 
