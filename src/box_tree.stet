@@ -25,6 +25,9 @@ pub type Node { pub readonly level: Size, pub readonly index: Size }
 
 pub fn Node.first_leaf(self) -> Size { @index << @level }
 
+// Its leaves come before this position, which may be beyond the end of the list.
+pub fn Node.end(self) -> Size { (@index + 1) << @level }
+
 // The node that takes in the same stretch in a tree that has one leaf for each two of this one's.
 pub fn Node.halved(self) -> Node {
   claim every leaf: Size {
@@ -270,7 +273,7 @@ pub fn Walk.enter(edit self) -> Size? {
 
 fn BoxTree.root(self) -> Node { Node { level: @levels.size - 1, index: 0 } }
 
-pub fn BoxTree.box(self, node: Node) -> Bounds {
+fn BoxTree.box(self, node: Node) -> Bounds {
   claim every leaf, box in @boxes() {
     if node.holds(leaf) { result.covers(box) }
   }

@@ -7,30 +7,30 @@ import ./closeness {
   is_real, legs_collide, legs_share_ground, misses_nothing, share_ground, would_collide,
 }
 import ./collision
+import ./footprint { Footprint, never_touch }
 import ./fraction { Fraction, at_most, least }
 import ./handover
 import ./heading { Compass }
-import ./overlap { Wall, Walls }
+import ./overlap { Walls }
 import ./survey { Limits }
 import ./sweep
-import ./swing { Swing }
 import ./track { Leg, is_slide }
 import ./trail { Trail }
 import ./vector { Vector }
 import ./vehicle { Vehicle }
 
-// A vehicle, with the boxes that say which legs are worth measuring, and its headings.
+// A vehicle, with the boxes and hulls that say which legs are worth measuring, and its headings.
 pub type Swept {
   pub readonly vehicle: read Vehicle,
   pub readonly limits: Limits,
   courses: BoxTree,
   trail: Trail,
-  swing: Swing,
+  footprint: Footprint,
   compass: Compass,
 }
   claim sweep.sweeps_all(@courses, @vehicle, @limits.collision)
   claim @trail.is_of(@vehicle, @limits.delay)
-  claim identical(@swing.vehicle, @vehicle)
+  claim identical(@footprint.vehicle, @vehicle)
 
 pub fn Swept.new(vehicle: Vehicle, limits: Limits) -> Swept {
   claim identical(result.vehicle, vehicle) and result.limits == limits
@@ -40,7 +40,7 @@ pub fn Swept.new(vehicle: Vehicle, limits: Limits) -> Swept {
     limits,
     courses: sweep.courses(vehicle, limits.collision),
     trail: Trail(vehicle, limits.delay),
-    swing: Swing(vehicle),
+    footprint: Footprint(vehicle),
     compass: Compass(vehicle.outline, vehicle.track),
   }
 }
@@ -191,8 +191,8 @@ fn handovers(edit fence: Fence, first: Swept, second: Swept, limits: Limits) -> 
     if adds_nothing(calls, first, ours, second, theirs) {
       proof skipping_loses_nothing(calls, first, ours, second, theirs, limits)
       walk.skip()
-    } else if fence.parts(first, ours, second, theirs, walk.nodes()) {
-      proof parted_legs_share_nothing(calls, first, ours, second, theirs, walk.nodes(), limits)
+    } else if are_parted(first, second, walk.nodes()) {
+      proof parted_legs_share_nothing(calls, one, other, walk.nodes(), limits)
       walk.skip()
     } else if walk.enter() is some((a, b)) {
       fence.move_to(one, a, other, b)
@@ -217,35 +217,12 @@ fn adds_nothing(
     or (calls.last() is some(latest) and latest.covers(trail.worst_case(ours, theirs)))
 }
 
-// The outlines can't touch on these stretches of legs, whose positions are in these boxes. A wall
-// that parts them as they face at the start is tried again with room for their later turns.
-fn Fence.parts(
-  edit self,
-  first: Swept,
-  ours: Bounds,
-  second: Swept,
-  theirs: Bounds,
-  legs: (Node, Node),
-) -> Bool {
-  proved require @is_between(first.vehicle, second.vehicle)
-  claim @is_between(first.vehicle, second.vehicle)
-  claim if result { are_parted(first, ours, second, theirs, legs) }
+// Trying this at every second step of the walk rules out nearly as much, for half of the work.
+fn are_parted(first: Swept, second: Swept, legs: (Node, Node)) -> Bool {
+  claim if result { never_touch(first.vehicle, second.vehicle, legs) }
 
-  (one, other) = (first.vehicle, second.vehicle)
-  if not one.has_facing() and not other.has_facing() {
-    proof fixed_walls_part(self, first, ours, second, theirs, legs)
-    return trail.are_walled_off(@walls, ours, theirs)
-  }
-
-  @move_to(one, legs.0.first_leaf(), other, legs.1.first_leaf())
-  for wall in @walls.list {
-    if trail.is_between(wall, ours, theirs)
-        and trail.is_between(swing.widened(wall, first.swing, second.swing, legs), ours, theirs) {
-      return true
-    }
-  }
-
-  false
+  (legs.0.level + legs.1.level) % 2 == 0
+    and footprint.are_parted(first.footprint, second.footprint, legs)
 }
 
 fn add_handover(

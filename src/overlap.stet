@@ -54,17 +54,6 @@ pub spec fn touching(one: Outline, here: Place, other: Outline, there: Place) ->
   }
 }
 
-// These outlines never touch while their positions are outside it.
-pub spec fn Wall.is_valid_for(self, one: Outline, other: Outline) -> Bool {
-  opaque
-
-  every here: Place {
-    every there: Place {
-      if touching(one, here, other, there) { @holds(here, there) }
-    }
-  }
-}
-
 pub fn walls_between(first: Outline, second: Outline) -> Walls {
   claim identical(result.first, first) and identical(result.second, second)
 

@@ -8,11 +8,9 @@ import ./close_call { CloseCall, Handover, Margin, Span }
 import ./fraction { Fraction, at_most }
 import ./handover { is_handover }
 import ./outline { Outline }
-import ./overlap { Wall, Walls }
-import ./proofs/signs
 import ./sweep
 import ./track { Leg, Sample }
-import ./vector { Place, Point, Vector }
+import ./vector { Place }
 import ./vehicle { Vehicle }
 
 pub type Trail {
@@ -89,24 +87,6 @@ pub fn Trail.is_near(self, other: Trail) -> Bool {
   @all_ground.meets(other.all_ground)
 }
 
-// The outlines can't touch while the vehicles are in these boxes. On a diagonal road, that's often
-// so though the boxes around their ground meet.
-pub fn are_walled_off(walls: Walls, ours: Bounds, theirs: Bounds) -> Bool {
-  walls.list.any(wall => is_between(wall, ours, theirs))
-}
-
-pub fn is_between(wall: Wall, ours: Bounds, theirs: Bounds) -> Bool {
-  nearest = corner_toward(ours, wall.normal).to(corner_toward(theirs, wall.normal.reversed()))
-  wall.limit.is_below(wall.normal.dot(nearest))
-}
-
-pub fn corner_toward(box: Bounds, direction: Vector) -> Point {
-  Point {
-    x: if direction.x.is_positive() { box.x.high } else { box.x.low },
-    y: if direction.y.is_positive() { box.y.high } else { box.y.low },
-  }
-}
-
 // No delay between legs in these boxes lies outside this close call, or is narrower than its own.
 pub fn worst_case(ours: Bounds, theirs: Bounds) -> CloseCall {
   require ours.time.low <= ours.time.high
@@ -158,8 +138,7 @@ pub proof fn handover_is_boxed(
   )
 }
 
-// No wall that holds for their outlines is between those boxes, and their worst case takes in the
-// delay.
+// The worst case of those boxes takes in the delay.
 pub proof fn handover_is_bounded(
   handover: Handover,
   arrived: Fraction,
@@ -172,10 +151,6 @@ pub proof fn handover_is_bounded(
 ) {
   require holds(ours, first), holds(theirs, second), handover.delay.spare.top.value() >= 0
   require is_handover(handover, arrived, one, first, other, second)
-  claim every wall: Wall {
-    if wall.is_valid_for(one, other) { not is_between(wall, ours, theirs) }
-  }
-
   claim worst_case(ours, theirs).has_handover(handover, arrived)
 
   left = handover.delay.at
@@ -189,12 +164,5 @@ pub proof fn handover_is_bounded(
 
   // And likewise for the other vehicle.
   stays_in_its_box(theirs, second, second_time)
-  (here, there) = (first.place_at(first_time), second.place_at(second_time))
-  prove every wall: Wall {
-    if wall.is_valid_for(one, other) { not is_between(wall, ours, theirs) }
-  } by {
-    wall_parts_all_places(wall, ours, here, theirs, there)
-  }
-
   worst_case_is_a_bound(handover, arrived, ours, first_time, theirs, second_time)
 }

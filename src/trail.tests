@@ -1,5 +1,4 @@
 import ./helpers { leg, outline_of, sliding, square, track_of }
-import ./overlap { walls_between }
 
 // Around a slide from one time, x and y to another.
 fn box(from: helpers.Row, to: helpers.Row) -> Bounds {
@@ -23,13 +22,6 @@ test "the largest outline with the longest delay doesn't overflow" {
   route = Trail(sliding(each(huge, square()), track_of([(0, low, high), (1, high, low)])), high)
   ground = route.ground(route.path.whole())
   expect ground.x == Extent { low, high } and ground.y == ground.x and ground.time.high == high
-}
-
-test "diamonds are walled off until their sides can touch" {
-  diamond = outline_of([(10, 0), (0, 10), (-10, 0), (0, -10)])
-  (walls, ours) = (walls_between(diamond, diamond), box((0, 0, 0), (9, 1, 1)))
-  expect are_walled_off(walls, ours, box((0, 12, 11), (9, 13, 13)))
-  expect not are_walled_off(walls, ours, box((0, 11, 11), (9, 13, 13)))
 }
 
 test "the worst case spans both boxes, with the wait between them as its delay" {

@@ -254,85 +254,17 @@ proof fn skipping_loses_nothing(
   }
 }
 
-// Each two legs on these stretches have a wall between the boxes.
-spec fn are_parted(
-  first: Swept,
-  ours: Bounds,
-  second: Swept,
-  theirs: Bounds,
-  legs: (Node, Node),
-) -> Bool {
-  every a, leg in first.vehicle.track.legs {
-    every b, other_leg in second.vehicle.track.legs {
-      if legs.0.holds(a) and legs.1.holds(b) {
-        any wall: Wall {
-          wall.is_valid_for(first.vehicle.outline_on(leg), second.vehicle.outline_on(other_leg))
-            and trail.is_between(wall, ours, theirs)
-        }
-      }
-    }
-  }
-}
-
-proof fn fixed_walls_part(
-  fence: Fence,
-  first: Swept,
-  ours: Bounds,
-  second: Swept,
-  theirs: Bounds,
-  legs: (Node, Node),
-) {
-  (one, other) = (first.vehicle, second.vehicle)
-
-  require fence.is_between(one, other), not one.has_facing(), not other.has_facing()
-
-  claim if trail.are_walled_off(fence.walls, ours, theirs) {
-    are_parted(first, ours, second, theirs, legs)
-  }
-
-  prove every leg in one.track.legs { identical(one.outline_on(leg), fence.walls.first) }
-  prove every leg in other.track.legs { identical(other.outline_on(leg), fence.walls.second) }
-  prove every wall in fence.walls.list { wall.is_valid_for(fence.walls.first, fence.walls.second) }
-}
-
 proof fn parted_legs_share_nothing(
   calls: [CloseCall],
-  first: Swept,
-  ours: Bounds,
-  second: Swept,
-  theirs: Bounds,
+  one: Vehicle,
+  other: Vehicle,
   legs: (Node, Node),
   limits: Limits,
 ) {
-  require are_parted(first, ours, second, theirs, legs)
-
-  (one, other) = (first.vehicle, second.vehicle)
+  require never_touch(one, other, legs)
   claim every a: Size {
     every b: Size {
-      if are_boxed(first, a, ours, second, b, theirs) and legs.0.holds(a) and legs.1.holds(b) {
-        has_handovers_of(calls, one, a, other, b, limits)
-      }
-    }
-  } by {
-    prove every found: Handover {
-      every arrived: Fraction {
-        if found.delay.is_within(limits.delay)
-            and legs_share_ground(one, a, other, b, found, arrived) {
-          false
-        }
-      }
-    } by {
-      (leg, other_leg) = (one.track.legs[a], other.track.legs[b])
-      trail.handover_is_bounded(
-        found,
-        arrived,
-        one.outline_on(leg),
-        leg,
-        ours,
-        other.outline_on(other_leg),
-        other_leg,
-        theirs,
-      )
+      if legs.0.holds(a) and legs.1.holds(b) { has_handovers_of(calls, one, a, other, b, limits) }
     }
   }
 }

@@ -48,44 +48,6 @@ proof fn ground_is_swept(route: Trail, box: Bounds, outline: Outline, leg: Leg, 
   }
 }
 
-proof fn corner_is_farthest(box: Bounds, place: Place, direction: Vector) {
-  require has_place(box, place)
-  claim direction.toward(place) <= direction.along(corner_toward(box, direction)) * place.scale
-
-  corner = corner_toward(box, direction)
-  prove direction.x.value() * place.x <= direction.x.value() * corner.x * place.scale
-
-  // The same goes for y.
-  prove direction.y.value() * place.y <= direction.y.value() * corner.y * place.scale
-}
-
-proof fn wall_parts_all_places(
-  wall: Wall,
-  ours: Bounds,
-  here: Place,
-  theirs: Bounds,
-  there: Place,
-) {
-  require has_place(ours, here), has_place(theirs, there), wall.holds(here, there)
-  claim not is_between(wall, ours, theirs)
-
-  normal = wall.normal
-  corner_is_farthest(ours, here, normal)
-  corner_is_farthest(theirs, there, normal.reversed())
-  a = normal.along(corner_toward(ours, normal))
-  b = normal.along(corner_toward(theirs, normal.reversed()))
-  prove b * there.scale <= normal.toward(there)
-  signs.weighted_sum(
-    overlap.lead(normal, here, there) - (b - a) * here.scale * there.scale,
-    1,
-    normal.toward(there) - b * there.scale,
-    here.scale,
-    a * here.scale - normal.toward(here),
-    there.scale,
-  )
-  prove b - a <= wall.limit.value()
-}
-
 proof fn worst_case_is_a_bound(
   handover: Handover,
   arrived: Fraction,
