@@ -47,7 +47,7 @@ for bearing in 45 20 124; do
   check drawn.csv
 
   # They're 10 mm apart, and rock along the road with wavering facings.
-  positions 'k = t % 40; if (k > 20) k = 40 - k
-    print "a", t, road(k * 1.414, 0), road(1e6, t % 2 * 1000); print "b", t, road(k * 1.414, 1810), road(1e6, t % 2 * -1000)'
+  positions 'k = t % 40; if (k > 20) k = 40 - k; split(road(0, 1810), b, OFS); split(road(k * 1.414, 0), off, OFS)
+    print "a", t, off[1], off[2], road(1e6, t % 2 * 1000); print "b", t, b[1] + off[1], b[2] + off[2], road(1e6, t % 2 * -1000)'
   check --turn cars.csv
 done
