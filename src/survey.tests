@@ -431,3 +431,29 @@ test "two vehicles on either side of a line take little work, at any bearing and
     and Fraction.of(lunge - 1).is_below(contact)
     and not Fraction.of(lunge).is_below(contact)
 }
+
+// An ellipse of 10,000 corners. It stands, and faces any way at each sample.
+fn round_and_restless(edit rng: random.Rng, name: Str, place: (Int, Int), size: Int) -> Vehicle {
+  width = size / (1 + rng.below(3))
+  corners = List.filled_by(10_000, at => {
+    angle = (F64(at) * 0.036).to_radians()
+    (x, y) = ((F64(size) * angle.cos()).round(), (F64(width) * angle.sin()).round())
+    (x.to_int() else panic("it's near"), y.to_int() else panic("it's near"))
+  })
+
+  facings = List.filled_by(12, _ => on_road(rng.below(360), 1_000_000, 0))
+  built(Car { name, corners, rows: List.filled_by(12, at => (at, place.0, place.1)), facings })
+}
+
+// This too relies on the limit on a test's steps. It can't afford to try each corner for each edge.
+test "outlines with many corners take little work to turn, at any size" {
+  var rng = random.new(each(1, 2, 3))
+  size = 1_000_000_000 << each(0, 10, 20)
+  pair = [
+    round_and_restless(edit rng, "a", (0, 0), size),
+    round_and_restless(edit rng, "b", on_road(rng.below(360), size / 2, 0), size),
+  ]
+
+  expect incidents(pair, Limits { collision: 5, delay: 5 }) is [crash]
+    and crash.call.contact() == Fraction.of(0)
+}
