@@ -1,6 +1,7 @@
 // A vehicle's shape: a convex polygon, measured from the vehicle's position.
 part proofs/outline
 
+import ./proofs/signs
 import ./vector { Arrow, Point, Vector }
 import ./whole { Whole }
 
@@ -284,11 +285,17 @@ pub fn Outline.farthest(self, direction: Vector) -> Point {
   @corners[find_farthest(@corners, direction)]
 }
 
-// The position of a corner that sticks out as far as any in the direction.
-pub fn find_farthest(corners: [Point], direction: Vector) -> Size {
-  require corners.size > 0
-  claim result < corners.size
-  claim every corner in corners { direction.along(corner) <= direction.along(corners[result]) }
+// Up to here, it's quickest to try every corner.
+const few_corners = 12
+
+// The position of a corner that sticks out as far as any in the direction. It's found soonest if
+// it's near `guess`.
+pub fn find_farthest(corners: [Point], direction: Vector, guess: Size = 0) -> Size {
+  require guess < corners.size
+  proved require corners.size < 3 or is_convex(corners)
+  claim result < corners.size and is_farthest(corners, corners[result], direction)
+
+  if corners.size > few_corners { return climb(corners, direction, guess) }
 
   var best = 0
   for at in 1..corners.size {
@@ -296,6 +303,33 @@ pub fn find_farthest(corners: [Point], direction: Vector) -> Size {
   }
 
   best
+}
+
+pub spec fn is_farthest(corners: [Point], front: Point, direction: Vector) -> Bool {
+  every corner in corners { direction.along(corner) <= direction.along(front) }
+}
+
+// Goes round the ring while that gains ground, in strides that grow after a gain and otherwise
+// shrink. A convex ring has just one peak.
+fn climb(corners: [Point], direction: Vector, start: Size) -> Size {
+  proved require start < corners.size, corners.size >= 3, is_convex(corners)
+  claim result < corners.size and is_farthest(corners, corners[result], direction)
+
+  var at = start, stride = 1, count = corners.size
+  loop {
+    ahead = if at + stride < count { at + stride } else { at + stride - count }
+    behind = if at >= stride { at - stride } else { at - stride + count }
+    if direction.prefers(corners[ahead], corners[at]) {
+      (at, stride) = (ahead, min(2 * stride, count / 2))
+    } else if direction.prefers(corners[behind], corners[at]) {
+      (at, stride) = (behind, min(2 * stride, count / 2))
+    } else if stride > 1 {
+      stride /= 2
+    } else {
+      proof a_peak_is_farthest(corners, behind, at, ahead, direction)
+      return at
+    }
+  }
 }
 
 // Its size in x or in y, whichever is greater.

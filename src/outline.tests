@@ -104,3 +104,24 @@ test "each set of points on a small grid has the hull that its outermost points 
     }
   }
 }
+
+test "the farthest of many corners is found from any guess, though an edge may face that way" (
+  seed: u64,
+) {
+  var rng = random.new(seed)
+  (width, height) = (F64(20 + rng.below(1 << rng.below(40))), F64(20 + rng.below(5000)))
+  shape = Outline.hull(List.filled_by(10 + rng.below(200), _ => {
+    angle = F64(rng.below(3600)) / 573.0
+    (x, y) = ((width * angle.cos()).round(), (height * angle.sin()).round())
+    Point { x: x.to_int() else panic("it's near"), y: y.to_int() else panic("it's near") }
+  })) else panic("the points are spread round an ellipse")
+
+  for normal in shape.normals() {
+    for direction in [normal, normal.reversed(), normal.turned_right()] {
+      found = find_farthest(shape.corners, direction, guess: rng.below(shape.corners.size))
+      expect shape.corners.all(
+        corner => not direction.dot(shape.corners[found].to(corner)).is_positive()
+      )
+    }
+  }
+}

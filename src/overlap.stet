@@ -58,7 +58,7 @@ pub fn walls_between(first: Outline, second: Outline) -> Walls {
   claim identical(result.first, first) and identical(result.second, second)
 
   normals = first.normals() + second.normals().map(normal => normal.reversed())
-  list = normals.map(normal => wall_facing(normal, first, second))
+  list = walls_facing(normals, first, second)
   prove every here: Place {
     every there: Place {
       within_walls(list, here, there) == touching(first, here, second, there)
@@ -70,10 +70,22 @@ pub fn walls_between(first: Outline, second: Outline) -> Walls {
   Walls { list, first: proof_only(first), second: proof_only(second) }
 }
 
-fn wall_facing(normal: Vector, first: Outline, second: Outline) -> Wall {
-  claim result.normal == normal and result.is_tight(first, second)
+// Each wall rests on a corner of each outline, which is next to the one before if their normals
+// are.
+fn walls_facing(normals: [Vector], first: Outline, second: Outline) -> List<Wall> {
+  claim result.size == normals.size
+  claim every at, wall in result { wall.normal == normals[at] and wall.is_tight(first, second) }
 
-  Wall { normal, limit: first.reach(normal).plus(second.reach(normal.reversed())) }
+  var walls = List<Wall>(), ours = 0, theirs = 0
+  walls.reserve(normals.size)
+  for normal in normals {
+    ours = outline.find_farthest(first.corners, normal, guess: ours)
+    theirs = outline.find_farthest(second.corners, normal.reversed(), guess: theirs)
+    limit = normal.reach(first.corners[ours]).minus(normal.reach(second.corners[theirs]))
+    walls.push(Wall { normal, limit })
+  }
+
+  walls
 }
 
 pub fn Wall.condition(self, first: Leg, second: Leg) -> Condition {

@@ -84,6 +84,34 @@ proof fn a_fan_is_convex(corners: [Point]) {
   }
 }
 
+// Any other corner is reached by going some way along each of the two edges at the peak.
+proof fn a_peak_is_farthest(corners: [Point], behind: Int, at: Int, ahead: Int, direction: Vector) {
+  require corners.size >= 3, is_convex(corners), 0 <= behind < corners.size
+  require at == after(behind, corners.size), ahead == after(at, corners.size)
+  require direction.along(corners[behind]) <= direction.along(corners[at])
+  require direction.along(corners[ahead]) <= direction.along(corners[at])
+  claim is_farthest(corners, corners[at], direction)
+
+  (peak, way) = (corners[at], direction.arrow())
+  (back, forth) = (peak.arrow_to(corners[behind]), peak.arrow_to(corners[ahead]))
+  prove beyond_edge(corners, at, corners[behind]) < 0
+  prove every other in 0..corners.size {
+    direction.along(corners[other]) <= direction.along(peak)
+  } by {
+    step = peak.arrow_to(corners[other])
+    prove beyond_edge(corners, behind, corners[other]) <= 0
+    prove beyond_edge(corners, at, corners[other]) <= 0
+    signs.weighted_sum(
+      way.dot(step),
+      forth.cross(back),
+      way.dot(forth),
+      step.cross(back),
+      way.dot(back),
+      forth.cross(step),
+    )
+  }
+}
+
 // The lower side of a hull runs forward through the sorted points, and the upper side runs back.
 spec fn precedes(a: Point, b: Point, facing_up: Bool) -> Bool {
   (low, high) = if facing_up { (b, a) } else { (a, b) }
