@@ -99,6 +99,14 @@ fn Footprint.farthest_place(self, legs: Node, direction: Vector) -> Point {
 
   var farthest = @vehicle.track.legs[legs.first_leaf()].start.place
   for at in legs.first_leaf()..min(legs.end(), @vehicle.track.legs.size) {
+    invariant every done in legs.first_leaf()..at {
+      stays_behind(@vehicle.track.legs[done], direction, farthest)
+    }
+
+    invariant if @vehicle.track.legs.get(at) is some(next) {
+      direction.along(next.start.place) <= direction.along(farthest)
+    }
+
     place = @vehicle.track.legs[at].end.place
     if direction.prefers(place, farthest) { farthest = place }
   }
@@ -142,9 +150,13 @@ fn overhang(first: Footprint, second: Footprint, legs: (Node, Node), direction: 
   }
 
   back = direction.reversed()
-  places = second.farthest_place(legs.1, back).to(first.farthest_place(legs.0, direction))
-  corners = second.farthest_corner(legs.1, back).to(first.farthest_corner(legs.0, direction))
-  places.plus(corners)
+  front = (first.farthest_place(legs.0, direction), first.farthest_corner(legs.0, direction))
+  rear = (second.farthest_place(legs.1, back), second.farthest_corner(legs.1, back))
+  step = rear.0.to(front.0).plus(rear.1.to(front.1))
+  prove direction.arrow().dot(step.arrow())
+    == direction.along(front.0) + direction.along(front.1) + back.along(rear.0) + back.along(rear.1)
+  proof a_line_parts_stretches(first.vehicle, second.vehicle, legs, direction, back, front, rear)
+  step
 }
 
 // Looks for a straight line, at any bearing, that runs between the ground of the two stretches.

@@ -317,6 +317,8 @@ fn climb(corners: [Point], direction: Vector, start: Size) -> Size {
 
   var at = start, stride = 1, count = corners.size
   loop {
+    invariant 0 <= at < count and 1 <= stride < count
+
     ahead = if at + stride < count { at + stride } else { at + stride - count }
     behind = if at >= stride { at - stride } else { at - stride + count }
     if direction.prefers(corners[ahead], corners[at]) {

@@ -99,7 +99,7 @@ fn of_lineup(lineup: [Vehicle], limits: Limits) -> List<Incident> {
   proved require have_own_names(lineup), lineup.strictly_sorted((a, b) => a.arrives_before(b))
   claim is_faithful(result, lineup, limits)
 
-  swept = parallel.map(lineup, vehicle => Swept(vehicle, limits))
+  swept = parallel.filled_by(lineup.size, at => Swept(lineup[at], limits))
   var found = of_each_pair(swept, limits)
   spec unsorted = found
   found.sort_with((a, b) => a.is_before(b))

@@ -33,3 +33,127 @@ spec fn stay_apart(one: Outline, first: Leg, other: Outline, second: Leg) -> Boo
     }
   }
 }
+
+proof fn slides_behind(leg: Leg, direction: Vector, front: Point, time: Fraction) {
+  require stays_behind(leg, direction, front), leg.has(time)
+  claim direction.toward(leg.place_at(time)) <= direction.along(front) * leg.place_at(time).scale
+
+  (place, top) = (leg.place_at(time), direction.along(front))
+  elapsed = time.top.value() - leg.start.time * time.bottom.value()
+  signs.weighted_sum(
+    direction.toward(place) - top * place.scale,
+    1,
+    direction.along(leg.start.place) - top,
+    place.scale - elapsed,
+    direction.along(leg.end.place) - top,
+    elapsed,
+  )
+}
+
+spec fn is_reverse(back: Vector, direction: Vector) -> Bool {
+  back.x.value() == -direction.x.value() and back.y.value() == -direction.y.value()
+}
+
+// Each pair of points is a position and a corner.
+spec fn is_clear(
+  direction: Vector,
+  back: Vector,
+  front: (Point, Point),
+  rear: (Point, Point),
+) -> Bool {
+  direction.along(front.0) + direction.along(front.1) + back.along(rear.0) + back.along(rear.1) < 0
+}
+
+proof fn a_line_parts_places(
+  one: Outline,
+  here: Place,
+  other: Outline,
+  there: Place,
+  direction: Vector,
+  back: Vector,
+  front: (Point, Point),
+  rear: (Point, Point),
+) {
+  require is_reverse(back, direction), is_clear(direction, back, front, rear)
+  require direction.toward(here) <= direction.along(front.0) * here.scale,
+    is_behind(one, direction, front.1)
+  require back.toward(there) <= back.along(rear.0) * there.scale, is_behind(other, back, rear.1)
+  claim not touching(one, here, other, there)
+
+  (ours, theirs) = (direction.along(front.0), back.along(rear.0))
+  signs.weighted_sum(
+    overlap.lead(direction, here, there) + (ours + theirs) * here.scale * there.scale,
+    1,
+    theirs * there.scale - back.toward(there),
+    here.scale,
+    ours * here.scale - direction.toward(here),
+    there.scale,
+  )
+  prove every a in one.corners {
+    every b in other.corners {
+      overlap.lead(direction, here, there)
+        > (direction.along(a) - direction.along(b)) * here.scale * there.scale
+    }
+  } by {
+    prove direction.along(a) - direction.along(b) < -(ours + theirs)
+  }
+}
+
+proof fn a_line_parts_stretches(
+  one: Vehicle,
+  other: Vehicle,
+  legs: (Node, Node),
+  direction: Vector,
+  back: Vector,
+  front: (Point, Point),
+  rear: (Point, Point),
+) {
+  require is_reverse(back, direction)
+  require every at, leg in one.track.legs {
+    if legs.0.holds(at) {
+      stays_behind(leg, direction, front.0) and is_behind(one.outline_on(leg), direction, front.1)
+    }
+  }
+
+  require every at, leg in other.track.legs {
+    if legs.1.holds(at) {
+      stays_behind(leg, back, rear.0) and is_behind(other.outline_on(leg), back, rear.1)
+    }
+  }
+
+  claim if is_clear(direction, back, front, rear) { never_touch(one, other, legs) }
+
+  prove every a, first in one.track.legs {
+    every b, second in other.track.legs {
+      every time: Fraction {
+        every other_time: Fraction {
+          if is_clear(direction, back, front, rear)
+              and legs.0.holds(a)
+              and legs.1.holds(b)
+              and first.has(time)
+              and second.has(other_time) {
+            not touching(
+              one.outline_on(first),
+              first.place_at(time),
+              other.outline_on(second),
+              second.place_at(other_time),
+            )
+          }
+        }
+      }
+    }
+  } by {
+    slides_behind(first, direction, front.0, time)
+    slides_behind(second, back, rear.0, other_time)
+    a_line_parts_places(
+      one.outline_on(first),
+      first.place_at(time),
+      other.outline_on(second),
+      second.place_at(other_time),
+      direction,
+      back,
+      front,
+      rear,
+    )
+  }
+}

@@ -92,24 +92,37 @@ proof fn a_peak_is_farthest(corners: [Point], behind: Int, at: Int, ahead: Int, 
   require direction.along(corners[ahead]) <= direction.along(corners[at])
   claim is_farthest(corners, corners[at], direction)
 
-  (peak, way) = (corners[at], direction.arrow())
-  (back, forth) = (peak.arrow_to(corners[behind]), peak.arrow_to(corners[ahead]))
   prove beyond_edge(corners, at, corners[behind]) < 0
+  prove area(corners[at], corners[ahead], corners[behind]) > 0
   prove every other in 0..corners.size {
-    direction.along(corners[other]) <= direction.along(peak)
+    direction.along(corners[other]) <= direction.along(corners[at])
   } by {
-    step = peak.arrow_to(corners[other])
     prove beyond_edge(corners, behind, corners[other]) <= 0
     prove beyond_edge(corners, at, corners[other]) <= 0
-    signs.weighted_sum(
-      way.dot(step),
-      forth.cross(back),
-      way.dot(forth),
-      step.cross(back),
-      way.dot(back),
-      forth.cross(step),
-    )
+    prove area(corners[behind], corners[at], corners[other]) >= 0
+    prove area(corners[at], corners[ahead], corners[other]) >= 0
+    rotates(corners[behind], corners[at], corners[other])
+    is_below_peak(corners[behind], corners[at], corners[ahead], corners[other], direction)
   }
+}
+
+proof fn is_below_peak(behind: Point, peak: Point, ahead: Point, other: Point, direction: Vector) {
+  require area(peak, ahead, behind) > 0,
+    area(peak, other, behind) >= 0,
+    area(peak, ahead, other) >= 0
+  require direction.along(behind) <= direction.along(peak)
+  require direction.along(ahead) <= direction.along(peak)
+  claim direction.along(other) <= direction.along(peak)
+
+  top = direction.along(peak)
+  signs.weighted_sum(
+    direction.along(other) - top,
+    area(peak, ahead, behind),
+    direction.along(ahead) - top,
+    area(peak, other, behind),
+    direction.along(behind) - top,
+    area(peak, ahead, other),
+  )
 }
 
 // The lower side of a hull runs forward through the sorted points, and the upper side runs back.
