@@ -181,7 +181,6 @@ fn handovers(edit fence: Fence, first: Swept, second: Swept, limits: Limits) -> 
   (one, other) = (first.vehicle, second.vehicle)
   var calls = List<CloseCall>(), walk = first.trail.path.walk_with(second.trail.path)
   while walk.peek() is some((ours, theirs)) {
-    invariant fence.is_between(one, other)
     invariant every a: Size {
       every b: Size {
         walk.owes(a, b) or has_handovers_of(calls, one, a, other, b, limits)

@@ -51,8 +51,6 @@ fn around_places(one: Vehicle, stretch: Size) -> Hull {
       points.has(legs[done].start.place) and points.has(legs[done].end.place)
     }
 
-    invariant at == legs.size or points.has(legs[at].start.place)
-
     points.push(legs[at].end.place)
   }
 
@@ -82,8 +80,6 @@ fn around_outlines(one: Vehicle, stretch: Size) -> Hull {
 fn hull_of(tree: HullTree, legs: Node) -> read Hull {
   claim every at in 0..tree.hulls().size * legs_per_hull {
     if legs.holds(at) { result.covers(tree.hulls()[at / legs_per_hull]) }
-  } by {
-    prove at / 2 / 2 / 2 == at / legs_per_hull
   }
 
   // That's once for each factor of two in `legs_per_hull`.
@@ -99,10 +95,6 @@ fn Footprint.farthest_place(self, legs: Node, direction: Vector) -> Point {
 
   var farthest = @vehicle.track.legs[legs.first_leaf()].start.place
   for at in legs.first_leaf()..min(legs.end(), @vehicle.track.legs.size) {
-    invariant every done in legs.first_leaf()..at {
-      stays_behind(@vehicle.track.legs[done], direction, farthest)
-    }
-
     invariant if @vehicle.track.legs.get(at) is some(next) {
       direction.along(next.start.place) <= direction.along(farthest)
     }
@@ -153,8 +145,6 @@ fn overhang(first: Footprint, second: Footprint, legs: (Node, Node), direction: 
   front = (first.farthest_place(legs.0, direction), first.farthest_corner(legs.0, direction))
   rear = (second.farthest_place(legs.1, back), second.farthest_corner(legs.1, back))
   step = rear.0.to(front.0).plus(rear.1.to(front.1))
-  prove direction.arrow().dot(step.arrow())
-    == direction.along(front.0) + direction.along(front.1) + back.along(rear.0) + back.along(rear.1)
   proof a_line_parts_stretches(first.vehicle, second.vehicle, legs, direction, back, front, rear)
   step
 }

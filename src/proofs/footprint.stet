@@ -144,6 +144,8 @@ proof fn a_line_parts_stretches(
     }
   } by {
     slides_behind(first, direction, front.0, time)
+
+    // And likewise for the other vehicle.
     slides_behind(second, back, rear.0, other_time)
     a_line_parts_places(
       one.outline_on(first),

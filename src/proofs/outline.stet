@@ -92,16 +92,9 @@ proof fn a_peak_is_farthest(corners: [Point], behind: Int, at: Int, ahead: Int, 
   require direction.along(corners[ahead]) <= direction.along(corners[at])
   claim is_farthest(corners, corners[at], direction)
 
-  prove beyond_edge(corners, at, corners[behind]) < 0
-  prove area(corners[at], corners[ahead], corners[behind]) > 0
   prove every other in 0..corners.size {
     direction.along(corners[other]) <= direction.along(corners[at])
   } by {
-    prove beyond_edge(corners, behind, corners[other]) <= 0
-    prove beyond_edge(corners, at, corners[other]) <= 0
-    prove area(corners[behind], corners[at], corners[other]) >= 0
-    prove area(corners[at], corners[ahead], corners[other]) >= 0
-    rotates(corners[behind], corners[at], corners[other])
     is_below_peak(corners[behind], corners[at], corners[ahead], corners[other], direction)
   }
 }
