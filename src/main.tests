@@ -443,6 +443,37 @@ test "a parked car with no facing heads the way that a crash throws it" with sce
   })
 }
 
+// A sample for each step from 0 to 20.
+fn twenty_steps(sample: fn(Int) -> Text) -> Text {
+  List.filled_by(21, step => sample(step)).join(" ")
+}
+
+test "one swing is found among facings that flip on a diagonal" with scenarios {
+  with_tool(() => {
+    flip = ["-1,-1", "1,1"]
+    a = twenty_steps(step => "{10 * step},0,0,{if step == 13 { "-1,1" } else { flip[step % 2] }}")
+    b = twenty_steps(step => "{10 * step},-2000,2000,{flip[step % 2]}")
+    expect run_facing([listed("a", along_x, a), listed("b", along_x, b)], "--turn --pet 20")
+      == printed(["a,b,crossing,110,160,130,0,130,0,130,"])
+  })
+}
+
+test "one touch is found among wavers on a diagonal" with scenarios {
+  with_tool(() => {
+    a = twenty_steps(step => "{step},{step % 2},{step % 2},1,1")
+    b = twenty_steps(step => {
+      if step == 13 {
+        "13,-1272,1274,1,1"
+      } else {
+        "{step},{step % 2 - 1274},{step % 2 + 1274},1,1"
+      }
+    })
+
+    expect run_facing([listed("a", along_x, a), listed("b", along_x, b)], "--turn --pet 2")
+      == printed(["a,b,following,11,15,13,0,13,0,13,"])
+  })
+}
+
 test "a column may be repeated unless it's read" with scenarios {
   with_tool(() => {
     lanes = [listed("a", along_x, "0,0,0,1,1"), listed("b", along_x, "0,3000,0,1,2")]

@@ -18,7 +18,7 @@ positions() {
   rows "$bearing" vehicle,time,x,y,facing_x,facing_y "for (t = 0; t <= 120000; t++) { $1 }" > positions.csv
 }
 
-# Each run takes about a second or less. Measuring every two legs within the delay takes minutes.
+# Each run takes a second or two. Measuring every two legs within the delay takes minutes.
 check() {
   for delay in 1000 60000; do
     timeout 10 "$PROGRAM" "$@" positions.csv --pet $delay > out
