@@ -309,24 +309,25 @@ pub spec fn is_farthest(corners: [Point], front: Point, direction: Vector) -> Bo
   every corner in corners { direction.along(corner) <= direction.along(front) }
 }
 
-// Goes round the ring while that gains ground, in strides that grow after a gain and otherwise
-// shrink. A convex ring has just one peak.
+// Goes round the ring while that gains ground, in strides that shrink when they gain none. They
+// only grow after a second gain, since the peak is often one corner away. A convex ring has just
+// one.
 fn climb(corners: [Point], direction: Vector, start: Size) -> Size {
   proved require start < corners.size, corners.size >= 3, is_convex(corners)
   claim result < corners.size and is_farthest(corners, corners[result], direction)
 
-  var at = start, stride = 1, count = corners.size
+  var at = start, stride = 1, next_stride = 1, count = corners.size
   loop {
-    invariant 0 <= at < count and 1 <= stride < count
+    invariant 0 <= at < count and 1 <= stride < count and 1 <= next_stride < count
 
     ahead = if at + stride < count { at + stride } else { at + stride - count }
     behind = if at >= stride { at - stride } else { at - stride + count }
     if direction.prefers(corners[ahead], corners[at]) {
-      (at, stride) = (ahead, min(2 * stride, count / 2))
+      (at, stride, next_stride) = (ahead, next_stride, min(2 * stride, count / 2))
     } else if direction.prefers(corners[behind], corners[at]) {
-      (at, stride) = (behind, min(2 * stride, count / 2))
+      (at, stride, next_stride) = (behind, next_stride, min(2 * stride, count / 2))
     } else if stride > 1 {
-      stride /= 2
+      (stride, next_stride) = (stride / 2, stride / 2)
     } else {
       proof a_peak_is_farthest(corners, behind, at, ahead, direction)
       return at
