@@ -25,6 +25,7 @@ None.
 11. An incident that's listed with `--min-speed` reads just as it does without it.
 12. Ignored columns change no answer, whatever their names. Without `--turn`, that includes the facing
     columns.
+13. No contact or close call is lost to make a run faster, however brief it is in a long wait.
 
 ## Other rules
 - Outlines that only touch at an edge or a corner are in contact, and a margin equal to its limit is

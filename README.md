@@ -165,7 +165,7 @@ src/survey.stet, src/vehicle.stet and src/crawl.stet.
 
 **Checked on every run,** which stops if one is false. The proofs rest on these:
 - An outline that's accepted is convex, and has all of its given corners on its edges.
-- A turned outline is convex.
+- A turned outline is convex, and so is each hull by which a stretch of samples is ruled out.
 - A pair's close calls were sorted by their starts before they were joined.
 
 **Only tested**
@@ -178,9 +178,9 @@ src/survey.stet, src/vehicle.stet and src/crawl.stet.
 - That a sample on a steady slide, which faces as the one before it does, changes no start, end or
   kind.
 - That a turned outline is only refused if it has no area or a corner beyond 64 bits.
-- Reading the options and the files, refusing any other bad input, accepting every convex outline, the
-  order of the output, rounding, printing and `--pairs`.
-- That a run never panics.
+- Reading the options and the files, ignoring other columns, refusing any other bad input, accepting
+  every convex outline, the order of the output, rounding, printing and `--pairs`.
+- That a run never panics, and how long it takes.
 
 Random runs are compared with a plain model that shares no code with the program (src/model.tests):
 a few vehicles in a huddle, two on drives of up to 160 samples, and a dozen that come and go, which
@@ -188,14 +188,24 @@ run through the whole command from jumbled files to both reports, with and witho
 Each sort is run with facings too. Others drive and stop on straight roads at any bearing, with
 positions that are off by up to a twentieth of a stride, and have to get the kind that the roads make.
 
-On four cores, a busy junction with 2,000 vehicles and 1.2 million samples took 2 to 6 seconds, by how
-crowded it was, and 450 MB. Two vehicles that queue, follow or stand crashed for two minutes, with a
-sample every millisecond, take about a second, whatever `--pet` is. It's still slow when outlines run
-side by side on a diagonal road, and miss by no more than they move from one sample to the next: a
-minute of that, 10 mm apart, took 9 seconds with `--pet 60000`. A junction takes about as long with
-`--min-speed` as without it.
+## Speed
+These times are from four cores, and varied with the machine's load.
 
-With `--turn`, and every facing changing at every sample, the more crowded junction took 11 to 16
-seconds and 750 MB. The work of a turn grows with the square of an outline's corners: with 16 in place
-of 4, that run took about 35 seconds and 1.4 GB. Two vehicles that stay near each other for two
-minutes, and turn every millisecond, take a second or two.
+| Run | Without `--turn` | With it |
+|-|-|-|
+| A busy junction of 2,000 cars and 1.2 million samples, by how crowded it is | 1 to 5 s, 470 MB | 2 to 9 s, 850 MB |
+| The more crowded junction, with 16 corners in place of 4 | | 12 to 23 s, 1.4 GB |
+| Two cars that queue, follow or stand crashed for two minutes, with a sample every millisecond | 0.3 to 2 s | 1 to 3 s |
+| Two that stand or drive side by side for as long, a few millimetres apart, at any bearing | under 1 s | 0.3 to 2 s |
+| Two cars or walkers that stand for as long, with facings that flip or jump any way | | 1 to 3 s |
+| Two circles of 360 corners that follow each other round a ring, with 6,001 samples each | 1.5 to 2.5 s | 5 to 8 s, 420 MB |
+
+Two vehicles take about as long with `--pet 60000` as with the default, and a junction takes about as
+long with `--min-speed` as without it. The time and memory of a turn grow about in step with an
+outline's corners.
+
+**It's still slow when two vehicles stay clear of each other, but no straight line parts them.** That
+takes facings that keep jumping, at any bearing. A car that flips between `1,0` and `0,1` at each
+sample covers a cross. With a restless walker in the crook of that cross, ten seconds of samples at
+1 ms took 15 seconds, and the time grows with the number of samples within `--pet`. It's slow too if a
+vehicle only keeps clear because its position jumps whenever its facing does.

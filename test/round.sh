@@ -27,5 +27,5 @@ check() {
 
 check '' 'a,b,following,0,60000,,,,793783070/1324457,30656220020/1324457,b'
 
-# This takes about five seconds. Trying every corner for each edge takes over a minute.
+# This takes five to eight seconds. Trying every corner for each edge takes over a minute.
 check --turn 'a,b,following,0,60000,,,,20822341590/34742491,440557938890/34742491,b'
