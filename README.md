@@ -204,8 +204,8 @@ Two vehicles take about as long with `--pet 60000` as with the default, and a ju
 long with `--min-speed` as without it. The time and memory of a turn grow about in step with an
 outline's corners.
 
-**It's still slow when two vehicles stay clear of each other, but no straight line parts them.** That
-takes facings that keep jumping, at any bearing. A car that flips between `1,0` and `0,1` at each
-sample covers a cross. With a restless walker in the crook of that cross, ten seconds of samples at
-1 ms took 15 seconds, and the time grows with the number of samples within `--pet`. It's slow too if a
-vehicle only keeps clear because its position jumps whenever its facing does.
+**It's still slow when two vehicles stay clear of each other, but no straight line parts the ground
+that they cover over a few samples.** A car whose facing flips between `1,0` and `0,1` at each sample
+covers a cross. With a restless walker in the crook of that cross, ten seconds of samples at 1 ms took
+15 seconds. The time grows with the length of the run, and with `--pet`. It's also slower if a vehicle
+only keeps clear by darting back for each of many quick swings. Neither depends on the bearing.
