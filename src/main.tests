@@ -159,24 +159,22 @@ fn late_braker() -> Listed {
   listed("ego", along_x, "0,-30000,0 2000,-10000,0 3000,-6000,0 5000,-6000,0")
 }
 
-fn run_pair(one: Listed, other: Listed, options: Str = "") -> CommandResult {
-  run_listed([one, other], "vehicle,time,x,y", options)
-}
-
-fn run_facing(vehicles: [Listed], options: Str) -> CommandResult {
-  run_listed(vehicles, "vehicle,time,x,y,facing_x,facing_y", options)
-}
-
-fn run_listed(vehicles: [Listed], columns: Str, options: Str) -> CommandResult {
-  var corners = "vehicle,x,y\n", samples = "{columns}\n"
+// Writes both files, and runs the command on them. `columns` are those that follow
+// vehicle,time,x,y.
+fn run_on(vehicles: [Listed], options: Str = "", columns: [Str] = []) -> CommandResult {
+  var corners = "vehicle,x,y\n", samples = "vehicle,time,x,y"
+  for column in columns { samples.add(",{column}") }
+  samples.add("\n")
   for vehicle in vehicles {
     for row in vehicle.corners.words() { corners.add("{vehicle.name},{row}\n") }
     for row in vehicle.samples.words() { samples.add("{vehicle.name},{row}\n") }
   }
 
-  scenarios.write_file("pair", corners)
-  run_command("pair {options}", input: samples)
+  scenarios.write_file("corners", corners)
+  run_command("corners {options}", input: samples)
 }
+
+const facings: [Str] = ["facing_x", "facing_y"]
 
 test "a car that stops with a last step of 1 mm is still followed" with scenarios {
   with_tool(() => {
@@ -187,14 +185,14 @@ test "a car that stops with a last step of 1 mm is still followed" with scenario
     )
     lead =
       listed("lead", diagonal, "0,10000,10000 2000,14000,14000 2020,14001,14000 6000,14001,14000")
-    expect run_pair(ego, lead) == printed(["ego,lead,following,2000,4400.167,,400.167,4000,,,"])
+    expect run_on([ego, lead]) == printed(["ego,lead,following,2000,4400.167,,400.167,4000,,,"])
   })
 }
 
 test "a car that settles back by 1 mm isn't oncoming" with scenarios {
   with_tool(() => {
     lead = listed("lead", along_x, "0,-3000,0 1000,0,0 1020,-1,0 5000,-1,0")
-    expect run_pair(late_braker(), lead)
+    expect run_on([late_braker(), lead])
       == printed(["ego,lead,following,1099.9,3499.75,,499.75,3000,,,"])
   })
 }
@@ -202,7 +200,7 @@ test "a car that settles back by 1 mm isn't oncoming" with scenarios {
 test "a van that stops across the road is crossing, though it settles along it" with scenarios {
   with_tool(() => {
     van = listed("van", along_y, "0,-1000,-5000 1000,-1000,0 1020,-999,0 5000,-999,0")
-    expect run_pair(late_braker(), van)
+    expect run_on([late_braker(), van])
       == printed(["ego,van,crossing,1110.1,3525.25,,525.25,3000,,,"])
   })
 }
@@ -210,14 +208,14 @@ test "a van that stops across the road is crossing, though it settles along it" 
 test "a car that backs up by just a stride is oncoming" with scenarios {
   with_tool(() => {
     lead = listed("lead", along_x, "0,-3000,0 1000,0,0 1500,-400,0 5000,-400,0")
-    expect run_pair(late_braker(), lead) == printed(["ego,lead,oncoming,1000,3400,,400,3000,,,"])
+    expect run_on([late_braker(), lead]) == printed(["ego,lead,oncoming,1000,3400,,400,3000,,,"])
   })
 }
 
 test "a car that backs up by less than a stride is still followed" with scenarios {
   with_tool(() => {
     lead = listed("lead", along_x, "0,-3000,0 1000,0,0 1500,-399,0 5000,-399,0")
-    expect run_pair(late_braker(), lead)
+    expect run_on([late_braker(), lead])
       == printed(["ego,lead,following,1000,3400.25,,400.25,3000,,,"])
   })
 }
@@ -225,7 +223,7 @@ test "a car that backs up by less than a stride is still followed" with scenario
 test "a van that hasn't gone a stride yet heads the way that it will" with scenarios {
   with_tool(() => {
     van = listed("van", along_y, "0,-1000,0 1000,-1002,0 4000,-1002,0 5000,-1002,3000")
-    expect run_pair(late_braker(), van)
+    expect run_on([late_braker(), van])
       == printed(["ego,van,crossing,1109.8,3524.5,,524.5,3000,,,"])
   })
 }
@@ -233,7 +231,7 @@ test "a van that hasn't gone a stride yet heads the way that it will" with scena
 test "a parked car that only wavers has no heading" with scenarios {
   with_tool(() => {
     parked = listed("parked", along_x, "0,0,0 1000,0,2 2000,0,-1 5000,0,1")
-    expect run_pair(late_braker(), parked)
+    expect run_on([late_braker(), parked])
       == printed(["ego,parked,following,1100,3500,,500,3000,,,"])
   })
 }
@@ -243,9 +241,9 @@ test "a delay counts from any moment on the ground, and not just from leaving it
     // The ego touches the parked car at 5000 and at 6900.
     ego = listed("ego", along_x, "0,-4500,0 5000,-4000,0 5950,-4500,0 6900,-4000,0 9000,-4500,0")
     parked = listed("parked", along_x, "0,0,0 9000,0,0")
-    expect run_pair(ego, parked, "--ttc 0 --pet 950")
+    expect run_on([ego, parked], "--ttc 0 --pet 950")
       == printed(["ego,parked,following,4050,7850,5000,0,5000,0,5000,"])
-    expect run_pair(ego, parked, "--ttc 0 --pet 949") == printed([
+    expect run_on([ego, parked], "--ttc 0 --pet 949") == printed([
       "ego,parked,following,4051,5949,5000,0,5000,0,5000,",
       "ego,parked,following,5951,7849,6900,0,6900,0,6900,",
     ])
@@ -260,8 +258,9 @@ test "a car that rounds a corner passes a waiting one, but only with --turn" wit
       listed("waiting", along_x, "0,-1500,12000,0,-1 3000,-1500,12000,0,-1"),
     ]
 
-    expect run_facing(run, "--turn") == printed(["ego,lead,following,1800,3000,,300,3000,,,"])
-    expect run_facing(run, "") == printed([
+    expect run_on(run, "--turn", columns: facings)
+      == printed(["ego,lead,following,1800,3000,,300,3000,,,"])
+    expect run_on(run, columns: facings) == printed([
       "ego,waiting,following,1000,3000,2020,0,2020,0,2020,",
       "ego,lead,following,2020,3000,,520,3000,,,",
     ])
@@ -280,7 +279,7 @@ test "a facing is the heading of a parked or reversing car, and a walker needs n
       listed("walker", "-250,-250 250,-250 250,250 -250,250", "0,0,88000,, 1500,0,89500,,"),
     ]
 
-    expect run_facing(run, "--turn --pet 0") == printed([
+    expect run_on(run, "--turn --pet 0", columns: facings) == printed([
       "ego,parked,crossing,210,2000,1710,0,1710,0,1710,",
       "taxi,walker,crossing,275,1500,,275,1500,,,",
       "behind,reversing,following,1500,2000,,1000,2000,,,",
@@ -292,7 +291,7 @@ test "a van that turns into its neighbor at its last sample makes contact" with 
   with_tool(() => {
     neighbor = listed("neighbor", along_x, "0,0,2500,1,0 2000,0,2500,1,0")
     van = listed("van", along_x, "0,0,0,1,0 1000,0,0,0,1")
-    expect run_facing([neighbor, van], "--turn --pet 200")
+    expect run_on([neighbor, van], "--turn --pet 200", columns: facings)
       == printed(["neighbor,van,crossing,800,1200,1000,0,1000,0,1000,"])
   })
 }
@@ -301,7 +300,7 @@ test "turned corners are rounded, whatever the facing's length" with scenarios {
   with_tool(() => {
     askew = listed("askew", along_x, "0,0,0,1,1 1000,0,0,7,7 1000,0,0,1,1")
     ego = listed("ego", along_x, "0,-20000,0,1,0 500,-14000,0,1000,20 1000,-8000,0,1000,20")
-    expect run_facing([askew, ego], "--turn --exact")
+    expect run_on([askew, ego], "--turn --exact", columns: facings)
       == printed(["askew,ego,crossing,0,1000,,8193/25,1000,,,"])
   })
 }
@@ -311,7 +310,7 @@ test "a truck that swings out of the way leaves that ground as it turns" with sc
     car = listed("car", along_x, "0,20000,5000,-1,0 3000,-10000,5000,-1,0")
     long = "-1000,-1200 7000,-1200 7000,1200 -1000,1200"
     truck = listed("truck", long, "0,0,0,0,1 1000,0,0,1,0 3000,0,0,1,0")
-    expect run_facing([car, truck], "--turn --pairs").stdout.lines() == [
+    expect run_on([car, truck], "--turn --pairs", columns: facings).stdout.lines() == [
       "first,second,incidents,contact_at,ttc,ttc_at,pet,pet_at,leader",
       "car,truck,1,,680,1000,680,1000,truck",
     ]
@@ -326,7 +325,7 @@ test "a vehicle whose facings don't make sense is named" with scenarios {
       ("0,0,5000,1,0 1000,9000,5000,1,0 1000,9000,5000,-1,0", "two facings at time 1000"),
     )
 
-    expect run_facing([ego, listed("taxi", along_x, samples)], "--turn")
+    expect run_on([ego, listed("taxi", along_x, samples)], "--turn", columns: facings)
       == refused(1, "standard input: \"taxi\" has {problem}")
   })
 }
@@ -342,8 +341,8 @@ test "--min-speed leaves out a car that creeps up on a queue, and not one that b
     ]
 
     scare = "ego,lead,following,2500,4000,,1000,3000,,,"
-    expect run_listed(run, "vehicle,time,x,y", "--min-speed 2000") == printed([scare])
-    expect run_listed(run, "vehicle,time,x,y", "--min-speed 0")
+    expect run_on(run, "--min-speed 2000") == printed([scare])
+    expect run_on(run, "--min-speed 0")
       == printed([scare, "creeper,queued,following,3000,4500,,500,4000,,,"])
   })
 }
@@ -352,9 +351,9 @@ test "a speed equal to --min-speed isn't slower" with scenarios {
   with_tool(() => {
     ego = listed("ego", along_x, "0,-3000,-6200 5000,0,-2200 7000,0,-2200")
     parked = listed("parked", along_x, "0,0,0 7000,0,0")
-    expect run_pair(ego, parked, "--min-speed 1000")
+    expect run_on([ego, parked], "--min-speed 1000")
       == printed(["ego,parked,following,4000,5500,,500,5000,,,"])
-    expect run_pair(ego, parked, "--min-speed 1001") == printed([])
+    expect run_on([ego, parked], "--min-speed 1001") == printed([])
   })
 }
 
@@ -366,7 +365,7 @@ test "speed before or after an incident doesn't count" with scenarios {
       "0,-7400,-50000,1,0 5000,-7400,0,1,0 9000,-3400,0,1,0 12000,-3400,0,1,0 13000,-13400,0,1,0",
     )
     parked = listed("parked", along_x, "0,0,0,0,1 13000,0,0,0,1")
-    expect run_facing([ego, parked], "--min-speed 2000 --turn") == printed([])
+    expect run_on([ego, parked], "--min-speed 2000 --turn", columns: facings) == printed([])
   })
 }
 
@@ -377,7 +376,7 @@ test "an incident that slows to a crawl is listed whole" with scenarios {
       along_x,
       "0,-25000,0 3000,-10000,0 4000,-7000,0 5000,-5500,0 6300,-4200,0 9000,-4200,0",
     )
-    expect run_pair(van, listed("parked", along_x, "0,0,0 9000,0,0"), "--min-speed 5000")
+    expect run_on([van, listed("parked", along_x, "0,0,0 9000,0,0")], "--min-speed 5000")
       == printed(["parked,van,following,2700,6500,,200,6300,,,"])
   })
 }
@@ -385,7 +384,7 @@ test "an incident that slows to a crawl is listed whole" with scenarios {
 test "a fast slide counts though it ends as the incident starts" with scenarios {
   with_tool(() => {
     ego = listed("ego", along_x, "0,-5000,-10000 2000,-5000,0 2500,-4500,0 5000,-4500,0")
-    expect run_pair(ego, listed("parked", along_x, "0,0,0 5000,0,0"), "--min-speed 5000")
+    expect run_on([ego, listed("parked", along_x, "0,0,0 5000,0,0")], "--min-speed 5000")
       == printed(["ego,parked,following,2000,3000,,500,2500,,,"])
   })
 }
@@ -398,7 +397,7 @@ test "--pairs sums up just the incidents that --min-speed leaves" with scenarios
       listed("next", along_x, "0,8500,0 8000,8500,0 12000,4500,0 18000,4500,0"),
     ]
 
-    expect run_listed(run, "vehicle,time,x,y", "--min-speed 2000 --pairs") == CommandResult {
+    expect run_on(run, "--min-speed 2000 --pairs") == CommandResult {
       stdout: "first,second,incidents,contact_at,ttc,ttc_at,pet,pet_at,leader\n"
         + "ego,lead,1,,1000,3000,,,\n",
     }
@@ -407,26 +406,21 @@ test "--pairs sums up just the incidents that --min-speed leaves" with scenarios
 
 test "contact is listed at any speed" with scenarios {
   with_tool(() => {
-    ego = listed("ego", along_x, "0,-8000,0 4000,-4000,0 6000,-4000,0")
-    parked = listed("parked", along_x, "0,0,0 6000,0,0")
-    expect run_pair(ego, parked, "--min-speed 2000")
-      == printed(["ego,parked,following,2500,6000,4000,0,4000,0,4000,"])
-  })
-}
+    (nudging, parked, incident) = each(
+      ("0,-8000,0 4000,-4000,0 6000,-4000,0", "0,0,0 6000,0,0", "2500,6000,4000,0,4000,0,4000,"),
+      ("0,0,0 1000,500,0 3000,500,0", "0,4500,0 3000,4500,0", "0,3000,1000,0,1000,0,1000,"),
+    )
 
-test "a car that nudges a parked one is listed at any speed" with scenarios {
-  with_tool(() => {
-    nudging = listed("a", along_x, "0,0,0 1000,500,0 3000,500,0")
-    expect run_pair(nudging, listed("b", along_x, "0,4500,0 3000,4500,0"), "--min-speed 2000")
-      == printed(["a,b,following,0,3000,1000,0,1000,0,1000,"])
+    run = [listed("ego", along_x, nudging), listed("parked", along_x, parked)]
+    expect run_on(run, "--min-speed 2000") == printed(["ego,parked,following,{incident}"])
   })
 }
 
 test "at a vehicle's first sample, the other's earlier course doesn't count" with scenarios {
   with_tool(() => {
     stopping = listed("a", along_x, "0,0,0 1000,10000,0 2000,10000,0")
-    expect run_pair(stopping, listed("b", along_x, "1000,14500,0 2000,14500,0")) == printed([])
-    expect run_pair(stopping, listed("b", along_x, "999,14500,0 2000,14500,0"))
+    expect run_on([stopping, listed("b", along_x, "1000,14500,0 2000,14500,0")]) == printed([])
+    expect run_on([stopping, listed("b", along_x, "999,14500,0 2000,14500,0")])
       == printed(["a,b,following,999,1050,,50,1000,,,"])
   })
 }
@@ -438,8 +432,8 @@ test "a parked car with no facing heads the way that a crash throws it" with sce
       listed("b", along_x, "0,-14000,0,1,0 1000,-4000,0,1,0 2000,-3500,0,1,0"),
     ]
 
-    expect run_facing(run, "").stdout.contains("a,b,crossing,")
-    expect run_facing(run, "--turn").stdout.contains("a,b,following,")
+    expect run_on(run, columns: facings).stdout.contains("a,b,crossing,")
+    expect run_on(run, "--turn", columns: facings).stdout.contains("a,b,following,")
   })
 }
 
@@ -453,8 +447,11 @@ test "one swing is found among facings that flip on a diagonal" with scenarios {
     flip = ["-1,-1", "1,1"]
     a = twenty_steps(step => "{10 * step},0,0,{if step == 13 { "-1,1" } else { flip[step % 2] }}")
     b = twenty_steps(step => "{10 * step},-2000,2000,{flip[step % 2]}")
-    expect run_facing([listed("a", along_x, a), listed("b", along_x, b)], "--turn --pet 20")
-      == printed(["a,b,crossing,110,160,130,0,130,0,130,"])
+    expect run_on(
+      [listed("a", along_x, a), listed("b", along_x, b)],
+      "--turn --pet 20",
+      columns: facings,
+    ) == printed(["a,b,crossing,110,160,130,0,130,0,130,"])
   })
 }
 
@@ -469,28 +466,30 @@ test "one touch is found among wavers on a diagonal" with scenarios {
       }
     })
 
-    expect run_facing([listed("a", along_x, a), listed("b", along_x, b)], "--turn --pet 2")
-      == printed(["a,b,following,11,15,13,0,13,0,13,"])
+    expect run_on(
+      [listed("a", along_x, a), listed("b", along_x, b)],
+      "--turn --pet 2",
+      columns: facings,
+    ) == printed(["a,b,following,11,15,13,0,13,0,13,"])
   })
 }
 
 test "a column may be repeated unless it's read" with scenarios {
   with_tool(() => {
     lanes = [listed("a", along_x, "0,0,0,1,1"), listed("b", along_x, "0,3000,0,1,2")]
-    expect run_listed(lanes, "vehicle,time,x,y,lane,lane", "")
-      == printed(["a,b,following,0,0,0,0,0,0,0,"])
+    expect run_on(lanes, columns: ["lane", "lane"]) == printed(["a,b,following,0,0,0,0,0,0,0,"])
 
     twice = refused(1, "standard input: two columns have the same name, on line 1")
-    expect run_listed(lanes, "vehicle,time,x,y,lane,x", "") == twice
+    expect run_on(lanes, columns: ["lane", "x"]) == twice
 
-    columns = "vehicle,time,x,y,facing_x,facing_y,facing_x"
+    repeated: [Str] = ["facing_x", "facing_y", "facing_x"]
     run = [
       listed("a", along_x, "0,0,0,1,0,1 1000,10000,0,1,0,1"),
       listed("b", along_x, "0,14500,0,1,0,1 1000,14500,0,1,0,1"),
     ]
 
-    expect run_listed(run, columns, "") == printed(["a,b,following,0,1000,,50,1000,,,"])
-    expect run_listed(run, columns, "--turn") == twice
+    expect run_on(run, columns: repeated) == printed(["a,b,following,0,1000,,50,1000,,,"])
+    expect run_on(run, "--turn", columns: repeated) == twice
   })
 }
 
