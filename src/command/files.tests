@@ -45,3 +45,13 @@ test "a run with no samples has no incidents" with scenarios {
     expect run_command("outlines", input: "vehicle,time,x,y\n") == printed([])
   })
 }
+
+test "names are compared byte by byte, so 10 comes before 9" with scenarios {
+  with_tool(() => {
+    run = [
+      listed("9", along_x, "0,0,0 3000,27000,0"),
+      listed("10", along_x, "0,-10000,0 3000,17000,0"),
+    ]
+    expect run_on(run, "--exact") == printed(["10,9,following,0,3000,,,,2000/3,0,9"])
+  })
+}

@@ -73,7 +73,7 @@ test "a parked car with no facing heads the way that a crash throws it" with sce
       listed("b", along_x, "0,-14000,0,1,0 1000,-4000,0,1,0 2000,-3500,0,1,0"),
     ]
 
-    expect run_on(run, columns: facings).stdout.contains("a,b,crossing,")
+    expect run_on(run, columns: facings) == printed(["a,b,crossing,0,2000,1000,0,1000,0,1000,"])
     expect run_on(run, "--turn", columns: facings).stdout.contains("a,b,following,")
   })
 }

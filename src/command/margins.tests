@@ -13,6 +13,12 @@ test "a delay counts from any moment on the ground, and not just from leaving it
       "ego,parked,following,4051,5949,5000,0,5000,0,5000,",
       "ego,parked,following,5951,7849,6900,0,6900,0,6900,",
     ])
+
+    // The pair's row counts both, and shows the earlier of their equal margins.
+    expect run_on([ego, parked], "--ttc 0 --pet 949 --pairs").stdout.lines() == [
+      "first,second,incidents,contact_at,ttc,ttc_at,pet,pet_at,leader",
+      "ego,parked,2,5000,0,5000,0,5000,",
+    ]
   })
 }
 
@@ -49,5 +55,29 @@ test "a pair's row has the narrowest margins of all its incidents" with scenario
       "bike,truck,1,200,0,200,0,200,",
       "car,van,2,,,,251/90,97,car",
     ]
+  })
+}
+
+test "a collision that's predicted for after the last sample doesn't lengthen its incident"
+    with scenarios {
+  with_tool(() => {
+    run = [
+      listed("a", along_x, "0,0,0 2000,20000,0"),
+      listed("b", along_x, "0,54000,0 2000,34000,0"),
+    ]
+    expect run_on(run) == printed(["a,b,oncoming,1000,2000,,500,2000,,,"])
+  })
+}
+
+test "times are exact from one end of the 64-bit range to the other" with scenarios {
+  with_tool(() => {
+    (least, most, speck) = (Int.min_value(), Int.max_value(), "0,0 1,0 0,1")
+    (darting, standing) = ("0,{least},0 1,{most},0", "{least},0,0 {most},0,0")
+    touch = "9223372036854775807/18446744073709551615"
+    parting = "3074457345618258603/6148914691236517205"
+    expect run_on(
+      [listed("a", speck, darting), listed("b", speck, standing)],
+      "--exact --ttc 0 --pet 0",
+    ) == printed(["a,b,following,{touch},{parting},{touch},0,{touch},0,{touch},"])
   })
 }

@@ -47,6 +47,21 @@ test "a reader that goes away ends the tool with 141" with scenarios {
   })
 }
 
+test "a dented outline is refused, even if its vehicle has no positions" with scenarios {
+  with_tool(() => {
+    dented = listed("c", "0,0 4,0 3,2 4,4 0,4", "")
+    expect run_on([listed("a", along_x, "0,0,0"), listed("b", along_x, "0,9000,0"), dented])
+      == refused(1, `corners: the outline of "c" isn't convex`)
+  })
+}
+
+test "a vehicle in two places at once is refused" with scenarios {
+  with_tool(() => {
+    expect run_on([listed("a", along_x, "0,0,0"), listed("b", along_x, "0,9000,0 0,9001,0")])
+      == refused(1, `standard input: "b" is in two places at time 0`)
+  })
+}
+
 // Changes one byte, or cuts the file off there.
 fn damaged(file: [u8], position: u16, new_byte: u8?) -> List<u8> {
   var bytes = copy file

@@ -105,3 +105,37 @@ test "one touch is found among wavers on a diagonal" with scenarios {
     ) == printed(["a,b,following,11,15,13,0,13,0,13,"])
   })
 }
+
+test "one oval follows another round a bend" with scenarios {
+  with_tool(() => {
+    oval = """
+      2000,0 1848,344 1414,636 765,831 0,900 -765,831 -1414,636 -1848,344 -2000,0 -1848,-344
+      -1414,-636 -765,-831 0,-900 765,-831 1414,-636 1848,-344
+      """
+
+    ahead = """
+      0,20000,0,0,1000 100,19975,1000,-50,999 200,19900,1997,-100,995 300,19775,2989,-149,989
+      400,19601,3973,-199,980 500,19378,4948,-247,969 600,19107,5910,-296,955
+      700,18787,6858,-343,939 800,18421,7788,-389,921 900,18009,8699,-435,900
+      1000,17552,9589,-479,878 1100,17050,10454,-523,853 1200,16507,11293,-565,825
+      1300,15922,12104,-605,796 1400,15297,12884,-644,765 1500,14634,13633,-682,732
+      1600,13934,14347,-717,697 1700,13200,15026,-751,660 1800,12432,15667,-783,622
+      1900,11634,16268,-813,582 2000,10806,16829,-841,540 2100,9951,17348,-867,498
+      2200,9072,17824,-891,454 2300,8170,18255,-913,408 2400,7247,18641,-932,362
+      """
+
+    behind = """
+      0,17552,-9589,479,878 100,18009,-8699,435,900 200,18421,-7788,389,921 300,18787,-6858,343,939
+      400,19107,-5910,296,955 500,19378,-4948,247,969 600,19601,-3973,199,980
+      700,19775,-2989,149,989 800,19900,-1997,100,995 900,19975,-1000,50,999 1000,20000,0,0,1000
+      1100,19975,1000,-50,999 1200,19900,1997,-100,995 1300,19775,2989,-149,989
+      1400,19601,3973,-199,980 1500,19378,4948,-247,969 1600,19107,5910,-296,955
+      1700,18787,6858,-343,939 1800,18421,7788,-389,921 1900,18009,8699,-435,900
+      2000,17552,9589,-479,878 2100,17050,10454,-523,853 2200,16507,11293,-565,825
+      2300,15922,12104,-605,796 2400,15297,12884,-644,765
+      """
+
+    expect run_on([listed("a", oval, ahead), listed("b", oval, behind)], "--turn", columns: facings)
+      == printed(["a,b,following,0,2400,,,,601.297,600.319,a"])
+  })
+}
