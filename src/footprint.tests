@@ -1,5 +1,5 @@
 import random
-import ./helpers { outline_of, sliding, track_of, turning_track }
+import ./helpers { outline_of, track_of, turning_track, vehicle_of }
 import ./trail { Trail }
 
 // Whether a line parts the whole of two tracks.
@@ -10,15 +10,15 @@ fn are_wholly_parted(one: Vehicle, other: Vehicle) -> Bool {
 
 test "diamonds are parted until their sides can touch" {
   diamond = outline_of([(10, 0), (0, 10), (-10, 0), (0, -10)])
-  ours = sliding(diamond, track_of([(0, 0, 0), (9, 1, 1)]))
-  expect are_wholly_parted(ours, sliding(diamond, track_of([(0, 12, 11), (9, 13, 13)])))
-  expect not are_wholly_parted(ours, sliding(diamond, track_of([(0, 11, 11), (9, 13, 13)])))
+  ours = vehicle_of(diamond, track_of([(0, 0, 0), (9, 1, 1)]))
+  expect are_wholly_parted(ours, vehicle_of(diamond, track_of([(0, 12, 11), (9, 13, 13)])))
+  expect not are_wholly_parted(ours, vehicle_of(diamond, track_of([(0, 11, 11), (9, 13, 13)])))
 }
 
 test "two vehicles at one position are parted if their outlines are" {
   route = track_of([(0, 5, 5)])
-  ours = sliding(outline_of([(0, 0), (9, 1), (8, 1)]), route)
-  expect are_wholly_parted(ours, sliding(outline_of([(0, 1), (9, 2), (8, 2)]), route))
+  ours = vehicle_of(outline_of([(0, 0), (9, 1), (8, 1)]), route)
+  expect are_wholly_parted(ours, vehicle_of(outline_of([(0, 1), (9, 2), (8, 2)]), route))
   expect not are_wholly_parted(ours, ours)
 }
 
@@ -30,8 +30,8 @@ fn restless(edit rng: random.Rng) -> Vehicle {
     at => (at, x + rng.below(4), y + rng.below(4), rng.below(5) - 2, 1 + rng.below(2)),
   )
 
-  if rng.below(2) == 0 { return sliding(wedge, turning_track(rows)) }
-  sliding(wedge, track_of(rows.map(row => (row.0, row.1, row.2))))
+  if rng.below(2) == 0 { return vehicle_of(wedge, turning_track(rows)) }
+  vehicle_of(wedge, track_of(rows.map(row => (row.0, row.1, row.2))))
 }
 
 // Around any of its outlines at any of its positions.

@@ -1,6 +1,5 @@
 import random
-
-fn points(pairs: [(Int, Int)]) -> List<Point> { pairs.map(((x, y)) => Point { x, y }) }
+import ./helpers { points }
 
 test "a hull may be a point or a line" {
   expect Hull(points([(3, 4), (3, 4), (3, 4)])).corners == points([(3, 4)])

@@ -1,6 +1,5 @@
 import random
-
-fn points(pairs: [(Int, Int)]) -> List<Point> { pairs.map(((x, y)) => Point { x, y }) }
+import ./helpers { on_ellipse, points }
 
 test "corners may be in any order, repeated, or along an edge" {
   square = points([(0, 0), (2, 0), (2, 2), (0, 2)])
@@ -68,14 +67,12 @@ test "of all the sets of points on a small grid, just the convex ones are accept
 test "points near a circle are accepted just if none makes a dent" (seed: u64) {
   var rng = random.new(seed)
   for _ in 0..20 {
-    radius = F64(3 + rng.below(1 << rng.below(12)))
-    chosen = List.filled_by(3 + rng.below(20), _ => {
-      angle = F64(rng.below(360)).to_radians()
-      (x, y) = ((radius * angle.cos()).round(), (radius * angle.sin()).round())
-      Point { x: x.to_int() else panic("it's near"), y: y.to_int() else panic("it's near") }
-    })
-
-    expect_only_convex_accepted(chosen)
+    radius = 3 + rng.below(1 << rng.below(12))
+    chosen = List.filled_by(
+      3 + rng.below(20),
+      _ => on_ellipse(radius, radius, F64(rng.below(360)).to_radians()),
+    )
+    expect_only_convex_accepted(points(chosen))
   }
 }
 
@@ -109,12 +106,12 @@ test "the farthest of many corners is found from any guess, though an edge may f
   seed: u64,
 ) {
   var rng = random.new(seed)
-  (width, height) = (F64(20 + rng.below(1 << rng.below(40))), F64(20 + rng.below(5000)))
-  shape = Outline.hull(List.filled_by(10 + rng.below(200), _ => {
-    angle = F64(rng.below(3600)) / 573.0
-    (x, y) = ((width * angle.cos()).round(), (height * angle.sin()).round())
-    Point { x: x.to_int() else panic("it's near"), y: y.to_int() else panic("it's near") }
-  })) else panic("the points are spread round an ellipse")
+  (width, height) = (20 + rng.below(1 << rng.below(40)), 20 + rng.below(5000))
+  rim = List.filled_by(
+    10 + rng.below(200),
+    _ => on_ellipse(width, height, F64(rng.below(3600)) / 573.0),
+  )
+  shape = Outline.hull(points(rim)) else panic("the points are spread round an ellipse")
 
   for normal in shape.normals() {
     for direction in [normal, normal.reversed(), normal.turned_right()] {

@@ -1,6 +1,6 @@
 import random
 import ./close_call { Margin, Span }
-import ./helpers { Row, outline_of, square, track_of, turning_track }
+import ./helpers { Row, on_ellipse, outline_of, rounded, square, track_of, turning_track }
 import ./model { Car }
 import ./traffic
 import ./whole { Whole }
@@ -173,7 +173,7 @@ fn shrink(edit margin: Margin, factor: Int) {
 fn on_road(bearing: Int, along: Int, across: Int) -> (Int, Int) {
   (cos, sin) = (F64(bearing).to_radians().cos(), F64(bearing).to_radians().sin())
   (x, y) = (F64(along) * cos - F64(across) * sin, F64(along) * sin + F64(across) * cos)
-  (x.round().to_int() else panic("it's near"), y.round().to_int() else panic("it's near"))
+  (rounded(x), rounded(y))
 }
 
 fn corners_on_road(bearing: Int, length: Int, width: Int) -> List<(Int, Int)> {
@@ -401,7 +401,7 @@ fn at_the_roadside(edit rng: random.Rng, name: Str, bearing: Int, side: Int, pac
   }
 
   // Rounding a corner and a position moves them across the road by less than 1.5.
-  across = side * ((width + 1.5).ceil().to_int() else panic("it's near"))
+  across = side * rounded((width + 1.5).ceil())
   (start, sway) = (rng.below(2) * rng.below(3000), 2 + rng.below(1 + rng.below(40)))
   rows = List.filled_by(samples, at => {
     (x, y) = on_road(bearing, start + pace * at + rng.below(sway), across)
@@ -435,12 +435,7 @@ test "two vehicles on either side of a line take little work, at any bearing and
 // An ellipse of 10,000 corners. It stands, and faces any way at each sample.
 fn round_and_restless(edit rng: random.Rng, name: Str, place: (Int, Int), size: Int) -> Vehicle {
   width = size / (1 + rng.below(3))
-  corners = List.filled_by(10_000, at => {
-    angle = (F64(at) * 0.036).to_radians()
-    (x, y) = ((F64(size) * angle.cos()).round(), (F64(width) * angle.sin()).round())
-    (x.to_int() else panic("it's near"), y.to_int() else panic("it's near"))
-  })
-
+  corners = List.filled_by(10_000, at => on_ellipse(size, width, (F64(at) * 0.036).to_radians()))
   facings = List.filled_by(12, _ => on_road(rng.below(360), 1_000_000, 0))
   built(Car { name, corners, rows: List.filled_by(12, at => (at, place.0, place.1)), facings })
 }

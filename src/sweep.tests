@@ -2,7 +2,7 @@ import random
 import ./close_call { Role }
 import ./collision
 import ./handover
-import ./helpers { leg, outline_of, sliding, square, track_of }
+import ./helpers { leg, outline_of, square, track_of, vehicle_of }
 import ./overlap { walls_between }
 import ./track { Track }
 import ./trail { Trail }
@@ -35,13 +35,13 @@ test "two legs that have a close call have boxes that meet" (seed: u64) {
   for _ in 0..100 {
     (a, b, limit) = (random_track(edit rng), random_track(edit rng), rng.below(8))
     if collision.find(walls, a.legs[0], b.legs[0], limit) is not none {
-      expect courses(sliding(wedge, a), limit).is_near(courses(sliding(square(), b), limit))
+      expect courses(vehicle_of(wedge, a), limit).is_near(courses(vehicle_of(square(), b), limit))
     }
 
     if Role.all.any(
       leader => handover.find(walls, a.legs[0], b.legs[0], leader, limit) is not none
     ) {
-      expect Trail(sliding(wedge, a), limit).is_near(Trail(sliding(square(), b), limit))
+      expect Trail(vehicle_of(wedge, a), limit).is_near(Trail(vehicle_of(square(), b), limit))
     }
   }
 }

@@ -1,4 +1,4 @@
-import ./helpers { leg, outline_of, sliding, square, track_of }
+import ./helpers { leg, outline_of, square, track_of, vehicle_of }
 
 // Around a slide from one time, x and y to another.
 fn box(from: helpers.Row, to: helpers.Row) -> Bounds {
@@ -8,7 +8,7 @@ fn box(from: helpers.Row, to: helpers.Row) -> Bounds {
 
 test "the ground covers the outline, and lasts for the delay" {
   route =
-    Trail(sliding(outline_of([(-1, 0), (3, 0), (0, 2)]), track_of([(0, 0, 0), (3, 10, -10)])), 5)
+    Trail(vehicle_of(outline_of([(-1, 0), (3, 0), (0, 2)]), track_of([(0, 0, 0), (3, 10, -10)])), 5)
   expect route.ground(route.path.whole()) == Bounds {
     x: Extent { low: -1, high: 13 },
     y: Extent { low: -10, high: 2 },
@@ -19,7 +19,7 @@ test "the ground covers the outline, and lasts for the delay" {
 test "the largest outline with the longest delay doesn't overflow" {
   (low, high) = (Int.min_value(), Int.max_value())
   huge = outline_of([(low, low), (high, low), (low, high)])
-  route = Trail(sliding(each(huge, square()), track_of([(0, low, high), (1, high, low)])), high)
+  route = Trail(vehicle_of(each(huge, square()), track_of([(0, low, high), (1, high, low)])), high)
   ground = route.ground(route.path.whole())
   expect ground.x == Extent { low, high } and ground.y == ground.x and ground.time.high == high
 }
