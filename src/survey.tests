@@ -1,8 +1,10 @@
+// First come scenes that are written by hand, and then random ones from traffic.tests: against the
+// model, against rules that need no model, and last against a limit on the work.
 import random
 import ./close_call { Margin, Span }
-import ./helpers { Row, on_ellipse, outline_of, rounded, square, track_of, turning_track }
+import ./helpers { Row, outline_of, square, track_of, turning_track }
 import ./model { Car }
-import ./traffic
+import ./traffic { built }
 import ./whole { Whole }
 
 fn car(name: Str, rows: [Row]) -> Vehicle { Vehicle(name, square(), track_of(rows)) }
@@ -71,17 +73,40 @@ test "incidents that start together are listed by name" {
   expect found.map(line => Text(line[..3])) == ["a b", "a c", "b c"]
 }
 
-fn built(plan: Car) -> Vehicle {
-  route = if plan.facings.is_empty() {
-    track_of(plan.rows)
-  } else {
-    turning_track(List.filled_by(plan.rows.size, at => {
-      ((time, x, y), (east, north)) = (plan.rows[at], plan.facings[at])
-      (time, x, y, east, north)
-    }))
-  }
+// It's 8 long and 2 wide.
+fn bus(name: Str, rows: [helpers.FacingRow]) -> Vehicle {
+  Vehicle(name, outline_of([(-4, -1), (4, -1), (4, 1), (-4, 1)]), turning_track(rows))
+}
 
-  Vehicle(plan.name, outline_of(plan.corners), route)
+test "a vehicle that turns is on the ground of both outlines, and of none between them" {
+  turning = bus("a", [(0, 0, 0, 1, 0), (5, 0, 0, 0, 1), (9, 0, 0, 0, 1)])
+  expect survey([turning, car("b", [each((5, 5, 0), (5, 0, 5))])], 0, 0)
+    == ["a b following 5..5 ttc 0@5 pet 0@5 first"]
+  expect survey([turning, car("b", [(0, 3, 3), (9, 3, 3)])], 9, 9) == []
+}
+
+test "if both turn at once, the old outline of one can touch the new one of the other" {
+  one = bus("a", [(0, 0, 0, 1, 0), (5, 0, 0, 0, 1), (9, 0, 0, 0, 1)])
+  other = bus("b", [(0, 8, 0, 0, 1), (5, 8, 0, 1, 0), (9, 8, 0, 1, 0)])
+  expect survey([one, other], 0, 0) == ["a b crossing 5..5 ttc 0@5 pet 0@5 first"]
+}
+
+test "the last sample's facing predicts nothing" {
+  turning = bus("a", [(0, 0, 0, 1, 0), (5, 0, 0, 0, 1)])
+  expect survey([turning, car("b", [(0, -9, 4), (5, -4, 4)])], 100, 0) == []
+}
+
+test "a contact that lasts through many turns is one incident" {
+  spinning = bus("a", List.filled_by(50, at => (at, 0, 0, at % 7 - 3, 1 - 2 * (at % 2))))
+  expect survey([spinning, car("b", [(0, 0, 0), (49, 0, 0)])], 0, 0)
+    == ["a b following 0..49 ttc 0@0 pet 0@0 first"]
+}
+
+test "a brief swing is found wherever it falls in a long wait" {
+  swing_at = each(0..40)
+  waiting =
+    bus("a", List.filled_by(40, at => (at, at % 2, 0, if at == swing_at { 0 } else { 99 }, 1)))
+  expect survey([waiting, car("b", [(100, 0, 5)])], 0, 100).size == 1
 }
 
 type SmallLimit = Int where 0 <= it <= 6
@@ -124,189 +149,6 @@ test "long delays match the model, though most of the legs within them are skipp
   expect survey(cars.map(built), 0, delay) == model.expected(cars, 0, delay)
 }
 
-// A tie for the lead goes to the first by name.
-fn without_leader(line: Text) -> Text { line.trim_suffix(" first").trim_suffix(" second") }
-
-test "swapping two vehicles' names changes no measure" (seed: u64) {
-  var rng = random.new(seed)
-  cars = traffic.huddle(edit rng, 2, 7)
-  renamed = [Car { ..cars[0], name: cars[1].name }, Car { ..cars[1], name: cars[0].name }]
-
-  expect survey(renamed.map(built), 2, 3).map(without_leader)
-    == survey(cars.map(built), 2, 3).map(without_leader)
-}
-
-fn stretched(plan: Car, space: Int, time: Int) -> Car {
-  Car {
-    name: plan.name,
-    corners: plan.corners.map(((x, y)) => (x * space, y * space)),
-    rows: plan.rows.map(((t, x, y)) => (t * time, x * space, y * space)),
-  }
-}
-
-test "stretching time and space past 128 bits only stretches the answers" (seed: u64) {
-  var rng = random.new(seed)
-  cars = traffic.huddle(edit rng, 2, 5)
-  (space, time) = (100_000_000_000_000_003, 200_000_000_000_000_009)
-  huge = cars.map(plan => stretched(plan, space, time))
-
-  var found = incidents(huge.map(built), Limits { collision: 2 * time, delay: 3 * time })
-  for edit incident in found {
-    edit call = incident.call
-    call.span = Span(shrunk(call.span.start, time), shrunk(call.span.end, time))
-    if edit call.collision is some(margin) { shrink(edit margin, time) }
-    if edit call.handover is some(shortest) { shrink(edit shortest.delay, time) }
-  }
-
-  expect found.map(describe) == survey(cars.map(built), 2, 3)
-}
-
-fn shrunk(time: Fraction, factor: Int) -> Fraction {
-  Fraction(time.top, time.bottom.times(Whole(factor)))
-}
-
-fn shrink(edit margin: Margin, factor: Int) {
-  margin = Margin { spare: shrunk(margin.spare, factor), at: shrunk(margin.at, factor) }
-}
-
-// A straight road through the origin, at a bearing in degrees.
-fn on_road(bearing: Int, along: Int, across: Int) -> (Int, Int) {
-  (cos, sin) = (F64(bearing).to_radians().cos(), F64(bearing).to_radians().sin())
-  (x, y) = (F64(along) * cos - F64(across) * sin, F64(along) * sin + F64(across) * cos)
-  (rounded(x), rounded(y))
-}
-
-fn corners_on_road(bearing: Int, length: Int, width: Int) -> List<(Int, Int)> {
-  [(1, 1), (1, -1), (-1, -1), (-1, 1)].map(
-    ((along, across)) => on_road(bearing, along * length / 2, across * width / 2)
-  )
-}
-
-// Anything from a bike to a truck, in millimetres. It drives, creeps and stands by turns, and is at
-// the origin at the time `passing`. Each position is off by up to a twentieth of its stride.
-fn stop_and_go(edit rng: random.Rng, name: Str, bearing: Int, passing: Int) -> Vehicle {
-  (length, width) = (1500 + rng.below(10_000), 600 + rng.below(900))
-  corners = corners_on_road(bearing, length, width)
-  extent = 2 * (corners.map(((x, y)) => max(x, y)).max() else panic("there are four"))
-  error = rng.below(extent / 200 + 1)
-
-  var distances: List<Int> = [0], pace = 0
-  long_step = rng.below(16)  // This one takes it far enough to have a heading.
-  for step in 0..16 {
-    if rng.below(3) == 0 { pace = [0, rng.below(100), rng.below(4000)][rng.below(3)] }
-    distances.push(distances[step] + if step == long_step { length } else { pace })
-  }
-
-  rows = List.filled_by(distances.size, at => {
-    (x, y) = on_road(bearing, distances[at] - distances[8], 0)
-    (off_x, off_y) = (rng.below(2 * error + 1) - error, rng.below(2 * error + 1) - error)
-    (passing + (at - 8) * 500, x + off_x, y + off_y)
-  })
-
-  Vehicle(name, outline_of(corners), track_of(rows))
-}
-
-test "the roads decide the kind, at any bearing, moving or stopped" (seed: u64) {
-  set_time_limit(120s)
-  var rng = random.new(seed)
-  for (turn, expected) in [(0, Kind.following), (90, :crossing), (180, :oncoming)] {
-    (bearing, lag) = (rng.below(360), rng.below(2001))
-    pair = [stop_and_go(edit rng, "a", bearing, 0), stop_and_go(edit rng, "b", bearing + turn, lag)]
-    found = incidents(pair, Limits { collision: 1500, delay: lag })
-    expect Set.of(found.map(incident => incident.kind)).keys() == [expected]
-  }
-}
-
-// A car that wavers by 1 mm, with a sample every millisecond. It drives at `pace` for as long as
-// `driving`, and then stands.
-fn densely_sampled(
-  edit rng: random.Rng,
-  name: Str,
-  bearing: Int,
-  start: Row,
-  pace: Int,
-  driving: Int,
-) -> Vehicle {
-  rows = List.filled_by(10_000, at => {
-    (x, y) = on_road(bearing, start.1 + pace * min(at, driving), start.2)
-    (start.0 + at, x + rng.below(2), y + rng.below(2))
-  })
-
-  Vehicle(name, outline_of(corners_on_road(bearing, 4000, 1800)), track_of(rows))
-}
-
-// This relies on the limit that stet puts on a test's steps, so don't give it a time limit instead.
-// There are up to 100 million pairs of legs within the delay, and it can't afford to visit them.
-test "two vehicles that stay near each other take little work, whatever the delay" (seed: u64) {
-  var rng = random.new(seed)
-  (bearing, pace, driving) = (rng.below(360), rng.below(2) * rng.below(15), rng.below(20_000))
-  start = (rng.below(2) * rng.below(12_000), -rng.below(8000), rng.below(2) * rng.below(3000))
-  pair = [
-    densely_sampled(edit rng, "a", bearing, (0, 0, 0), pace, driving),
-    densely_sampled(edit rng, "b", bearing, start, pace, driving),
-  ]
-
-  delay = [1000, 5000, Int.max_value()][rng.below(3)]
-  found = incidents(pair, Limits { collision: 0, delay })
-  expect found.all(incident => incident.kind == :following)
-}
-
-test "a sample on the steady slide between its neighbors changes nothing" (
-  seed: u64,
-  is_turning: Bool,
-) {
-  var rng = random.new(seed)
-
-  // Everything is six times as large, so that each sixth of a slide is whole.
-  var cars = traffic.huddle(edit rng, 3, 7).map(plan => stretched(plan, 6, 6))
-  if is_turning { traffic.give_facings(edit rng, edit cars) }
-  expected = survey(cars.map(built), 12, 18)
-  for edit plan in cars {
-    for at in 1..plan.rows.size {
-      (from, to, sixths) = (plan.rows[at - 1], plan.rows[at], 1 + rng.below(5))
-      if plan.facings.get(at - 1) is some(facing) { plan.facings.push(facing) }
-      plan.rows.push(
-        (
-          from.0 + (to.0 - from.0) / 6 * sixths,
-          from.1 + (to.1 - from.1) / 6 * sixths,
-          from.2 + (to.2 - from.2) / 6 * sixths,
-        )
-      )
-    }
-  }
-
-  expect survey(cars.map(built), 12, 18) == expected
-}
-
-// It's 8 long and 2 wide.
-fn bus(name: Str, rows: [helpers.FacingRow]) -> Vehicle {
-  Vehicle(name, outline_of([(-4, -1), (4, -1), (4, 1), (-4, 1)]), turning_track(rows))
-}
-
-test "a vehicle that turns is on the ground of both outlines, and of none between them" {
-  turning = bus("a", [(0, 0, 0, 1, 0), (5, 0, 0, 0, 1), (9, 0, 0, 0, 1)])
-  expect survey([turning, car("b", [each((5, 5, 0), (5, 0, 5))])], 0, 0)
-    == ["a b following 5..5 ttc 0@5 pet 0@5 first"]
-  expect survey([turning, car("b", [(0, 3, 3), (9, 3, 3)])], 9, 9) == []
-}
-
-test "if both turn at once, the old outline of one can touch the new one of the other" {
-  one = bus("a", [(0, 0, 0, 1, 0), (5, 0, 0, 0, 1), (9, 0, 0, 0, 1)])
-  other = bus("b", [(0, 8, 0, 0, 1), (5, 8, 0, 1, 0), (9, 8, 0, 1, 0)])
-  expect survey([one, other], 0, 0) == ["a b crossing 5..5 ttc 0@5 pet 0@5 first"]
-}
-
-test "the last sample's facing predicts nothing" {
-  turning = bus("a", [(0, 0, 0, 1, 0), (5, 0, 0, 0, 1)])
-  expect survey([turning, car("b", [(0, -9, 4), (5, -4, 4)])], 100, 0) == []
-}
-
-test "a contact that lasts through many turns is one incident" {
-  spinning = bus("a", List.filled_by(50, at => (at, 0, 0, at % 7 - 3, 1 - 2 * (at % 2))))
-  expect survey([spinning, car("b", [(0, 0, 0), (49, 0, 0)])], 0, 0)
-    == ["a b following 0..49 ttc 0@0 pet 0@0 first"]
-}
-
 test "turning vehicles match the model" (seed: u64, horizon: SmallLimit, delay: SmallLimit) {
   set_time_limit(120s)
   var rng = random.new(seed)
@@ -329,15 +171,98 @@ test "long drives with turns and long delays match the model" (seed: u64, horizo
   expect survey(cars.map(built), horizon, delay) == model.expected(cars, horizon, delay)
 }
 
-// A car with a sample every millisecond, whose facing wavers by enough to move its corners.
-fn densely_turned(edit rng: random.Rng, name: Str, bearing: Int, start: Row, pace: Int) -> Vehicle {
-  (east, north) = on_road(bearing, 1000, 0)
-  rows = List.filled_by(5000, at => {
-    (x, y) = on_road(bearing, start.1 + pace * at, start.2)
-    (start.0 + at, x + rng.below(2), y + rng.below(2), east + rng.below(2), north + rng.below(2))
-  })
+// A tie for the lead goes to the first by name.
+fn without_leader(line: Text) -> Text { line.trim_suffix(" first").trim_suffix(" second") }
 
-  Vehicle(name, outline_of(corners_on_road(0, 4000, 1800)), turning_track(rows))
+test "swapping two vehicles' names changes no measure" (seed: u64) {
+  var rng = random.new(seed)
+  cars = traffic.huddle(edit rng, 2, 7)
+  renamed = [Car { ..cars[0], name: cars[1].name }, Car { ..cars[1], name: cars[0].name }]
+
+  expect survey(renamed.map(built), 2, 3).map(without_leader)
+    == survey(cars.map(built), 2, 3).map(without_leader)
+}
+
+fn shrunk(time: Fraction, factor: Int) -> Fraction {
+  Fraction(time.top, time.bottom.times(Whole(factor)))
+}
+
+fn shrink(edit margin: Margin, factor: Int) {
+  margin = Margin { spare: shrunk(margin.spare, factor), at: shrunk(margin.at, factor) }
+}
+
+test "stretching time and space past 128 bits only stretches the answers" (seed: u64) {
+  var rng = random.new(seed)
+  cars = traffic.huddle(edit rng, 2, 5)
+  (space, time) = (100_000_000_000_000_003, 200_000_000_000_000_009)
+  huge = cars.map(plan => traffic.stretched(plan, space, time))
+
+  var found = incidents(huge.map(built), Limits { collision: 2 * time, delay: 3 * time })
+  for edit incident in found {
+    edit call = incident.call
+    call.span = Span(shrunk(call.span.start, time), shrunk(call.span.end, time))
+    if edit call.collision is some(margin) { shrink(edit margin, time) }
+    if edit call.handover is some(shortest) { shrink(edit shortest.delay, time) }
+  }
+
+  expect found.map(describe) == survey(cars.map(built), 2, 3)
+}
+
+test "a sample on the steady slide between its neighbors changes nothing" (
+  seed: u64,
+  is_turning: Bool,
+) {
+  var rng = random.new(seed)
+
+  // Everything is six times as large, so that each sixth of a slide is whole.
+  var cars = traffic.huddle(edit rng, 3, 7).map(plan => traffic.stretched(plan, 6, 6))
+  if is_turning { traffic.give_facings(edit rng, edit cars) }
+  expected = survey(cars.map(built), 12, 18)
+  for edit plan in cars {
+    for at in 1..plan.rows.size {
+      (from, to, sixths) = (plan.rows[at - 1], plan.rows[at], 1 + rng.below(5))
+      if plan.facings.get(at - 1) is some(facing) { plan.facings.push(facing) }
+      plan.rows.push(
+        (
+          from.0 + (to.0 - from.0) / 6 * sixths,
+          from.1 + (to.1 - from.1) / 6 * sixths,
+          from.2 + (to.2 - from.2) / 6 * sixths,
+        )
+      )
+    }
+  }
+
+  expect survey(cars.map(built), 12, 18) == expected
+}
+
+test "the roads decide the kind, at any bearing, moving or stopped" (seed: u64) {
+  set_time_limit(120s)
+  var rng = random.new(seed)
+  for (turn, expected) in [(0, Kind.following), (90, :crossing), (180, :oncoming)] {
+    (bearing, lag) = (rng.below(360), rng.below(2001))
+    pair = [
+      traffic.stop_and_go(edit rng, "a", bearing, 0),
+      traffic.stop_and_go(edit rng, "b", bearing + turn, lag),
+    ]
+    found = incidents(pair.map(built), Limits { collision: 1500, delay: lag })
+    expect Set.of(found.map(incident => incident.kind)).keys() == [expected]
+  }
+}
+
+// This relies on the limit that stet puts on a test's steps, so don't give it a time limit instead.
+// There are up to 100 million pairs of legs within the delay, and it can't afford to visit them.
+test "two vehicles that stay near each other take little work, whatever the delay" (seed: u64) {
+  var rng = random.new(seed)
+  (bearing, pace, driving) = (rng.below(360), rng.below(2) * rng.below(15), rng.below(20_000))
+  start = (rng.below(2) * rng.below(12_000), -rng.below(8000), rng.below(2) * rng.below(3000))
+  pair = [
+    traffic.densely_sampled(edit rng, "a", bearing, (0, 0, 0), pace, 10_000, driving),
+    traffic.densely_sampled(edit rng, "b", bearing, start, pace, 10_000, driving),
+  ]
+
+  delay = [1000, 5000, Int.max_value()][rng.below(3)]
+  found = incidents(pair.map(built), Limits { collision: 0, delay })
+  expect found.all(incident => incident.kind == :following)
 }
 
 // This too relies on the limit on a test's steps.
@@ -348,67 +273,16 @@ test "two vehicles that stay near each other take little work, though they keep 
   (bearing, pace) = (rng.below(360), rng.below(2) * rng.below(15))
   start = (rng.below(2) * rng.below(6000), -rng.below(8000), rng.below(2) * rng.below(3000))
   pair = [
-    densely_turned(edit rng, "a", bearing, (0, 0, 0), pace),
-    densely_turned(edit rng, "b", bearing, start, pace),
+    traffic.densely_sampled(edit rng, "a", bearing, (0, 0, 0), pace, 5000, is_turning: true),
+    traffic.densely_sampled(edit rng, "b", bearing, start, pace, 5000, is_turning: true),
   ]
 
-  found = incidents(pair, Limits { collision: 0, delay: [1000, Int.max_value()][rng.below(2)] })
+  found = incidents(pair.map(built), Limits {
+    collision: 0,
+    delay: [1000, Int.max_value()][rng.below(2)],
+  })
+
   expect found.all(incident => incident.kind == :following)
-}
-
-test "a brief swing is found wherever it falls in a long wait" {
-  swing_at = each(0..40)
-  waiting =
-    bus("a", List.filled_by(40, at => (at, at % 2, 0, if at == swing_at { 0 } else { 99 }, 1)))
-  expect survey([waiting, car("b", [(100, 0, 5)])], 0, 100).size == 1
-}
-
-// It faces along the road, or that wavers, flips or jumps anywhere. Or else it has no facing.
-fn any_facings(edit rng: random.Rng, bearing: Int, count: Size) -> List<(Int, Int)> {
-  manner = rng.below(5)
-  List.filled_by(if manner == 0 { 0 } else { count }, _ => match manner {
-    1 => on_road(bearing, 1_000_000, 0)
-    2 => on_road(bearing, 1000, rng.below(3) - 1)
-    3 => on_road(bearing + 180 * rng.below(2), 1_000_000, 0)
-    else => on_road(rng.below(360), 1_000_000, 0)
-  })
-}
-
-// How far a point is to the left of the road through the origin.
-fn left_of(bearing: Int, x: Int, y: Int) -> F64 {
-  F64(y) * F64(bearing).to_radians().cos() - F64(x) * F64(bearing).to_radians().sin()
-}
-
-// A car or a walker that wavers and rocks, with a sample every millisecond. It keeps just clear of
-// the middle of the road, on the left if `side` is 1, and on the right if it's -1.
-fn at_the_roadside(edit rng: random.Rng, name: Str, bearing: Int, side: Int, pace: Int) -> Car {
-  samples = 3000
-  facings = any_facings(edit rng, bearing, samples)
-  drawn_at = if facings.is_empty() { bearing } else { 0 }
-  corners = if rng.below(2) == 0 {
-    corners_on_road(drawn_at, 4000, 1800)
-  } else {
-    List.filled_by(8, at => on_road(drawn_at + 45 * at, 250, 0))
-  }
-
-  var width = 0.0
-  for (east, north) in if facings.is_empty() { [(1, 0)] } else { Set.of(facings).keys() } {
-    length = F64(east * east + north * north).sqrt()
-    for (x, y) in corners {
-      left = left_of(bearing, x * east - y * north, x * north + y * east) / length
-      width = max(width, -F64(side) * left)
-    }
-  }
-
-  // Rounding a corner and a position moves them across the road by less than 1.5.
-  across = side * rounded((width + 1.5).ceil())
-  (start, sway) = (rng.below(2) * rng.below(3000), 2 + rng.below(1 + rng.below(40)))
-  rows = List.filled_by(samples, at => {
-    (x, y) = on_road(bearing, start + pace * at + rng.below(sway), across)
-    (at, x, y)
-  })
-
-  Car { name, corners, rows, facings }
 }
 
 // This too relies on the limit on a test's steps.
@@ -417,8 +291,8 @@ test "two vehicles on either side of a line take little work, at any bearing and
 ) {
   var rng = random.new(seed)
   (bearing, pace) = (rng.below(360), rng.below(2) * rng.below(15))
-  right = at_the_roadside(edit rng, "a", bearing, -1, pace)
-  var left = at_the_roadside(edit rng, "b", bearing, 1, pace)
+  right = traffic.at_the_roadside(edit rng, "a", bearing, -1, pace)
+  var left = traffic.at_the_roadside(edit rng, "b", bearing, 1, pace)
   limits = Limits { collision: 0, delay: [1000, Int.max_value()][rng.below(2)] }
   expect incidents([built(right), built(left)], limits).is_empty()
 
@@ -432,23 +306,15 @@ test "two vehicles on either side of a line take little work, at any bearing and
     and not Fraction.of(lunge).is_below(contact)
 }
 
-// An ellipse of 10,000 corners. It stands, and faces any way at each sample.
-fn round_and_restless(edit rng: random.Rng, name: Str, place: (Int, Int), size: Int) -> Vehicle {
-  width = size / (1 + rng.below(3))
-  corners = List.filled_by(10_000, at => on_ellipse(size, width, (F64(at) * 0.036).to_radians()))
-  facings = List.filled_by(12, _ => on_road(rng.below(360), 1_000_000, 0))
-  built(Car { name, corners, rows: List.filled_by(12, at => (at, place.0, place.1)), facings })
-}
-
 // This too relies on the limit on a test's steps. It can't afford to try each corner for each edge.
 test "outlines with many corners take little work to turn, at any size" {
   var rng = random.new(each(1, 2, 3))
   size = 1_000_000_000 << each(0, 10, 20)
   pair = [
-    round_and_restless(edit rng, "a", (0, 0), size),
-    round_and_restless(edit rng, "b", on_road(rng.below(360), size / 2, 0), size),
+    traffic.round_and_restless(edit rng, "a", (0, 0), size),
+    traffic.round_and_restless(edit rng, "b", traffic.on_road(rng.below(360), size / 2, 0), size),
   ]
 
-  expect incidents(pair, Limits { collision: 5, delay: 5 }) is [crash]
+  expect incidents(pair.map(built), Limits { collision: 5, delay: 5 }) is [crash]
     and crash.call.contact() == Fraction.of(0)
 }
