@@ -16,7 +16,7 @@ pub fn track_of(rows: [Row]) -> Track { Track(rows.map(sample)) }
 
 pub fn points(pairs: [(Int, Int)]) -> List<Point> { pairs.map(((x, y)) => Point { x, y }) }
 
-pub fn outline_of(corners: [(Int, Int)]) -> Outline { Outline(points(corners)) }
+pub fn outline_of(corners: [(Int, Int)]) -> Outline { Outline.drawn(points(corners)) }
 
 // A square of side 2, around the vehicle's position.
 pub fn square() -> Outline { outline_of([(-1, -1), (1, -1), (1, 1), (-1, 1)]) }

@@ -79,7 +79,7 @@ pub fn outlines(file: [u8]) -> Map<Text, Outline> {
   // Going by name means that the same mistake is reported whatever the order of the rows.
   var by_name = Map<Text, Outline>()
   for name in corners.keys().sorted() {
-    by_name[name] = Outline(corners[name]) catch problem {
+    by_name[name] = Outline.drawn(corners[name]) catch problem {
       fail BadInput { message: "the outline of \"{name}\" {problem.message}" }
     }
   }

@@ -3,26 +3,27 @@ import ./helpers { on_ellipse, points }
 
 test "corners may be in any order, repeated, or along an edge" {
   square = points([(0, 0), (2, 0), (2, 2), (0, 2)])
-  expect Outline(square).corners == square
-  expect Outline(square.reversed()).corners == square
-  expect Outline(points([(2, 2), (0, 0), (0, 1), (0, 2), (1, 0), (2, 0), (0, 0)])).corners == square
+  expect Outline.drawn(square).corners == square
+  expect Outline.drawn(square.reversed()).corners == square
+  expect Outline.drawn(points([(2, 2), (0, 0), (0, 1), (0, 2), (1, 0), (2, 0), (0, 0)])).corners
+    == square
 }
 
 test "an outline needs area" {
-  expect Outline([]) fails :no_area
-  expect Outline(points([(1, 1), (1, 1), (1, 1)])) fails :no_area
-  expect Outline(points([(0, 0), (1, 1), (3, 3), (2, 2)])) fails :no_area
+  expect Outline.drawn([]) fails :no_area
+  expect Outline.drawn(points([(1, 1), (1, 1), (1, 1)])) fails :no_area
+  expect Outline.drawn(points([(0, 0), (1, 1), (3, 3), (2, 2)])) fails :no_area
 }
 
 test "a dent is refused, even one on the diagonal" {
-  expect Outline(points([(0, 0), (4, 0), (3, 2), (4, 4), (0, 4)])) fails :not_convex
-  expect Outline(points([(0, 0), (4, 0), (2, 2), (4, 4), (0, 4)])) fails :not_convex
+  expect Outline.drawn(points([(0, 0), (4, 0), (3, 2), (4, 4), (0, 4)])) fails :not_convex
+  expect Outline.drawn(points([(0, 0), (4, 0), (2, 2), (4, 4), (0, 4)])) fails :not_convex
 }
 
 test "an outline may be as large as its numbers" {
   (low, high) = (Int.min_value(), Int.max_value())
   triangle = points([(low, low), (high, low), (low, high)])
-  expect Outline(triangle).corners == triangle
+  expect Outline.drawn(triangle).corners == triangle
 }
 
 fn side(a: Point, b: Point, c: Point) -> Int {
@@ -38,11 +39,11 @@ fn is_flat(all: [Point]) -> Bool { all.all(a => all.all(b => all.all(c => side(a
 
 fn expect_only_convex_accepted(chosen: [Point]) {
   if is_flat(chosen) {
-    expect Outline(chosen) fails :no_area
+    expect Outline.drawn(chosen) fails :no_area
   } else if not chosen.all(point => is_on_edge(point, chosen)) {
-    expect Outline(chosen) fails :not_convex
+    expect Outline.drawn(chosen) fails :not_convex
   } else {
-    corners = Outline(chosen).corners
+    corners = Outline.drawn(chosen).corners
     for at, corner in corners {
       next = corners[(at + 1) % corners.size]
       expect corner != next and chosen.all(point => side(corner, next, point) >= 0)
@@ -76,19 +77,16 @@ test "points near a circle are accepted just if none makes a dent" (seed: u64) {
   }
 }
 
-test "the checks refuse a star, a dent, a clockwise ring and a corner that was left out" {
+test "the check of the edges refuses a corner that was left out, and a point beyond an edge's end" {
   pentagon = points([(0, 0), (4, 0), (5, 3), (2, 5), (-1, 3)])
-  expect is_convex_ring(pentagon) and is_ring_around(pentagon, pentagon)
-  expect not is_convex_ring([0, 2, 4, 1, 3].map(at => pentagon[at]))
-  expect not is_convex_ring(pentagon + points([(1, 2)]))
-  expect not is_convex_ring(pentagon.reversed())
+  expect is_ring_around(pentagon, pentagon)
   expect not is_ring_around(pentagon[1..], pentagon)
   expect not is_ring_around(pentagon, points([(0, 0), (5, 0)]))
 }
 
 test "a hull leaves out a dent, and a point along an edge" {
   square = points([(0, 0), (4, 0), (4, 4), (0, 4)])
-  expect Outline.hull(points([(3, 2), (0, 1), (4, 4)]) + square) == Outline(square)
+  expect Outline.hull(points([(3, 2), (0, 1), (4, 4)]) + square) == Outline.drawn(square)
 }
 
 test "each set of points on a small grid has the hull that its outermost points make" {
@@ -97,28 +95,8 @@ test "each set of points on a small grid has the hull that its outermost points 
     if is_flat(chosen) {
       expect Outline.hull(chosen) is none
     } else {
-      expect Outline.hull(chosen) == Outline(chosen.filter(point => is_on_edge(point, chosen)))
-    }
-  }
-}
-
-test "the farthest of many corners is found from any guess, though an edge may face that way" (
-  seed: u64,
-) {
-  var rng = random.new(seed)
-  (width, height) = (20 + rng.below(1 << rng.below(40)), 20 + rng.below(5000))
-  rim = List.filled_by(
-    10 + rng.below(200),
-    _ => on_ellipse(width, height, F64(rng.below(3600)) / 573.0),
-  )
-  shape = Outline.hull(points(rim)) else panic("the points are spread round an ellipse")
-
-  for normal in shape.normals() {
-    for direction in [normal, normal.reversed(), normal.turned_right()] {
-      found = find_farthest(shape.corners, direction, guess: rng.below(shape.corners.size))
-      expect shape.corners.all(
-        corner => not direction.dot(shape.corners[found].to(corner)).is_positive()
-      )
+      expect Outline.hull(chosen)
+        == Outline.drawn(chosen.filter(point => is_on_edge(point, chosen)))
     }
   }
 }

@@ -2,7 +2,8 @@
 // along one of their edges separates them, so each edge gives one condition.
 part proofs/overlap
 
-import ./outline { Outline, after, normal_at }
+import ./hull { after, normal_at }
+import ./outline { Outline }
 import ./track { Leg }
 import ./vector { Arrow, Place, Point, Vector, four_crossings }
 import ./whole { Whole }
@@ -79,8 +80,8 @@ fn walls_facing(normals: [Vector], first: Outline, second: Outline) -> List<Wall
   var walls = List<Wall>(), ours = 0, theirs = 0
   walls.reserve(normals.size)
   for normal in normals {
-    ours = outline.find_farthest(first.corners, normal, guess: ours)
-    theirs = outline.find_farthest(second.corners, normal.reversed(), guess: theirs)
+    ours = first.find_farthest(normal, guess: ours)
+    theirs = second.find_farthest(normal.reversed(), guess: theirs)
     limit = normal.reach(first.corners[ours]).minus(normal.reach(second.corners[theirs]))
     walls.push(Wall { normal, limit })
   }

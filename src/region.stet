@@ -2,7 +2,7 @@
 // square of the legs' progress, so the least and greatest of anything linear are at its corners.
 part proofs/region
 
-import ./outline { after }
+import ./hull { after }
 import ./overlap { Condition }
 import ./proofs/signs
 import ./whole { Whole }

@@ -133,10 +133,10 @@ proof fn farthest_in_its_fan(shape: Outline, at: Int, arrow: Arrow) {
     prove every other in 0..corners.size {
       arrow.dot(corners[at].arrow_to(corners[other])) <= 0
     } by {
-      prove outline.beyond_edge(corners, previous, corners[other]) <= 0
+      prove hull.beyond_edge(corners, previous, corners[other]) <= 0
 
       // The other corner is behind both edges.
-      prove outline.beyond_edge(corners, at, corners[other]) <= 0
+      prove hull.beyond_edge(corners, at, corners[other]) <= 0
       fan_follows_its_sides(fan, arrow, corners[at].arrow_to(corners[other]))
     }
   }
