@@ -1,4 +1,5 @@
 // A vehicle's shape: a convex polygon, measured from the vehicle's position.
+import ./box_tree { Extent }
 import ./hull { Hull, after, normal_at, turn }
 import ./vector { Point, Vector }
 import ./whole { Whole }
@@ -136,12 +137,18 @@ pub fn Outline.normals(self) -> List<Vector> {
   List.filled_by(count, at => @corners[at].to(@corners[(at + 1) % count]).turned_right())
 }
 
-// How far the outline sticks out in a direction, multiplied by that vector's length.
-pub fn Outline.reach(self, direction: Vector) -> Whole {
-  claim every corner in @corners { direction.along(corner) <= result.value() }
-  claim any corner in @corners { direction.along(corner) == result.value() }
+// From the outline's least coordinate on an axis to its greatest.
+pub fn Outline.range_on(self, axis: fn(Point) -> Int) -> Extent {
+  claim every corner in @corners { result.low <= axis(corner) <= result.high }
+  claim any corner in @corners { axis(corner) == result.low }
+  claim any corner in @corners { axis(corner) == result.high }
 
-  direction.reach(@farthest(direction))
+  var low = axis(@corners[0]), high = low
+  for corner in @corners {
+    (low, high) = (min(low, axis(corner)), max(high, axis(corner)))
+  }
+
+  Extent { low, high }
 }
 
 // Its size in x or in y, whichever is greater.
@@ -156,8 +163,6 @@ pub fn Outline.extent(self) -> Whole {
   }
 
   prove hull.beyond_edge(@corners, 0, @corners[2]) < 0 and @corners[0] != @corners[1]
-  (east, north) = (Point { x: 1, y: 0 }.vector(), Point { x: 0, y: 1 }.vector())
-  width = @reach(east).plus(@reach(east.reversed()))
-  height = @reach(north).plus(@reach(north.reversed()))
-  if width.is_below(height) { height } else { width }
+  (x, y) = (@range_on(point => point.x), @range_on(point => point.y))
+  Whole(max(i128(x.high) - x.low, i128(y.high) - y.low))
 }

@@ -70,25 +70,13 @@ fn swept(outline: Outline, leg: Leg, ahead: Int) -> Bounds {
 
   (from, to) = (leg.start.place, leg.end.place)
   box = Bounds {
-    x: along_axis(leg, ahead, from.x, to.x, body(outline, point => point.x)),
-    y: along_axis(leg, ahead, from.y, to.y, body(outline, point => point.y)),
+    x: along_axis(leg, ahead, from.x, to.x, outline.range_on(point => point.x)),
+    y: along_axis(leg, ahead, from.y, to.y, outline.range_on(point => point.y)),
     time: Extent { low: leg.start.time, high: leg.end.time },
   }
 
   proof axes_make_a_box(box, outline, leg, ahead)
   box
-}
-
-// From the outline's least coordinate on an axis to its greatest.
-pub fn body(outline: Outline, axis: fn(Point) -> Int) -> Extent {
-  claim every corner in outline.corners { result.low <= axis(corner) <= result.high }
-
-  var low = axis(outline.corners[0]), high = low
-  for corner in outline.corners {
-    (low, high) = (min(low, axis(corner)), max(high, axis(corner)))
-  }
-
-  Extent { low, high }
 }
 
 // On this axis, the leg goes from `from` to `to`.

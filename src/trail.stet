@@ -52,8 +52,8 @@ pub fn Trail.new(one: Vehicle, max_delay: Int) -> Trail {
 
 fn padding_for(outline: Outline, max_delay: Int) -> Bounds {
   Bounds {
-    x: sweep.body(outline, point => point.x),
-    y: sweep.body(outline, point => point.y),
+    x: outline.range_on(point => point.x),
+    y: outline.range_on(point => point.y),
     time: Extent { low: 0, high: max_delay },
   }
 }
