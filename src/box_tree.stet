@@ -1,46 +1,20 @@
 // Boxes in space and time, and quick ways to search a list of them or find where two lists meet.
 part proofs/box_tree
 
+import ./tree { Node, Shape, Tree, ancestor }
+
 // The numbers from `low` to `high`, including both.
 pub data Extent { low: Int, high: Int }
 
 pub data Bounds { x: Extent, y: Extent, time: Extent }
 
-// Level 0 has the boxes themselves. Each box on a higher level covers two on the level below, and
-// the top level has just one. This works best if neighbors in the list are near each other.
-pub type BoxTree { levels: List<List<Bounds>> }
-  claim is_layered(@levels) and @levels[@levels.size - 1].size == 1
-
-pub spec fn BoxTree.boxes(self) -> [Bounds] { @levels[0] }
+pub type BoxTree = Tree<Bounds>
 
 pub type Order = forward | backward
 
 // Going this way, `a` comes before `b`.
 pub spec fn Order.puts(self, a: Int, b: Int) -> Bool {
   if self is :forward { a < b } else { a > b }
-}
-
-// A box of a tree, which stands for a stretch of the list's own boxes: its leaves.
-pub type Node { pub readonly level: Size, pub readonly index: Size }
-
-pub fn Node.first_leaf(self) -> Size { @index << @level }
-
-// Its leaves come before this position, which may be beyond the end of the list.
-pub fn Node.end(self) -> Size { (@index + 1) << @level }
-
-// The node that takes in the same stretch in a tree that has one leaf for each two of this one's.
-pub fn Node.halved(self) -> Node {
-  claim every leaf: Size {
-    if @holds(leaf) { result.holds(leaf / 2) }
-  } by {
-    halving_climbs(leaf, @level)
-  }
-
-  if @level == 0 {
-    Node { level: 0, index: @index / 2 }
-  } else {
-    Node { level: @level - 1, index: @index }
-  }
 }
 
 // Ends that don't fit an Int are moved to its limits, where extents that met before still meet.
@@ -61,58 +35,30 @@ pub fn Bounds.meets(self, other: Bounds) -> Bool {
 
 pub spec fn Extent.covers(self, other: Extent) -> Bool { @low <= other.low and other.high <= @high }
 
-pub spec fn Bounds.covers(self, other: Bounds) -> Bool {
-  @x.covers(other.x) and @y.covers(other.y) and @time.covers(other.time)
-}
-
-pub fn Bounds.union(self, other: Bounds) -> Bounds {
-  Bounds { x: @x.union(other.x), y: @y.union(other.y), time: @time.union(other.time) }
-}
-
-pub fn BoxTree.new(take boxes: List<Bounds>) -> BoxTree {
-  require boxes.size > 0
-  claim result.boxes() == old boxes
-
-  var levels: List<List<Bounds>> = [boxes]
-  while levels.last() is some(below) and below.size > 1 {
-    above = level_above(below)
-    levels.push(above)
+pub Bounds is Shape {
+  spec fn covers(self, other: Bounds) -> Bool {
+    @x.covers(other.x) and @y.covers(other.y) and @time.covers(other.time)
   }
 
-  BoxTree { levels }
-}
-
-fn level_above(below: [Bounds]) -> List<Bounds> {
-  claim covers_level(result, below) and result.size == (below.size + 1) / 2
-
-  List.filled_by(
-    below.size.ceil_div(2),
-    at => below[2 * at].union(below[min(2 * at + 1, below.size - 1)]),
-  )
+  fn union(self, other: Bounds) -> Bounds {
+    Bounds { x: @x.union(other.x), y: @y.union(other.y), time: @time.union(other.time) }
+  }
 }
 
 pub spec fn boxes_meet(ours: BoxTree, a: Int, theirs: BoxTree, b: Int) -> Bool {
-  0 <= a < ours.boxes().size
-    and 0 <= b < theirs.boxes().size
-    and ours.boxes()[a].meets(theirs.boxes()[b])
+  0 <= a < ours.leaves().size
+    and 0 <= b < theirs.leaves().size
+    and ours.leaves()[a].meets(theirs.leaves()[b])
 }
 
-// The box that covers all of the others.
-pub fn BoxTree.whole(self) -> Bounds {
-  claim every box in @boxes() { result.covers(box) }
-
-  proof covers_its_leaves(self, @root())
-  @box(@root())
-}
-
-pub fn BoxTree.is_near(self, other: BoxTree) -> Bool {
+pub fn are_near(ours: BoxTree, theirs: BoxTree) -> Bool {
   claim every a: Size {
     every b: Size {
-      if boxes_meet(self, a, other, b) { result }
+      if boxes_meet(ours, a, theirs, b) { result }
     }
   }
 
-  @whole().meets(other.whole())
+  ours.whole().meets(theirs.whole())
 }
 
 // Goes through each box of one tree with each box of another, for a search that can rule out many
@@ -125,20 +71,18 @@ pub type PairWalk {
 
 // The boxes at these positions haven't been given or skipped yet.
 pub spec fn PairWalk.owes(self, a: Int, b: Int) -> Bool {
-  0 <= a < @ours.boxes().size
-    and 0 <= b < @theirs.boxes().size
+  0 <= a < @ours.leaves().size
+    and 0 <= b < @theirs.leaves().size
     and any nodes in @pending { nodes.0.holds(a) and nodes.1.holds(b) }
 }
 
-pub fn BoxTree.walk_with(self, other: BoxTree) -> PairWalk {
-  claim identical(result.ours, self) and identical(result.theirs, other)
-  claim every a in 0..@boxes().size {
-    every b in 0..other.boxes().size { result.owes(a, b) }
+pub fn PairWalk.new(ours: BoxTree, theirs: BoxTree) -> PairWalk {
+  claim identical(result.ours, ours) and identical(result.theirs, theirs)
+  claim every a in 0..ours.leaves().size {
+    every b in 0..theirs.leaves().size { result.owes(a, b) }
   }
 
-  proof covers_its_leaves(self, @root())
-  proof covers_its_leaves(other, other.root())
-  PairWalk { ours: self, theirs: other, pending: [(@root(), other.root())] }
+  PairWalk { ours, theirs, pending: [(ours.root(), theirs.root())] }
 }
 
 pub spec fn PairWalk.is_next(self, a: Int, b: Int) -> Bool {
@@ -152,14 +96,14 @@ pub fn PairWalk.peek(self) -> (Bounds, Bounds)? {
       if @owes(a, b) {
         result is some(boxes)
           and if @is_next(a, b) {
-            boxes.0.covers(@ours.boxes()[a]) and boxes.1.covers(@theirs.boxes()[b])
+            boxes.0.covers(@ours.leaves()[a]) and boxes.1.covers(@theirs.leaves()[b])
           }
       }
     }
   }
 
   (ours, theirs) = try @pending.last()
-  (@ours.box(ours), @theirs.box(theirs))
+  (@ours.around(ours), @theirs.around(theirs))
 }
 
 // The nodes of the boxes that `peek` gave.
@@ -218,15 +162,14 @@ pub type Walk { pub readonly tree: read BoxTree, pub readonly order: Order, pend
 
 // The box at this position hasn't been given or skipped yet.
 pub spec fn Walk.owes(self, at: Int) -> Bool {
-  0 <= at < @tree.boxes().size and any node in @pending { node.holds(at) }
+  0 <= at < @tree.leaves().size and any node in @pending { node.holds(at) }
 }
 
-pub fn BoxTree.walk(self, order: Order) -> Walk {
-  claim identical(result.tree, self) and result.order == order
-  claim every at in 0..@boxes().size { result.owes(at) }
+pub fn Walk.new(boxes: BoxTree, order: Order) -> Walk {
+  claim identical(result.tree, boxes) and result.order == order
+  claim every at in 0..boxes.leaves().size { result.owes(at) }
 
-  proof covers_its_leaves(self, @root())
-  Walk { tree: self, order, pending: [@root()] }
+  Walk { tree: boxes, order, pending: [boxes.root()] }
 }
 
 pub spec fn Walk.is_next(self, at: Int) -> Bool { @pending.last() is some(node) and node.holds(at) }
@@ -235,12 +178,12 @@ pub spec fn Walk.is_next(self, at: Int) -> Bool { @pending.last() is some(node) 
 pub fn Walk.peek(self) -> Bounds? {
   claim every at: Size {
     if @owes(at) {
-      result is some(box) and if @is_next(at) { box.covers(@tree.boxes()[at]) }
+      result is some(box) and if @is_next(at) { box.covers(@tree.leaves()[at]) }
     }
   }
 
   node = try @pending.last()
-  @tree.box(node)
+  @tree.around(node)
 }
 
 pub fn Walk.skip(edit self) {
@@ -269,35 +212,4 @@ pub fn Walk.enter(edit self) -> Size? {
   if later is some(child) { @pending.push(child) }
   if @order is :forward { @pending.push(earlier) }
   none
-}
-
-fn BoxTree.root(self) -> Node { Node { level: @levels.size - 1, index: 0 } }
-
-fn BoxTree.box(self, node: Node) -> Bounds {
-  claim every leaf, box in @boxes() {
-    if node.holds(leaf) { result.covers(box) }
-  }
-
-  proof covers_its_leaves(self, node)
-  @levels[node.level][node.index]
-}
-
-// The last node of a level may have only one.
-fn BoxTree.children(self, node: Node) -> (Node, Node?) {
-  require node.level > 0
-  claim every leaf in 0..@boxes().size {
-    if node.holds(leaf) {
-      result.0.holds(leaf) or (result.1 is some(later) and later.holds(leaf))
-    }
-  }
-
-  proof ancestors_exist(self, node.level - 1)
-  (level, index) = (node.level - 1, 2 * node.index)
-  later: Node? = if index + 1 < @levels[level].size {
-    Node { level, index: index + 1 }
-  } else {
-    none
-  }
-
-  (Node { level, index }, later)
 }

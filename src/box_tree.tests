@@ -20,7 +20,7 @@ test "each two boxes that meet are visited once, and no others" (seed: u64) {
   (ours, theirs) = (random_boxes(edit rng), random_boxes(edit rng))
   var visited = List<(Int, Int)>(), expected = List<(Int, Int)>()
   (one, other) = (BoxTree(ours), BoxTree(theirs))
-  var walk = one.walk_with(other)
+  var walk = PairWalk(one, other)
   while walk.peek() is some((a, b)) {
     if not a.meets(b) { walk.skip() } else if walk.enter() is some((i, j)) { visited.push((i, j)) }
   }
@@ -32,7 +32,7 @@ test "each two boxes that meet are visited once, and no others" (seed: u64) {
   }
 
   expect visited.sorted() == expected
-  expect expected.is_empty() or BoxTree(ours).is_near(BoxTree(theirs))
+  expect expected.is_empty() or are_near(one, other)
 }
 
 test "a search finds the first or the last box that will do" (seed: u64) {
@@ -41,8 +41,8 @@ test "a search finds the first or the last box that will do" (seed: u64) {
   matches =
     List.filled_by(boxes.size, at => at).filter(at => share(boxes[at].x, wanted) and at % 3 > 0)
   for (order, expected) in [(Order.forward, matches.first()), (Order.backward, matches.last())] {
-    tree = BoxTree(boxes)
-    var walk = tree.walk(order), found: Int? = none
+    all = BoxTree(boxes)
+    var walk = Walk(all, order), found: Int? = none
     while found is none and walk.peek() is some(box) {
       if not box.x.meets(wanted) {
         walk.skip()

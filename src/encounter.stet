@@ -1,7 +1,7 @@
 // Finds the close calls of one pair of vehicles, by measuring the legs whose boxes meet.
 part proofs/encounter
 
-import ./box_tree { Bounds, BoxTree, Node, boxes_meet }
+import ./box_tree { Bounds, BoxTree, PairWalk, boxes_meet }
 import ./close_call { CloseCall, Handover, Margin, Role, Span, has_gaps }
 import ./closeness {
   is_real, legs_collide, legs_share_ground, misses_nothing, share_ground, would_collide,
@@ -16,6 +16,7 @@ import ./survey { Limits }
 import ./sweep
 import ./track { Leg, is_slide }
 import ./trail { Trail }
+import ./tree { Node }
 import ./vector { Vector }
 import ./vehicle { Vehicle }
 
@@ -89,7 +90,8 @@ pub fn close_calls(first: Swept, second: Swept, limits: Limits) -> List<CloseCal
   claim has_gaps(result)
 
   proof boxes_miss_nothing(first, second, limits)
-  if not first.courses.is_near(second.courses) and not first.trail.is_near(second.trail) {
+  if not box_tree.are_near(first.courses, second.courses)
+      and not first.trail.is_near(second.trail) {
     proof far_trails_share_nothing(first, second, limits)
     return []
   }
@@ -117,7 +119,7 @@ fn collisions(edit fence: Fence, first: Swept, second: Swept, limits: Limits) ->
   }
 
   (one, other) = (first.vehicle, second.vehicle)
-  var calls = List<CloseCall>(), walk = first.courses.walk_with(second.courses)
+  var calls = List<CloseCall>(), walk = PairWalk(first.courses, second.courses)
   while walk.peek() is some((ours, theirs)) {
     invariant every a: Size {
       every b: Size {
@@ -179,7 +181,7 @@ fn handovers(edit fence: Fence, first: Swept, second: Swept, limits: Limits) -> 
   }
 
   (one, other) = (first.vehicle, second.vehicle)
-  var calls = List<CloseCall>(), walk = first.trail.path.walk_with(second.trail.path)
+  var calls = List<CloseCall>(), walk = PairWalk(first.trail.path, second.trail.path)
   while walk.peek() is some((ours, theirs)) {
     invariant every a: Size {
       every b: Size {

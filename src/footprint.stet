@@ -2,13 +2,13 @@
 // road, so this is what rules out delays there a stretch at a time.
 part proofs/footprint
 
-import ./box_tree { Node, ancestor }
 import ./fraction { Fraction }
-import ./hull { Hull, HullTree }
+import ./hull { Hull }
 import ./outline { Outline }
 import ./overlap { touching }
 import ./proofs/signs
 import ./track { Leg }
+import ./tree { Node, Tree }
 import ./vector { Place, Point, Vector }
 import ./vehicle { Vehicle }
 
@@ -18,12 +18,12 @@ const legs_per_hull = 1 << lowest_level
 
 pub type Footprint {
   pub readonly vehicle: read Vehicle,
-  places: HullTree,     // Its hulls are around the vehicle's positions.
-  outlines: HullTree?,  // These are around its turned outlines, if it has a facing.
+  places: Tree<Hull>,     // Its hulls are around the vehicle's positions.
+  outlines: Tree<Hull>?,  // These are around its turned outlines, if it has a facing.
 }
-  claim has_places(@places.hulls(), @vehicle)
-  claim if @outlines is some(tree) {
-    has_outlines(tree.hulls(), @vehicle)
+  claim has_places(@places.leaves(), @vehicle)
+  claim if @outlines is some(hulls) {
+    has_outlines(hulls.leaves(), @vehicle)
   } else {
     not @vehicle.has_facing()
   }
@@ -32,10 +32,10 @@ pub fn Footprint.new(one: Vehicle) -> Footprint {
   claim identical(result.vehicle, one)
 
   count = one.track.legs.size.ceil_div(legs_per_hull)
-  places = HullTree(List.filled_by(count, stretch => around_places(one, stretch)))
+  places = Tree(List.filled_by(count, stretch => around_places(one, stretch)))
   if not one.has_facing() { return Footprint { vehicle: one, places, outlines: none } }
 
-  outlines = HullTree(List.filled_by(count, stretch => around_outlines(one, stretch)))
+  outlines = Tree(List.filled_by(count, stretch => around_outlines(one, stretch)))
   Footprint { vehicle: one, places, outlines }
 }
 
@@ -77,13 +77,13 @@ fn around_outlines(one: Vehicle, stretch: Size) -> Hull {
 }
 
 // The hull around a stretch that's long enough to have one.
-fn hull_of(tree: HullTree, legs: Node) -> read Hull {
-  claim every at in 0..tree.hulls().size * legs_per_hull {
-    if legs.holds(at) { result.covers(tree.hulls()[at / legs_per_hull]) }
+fn hull_of(hulls: Tree<Hull>, legs: Node) -> read Hull {
+  claim every at in 0..hulls.leaves().size * legs_per_hull {
+    if legs.holds(at) { result.covers(hulls.leaves()[at / legs_per_hull]) }
   }
 
   // That's once for each factor of two in `legs_per_hull`.
-  tree.hull(legs.halved().halved().halved())
+  hulls.around(legs.halved().halved().halved())
 }
 
 fn Footprint.farthest_place(self, legs: Node, direction: Vector) -> Point {
@@ -111,8 +111,8 @@ fn Footprint.farthest_corner(self, legs: Node, direction: Vector) -> Point {
     if legs.holds(at) { is_behind(@vehicle.outline_on(leg), direction, result) }
   }
 
-  some(tree) = @outlines else return @vehicle.outline.farthest(direction)
-  if legs.level >= lowest_level { return hull_of(tree, legs).farthest(direction) }
+  some(hulls) = @outlines else return @vehicle.outline.farthest(direction)
+  if legs.level >= lowest_level { return hull_of(hulls, legs).farthest(direction) }
 
   var farthest = @vehicle.outline_of(legs.first_leaf()).farthest(direction)
   for at in legs.first_leaf() + 1..min(legs.end(), @vehicle.track.legs.size) {

@@ -1,11 +1,12 @@
 import random
+import ./box_tree { PairWalk }
 import ./helpers { outline_of, track_of, turning_track, vehicle_of }
 import ./trail { Trail }
 
 // Whether a line parts the whole of two tracks.
 fn are_wholly_parted(one: Vehicle, other: Vehicle) -> Bool {
   (ours, theirs) = (Trail(one, 0), Trail(other, 0))
-  are_parted(Footprint(one), Footprint(other), ours.path.walk_with(theirs.path).nodes())
+  are_parted(Footprint(one), Footprint(other), PairWalk(ours.path, theirs.path).nodes())
 }
 
 test "diamonds are parted until their sides can touch" {

@@ -3,7 +3,7 @@
 // whichever is greater.
 part proofs/heading
 
-import ./box_tree { Bounds, BoxTree }
+import ./box_tree { Bounds, BoxTree, Walk }
 import ./fraction { Fraction, at_most, least }
 import ./outline { Outline }
 import ./track { Leg, Sample, Track }
@@ -18,7 +18,7 @@ const legs_per_box = 16
 
 // Finds one vehicle's headings. The boxes around its path let a search skip a long wait.
 pub type Compass { pub readonly track: read Track, pub readonly extent: Whole, path: BoxTree }
-  claim @extent.value() > 0 and is_path(@path.boxes(), @track.legs)
+  claim @extent.value() > 0 and is_path(@path.leaves(), @track.legs)
 
 // The square of places that are less than a stride from a vehicle. Its center and the stride are
 // multiplied by `scale`, to keep them whole.
@@ -139,7 +139,7 @@ fn Compass.last_entry(self, vicinity: Vicinity, now: Leg) -> Leg? {
   claim result == way_in(@track.legs, now, vicinity.here, vicinity.extent.value())
 
   until = now.start.time
-  var walk = @path.walk(:backward)
+  var walk = Walk(@path, :backward)
   while walk.peek() is some(box) {
     invariant every at, leg in @track.legs {
       if leg.start.time <= until and vicinity.lacks(leg.start.place) {
@@ -169,7 +169,7 @@ fn Compass.next_exit(self, vicinity: Vicinity, now: Leg) -> Leg? {
   claim result == way_out(@track.legs, now, vicinity.here, vicinity.extent.value())
 
   from = now.end.time
-  var walk = @path.walk(:forward)
+  var walk = Walk(@path, :forward)
   while walk.peek() is some(box) {
     invariant every at, leg in @track.legs {
       if leg.end.time >= from and vicinity.lacks(leg.end.place) { walk.owes(at / legs_per_box) }

@@ -2,8 +2,8 @@
 // box, such a shape is just as snug at any bearing.
 part proofs/hull
 
-import ./box_tree { Node, ancestor }
 import ./proofs/signs
+import ./tree { Shape }
 import ./vector { Arrow, Point, Vector }
 import ./whole { Whole }
 
@@ -62,12 +62,6 @@ pub spec fn Hull.has(self, point: Point) -> Bool {
   every direction: Vector { is_within(point, @corners, direction) }
 }
 
-pub spec fn Hull.covers(self, other: Hull) -> Bool {
-  every point: Point {
-    if other.has(point) { @has(point) }
-  }
-}
-
 pub fn Hull.new(points: [Point]) -> Hull {
   require points.size > 0
   claim result.is_hull_of(points)
@@ -76,10 +70,14 @@ pub fn Hull.new(points: [Point]) -> Hull {
   Hull { corners: hull_corners(points) }
 }
 
-fn Hull.union(self, other: Hull) -> Hull {
-  claim result.covers(self) and result.covers(other)
+pub Hull is Shape {
+  spec fn covers(self, other: Hull) -> Bool {
+    every point: Point {
+      if other.has(point) { @has(point) }
+    }
+  }
 
-  Hull(@corners + other.corners)
+  fn union(self, other: Hull) -> Hull { Hull(@corners + other.corners) }
 }
 
 // There are under three if the hull has no area.
@@ -217,40 +215,4 @@ fn climb(corners: [Point], direction: Vector, start: Size) -> Size {
       return at
     }
   }
-}
-
-// It's laid out as a BoxTree is, with each hull on a higher level around two on the level below.
-pub type HullTree { levels: List<List<Hull>> }
-  claim is_layered(@levels)
-
-pub spec fn HullTree.hulls(self) -> [Hull] { @levels[0] }
-
-pub fn HullTree.new(take hulls: List<Hull>) -> HullTree {
-  claim result.hulls() == old hulls
-
-  var levels: List<List<Hull>> = [hulls]
-  while levels.last() is some(below) and below.size > 1 {
-    above = level_above(below)
-    levels.push(above)
-  }
-
-  HullTree { levels }
-}
-
-fn level_above(below: [Hull]) -> List<Hull> {
-  claim covers_level(result, below)
-
-  List.filled_by(
-    below.size.ceil_div(2),
-    at => below[2 * at].union(below[min(2 * at + 1, below.size - 1)]),
-  )
-}
-
-pub fn HullTree.hull(self, node: Node) -> read Hull {
-  claim every leaf, hull in @hulls() {
-    if node.holds(leaf) { result.covers(hull) }
-  }
-
-  proof ancestors_cover(self, node.level)
-  @levels[node.level][node.index]
 }

@@ -50,8 +50,8 @@ pub spec fn holds_outline(box: Bounds, outline: Outline, place: Place) -> Bool {
 }
 
 pub spec fn sweeps_all(tree: BoxTree, one: Vehicle, ahead: Int) -> Bool {
-  tree.boxes().size == one.track.legs.size and every at, leg in one.track.legs {
-    sweeps(tree.boxes()[at], one.outline_on(leg), leg, ahead, 0)
+  tree.leaves().size == one.track.legs.size and every at, leg in one.track.legs {
+    sweeps(tree.leaves()[at], one.outline_on(leg), leg, ahead, 0)
   }
 }
 

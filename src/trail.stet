@@ -19,11 +19,11 @@ pub type Trail {
   padding: Bounds,
   all_ground: Bounds,
 }
-  claim every box in @path.boxes() { @all_ground.covers(padded(box, @padding)) }
+  claim every box in @path.leaves() { @all_ground.covers(padded(box, @padding)) }
 
 pub spec fn Trail.is_of(self, one: Vehicle, max_delay: Int) -> Bool {
-  @path.boxes().size == one.track.legs.size and every at, leg in one.track.legs {
-    holds(@path.boxes()[at], leg) and @is_padded_for(one.outline_on(leg), max_delay)
+  @path.leaves().size == one.track.legs.size and every at, leg in one.track.legs {
+    holds(@path.leaves()[at], leg) and @is_padded_for(one.outline_on(leg), max_delay)
   }
 }
 
@@ -78,8 +78,8 @@ fn sum(a: Extent, b: Extent) -> Extent {
 }
 
 pub fn Trail.is_near(self, other: Trail) -> Bool {
-  claim every ours in @path.boxes() {
-    every theirs in other.path.boxes() {
+  claim every ours in @path.leaves() {
+    every theirs in other.path.leaves() {
       if @ground(ours).meets(other.ground(theirs)) { result }
     }
   }

@@ -138,10 +138,10 @@ proof fn boxes_miss_nothing(first: Swept, second: Swept, limits: Limits) {
         limits.collision,
         one.outline_on(one.track.legs[a]),
         one.track.legs[a],
-        first.courses.boxes()[a],
+        first.courses.leaves()[a],
         other.outline_on(other.track.legs[b]),
         other.track.legs[b],
-        second.courses.boxes()[b],
+        second.courses.leaves()[b],
       )
     }
   }
@@ -170,10 +170,10 @@ spec fn are_boxed(
   b: Int,
   theirs: Bounds,
 ) -> Bool {
-  0 <= a < first.trail.path.boxes().size
-    and 0 <= b < second.trail.path.boxes().size
-    and ours.covers(first.trail.path.boxes()[a])
-    and theirs.covers(second.trail.path.boxes()[b])
+  0 <= a < first.trail.path.leaves().size
+    and 0 <= b < second.trail.path.leaves().size
+    and ours.covers(first.trail.path.leaves()[a])
+    and theirs.covers(second.trail.path.leaves()[b])
 }
 
 proof fn grounds_meet(
@@ -286,7 +286,7 @@ proof fn far_trails_share_nothing(first: Swept, second: Swept, limits: Limits) {
         }
       }
     } by {
-      (ours, theirs) = (first.trail.path.boxes()[a], second.trail.path.boxes()[b])
+      (ours, theirs) = (first.trail.path.leaves()[a], second.trail.path.leaves()[b])
       grounds_meet(found, arrived, first, a, ours, second, b, theirs, limits)
     }
   }

@@ -1,0 +1,14 @@
+import random
+import ./hull { Hull }
+import ./vector { Point }
+
+test "each level of a tree has the hulls of just its own stretches" (seed: u64) {
+  var rng = random.new(seed)
+  spread = 1 + rng.below(30)
+  all = List.filled_by(1 + rng.below(40), _ => Point { x: rng.below(spread), y: rng.below(30) })
+  tree = Tree(all.map(point => Hull([point])))
+  expect tree.levels[tree.levels.size - 1].size == 1
+  for level, hulls in tree.levels {
+    expect hulls == all.chunks(1 << level).map(stretch => Hull(stretch))
+  }
+}
