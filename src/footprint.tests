@@ -44,7 +44,7 @@ fn all_ground(one: Vehicle) -> Outline {
   }
 
   sums = places.keys().flat_map(a => corners.map(b => Point { x: a.x + b.x, y: a.y + b.y }))
-  Outline.hull(sums) else panic("an outline has area")
+  Outline.around(sums)
 }
 
 test "a line is found whenever there is one, and only then" (seed: u64) {

@@ -28,7 +28,7 @@ test "the farthest of many corners is found from any guess, though an edge may f
     10 + rng.below(200),
     _ => on_ellipse(width, height, F64(rng.below(3600)) / 573.0),
   )
-  shape = Outline.hull(points(rim)) else panic("the points are spread round an ellipse")
+  shape = Outline.around(points(rim))
 
   for normal in shape.normals() {
     for direction in [normal, normal.reversed(), normal.turned_right()] {

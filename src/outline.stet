@@ -1,5 +1,6 @@
 // A vehicle's shape: a convex polygon, measured from the vehicle's position.
 import ./box_tree { Extent }
+import ./facing { Facing }
 import ./hull { Hull, after, normal_at, turn }
 import ./vector { Point, Vector }
 import ./whole { Whole }
@@ -22,9 +23,11 @@ pub spec fn is_on_ring(point: Point, corners: [Point]) -> Bool {
   }
 }
 
-pub table BadOutline | message: Str {
-  no_area            | "has no area"
-  not_convex         | "isn't convex"
+// What's wrong with an outline, as it's drawn or once it's turned.
+pub table Flaw | message: Str {
+  no_area      | "has no area"
+  not_convex   | "isn't convex"
+  too_large    | "has a corner beyond 64 bits"
 }
 
 // Takes the corners in any order. A point may be repeated, or lie along an edge.
@@ -40,11 +43,11 @@ pub fn Outline.drawn(points: [Point]) -> Outline {
 
   var sorted = points.sorted()
   sorted.dedup()
-  around(sorted)
+  without_dents(sorted)
 }
 
 // The points are in order, with no repeats.
-fn around(points: [Point]) -> Outline {
+fn without_dents(points: [Point]) -> Outline {
   claim if succeeds {
     every corner in result.corners { points.has(corner) }
   }
@@ -53,10 +56,10 @@ fn around(points: [Point]) -> Outline {
     every point in points { is_on_ring(point, result.corners) }
   }
 
-  shape = Outline.hull(points) else fail BadOutline.no_area
+  shape = Outline.around(points)
 
   // A point that isn't on the hull's edge is a dent.
-  if not is_ring_around(shape.corners, in_ring_order(points)) { fail BadOutline.not_convex }
+  if not is_ring_around(shape.corners, in_ring_order(points)) { fail Flaw.not_convex }
   shape
 }
 
@@ -119,13 +122,37 @@ fn in_ring_order(points: [Point]) -> List<Point> {
   [first] + lower + [last] + upper.reversed()
 }
 
-// The smallest convex shape around the points, which may have dents. It's none if it has no area.
-pub fn Outline.hull(points: [Point]) -> Outline? {
-  claim if result is some(shape) { shape.is_hull_of(points) }
+// The smallest convex shape around the points, which may have dents.
+pub fn Outline.around(points: [Point]) -> Outline {
+  claim if succeeds { result.is_hull_of(points) }
 
-  if points.is_empty() { return none }
+  if points.is_empty() { fail Flaw.no_area }
   shape = Hull(points)
-  if shape.corners.size < 3 { none } else { shape }
+  if shape.corners.size < 3 { fail Flaw.no_area }
+  shape
+}
+
+// `moved` has where each of the drawn corners went, in their order. Each is within half a unit of
+// its exact place.
+pub spec fn are_turned(moved: [Point], drawn: Outline, facing: Facing) -> Bool {
+  moved.size == drawn.corners.size
+    and every at, corner in drawn.corners { facing.takes(corner, moved[at]) }
+}
+
+// It's the smallest convex shape around such corners.
+pub spec fn Outline.is_turned(self, drawn: Outline, facing: Facing) -> Bool {
+  any moved: List<Point> { are_turned(moved, drawn, facing) and @is_hull_of(moved) }
+}
+
+// Turns the outline about the vehicle's position, from facing 1,0.
+pub fn Outline.turned(self, facing: Facing) -> Outline {
+  claim if succeeds { result.is_turned(self, facing) }
+
+  var moved = List<Point>()
+  for corner in @corners { moved.push(facing.turn(corner) else fail Flaw.too_large) }
+
+  prove are_turned(moved, self, facing)
+  Outline.around(moved)
 }
 
 // For each edge, a vector that points straight out of it.

@@ -86,16 +86,16 @@ test "the check of the edges refuses a corner that was left out, and a point bey
 
 test "a hull leaves out a dent, and a point along an edge" {
   square = points([(0, 0), (4, 0), (4, 4), (0, 4)])
-  expect Outline.hull(points([(3, 2), (0, 1), (4, 4)]) + square) == Outline.drawn(square)
+  expect Outline.around(points([(3, 2), (0, 1), (4, 4)]) + square) == Outline.drawn(square)
 }
 
 test "each set of points on a small grid has the hull that its outermost points make" {
   for members in 0..1 << 12 {
     chosen = on_grid(members)
     if is_flat(chosen) {
-      expect Outline.hull(chosen) is none
+      expect Outline.around(chosen) fails :no_area
     } else {
-      expect Outline.hull(chosen)
+      expect Outline.around(chosen)
         == Outline.drawn(chosen.filter(point => is_on_edge(point, chosen)))
     }
   }

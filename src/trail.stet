@@ -42,9 +42,7 @@ pub fn Trail.new(one: Vehicle, max_delay: Int) -> Trail {
 
   path = BoxTree(one.track.legs.map(leg => box_at(leg.start).union(box_at(leg.end))))
   var padding = padding_for(one.outline_of(0), max_delay)
-  for pose in one.poses {
-    padding = padding.union(padding_for(pose.outline, max_delay))
-  }
+  for pose in one.poses { padding = padding.union(padding_for(pose, max_delay)) }
 
   all_ground = padded(path.whole(), padding)
   Trail { path, padding, all_ground }

@@ -1,14 +1,13 @@
 // A vehicle, and the outline that it has on each leg of its track.
-import ./facing { Facing }
-import ./outline { Outline }
+import ./outline { Flaw, Outline }
 import ./track { Leg, Track }
-import ./vector { Point }
 
 pub type Vehicle {
   pub readonly name: Text,
   pub readonly outline: Outline,  // It's as it was drawn, facing 1,0.
   pub readonly track: Track,
-  pub readonly poses: List<Frozen<Pose>>,  // There's one for each leg, or none if it has no facing.
+  // Its outline as it's turned on each leg. There are none if it has no facing.
+  pub readonly poses: List<Frozen<Outline>>,
 }
   claim if @poses.is_empty() {
     every leg in @track.legs { leg.start.facing is none }
@@ -16,42 +15,16 @@ pub type Vehicle {
     are_poses(@poses, @track.legs, @outline)
   }
 
-pub spec fn are_poses(poses: [Frozen<Pose>], legs: [Leg], drawn: Outline) -> Bool {
+pub spec fn are_poses(poses: [Frozen<Outline>], legs: [Leg], drawn: Outline) -> Bool {
   poses.size == legs.size and every at, leg in legs {
     leg.start.facing is some(facing)
-      and Pose(drawn, facing) returns pose
+      and drawn.turned(facing) returns pose
       and pose == poses[at].value
       and pose.is_turned(drawn, facing)
   }
 }
 
-// An outline that's been turned. `corners` has where each of the drawn ones went, in their order.
-pub data Pose { corners: List<Point>, outline: Outline }
-
-// Each corner is within half a unit of its exact place, and the outline is the smallest convex
-// shape around them.
-pub spec fn Pose.is_turned(self, drawn: Outline, facing: Facing) -> Bool {
-  @corners.size == drawn.corners.size
-    and every at, corner in drawn.corners { facing.takes(corner, @corners[at]) }
-    and @outline.is_hull_of(@corners)
-}
-
-pub table Flaw | message: Str {
-  no_area      | "has no area"
-  too_large    | "has a corner beyond 64 bits"
-}
-
 pub data BadTurn { time: Int, flaw: Flaw }
-
-pub fn Pose.new(drawn: Outline, facing: Facing) -> Pose {
-  claim if succeeds { result.is_turned(drawn, facing) }
-
-  var corners = List<Point>()
-  for corner in drawn.corners { corners.push(facing.turn(corner) else fail Flaw.too_large) }
-
-  shape = Outline.hull(corners) else fail Flaw.no_area
-  Pose { corners, outline: shape }
-}
 
 // Either all of the track's samples have a facing, or none does.
 pub fn Vehicle.new(take name: Text, take outline: Outline, take track: Track) -> Vehicle {
@@ -59,7 +32,7 @@ pub fn Vehicle.new(take name: Text, take outline: Outline, take track: Track) ->
     result.name == old name and result.outline == old outline and identical(result.track, old track)
   }
 
-  var poses = List<Frozen<Pose>>()
+  var poses = List<Frozen<Outline>>()
   if track.legs.any(leg => leg.start.facing is not none) {
     poses = poses_along(track.legs, outline)
   }
@@ -68,16 +41,16 @@ pub fn Vehicle.new(take name: Text, take outline: Outline, take track: Track) ->
 }
 
 // Each is turned from the drawing, and not from the one before, so that rounding never adds up.
-fn poses_along(legs: [Leg], drawn: Outline) -> List<Frozen<Pose>> {
+fn poses_along(legs: [Leg], drawn: Outline) -> List<Frozen<Outline>> {
   claim if succeeds { are_poses(result, legs, drawn) }
 
-  var poses = List<Frozen<Pose>>()
+  var poses = List<Frozen<Outline>>()
   for at, leg in legs {
     facing = leg.start.facing else panic("a vehicle has a facing at all of its samples or at none")
     pose = if at > 0 and legs[at - 1].start.facing == facing {
       poses[at - 1]
     } else {
-      Frozen.of(Pose(drawn, facing) catch flaw { fail BadTurn { time: leg.start.time, flaw } })
+      Frozen.of(drawn.turned(facing) catch flaw { fail BadTurn { time: leg.start.time, flaw } })
     }
 
     poses.push(pose)
@@ -93,7 +66,7 @@ pub fn Vehicle.outline_of(self, leg: Size) -> read Outline {
   require leg < @track.legs.size
   claim identical(result, @outline_on(@track.legs[leg]))
 
-  if @has_facing() { @poses[leg].outline } else { @outline }
+  if @has_facing() { @poses[leg].value } else { @outline }
 }
 
 pub fn Vehicle.faces_alike(self, leg: Size, other_leg: Size) -> Bool {
@@ -104,8 +77,8 @@ pub fn Vehicle.faces_alike(self, leg: Size, other_leg: Size) -> Bool {
 pub spec fn Vehicle.outline_on(self, slide: Leg) -> Outline {
   opaque
 
-  if slide.start.facing is some(facing) and Pose(@outline, facing) returns pose {
-    pose.outline
+  if slide.start.facing is some(facing) and @outline.turned(facing) returns pose {
+    pose
   } else {
     @outline
   }
@@ -120,9 +93,7 @@ pub fn Vehicle.arrives_before(self, other: Vehicle) -> Bool {
 pub proof fn turning_never_distorts(one: Vehicle, slide: Leg) {
   require track.is_slide(slide, one.track.samples)
   claim if slide.start.facing is some(facing) {
-    any pose: Pose {
-      pose.is_turned(one.outline, facing) and pose.outline == one.outline_on(slide)
-    }
+    one.outline_on(slide).is_turned(one.outline, facing)
   } else {
     one.outline_on(slide) == one.outline
   }
