@@ -84,6 +84,19 @@ fn Handover.is_narrower(self, other: Handover) -> Bool {
   @leader is :first and other.leader is :second and not other.delay.is_narrower(@delay)
 }
 
+// Any margin is narrower than none.
+fn CloseCall.has_narrower_collision(self, other: CloseCall) -> Bool {
+  ours = @collision else return false
+  theirs = other.collision else return true
+  ours.is_narrower(theirs)
+}
+
+fn CloseCall.has_narrower_handover(self, other: CloseCall) -> Bool {
+  ours = @handover else return false
+  theirs = other.handover else return true
+  ours.is_narrower(theirs)
+}
+
 // It lasts at least as long as the other, and its margins are at least as narrow.
 pub spec fn CloseCall.includes(self, other: CloseCall) -> Bool {
   opaque
@@ -100,14 +113,7 @@ pub spec fn CloseCall.includes(self, other: CloseCall) -> Bool {
 pub fn CloseCall.covers(self, other: CloseCall) -> Bool {
   claim result == @includes(other)
 
-  if other.collision is some(theirs) {
-    if @collision.map(ours => theirs.is_narrower(ours)) else true { return false }
-  }
-
-  if other.handover is some(theirs) {
-    if @handover.map(ours => theirs.is_narrower(ours)) else true { return false }
-  }
-
+  if other.has_narrower_collision(self) or other.has_narrower_handover(self) { return false }
   not other.span.start.is_below(@span.start) and not @span.end.is_below(other.span.end)
 }
 
@@ -159,13 +165,8 @@ pub fn CloseCall.absorb(edit self, other: CloseCall) {
     end: greatest(@span.end, other.span.end),
   }
 
-  if other.collision is some(theirs) {
-    if @collision.map(ours => theirs.is_narrower(ours)) else true { @collision = theirs }
-  }
-
-  if other.handover is some(theirs) {
-    if @handover.map(ours => theirs.is_narrower(ours)) else true { @handover = theirs }
-  }
+  if other.has_narrower_collision(self) { @collision = other.collision }
+  if other.has_narrower_handover(self) { @handover = other.handover }
 }
 
 // Adds the call to the list, as part of the last one if they touch in time. A long drive has
