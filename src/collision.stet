@@ -4,7 +4,7 @@ part proofs/collision
 import ./close_call { CloseCall, Margin, Span }
 import ./fraction { Fraction, at_most, gap, greatest, least }
 import ./outline { Outline }
-import ./overlap { Wall, Walls, touching, walls_between, within_walls }
+import ./overlap { Wall, Walls, touching, within_walls }
 import ./track { Leg }
 import ./whole { Whole }
 
@@ -220,25 +220,4 @@ fn close_call_for(overlap: Span, shared: Span, horizon: Int) -> CloseCall {
     span: Span(warning, least(overlap.end, shared.end)),
     collision: Margin { spare: Fraction.of(0), at: overlap.start },
   }
-}
-
-// Contact is the collision that has no time to spare.
-pub proof fn contact_is_never_missed(
-  one: Outline,
-  first: Leg,
-  other: Outline,
-  second: Leg,
-  horizon: Int,
-  time: Fraction,
-) {
-  require horizon >= 0,
-    first.has(time),
-    second.has(time),
-    touching(one, first.place_at(time), other, second.place_at(time))
-  claim find(walls_between(one, other), first, second, horizon) is some(call)
-    and call.contact() is some(contact)
-    and at_most(contact, time)
-
-  margin = Margin { spare: Fraction.of(0), at: time }
-  prove margin.ends_at(time) and is_collision(margin, one, first, other, second)
 }

@@ -1,4 +1,5 @@
 import ./helpers { leg, outline_of, square }
+import ./overlap { walls_between }
 
 fn describe(found: CloseCall?) -> Text {
   call = found else return "nothing"
