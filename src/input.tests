@@ -3,8 +3,8 @@ import ./helpers { outline_of, track_of }
 
 const triangles = "vehicle,x,y\na,0,0\nb,0,0\na,1,0\nb,2,0\na,0,1\nb,0,2\n"
 
-fn complaint(outline_rows: Str, position_rows: Str, has_facings: Bool = false) -> Text {
-  _ = vehicles(position_rows, outlines(outline_rows), has_facings) catch problem {
+fn complaint(outline_rows: Str, position_rows: Str, reads_facings: Bool = false) -> Text {
+  _ = vehicles(position_rows, outlines(outline_rows), reads_facings) catch problem {
     return problem.message
   }
 
@@ -44,7 +44,7 @@ expect outlines([0xff]) fails BadInput { message: "the file isn't UTF-8 text" }
 const turning_header = "vehicle,time,x,y,facing_x,facing_y\n"
 
 fn facing_complaint(rows: Str, outline_rows: Str = triangles) -> Text {
-  complaint(outline_rows, turning_header + rows, has_facings: true)
+  complaint(outline_rows, turning_header + rows, reads_facings: true)
 }
 
 expect facing_complaint("a,0,0,0,,\na,1,0,0,\"\",\nb,0,0,0,1,1\nb,0,0,0,7,7") == "none"
@@ -69,7 +69,7 @@ test "a turned outline has to have area and fit in 64 bits, even at the last sam
 }
 
 test "the facing columns are needed if they're used, and otherwise ignored" {
-  expect complaint(triangles, "vehicle,time,x,y,facing_x\n", has_facings: true)
+  expect complaint(triangles, "vehicle,time,x,y,facing_x\n", reads_facings: true)
     == `the header has no column "facing_y"`
   expect complaint(triangles, turning_header + "a,0,0,0,0,0\na,0,0,0,north,") == "none"
 }
@@ -85,7 +85,7 @@ test "a column that's read can't appear twice, even with the same cells" {
   twice = "two columns have the same name, on line 1"
   expect complaint("vehicle,x,y,y\n", "") == twice
   expect complaint(triangles, "vehicle,time,x,y,x\na,0,0,0,0") == twice
-  expect complaint(triangles, "vehicle,time,x,y,facing_x,facing_y,facing_x\n", has_facings: true)
+  expect complaint(triangles, "vehicle,time,x,y,facing_x,facing_y,facing_x\n", reads_facings: true)
     == twice
 }
 
@@ -126,18 +126,18 @@ test "ignored columns change nothing that's read, whatever their names and cells
   seed: u64,
   name: Text,
   cell: Text,
-  has_facings: Bool,
+  reads_facings: Bool,
 ) {
   var rng = random.new(seed)
-  run = if has_facings {
+  run = if reads_facings {
     turning_header + "a,0,1,2,,\nb,3,4,5,0,1\nb,6,7,8,-1,0"
   } else {
     "vehicle,time,x,y\na,0,1,2\nb,3,4,5\nb,6,7,8"
   }
 
   shapes = outlines(with_more_columns(edit rng, triangles, name, cell))
-  found = vehicles(with_more_columns(edit rng, run, name, cell), shapes, has_facings)
+  found = vehicles(with_more_columns(edit rng, run, name, cell), shapes, reads_facings)
   expect shapes == outlines(triangles)
   expect found.map(one => (one.name, one.track.legs))
-    == vehicles(run, shapes, has_facings).map(one => (one.name, one.track.legs))
+    == vehicles(run, shapes, reads_facings).map(one => (one.name, one.track.legs))
 }

@@ -3,6 +3,7 @@ import cli
 import io
 import system
 import ./crawl
+import ./csv_file { BadInput }
 import ./input
 import ./pace { Speed }
 import ./pairs
@@ -40,7 +41,7 @@ table Problem | exit_code: u8 {
 data Failure { problem: Problem, message: Text }
 
 // Reads standard input if there's no file.
-fn load<T: Owned>(file: cli.File?, parse: fn([u8]) -> T fails input.BadInput) -> T {
+fn load<T: Owned>(file: cli.File?, parse: fn([u8]) -> T fails BadInput) -> T {
   contents = io.reader_or_stdin(file?.path()).read_all() catch e {
     fail Failure { problem: :unreadable, message: e.unquoted() }
   }
@@ -55,7 +56,7 @@ fn run(options: Options) {
   outlines = load(options.outlines, contents => input.outlines(contents))
   vehicles = load(
     options.positions,
-    contents => input.vehicles(contents, outlines, has_facings: options.turn),
+    contents => input.vehicles(contents, outlines, reads_facings: options.turn),
   )
   limits = Limits { collision: options.ttc, delay: options.pet }
   incidents = crawl.incidents(vehicles, limits, options.min_speed)
