@@ -10,24 +10,20 @@ import ./collision
 import ./footprint { Footprint, never_touch }
 import ./fraction { Fraction, at_most, least }
 import ./handover
-import ./heading { Compass }
 import ./overlap { Walls }
 import ./survey { Limits }
 import ./sweep
-import ./track { Leg, is_slide }
 import ./trail { Trail }
 import ./tree { Node }
-import ./vector { Vector }
 import ./vehicle { Vehicle }
 
-// A vehicle, with the boxes and hulls that say which legs are worth measuring, and its headings.
+// A vehicle, with the boxes and hulls that say which legs are worth measuring.
 pub type Swept {
   pub readonly vehicle: read Vehicle,
   pub readonly limits: Limits,
   courses: BoxTree,
   trail: Trail,
   footprint: Footprint,
-  compass: Compass,
 }
   claim sweep.sweeps_all(@courses, @vehicle, @limits.collision)
   claim @trail.is_of(@vehicle, @limits.delay)
@@ -42,24 +38,6 @@ pub fn Swept.new(vehicle: Vehicle, limits: Limits) -> Swept {
     courses: sweep.courses(vehicle, limits.collision),
     trail: Trail(vehicle, limits.delay),
     footprint: Footprint(vehicle),
-    compass: Compass(vehicle.outline, vehicle.track),
-  }
-}
-
-// A vehicle that has a facing heads that way, however it moves.
-pub fn Swept.heading(self, time: Fraction) -> Vector? {
-  claim every slide: Leg {
-    if is_slide(slide, @vehicle.track.samples)
-        and slide.gives_facing_at(time)
-        and slide.start.facing is some(facing) {
-      result == facing.vector()
-    }
-  }
-
-  if @vehicle.track.facing_at(time) is some(facing) {
-    facing.vector()
-  } else {
-    @compass.heading(time)
   }
 }
 

@@ -1,12 +1,12 @@
-// Which way a vehicle is going. Positions can't tell a wobble from a move, so a heading is taken
-// over a stride: a tenth of the outline's extent. Extents and distances are measured in x or in y,
-// whichever is greater.
+// Which way a vehicle is going. Positions can't tell a wobble from a move, so without a facing, a
+// heading is taken over a stride: a tenth of the outline's extent. Extents and distances are
+// measured in x or in y, whichever is greater.
 part proofs/heading
 
 import ./box_tree { Bounds, BoxTree, Walk }
 import ./fraction { Fraction, at_most, least }
 import ./outline { Outline }
-import ./track { Leg, Sample, Track }
+import ./track { Leg, Sample, Track, is_slide }
 import ./trail { box_at }
 import ./vector { Arrow, Place, Point, Vector }
 import ./whole { Whole }
@@ -114,9 +114,22 @@ pub spec fn is_heading(heading: Vector?, legs: [Leg], now: Leg, here: Place, ext
   }
 }
 
+// A vehicle that has a facing heads that way, however it moves.
+pub fn Compass.heading(self, time: Fraction) -> Vector? {
+  claim every slide: Leg {
+    if is_slide(slide, @track.samples)
+        and slide.gives_facing_at(time)
+        and slide.start.facing is some(facing) {
+      result == facing.vector()
+    }
+  }
+
+  if @track.facing_at(time) is some(facing) { facing.vector() } else { @stride_heading(time) }
+}
+
 // Points from where the vehicle last was a stride away to where it is, at a time on its track. If
 // it hasn't been that far yet, it points to where it first will be, and if it never is, it's none.
-pub fn Compass.heading(self, time: Fraction) -> Vector? {
+fn Compass.stride_heading(self, time: Fraction) -> Vector? {
   claim if @track.legs.first_where(leg => leg.has(time)) is some(leg) {
     is_heading(result, @track.legs, leg, leg.place_at(time), @extent.value())
   }

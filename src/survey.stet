@@ -8,8 +8,8 @@ import ./closeness {
 }
 import ./encounter { Swept }
 import ./fraction { Fraction, at_most }
+import ./heading { Compass }
 import ./kind { Kind }
-import ./sweep
 import ./vehicle { Vehicle }
 
 pub type Limit = Int where it >= 0, "can't be negative"
@@ -95,31 +95,45 @@ fn in_arrival_order(take vehicles: List<Vehicle>) -> List<Vehicle> {
   vehicles
 }
 
+// A vehicle, with what's worked out for it just once, and used in each of its pairs.
+type Entrant { vehicle: read Vehicle, swept: Swept, compass: Compass }
+  claim identical(@swept.vehicle, @vehicle) and identical(@compass.track, @vehicle.track)
+
+fn Entrant.new(vehicle: Vehicle, limits: Limits) -> Entrant {
+  claim identical(result.vehicle, vehicle) and result.swept.limits == limits
+
+  Entrant {
+    vehicle,
+    swept: Swept(vehicle, limits),
+    compass: Compass(vehicle.outline, vehicle.track),
+  }
+}
+
 fn of_lineup(lineup: [Vehicle], limits: Limits) -> List<Incident> {
   proved require have_own_names(lineup), lineup.strictly_sorted((a, b) => a.arrives_before(b))
   claim is_faithful(result, lineup, limits)
 
-  swept = parallel.filled_by(lineup.size, at => Swept(lineup[at], limits))
-  var found = of_each_pair(swept, limits)
+  entrants = parallel.filled_by(lineup.size, at => Entrant(lineup[at], limits))
+  var found = of_each_pair(entrants, limits)
   spec unsorted = found
   found.sort_with((a, b) => a.is_before(b))
-  proof nothing_is_left_out(found, unsorted, swept, lineup, limits)
+  proof nothing_is_left_out(found, unsorted, entrants, lineup, limits)
   found
 }
 
-fn of_each_pair(swept: [Swept], limits: Limits) -> List<Incident> {
-  proved require is_lineup(swept, limits)
-  claim covers_pairs(result, swept, swept.size, limits)
+fn of_each_pair(entrants: [Entrant], limits: Limits) -> List<Incident> {
+  proved require is_lineup(entrants, limits)
+  claim covers_pairs(result, entrants, entrants.size, limits)
 
-  batches = parallel.filled_by(swept.size, at => with_later_arrivals(swept, at, limits))
+  batches = parallel.filled_by(entrants.size, at => with_later_arrivals(entrants, at, limits))
   spec all_batches = batches
 
   var found = List<Incident>()
   for at, batch in take batches {
     // Each vehicle so far has been measured against all who come after it.
-    invariant covers_pairs(found, swept, at, limits)
+    invariant covers_pairs(found, entrants, at, limits)
 
-    proof one_more_row(found, all_batches[at], swept, at, limits)
+    proof one_more_row(found, all_batches[at], entrants, at, limits)
     found.append(batch)
   }
 
@@ -127,20 +141,20 @@ fn of_each_pair(swept: [Swept], limits: Limits) -> List<Incident> {
 }
 
 // The incidents of one vehicle with those that arrive after it, until they come too late.
-fn with_later_arrivals(swept: [Swept], at: Size, limits: Limits) -> List<Incident> {
-  proved require is_lineup(swept, limits), at < swept.size
-  claim covers_row(result, swept, at, swept.size, limits)
+fn with_later_arrivals(entrants: [Entrant], at: Size, limits: Limits) -> List<Incident> {
+  proved require is_lineup(entrants, limits), at < entrants.size
+  claim covers_row(result, entrants, at, entrants.size, limits)
 
-  one = swept[at]
+  one = entrants[at]
   latest = i128(one.vehicle.track.last_time()) + limits.delay
   var found = List<Incident>()
-  for later in at + 1..swept.size {
+  for later in at + 1..entrants.size {
     // Each pair so far is measured just once.
-    invariant covers_row(found, swept, at, later, limits)
+    invariant covers_row(found, entrants, at, later, limits)
 
-    other = swept[later]
+    other = entrants[later]
     if other.vehicle.track.first_time() > latest {
-      proof the_rest_come_too_late(found, swept, at, later, limits)
+      proof the_rest_come_too_late(found, entrants, at, later, limits)
       break
     }
 
@@ -150,7 +164,7 @@ fn with_later_arrivals(swept: [Swept], at: Size, limits: Limits) -> List<Inciden
       between(other, one, limits)
     }
 
-    proof one_more_pair(found, batch, swept, at, later, limits)
+    proof one_more_pair(found, batch, entrants, at, later, limits)
     found.append(batch)
   }
 
@@ -163,15 +177,15 @@ fn Incident.is_before(self, other: Incident) -> Bool {
   (@first[..], @second[..]) < (other.first[..], other.second[..])
 }
 
-fn between(first: Swept, second: Swept, limits: Limits) -> List<Incident> {
-  proved require first.limits == limits, second.limits == limits
+fn between(first: Entrant, second: Entrant, limits: Limits) -> List<Incident> {
+  proved require first.swept.limits == limits, second.swept.limits == limits
   claim covers_pair(result, first.vehicle, second.vehicle, limits)
 
-  groups = encounter.close_calls(first, second, limits)
+  groups = encounter.close_calls(first.swept, second.swept, limits)
   found = groups.map(call => Incident {
     first: first.vehicle.name,
     second: second.vehicle.name,
-    kind: kind_of(call, first, second),
+    kind: kind_of(call, first.compass, second.compass),
     call,
   })
 
@@ -181,7 +195,7 @@ fn between(first: Swept, second: Swept, limits: Limits) -> List<Incident> {
 
 // Goes by the headings at the narrowest time to collision, or if there's none, as each vehicle
 // covered the ground that had the shortest delay.
-fn kind_of(call: CloseCall, first: Swept, second: Swept) -> Kind {
+fn kind_of(call: CloseCall, first: Compass, second: Compass) -> Kind {
   if call.collision is some(margin) {
     return kind.classify(first.heading(margin.at), second.heading(margin.at))
   }

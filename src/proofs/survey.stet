@@ -1,6 +1,8 @@
 // Why going through the vehicles in order of arrival measures each pair that matters, just once.
 part of survey
 
+import ../sweep
+
 spec fn lists_all_of(found: [Incident], one: Vehicle, other: Vehicle, limits: Limits) -> Bool {
   opaque
 
@@ -73,55 +75,65 @@ proof fn groups_are_incidents(
   }
 }
 
-spec fn is_lineup(swept: [Swept], limits: Limits) -> Bool {
-  every entry in swept { entry.limits == limits } and every later in 0..swept.size {
+spec fn is_lineup(entrants: [Entrant], limits: Limits) -> Bool {
+  every entrant in entrants { entrant.swept.limits == limits } and every later in 0..entrants.size {
     every at in 0..later {
-      swept[at].vehicle.arrives_before(swept[later].vehicle)
-        and swept[at].vehicle.name != swept[later].vehicle.name
+      entrants[at].vehicle.arrives_before(entrants[later].vehicle)
+        and entrants[at].vehicle.name != entrants[later].vehicle.name
     }
   }
 }
 
 // Of two vehicles, the one whose name sorts first, and the other.
-spec fn first_of(a: Swept, b: Swept) -> Vehicle {
+spec fn first_of(a: Entrant, b: Entrant) -> Vehicle {
   if a.vehicle.name < b.vehicle.name { a.vehicle } else { b.vehicle }
 }
 
-spec fn second_of(a: Swept, b: Swept) -> Vehicle {
+spec fn second_of(a: Entrant, b: Entrant) -> Vehicle {
   if a.vehicle.name < b.vehicle.name { b.vehicle } else { a.vehicle }
 }
 
-spec fn lists_pair(found: [Incident], a: Swept, b: Swept, limits: Limits) -> Bool {
+spec fn lists_pair(found: [Incident], a: Entrant, b: Entrant, limits: Limits) -> Bool {
   lists_all_of(found, first_of(a, b), second_of(a, b), limits)
 }
 
-spec fn is_of_pair(incident: Incident, a: Swept, b: Swept, limits: Limits) -> Bool {
+spec fn is_of_pair(incident: Incident, a: Entrant, b: Entrant, limits: Limits) -> Bool {
   is_real_for(incident, first_of(a, b), second_of(a, b), limits)
 }
 
 // Just the incidents of the vehicle at `at` with each one after it, up to `end`.
-spec fn covers_row(found: [Incident], swept: [Swept], at: Int, end: Int, limits: Limits) -> Bool {
+spec fn covers_row(
+  found: [Incident],
+  entrants: [Entrant],
+  at: Int,
+  end: Int,
+  limits: Limits,
+) -> Bool {
   opaque
 
-  0 <= at < end <= swept.size
-    and every later in at + 1..end { lists_pair(found, swept[at], swept[later], limits) }
+  0 <= at < end <= entrants.size
+    and every later in at + 1..end { lists_pair(found, entrants[at], entrants[later], limits) }
     and every incident in found {
-      any later in at + 1..end { is_of_pair(incident, swept[at], swept[later], limits) }
+      any later in at + 1..end { is_of_pair(incident, entrants[at], entrants[later], limits) }
     }
     and are_apart(found)
 }
 
 // Just the incidents of the first `rows` vehicles with each one after them.
-spec fn covers_pairs(found: [Incident], swept: [Swept], rows: Int, limits: Limits) -> Bool {
+spec fn covers_pairs(found: [Incident], entrants: [Entrant], rows: Int, limits: Limits) -> Bool {
   opaque
 
-  0 <= rows <= swept.size
+  0 <= rows <= entrants.size
     and every at in 0..rows {
-      every later in at + 1..swept.size { lists_pair(found, swept[at], swept[later], limits) }
+      every later in at + 1..entrants.size {
+        lists_pair(found, entrants[at], entrants[later], limits)
+      }
     }
     and every incident in found {
       any at in 0..rows {
-        any later in at + 1..swept.size { is_of_pair(incident, swept[at], swept[later], limits) }
+        any later in at + 1..entrants.size {
+          is_of_pair(incident, entrants[at], entrants[later], limits)
+        }
       }
     }
     and are_apart(found)
@@ -151,21 +163,21 @@ proof fn appending_keeps_both(found: [Incident], batch: [Incident], limits: Limi
 proof fn one_more_pair(
   found: [Incident],
   batch: [Incident],
-  swept: [Swept],
+  entrants: [Entrant],
   at: Int,
   later: Int,
   limits: Limits,
 ) {
-  require is_lineup(swept, limits),
-    0 <= at < later < swept.size,
-    covers_row(found, swept, at, later, limits)
+  require is_lineup(entrants, limits),
+    0 <= at < later < entrants.size,
+    covers_row(found, entrants, at, later, limits)
   require covers_pair(
     batch,
-    first_of(swept[at], swept[later]),
-    second_of(swept[at], swept[later]),
+    first_of(entrants[at], entrants[later]),
+    second_of(entrants[at], entrants[later]),
     limits,
   )
-  claim covers_row(found + batch, swept, at, later + 1, limits)
+  claim covers_row(found + batch, entrants, at, later + 1, limits)
 
   appending_keeps_both(found, batch, limits)
 }
@@ -173,37 +185,39 @@ proof fn one_more_pair(
 proof fn one_more_row(
   found: [Incident],
   batch: [Incident],
-  swept: [Swept],
+  entrants: [Entrant],
   at: Int,
   limits: Limits,
 ) {
-  require is_lineup(swept, limits),
-    covers_pairs(found, swept, at, limits),
-    covers_row(batch, swept, at, swept.size, limits)
-  claim covers_pairs(found + batch, swept, at + 1, limits)
+  require is_lineup(entrants, limits),
+    covers_pairs(found, entrants, at, limits),
+    covers_row(batch, entrants, at, entrants.size, limits)
+  claim covers_pairs(found + batch, entrants, at + 1, limits)
 
   appending_keeps_both(found, batch, limits)
 }
 
 proof fn the_rest_come_too_late(
   found: [Incident],
-  swept: [Swept],
+  entrants: [Entrant],
   at: Int,
   late: Int,
   limits: Limits,
 ) {
-  require is_lineup(swept, limits),
-    0 <= at < late < swept.size,
-    covers_row(found, swept, at, late, limits)
-  require swept[late].vehicle.track.first_time()
-    > swept[at].vehicle.track.last_time() + limits.delay
-  claim covers_row(found, swept, at, swept.size, limits)
+  require is_lineup(entrants, limits),
+    0 <= at < late < entrants.size,
+    covers_row(found, entrants, at, late, limits)
+  require entrants[late].vehicle.track.first_time()
+    > entrants[at].vehicle.track.last_time() + limits.delay
+  claim covers_row(found, entrants, at, entrants.size, limits)
 
-  prove every later in late..swept.size { lists_pair(found, swept[at], swept[later], limits) } by {
+  prove every later in late..entrants.size {
+    lists_pair(found, entrants[at], entrants[later], limits)
+  } by {
     never_close(
       found,
-      first_of(swept[at], swept[later]),
-      second_of(swept[at], swept[later]),
+      first_of(entrants[at], entrants[later]),
+      second_of(entrants[at], entrants[later]),
       limits,
     )
   }
@@ -263,13 +277,13 @@ spec fn is_faithful(found: [Incident], vehicles: [Vehicle], limits: Limits) -> B
 proof fn nothing_is_left_out(
   listed: [Incident],
   found: [Incident],
-  swept: [Swept],
+  entrants: [Entrant],
   lineup: [Vehicle],
   limits: Limits,
 ) {
-  require is_permutation(listed, found), covers_pairs(found, swept, swept.size, limits)
-  require is_lineup(swept, limits), swept.size == lineup.size
-  require every at, entry in swept { identical(entry.vehicle, lineup[at]) }
+  require is_permutation(listed, found), covers_pairs(found, entrants, entrants.size, limits)
+  require is_lineup(entrants, limits), entrants.size == lineup.size
+  require every at, entrant in entrants { identical(entrant.vehicle, lineup[at]) }
   claim is_faithful(listed, lineup, limits)
 
   prove every i, one in lineup {
@@ -277,7 +291,7 @@ proof fn nothing_is_left_out(
       if one.name < other.name { lists_all_of(listed, one, other, limits) }
     }
   } by {
-    prove lists_pair(found, swept[min(i, j)], swept[max(i, j)], limits)
+    prove lists_pair(found, entrants[min(i, j)], entrants[max(i, j)], limits)
     more_lists_as_much(found, listed, one, other, limits)
   }
 }
