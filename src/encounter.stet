@@ -7,12 +7,12 @@ import ./closeness {
   is_real, legs_collide, legs_share_ground, misses_nothing, share_ground, would_collide,
 }
 import ./collision
+import ./collision_boxes
 import ./footprint { Footprint, never_touch }
 import ./fraction { Fraction, at_most, least }
 import ./handover
 import ./overlap { Walls }
 import ./survey { Limits }
-import ./sweep
 import ./trail { Trail }
 import ./tree { Node }
 import ./vehicle { Vehicle }
@@ -25,7 +25,7 @@ pub type Swept {
   trail: Trail,
   footprint: Footprint,
 }
-  claim sweep.sweeps_all(@courses, @vehicle, @limits.collision)
+  claim collision_boxes.sweeps_all(@courses, @vehicle, @limits.collision)
   claim @trail.is_of(@vehicle, @limits.delay)
   claim identical(@footprint.vehicle, @vehicle)
 
@@ -35,7 +35,7 @@ pub fn Swept.new(vehicle: Vehicle, limits: Limits) -> Swept {
   Swept {
     vehicle,
     limits,
-    courses: sweep.courses(vehicle, limits.collision),
+    courses: collision_boxes.around_legs(vehicle, limits.collision),
     trail: Trail(vehicle, limits.delay),
     footprint: Footprint(vehicle),
   }

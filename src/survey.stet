@@ -10,6 +10,7 @@ import ./encounter { Swept }
 import ./fraction { Fraction, at_most }
 import ./heading { Compass }
 import ./kind { Kind }
+import ./proofs/sweep
 import ./vehicle { Vehicle }
 
 pub type Limit = Int where it >= 0, "can't be negative"

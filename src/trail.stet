@@ -8,7 +8,7 @@ import ./close_call { CloseCall, Handover, Margin, Span }
 import ./fraction { Fraction, at_most }
 import ./handover { is_handover }
 import ./outline { Outline }
-import ./sweep
+import ./proofs/sweep
 import ./track { Leg, Sample }
 import ./vector { Place }
 import ./vehicle { Vehicle }
@@ -119,21 +119,26 @@ pub proof fn handover_is_boxed(
     is_handover(handover, arrived, one, first, other, second)
   claim our_trail.ground(ours).meets(their_trail.ground(theirs))
 
-  ground_is_swept(our_trail, ours, one, first, max_delay)
+  left = handover.delay.at
+  (first_time, second_time) = if handover.leader is :first {
+    (left, arrived)
+  } else {
+    (arrived, left)
+  }
+
+  ground_has_outline(our_trail, ours, one, first, max_delay, first_time)
 
   // And likewise for the other vehicle.
-  ground_is_swept(their_trail, theirs, other, second, max_delay)
-  sweep.handover_is_boxed(
-    handover,
-    arrived,
-    max_delay,
+  ground_has_outline(their_trail, theirs, other, second, max_delay, second_time)
+  sweep.touching_boxes_meet(
     one,
-    first,
+    first.place_at(first_time),
     our_trail.ground(ours),
     other,
-    second,
+    second.place_at(second_time),
     their_trail.ground(theirs),
   )
+  sweep.handover_is_soon(handover, arrived, max_delay, one, first, other, second)
 }
 
 // The worst case of those boxes takes in the delay.

@@ -133,7 +133,7 @@ proof fn boxes_miss_nothing(first: Swept, second: Swept, limits: Limits) {
         }
       }
     } by {
-      sweep.collision_is_boxed(
+      collision_boxes.collision_is_boxed(
         margin,
         limits.collision,
         one.outline_on(one.track.legs[a]),

@@ -1,8 +1,6 @@
 // Why going through the vehicles in order of arrival measures each pair that matters, just once.
 part of survey
 
-import ../sweep
-
 spec fn lists_all_of(found: [Incident], one: Vehicle, other: Vehicle, limits: Limits) -> Bool {
   opaque
 

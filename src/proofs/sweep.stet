@@ -1,5 +1,36 @@
-// Why a box is never too small.
-part of sweep
+// What it means for a box to hold the ground that a leg sweeps, and why such boxes meet if two
+// outlines touch. The proofs of collision_boxes.stet and trail.stet both rest on this.
+import ../box_tree { Bounds, Extent }
+import ../close_call { Handover, Margin }
+import ../fraction { Fraction }
+import ../handover { is_handover }
+import ../outline { Outline }
+import ../overlap { touching }
+import ./signs
+import ../track { Leg }
+import ../vector { Place, Point }
+
+// It takes in the number `top` / `bottom`. An end that's at an Int's limit stands for all beyond
+// it.
+pub spec fn takes_in(extent: Extent, top: Int, bottom: Int) -> Bool {
+  opaque
+
+  (extent.low == Int.min_value() or extent.low * bottom <= top)
+    and (extent.high == Int.max_value() or top <= extent.high * bottom)
+}
+
+pub spec fn is_on_course(leg: Leg, ahead: Int, time: Fraction) -> Bool {
+  leg.start.time * time.bottom.value()
+    <= time.top.value()
+    <= (leg.end.time + ahead) * time.bottom.value()
+}
+
+pub spec fn holds_outline(box: Bounds, outline: Outline, place: Place) -> Bool {
+  every corner in outline.corners {
+    takes_in(box.x, place.x + corner.x * place.scale, place.scale)
+      and takes_in(box.y, place.y + corner.y * place.scale, place.scale)
+  }
+}
 
 pub proof fn stays_on_course(
   leg: Leg,
@@ -34,72 +65,12 @@ pub proof fn stays_on_course(
   )
 }
 
-// It takes in a corner that's `offset` from the vehicle's position, all along the course.
-spec fn sweeps_axis(extent: Extent, leg: Leg, ahead: Int, from: Int, to: Int, offset: Int) -> Bool {
-  opaque
-
-  every time: Fraction {
-    scale = leg.exact_step_time() * time.bottom.value()
-    if is_on_course(leg, ahead, time) {
-      takes_in(extent, leg.coordinate(from, to, time) + offset * scale, scale)
-    }
-  }
-}
-
-proof fn rounding_outward_is_enough(
-  extent: Extent,
-  leg: Leg,
-  ahead: Int,
-  from: Int,
-  to: Int,
-  beyond: Int,
-  corners: Extent,
-) {
-  (step_time, low, high) = (leg.exact_step_time(), min(from, to + beyond), max(from, to + beyond))
-
-  require ahead >= 0
-  require if to >= from {
-    beyond * step_time >= (to - from) * ahead
-  } else {
-    beyond * step_time <= (to - from) * ahead
-  }
-
-  require extent.low == Int.min_value() or extent.low <= low + corners.low
-  require extent.high == Int.max_value() or extent.high >= high + corners.high
-
-  claim every offset: Int {
-    if corners.low <= offset <= corners.high { sweeps_axis(extent, leg, ahead, from, to, offset) }
-  } by {
-    prove every time: Fraction {
-      scale = step_time * time.bottom.value()
-      if is_on_course(leg, ahead, time) {
-        takes_in(extent, leg.coordinate(from, to, time) + offset * scale, scale)
-      }
-    } by {
-      stays_on_course(leg, ahead, from, to, beyond, time)
-    }
-  }
-}
-
-proof fn axes_make_a_box(box: Bounds, outline: Outline, leg: Leg, ahead: Int) {
-  (from, to) = (leg.start.place, leg.end.place)
-
-  require every corner in outline.corners {
-    sweeps_axis(box.x, leg, ahead, from.x, to.x, corner.x)
-      and sweeps_axis(box.y, leg, ahead, from.y, to.y, corner.y)
-  }
-
-  claim every time: Fraction {
-    if is_on_course(leg, ahead, time) { holds_outline(box, outline, leg.place_at(time)) }
-  }
-}
-
-proof fn is_in_order(low: Int, time: Fraction, high: Int) {
+pub proof fn is_in_order(low: Int, time: Fraction, high: Int) {
   require low * time.bottom.value() <= time.top.value() <= high * time.bottom.value()
   claim low <= high
 }
 
-proof fn ends_on_course(margin: Margin, end: Fraction, leg: Leg, limit: Int) {
+pub proof fn ends_on_course(margin: Margin, end: Fraction, leg: Leg, limit: Int) {
   require margin.is_within(limit), margin.ends_at(end), leg.has(margin.at)
   claim is_on_course(leg, limit, end)
 
@@ -151,7 +122,7 @@ proof fn extents_are_in_order(
   }
 }
 
-proof fn touching_boxes_meet(
+pub proof fn touching_boxes_meet(
   one: Outline,
   here: Place,
   ours: Bounds,

@@ -27,24 +27,25 @@ proof fn sum_takes_in(extent: Extent, top: Int, bottom: Int, padding: Extent, of
   claim sweep.takes_in(sum(extent, padding), top + offset * bottom, bottom)
 }
 
-proof fn ground_is_swept(route: Trail, box: Bounds, outline: Outline, leg: Leg, max_delay: Int) {
-  require route.is_padded_for(outline, max_delay), holds(box, leg)
-  claim sweep.sweeps(route.ground(box), outline, leg, 0, max_delay)
+proof fn ground_has_outline(
+  route: Trail,
+  box: Bounds,
+  outline: Outline,
+  leg: Leg,
+  max_delay: Int,
+  time: Fraction,
+) {
+  require route.is_padded_for(outline, max_delay), holds(box, leg), leg.has(time)
+  claim sweep.holds_outline(route.ground(box), outline, leg.place_at(time))
 
-  prove every time: Fraction {
-    if sweep.is_on_course(leg, 0, time) {
-      sweep.holds_outline(route.ground(box), outline, leg.place_at(time))
-    }
+  stays_in_its_box(box, leg, time)
+  place = leg.place_at(time)
+  prove every corner in outline.corners {
+    sweep.takes_in(route.ground(box).x, place.x + corner.x * place.scale, place.scale)
+      and sweep.takes_in(route.ground(box).y, place.y + corner.y * place.scale, place.scale)
   } by {
-    stays_in_its_box(box, leg, time)
-    place = leg.place_at(time)
-    prove every corner in outline.corners {
-      sweep.takes_in(route.ground(box).x, place.x + corner.x * place.scale, place.scale)
-        and sweep.takes_in(route.ground(box).y, place.y + corner.y * place.scale, place.scale)
-    } by {
-      sum_takes_in(box.x, place.x, place.scale, route.padding.x, corner.x)
-      sum_takes_in(box.y, place.y, place.scale, route.padding.y, corner.y)
-    }
+    sum_takes_in(box.x, place.x, place.scale, route.padding.x, corner.x)
+    sum_takes_in(box.y, place.y, place.scale, route.padding.y, corner.y)
   }
 }
 

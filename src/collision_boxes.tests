@@ -36,8 +36,8 @@ test "two legs that have a close call have boxes that meet" (seed: u64) {
     (a, b, limit) = (random_track(edit rng), random_track(edit rng), rng.below(8))
     if collision.find(walls, a.legs[0], b.legs[0], limit) is not none {
       expect box_tree.are_near(
-        courses(vehicle_of(wedge, a), limit),
-        courses(vehicle_of(square(), b), limit),
+        around_legs(vehicle_of(wedge, a), limit),
+        around_legs(vehicle_of(square(), b), limit),
       )
     }
 
