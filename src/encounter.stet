@@ -1,4 +1,16 @@
-// Finds the close calls of one pair of vehicles, by measuring the legs whose boxes meet.
+// Finds the close calls of one pair of vehicles. Measuring two legs is exact but slow, so each
+// search first rules out all that it can, a stretch of legs at a time.
+//
+// Collisions, which include contact, need both vehicles on their legs at once. That leaves few
+// pairs, so one filter is enough:
+// - `collision_boxes` rules out legs that are apart in time, or on courses that stay apart in x or
+//   y.
+//
+// A delay can join a leg to any of thousands, so delays need two filters:
+// - `delay_boxes` rules out stretches that are too far apart in time, in x or in y, and those that
+//   could add nothing to the close call that's been found. It's cheap, and so it comes first.
+// - `delay_hulls` rules out stretches that a straight line parts, at any bearing. Side by side on a
+//   diagonal road, two vehicles' boxes always meet. But hulls cost more, and know nothing of time.
 part proofs/encounter
 
 import ./box_tree { Bounds, BoxTree, PairWalk, boxes_meet }
@@ -8,100 +20,109 @@ import ./closeness {
 }
 import ./collision
 import ./collision_boxes
-import ./footprint { Footprint, never_touch }
+import ./delay_boxes { DelayBoxes }
+import ./delay_hulls { DelayHulls, never_touch }
 import ./fraction { Fraction, at_most, least }
 import ./handover
 import ./overlap { Walls }
 import ./survey { Limits }
-import ./trail { Trail }
 import ./tree { Node }
 import ./vehicle { Vehicle }
 
-// A vehicle, with the boxes and hulls that say which legs are worth measuring.
-pub type Swept {
+// What says which of a vehicle's legs are worth measuring.
+pub type Filters {
   pub readonly vehicle: read Vehicle,
   pub readonly limits: Limits,
-  courses: BoxTree,
-  trail: Trail,
-  footprint: Footprint,
+  collision_boxes: BoxTree,
+  delay_boxes: DelayBoxes,
+  delay_hulls: DelayHulls,
 }
-  claim collision_boxes.sweeps_all(@courses, @vehicle, @limits.collision)
-  claim @trail.is_of(@vehicle, @limits.delay)
-  claim identical(@footprint.vehicle, @vehicle)
+  claim collision_boxes.sweeps_all(@collision_boxes, @vehicle, @limits.collision)
+  claim @delay_boxes.is_of(@vehicle, @limits.delay)
+  claim identical(@delay_hulls.vehicle, @vehicle)
 
-pub fn Swept.new(vehicle: Vehicle, limits: Limits) -> Swept {
+pub fn Filters.new(vehicle: Vehicle, limits: Limits) -> Filters {
   claim identical(result.vehicle, vehicle) and result.limits == limits
 
-  Swept {
+  Filters {
     vehicle,
     limits,
-    courses: collision_boxes.around_legs(vehicle, limits.collision),
-    trail: Trail(vehicle, limits.delay),
-    footprint: Footprint(vehicle),
+    collision_boxes: collision_boxes.around_legs(vehicle, limits.collision),
+    delay_boxes: DelayBoxes(vehicle, limits.delay),
+    delay_hulls: DelayHulls(vehicle),
   }
 }
 
 // The walls between two vehicles, as they face on the legs at these positions.
-type Fence { walls: Walls, ours: Size, theirs: Size }
+type WallCache { walls: Walls, ours: Size, theirs: Size }
 
-fn Fence.new(one: Vehicle, a: Size, other: Vehicle, b: Size) -> Fence {
+fn WallCache.new(one: Vehicle, a: Size, other: Vehicle, b: Size) -> WallCache {
   claim result.is_between(one, other) and are_between(result.walls, one, a, other, b)
 
-  Fence { walls: overlap.walls_between(one.outline_of(a), other.outline_of(b)), ours: a, theirs: b }
+  WallCache {
+    walls: overlap.walls_between(one.outline_of(a), other.outline_of(b)),
+    ours: a,
+    theirs: b,
+  }
 }
 
 // Walls take a while to find, so they're kept until either vehicle turns.
-fn Fence.move_to(edit self, one: Vehicle, a: Size, other: Vehicle, b: Size) {
+fn WallCache.move_to(edit self, one: Vehicle, a: Size, other: Vehicle, b: Size) {
   proved require @is_between(one, other)
   claim @is_between(one, other) and are_between(@walls, one, a, other, b)
 
   if not one.faces_alike(a, @ours) or not other.faces_alike(b, @theirs) {
-    self = Fence(one, a, other, b)
+    self = WallCache(one, a, other, b)
   }
 }
 
 // The close calls of each leg of one vehicle with each leg of the other, joined where they touch.
-pub fn close_calls(first: Swept, second: Swept, limits: Limits) -> List<CloseCall> {
+pub fn close_calls(first: Filters, second: Filters, limits: Limits) -> List<CloseCall> {
   proved require first.limits == limits, second.limits == limits
   claim misses_nothing(result, first.vehicle, second.vehicle, limits)
   claim every call in result { is_real(call, first.vehicle, second.vehicle, limits) }
   claim has_gaps(result)
 
   proof boxes_miss_nothing(first, second, limits)
-  if not box_tree.are_near(first.courses, second.courses)
-      and not first.trail.is_near(second.trail) {
-    proof far_trails_share_nothing(first, second, limits)
+  if not box_tree.are_near(first.collision_boxes, second.collision_boxes)
+      and not first.delay_boxes.is_near(second.delay_boxes) {
+    proof far_paths_share_nothing(first, second, limits)
     return []
   }
 
-  var fence = Fence(first.vehicle, 0, second.vehicle, 0)
+  var cache = WallCache(first.vehicle, 0, second.vehicle, 0)
   proof handovers_are_on_legs(first.vehicle, second.vehicle, limits)
   calls =
-    collisions(edit fence, first, second, limits) + handovers(edit fence, first, second, limits)
+    collisions(edit cache, first, second, limits) + handovers(edit cache, first, second, limits)
   spec apart = calls
   groups = close_call.joined(calls)
   proof closeness.grouping_is_faithful(groups, apart, first.vehicle, second.vehicle, limits)
   groups
 }
 
-fn collisions(edit fence: Fence, first: Swept, second: Swept, limits: Limits) -> List<CloseCall> {
-  proved require fence.is_between(first.vehicle, second.vehicle)
-  claim fence.is_between(first.vehicle, second.vehicle)
+fn collisions(
+  edit cache: WallCache,
+  first: Filters,
+  second: Filters,
+  limits: Limits,
+) -> List<CloseCall> {
+  proved require cache.is_between(first.vehicle, second.vehicle)
+  claim cache.is_between(first.vehicle, second.vehicle)
   claim every call in result { is_real(call, first.vehicle, second.vehicle, limits) }
   claim every a: Size {
     every b: Size {
-      if boxes_meet(first.courses, a, second.courses, b) {
+      if boxes_meet(first.collision_boxes, a, second.collision_boxes, b) {
         has_collisions_of(result, first.vehicle, a, second.vehicle, b, limits)
       }
     }
   }
 
   (one, other) = (first.vehicle, second.vehicle)
-  var calls = List<CloseCall>(), walk = PairWalk(first.courses, second.courses)
+  var calls = List<CloseCall>(), walk = PairWalk(first.collision_boxes, second.collision_boxes)
   while walk.peek() is some((ours, theirs)) {
     invariant every a: Size {
       every b: Size {
-        if boxes_meet(first.courses, a, second.courses, b) {
+        if boxes_meet(first.collision_boxes, a, second.collision_boxes, b) {
           walk.owes(a, b) or has_collisions_of(calls, one, a, other, b, limits)
         }
       }
@@ -110,8 +131,8 @@ fn collisions(edit fence: Fence, first: Swept, second: Swept, limits: Limits) ->
     if not ours.meets(theirs) {
       walk.skip()
     } else if walk.enter() is some((a, b)) {
-      fence.move_to(one, a, other, b)
-      add_collision(edit calls, fence.walls, one, a, other, b, limits)
+      cache.move_to(one, a, other, b)
+      add_collision(edit calls, cache.walls, one, a, other, b, limits)
     }
   }
 
@@ -148,8 +169,13 @@ fn add_collision(
   proof adding_builds_on(calls, old calls, call, one, other, limits)
 }
 
-fn handovers(edit fence: Fence, first: Swept, second: Swept, limits: Limits) -> List<CloseCall> {
-  proved require fence.is_between(first.vehicle, second.vehicle)
+fn handovers(
+  edit cache: WallCache,
+  first: Filters,
+  second: Filters,
+  limits: Limits,
+) -> List<CloseCall> {
+  proved require cache.is_between(first.vehicle, second.vehicle)
   proved require first.limits == limits, second.limits == limits
   claim every call in result { is_real(call, first.vehicle, second.vehicle, limits) }
   claim every a: Size {
@@ -159,7 +185,7 @@ fn handovers(edit fence: Fence, first: Swept, second: Swept, limits: Limits) -> 
   }
 
   (one, other) = (first.vehicle, second.vehicle)
-  var calls = List<CloseCall>(), walk = PairWalk(first.trail.path, second.trail.path)
+  var calls = List<CloseCall>(), walk = PairWalk(first.delay_boxes.path, second.delay_boxes.path)
   while walk.peek() is some((ours, theirs)) {
     invariant every a: Size {
       every b: Size {
@@ -170,13 +196,14 @@ fn handovers(edit fence: Fence, first: Swept, second: Swept, limits: Limits) -> 
     if adds_nothing(calls, first, ours, second, theirs) {
       proof skipping_loses_nothing(calls, first, ours, second, theirs, limits)
       walk.skip()
-    } else if are_parted(first, second, walk.nodes()) {
+    } else if are_hulls_due(walk.nodes())
+        and delay_hulls.are_parted(first.delay_hulls, second.delay_hulls, walk.nodes()) {
       proof parted_legs_share_nothing(calls, one, other, walk.nodes(), limits)
       walk.skip()
     } else if walk.enter() is some((a, b)) {
-      fence.move_to(one, a, other, b)
-      add_handover(edit calls, fence.walls, one, a, other, b, :first, limits)
-      add_handover(edit calls, fence.walls, one, a, other, b, :second, limits)
+      cache.move_to(one, a, other, b)
+      add_handover(edit calls, cache.walls, one, a, other, b, :first, limits)
+      add_handover(edit calls, cache.walls, one, a, other, b, :second, limits)
     }
   }
 
@@ -187,22 +214,17 @@ fn handovers(edit fence: Fence, first: Swept, second: Swept, limits: Limits) -> 
 // latest close call nor narrow it.
 fn adds_nothing(
   calls: [CloseCall],
-  first: Swept,
+  first: Filters,
   ours: Bounds,
-  second: Swept,
+  second: Filters,
   theirs: Bounds,
 ) -> Bool {
-  not first.trail.ground(ours).meets(second.trail.ground(theirs))
-    or (calls.last() is some(latest) and latest.covers(trail.worst_case(ours, theirs)))
+  not first.delay_boxes.ground(ours).meets(second.delay_boxes.ground(theirs))
+    or (calls.last() is some(latest) and latest.covers(delay_boxes.worst_case(ours, theirs)))
 }
 
-// Trying this at every second step of the walk rules out nearly as much, for half of the work.
-fn are_parted(first: Swept, second: Swept, legs: (Node, Node)) -> Bool {
-  claim if result { never_touch(first.vehicle, second.vehicle, legs) }
-
-  (legs.0.level + legs.1.level) % 2 == 0
-    and footprint.are_parted(first.footprint, second.footprint, legs)
-}
+// Trying the hulls at every second step of the walk rules out nearly as much, for half of the work.
+fn are_hulls_due(legs: (Node, Node)) -> Bool { (legs.0.level + legs.1.level) % 2 == 0 }
 
 fn add_handover(
   edit calls: List<CloseCall>,

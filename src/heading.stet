@@ -6,8 +6,7 @@ part proofs/heading
 import ./box_tree { Bounds, BoxTree, Walk }
 import ./fraction { Fraction, at_most, least }
 import ./outline { Outline }
-import ./track { Leg, Sample, Track, is_slide }
-import ./trail { box_at }
+import ./track { Leg, Sample, Track, box_at, is_slide }
 import ./vector { Arrow, Place, Point, Vector }
 import ./whole { Whole }
 

@@ -6,7 +6,7 @@ import ./close_call { CloseCall, Handover, Margin, has_gaps }
 import ./closeness {
   is_real, legs_collide, legs_share_ground, misses_nothing, share_ground, would_collide,
 }
-import ./encounter { Swept }
+import ./encounter { Filters }
 import ./fraction { Fraction, at_most }
 import ./heading { Compass }
 import ./kind { Kind }
@@ -97,15 +97,15 @@ fn in_arrival_order(take vehicles: List<Vehicle>) -> List<Vehicle> {
 }
 
 // A vehicle, with what's worked out for it just once, and used in each of its pairs.
-type Entrant { vehicle: read Vehicle, swept: Swept, compass: Compass }
-  claim identical(@swept.vehicle, @vehicle) and identical(@compass.track, @vehicle.track)
+type Entrant { vehicle: read Vehicle, filters: Filters, compass: Compass }
+  claim identical(@filters.vehicle, @vehicle) and identical(@compass.track, @vehicle.track)
 
 fn Entrant.new(vehicle: Vehicle, limits: Limits) -> Entrant {
-  claim identical(result.vehicle, vehicle) and result.swept.limits == limits
+  claim identical(result.vehicle, vehicle) and result.filters.limits == limits
 
   Entrant {
     vehicle,
-    swept: Swept(vehicle, limits),
+    filters: Filters(vehicle, limits),
     compass: Compass(vehicle.outline, vehicle.track),
   }
 }
@@ -179,10 +179,10 @@ fn Incident.is_before(self, other: Incident) -> Bool {
 }
 
 fn between(first: Entrant, second: Entrant, limits: Limits) -> List<Incident> {
-  proved require first.swept.limits == limits, second.swept.limits == limits
+  proved require first.filters.limits == limits, second.filters.limits == limits
   claim covers_pair(result, first.vehicle, second.vehicle, limits)
 
-  groups = encounter.close_calls(first.swept, second.swept, limits)
+  groups = encounter.close_calls(first.filters, second.filters, limits)
   found = groups.map(call => Incident {
     first: first.vehicle.name,
     second: second.vehicle.name,

@@ -2,6 +2,7 @@
 // one.
 part proofs/track
 
+import ./box_tree { Bounds, Extent }
 import ./facing { Facing }
 import ./fraction { Fraction }
 import ./vector { Place, Point, Vector }
@@ -30,6 +31,14 @@ pub spec fn is_chain(legs: [Leg]) -> Bool {
 
 pub data TwoPlacesAtOnce { time: Int }
 pub data TwoFacingsAtOnce { time: Int }
+
+pub fn box_at(sample: Sample) -> Bounds {
+  Bounds {
+    x: Extent { low: sample.place.x, high: sample.place.x },
+    y: Extent { low: sample.place.y, high: sample.place.y },
+    time: Extent { low: sample.time, high: sample.time },
+  }
+}
 
 pub fn Leg.step(self) -> Vector { @start.place.to(@end.place) }
 

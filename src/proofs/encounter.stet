@@ -8,7 +8,7 @@ spec fn are_between(walls: Walls, one: Vehicle, a: Int, other: Vehicle, b: Int) 
     and identical(walls.second, other.outline_on(other.track.legs[b]))
 }
 
-spec fn Fence.is_between(self, one: Vehicle, other: Vehicle) -> Bool {
+spec fn WallCache.is_between(self, one: Vehicle, other: Vehicle) -> Bool {
   are_between(@walls, one, @ours, other, @theirs)
 }
 
@@ -112,7 +112,7 @@ proof fn cutting_loses_nothing(
   }
 }
 
-proof fn boxes_miss_nothing(first: Swept, second: Swept, limits: Limits) {
+proof fn boxes_miss_nothing(first: Filters, second: Filters, limits: Limits) {
   require first.limits == limits, second.limits == limits
 
   (one, other) = (first.vehicle, second.vehicle)
@@ -120,7 +120,8 @@ proof fn boxes_miss_nothing(first: Swept, second: Swept, limits: Limits) {
     if would_collide(one, other, margin, limits) {
       margin.is_within(limits.collision) and any a: Size {
         any b: Size {
-          legs_collide(one, a, other, b, margin) and boxes_meet(first.courses, a, second.courses, b)
+          legs_collide(one, a, other, b, margin)
+            and boxes_meet(first.collision_boxes, a, second.collision_boxes, b)
         }
       }
     }
@@ -129,7 +130,7 @@ proof fn boxes_miss_nothing(first: Swept, second: Swept, limits: Limits) {
     prove every a: Size {
       every b: Size {
         if legs_collide(one, a, other, b, margin) {
-          boxes_meet(first.courses, a, second.courses, b)
+          boxes_meet(first.collision_boxes, a, second.collision_boxes, b)
         }
       }
     } by {
@@ -138,10 +139,10 @@ proof fn boxes_miss_nothing(first: Swept, second: Swept, limits: Limits) {
         limits.collision,
         one.outline_on(one.track.legs[a]),
         one.track.legs[a],
-        first.courses.leaves()[a],
+        first.collision_boxes.leaves()[a],
         other.outline_on(other.track.legs[b]),
         other.track.legs[b],
-        second.courses.leaves()[b],
+        second.collision_boxes.leaves()[b],
       )
     }
   }
@@ -163,26 +164,26 @@ proof fn handovers_are_on_legs(one: Vehicle, other: Vehicle, limits: Limits) {
 
 // Both legs are in these boxes of the vehicles' paths.
 spec fn are_boxed(
-  first: Swept,
+  first: Filters,
   a: Int,
   ours: Bounds,
-  second: Swept,
+  second: Filters,
   b: Int,
   theirs: Bounds,
 ) -> Bool {
-  0 <= a < first.trail.path.leaves().size
-    and 0 <= b < second.trail.path.leaves().size
-    and ours.covers(first.trail.path.leaves()[a])
-    and theirs.covers(second.trail.path.leaves()[b])
+  0 <= a < first.delay_boxes.path.leaves().size
+    and 0 <= b < second.delay_boxes.path.leaves().size
+    and ours.covers(first.delay_boxes.path.leaves()[a])
+    and theirs.covers(second.delay_boxes.path.leaves()[b])
 }
 
 proof fn grounds_meet(
   found: Handover,
   arrived: Fraction,
-  first: Swept,
+  first: Filters,
   a: Int,
   ours: Bounds,
-  second: Swept,
+  second: Filters,
   b: Int,
   theirs: Bounds,
   limits: Limits,
@@ -194,28 +195,28 @@ proof fn grounds_meet(
     are_boxed(first, a, ours, second, b, theirs)
   require found.delay.is_within(limits.delay), legs_share_ground(one, a, other, b, found, arrived)
 
-  claim first.trail.ground(ours).meets(second.trail.ground(theirs))
+  claim first.delay_boxes.ground(ours).meets(second.delay_boxes.ground(theirs))
 
-  trail.handover_is_boxed(
+  delay_boxes.handover_is_boxed(
     found,
     arrived,
     limits.delay,
     one.outline_on(one.track.legs[a]),
     one.track.legs[a],
     ours,
-    first.trail,
+    first.delay_boxes,
     other.outline_on(other.track.legs[b]),
     other.track.legs[b],
     theirs,
-    second.trail,
+    second.delay_boxes,
   )
 }
 
 proof fn skipping_loses_nothing(
   calls: [CloseCall],
-  first: Swept,
+  first: Filters,
   ours: Bounds,
-  second: Swept,
+  second: Filters,
   theirs: Bounds,
   limits: Limits,
 ) {
@@ -240,7 +241,7 @@ proof fn skipping_loses_nothing(
       }
     } by {
       grounds_meet(found, arrived, first, a, ours, second, b, theirs, limits)
-      trail.handover_is_bounded(
+      delay_boxes.handover_is_bounded(
         found,
         arrived,
         one.outline_on(one.track.legs[a]),
@@ -269,10 +270,12 @@ proof fn parted_legs_share_nothing(
   }
 }
 
-proof fn far_trails_share_nothing(first: Swept, second: Swept, limits: Limits) {
+proof fn far_paths_share_nothing(first: Filters, second: Filters, limits: Limits) {
   (one, other) = (first.vehicle, second.vehicle)
 
-  require first.limits == limits, second.limits == limits, not first.trail.is_near(second.trail)
+  require first.limits == limits,
+    second.limits == limits,
+    not first.delay_boxes.is_near(second.delay_boxes)
 
   claim every found: Handover {
     every arrived: Fraction { not share_ground(one, other, found, arrived, limits) }
@@ -286,7 +289,7 @@ proof fn far_trails_share_nothing(first: Swept, second: Swept, limits: Limits) {
         }
       }
     } by {
-      (ours, theirs) = (first.trail.path.leaves()[a], second.trail.path.leaves()[b])
+      (ours, theirs) = (first.delay_boxes.path.leaves()[a], second.delay_boxes.path.leaves()[b])
       grounds_meet(found, arrived, first, a, ours, second, b, theirs, limits)
     }
   }

@@ -74,12 +74,13 @@ proof fn groups_are_incidents(
 }
 
 spec fn is_lineup(entrants: [Entrant], limits: Limits) -> Bool {
-  every entrant in entrants { entrant.swept.limits == limits } and every later in 0..entrants.size {
-    every at in 0..later {
-      entrants[at].vehicle.arrives_before(entrants[later].vehicle)
-        and entrants[at].vehicle.name != entrants[later].vehicle.name
+  every entrant in entrants { entrant.filters.limits == limits }
+    and every later in 0..entrants.size {
+      every at in 0..later {
+        entrants[at].vehicle.arrives_before(entrants[later].vehicle)
+          and entrants[at].vehicle.name != entrants[later].vehicle.name
+      }
     }
-  }
 }
 
 // Of two vehicles, the one whose name sorts first, and the other.

@@ -1,5 +1,5 @@
 // What it means for a box to hold the ground that a leg sweeps, and why such boxes meet if two
-// outlines touch. The proofs of collision_boxes.stet and trail.stet both rest on this.
+// outlines touch. The proofs of collision_boxes.stet and delay_boxes.stet both rest on this.
 import ../box_tree { Bounds, Extent }
 import ../close_call { Handover, Margin }
 import ../fraction { Fraction }

@@ -1,5 +1,5 @@
 // Why two stretches never touch if there's a line between their farthest points.
-part of footprint
+part of delay_hulls
 
 spec fn has_places(hulls: [Hull], one: Vehicle) -> Bool {
   every at, leg in one.track.legs {

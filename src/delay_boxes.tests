@@ -7,9 +7,11 @@ fn box(from: helpers.Row, to: helpers.Row) -> Bounds {
 }
 
 test "the ground covers the outline, and lasts for the delay" {
-  route =
-    Trail(vehicle_of(outline_of([(-1, 0), (3, 0), (0, 2)]), track_of([(0, 0, 0), (3, 10, -10)])), 5)
-  expect route.ground(route.path.whole()) == Bounds {
+  boxes = DelayBoxes(
+    vehicle_of(outline_of([(-1, 0), (3, 0), (0, 2)]), track_of([(0, 0, 0), (3, 10, -10)])),
+    5,
+  )
+  expect boxes.ground(boxes.path.whole()) == Bounds {
     x: Extent { low: -1, high: 13 },
     y: Extent { low: -10, high: 2 },
     time: Extent { low: 0, high: 8 },
@@ -19,8 +21,9 @@ test "the ground covers the outline, and lasts for the delay" {
 test "the largest outline with the longest delay doesn't overflow" {
   (low, high) = (Int.min_value(), Int.max_value())
   huge = outline_of([(low, low), (high, low), (low, high)])
-  route = Trail(vehicle_of(each(huge, square()), track_of([(0, low, high), (1, high, low)])), high)
-  ground = route.ground(route.path.whole())
+  boxes =
+    DelayBoxes(vehicle_of(each(huge, square()), track_of([(0, low, high), (1, high, low)])), high)
+  ground = boxes.ground(boxes.path.whole())
   expect ground.x == Extent { low, high } and ground.y == ground.x and ground.time.high == high
 }
 

@@ -1,6 +1,6 @@
-// The ground that a vehicle covers on each stretch of its track. Boxes say little about a diagonal
-// road, so this is what rules out delays there a stretch at a time.
-part proofs/footprint
+// Rules out delays where boxes can't, as on a diagonal road, by hulls around the ground that a
+// vehicle covers on each stretch of its track.
+part proofs/delay_hulls
 
 import ./fraction { Fraction }
 import ./hull { Hull }
@@ -16,7 +16,7 @@ import ./vehicle { Vehicle }
 const lowest_level = 3
 const legs_per_hull = 1 << lowest_level
 
-pub type Footprint {
+pub type DelayHulls {
   pub readonly vehicle: read Vehicle,
   places: Tree<Hull>,     // Its hulls are around the vehicle's positions.
   outlines: Tree<Hull>?,  // These are around its turned outlines, if it has a facing.
@@ -28,15 +28,15 @@ pub type Footprint {
     not @vehicle.has_facing()
   }
 
-pub fn Footprint.new(one: Vehicle) -> Footprint {
+pub fn DelayHulls.new(one: Vehicle) -> DelayHulls {
   claim identical(result.vehicle, one)
 
   count = one.track.legs.size.ceil_div(legs_per_hull)
   places = Tree(List.filled_by(count, stretch => around_places(one, stretch)))
-  if not one.has_facing() { return Footprint { vehicle: one, places, outlines: none } }
+  if not one.has_facing() { return DelayHulls { vehicle: one, places, outlines: none } }
 
   outlines = Tree(List.filled_by(count, stretch => around_outlines(one, stretch)))
-  Footprint { vehicle: one, places, outlines }
+  DelayHulls { vehicle: one, places, outlines }
 }
 
 fn around_places(one: Vehicle, stretch: Size) -> Hull {
@@ -86,7 +86,7 @@ fn hull_of(hulls: Tree<Hull>, legs: Node) -> read Hull {
   hulls.around(legs.halved().halved().halved())
 }
 
-fn Footprint.farthest_place(self, legs: Node, direction: Vector) -> Point {
+fn DelayHulls.farthest_place(self, legs: Node, direction: Vector) -> Point {
   claim every at, leg in @vehicle.track.legs {
     if legs.holds(at) { stays_behind(leg, direction, result) }
   }
@@ -106,7 +106,7 @@ fn Footprint.farthest_place(self, legs: Node, direction: Vector) -> Point {
   farthest
 }
 
-fn Footprint.farthest_corner(self, legs: Node, direction: Vector) -> Point {
+fn DelayHulls.farthest_corner(self, legs: Node, direction: Vector) -> Point {
   claim every at, leg in @vehicle.track.legs {
     if legs.holds(at) { is_behind(@vehicle.outline_on(leg), direction, result) }
   }
@@ -136,7 +136,12 @@ pub spec fn never_touch(one: Vehicle, other: Vehicle, legs: (Node, Node)) -> Boo
 
 // The step from the rear of the second's ground to the front of the first's, as seen in this
 // direction. If it points backward, there's a clear line between them.
-fn overhang(first: Footprint, second: Footprint, legs: (Node, Node), direction: Vector) -> Vector {
+fn overhang(
+  first: DelayHulls,
+  second: DelayHulls,
+  legs: (Node, Node),
+  direction: Vector,
+) -> Vector {
   claim if direction.arrow().dot(result.arrow()) < 0 {
     never_touch(first.vehicle, second.vehicle, legs)
   }
@@ -154,7 +159,7 @@ fn overhang(first: Footprint, second: Footprint, legs: (Node, Node), direction: 
 // There is one if some direction points away from every overhang. Those that have been seen so far
 // fan out from `right` to `left`, and each try points away from both. If it fails, its overhang
 // widens the fan, until that would make half a turn. There are only so many, so the search ends.
-pub fn are_parted(first: Footprint, second: Footprint, legs: (Node, Node)) -> Bool {
+pub fn are_parted(first: DelayHulls, second: DelayHulls, legs: (Node, Node)) -> Bool {
   claim if result { never_touch(first.vehicle, second.vehicle, legs) }
 
   here = first.vehicle.track.legs[legs.0.first_leaf()].start.place

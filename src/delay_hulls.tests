@@ -1,12 +1,13 @@
 import random
+
 import ./box_tree { PairWalk }
+import ./delay_boxes { DelayBoxes }
 import ./helpers { outline_of, track_of, turning_track, vehicle_of }
-import ./trail { Trail }
 
 // Whether a line parts the whole of two tracks.
 fn are_wholly_parted(one: Vehicle, other: Vehicle) -> Bool {
-  (ours, theirs) = (Trail(one, 0), Trail(other, 0))
-  are_parted(Footprint(one), Footprint(other), PairWalk(ours.path, theirs.path).nodes())
+  (ours, theirs) = (DelayBoxes(one, 0), DelayBoxes(other, 0))
+  are_parted(DelayHulls(one), DelayHulls(other), PairWalk(ours.path, theirs.path).nodes())
 }
 
 test "diamonds are parted until their sides can touch" {

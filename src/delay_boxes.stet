@@ -1,7 +1,7 @@
-// What can be told about delays from boxes around two vehicles' positions. A vehicle that's sampled
+// Rules out delays, by boxes around two vehicles' positions and times. A vehicle that's sampled
 // densely has thousands of legs within the delay of each of the other's, so they have to be ruled
 // out a stretch at a time.
-part proofs/trail
+part proofs/delay_boxes
 
 import ./box_tree { Bounds, BoxTree, Extent }
 import ./close_call { CloseCall, Handover, Margin, Span }
@@ -9,11 +9,11 @@ import ./fraction { Fraction, at_most }
 import ./handover { is_handover }
 import ./outline { Outline }
 import ./proofs/sweep
-import ./track { Leg, Sample }
+import ./track { Leg, box_at }
 import ./vector { Place }
 import ./vehicle { Vehicle }
 
-pub type Trail {
+pub type DelayBoxes {
   pub readonly path: BoxTree,  // It has a box around each leg.
   // How far any of its outlines reaches beyond a position, and the longest delay beyond a time.
   padding: Bounds,
@@ -21,13 +21,13 @@ pub type Trail {
 }
   claim every box in @path.leaves() { @all_ground.covers(padded(box, @padding)) }
 
-pub spec fn Trail.is_of(self, one: Vehicle, max_delay: Int) -> Bool {
+pub spec fn DelayBoxes.is_of(self, one: Vehicle, max_delay: Int) -> Bool {
   @path.leaves().size == one.track.legs.size and every at, leg in one.track.legs {
     holds(@path.leaves()[at], leg) and @is_padded_for(one.outline_on(leg), max_delay)
   }
 }
 
-pub spec fn Trail.is_padded_for(self, outline: Outline, max_delay: Int) -> Bool {
+pub spec fn DelayBoxes.is_padded_for(self, outline: Outline, max_delay: Int) -> Bool {
   @padding.time == Extent { low: 0, high: max_delay } and every corner in outline.corners {
     @padding.x.low <= corner.x <= @padding.x.high and @padding.y.low <= corner.y <= @padding.y.high
   }
@@ -37,7 +37,7 @@ pub spec fn holds(box: Bounds, leg: Leg) -> Bool {
   box.covers(box_at(leg.start)) and box.covers(box_at(leg.end))
 }
 
-pub fn Trail.new(one: Vehicle, max_delay: Int) -> Trail {
+pub fn DelayBoxes.new(one: Vehicle, max_delay: Int) -> DelayBoxes {
   claim result.is_of(one, max_delay)
 
   path = BoxTree(one.track.legs.map(leg => box_at(leg.start).union(box_at(leg.end))))
@@ -45,7 +45,7 @@ pub fn Trail.new(one: Vehicle, max_delay: Int) -> Trail {
   for pose in one.poses { padding = padding.union(padding_for(pose, max_delay)) }
 
   all_ground = padded(path.whole(), padding)
-  Trail { path, padding, all_ground }
+  DelayBoxes { path, padding, all_ground }
 }
 
 fn padding_for(outline: Outline, max_delay: Int) -> Bounds {
@@ -56,16 +56,8 @@ fn padding_for(outline: Outline, max_delay: Int) -> Bounds {
   }
 }
 
-pub fn box_at(sample: Sample) -> Bounds {
-  Bounds {
-    x: Extent { low: sample.place.x, high: sample.place.x },
-    y: Extent { low: sample.place.y, high: sample.place.y },
-    time: Extent { low: sample.time, high: sample.time },
-  }
-}
-
 // Around the ground that the vehicle covers while it's in the box, until the longest delay is over.
-pub fn Trail.ground(self, box: Bounds) -> Bounds { padded(box, @padding) }
+pub fn DelayBoxes.ground(self, box: Bounds) -> Bounds { padded(box, @padding) }
 
 fn padded(box: Bounds, padding: Bounds) -> Bounds {
   Bounds { x: sum(box.x, padding.x), y: sum(box.y, padding.y), time: sum(box.time, padding.time) }
@@ -75,7 +67,7 @@ fn sum(a: Extent, b: Extent) -> Extent {
   Extent.covering(i128(a.low) + b.low, i128(a.high) + b.high)
 }
 
-pub fn Trail.is_near(self, other: Trail) -> Bool {
+pub fn DelayBoxes.is_near(self, other: DelayBoxes) -> Bool {
   claim every ours in @path.leaves() {
     every theirs in other.path.leaves() {
       if @ground(ours).meets(other.ground(theirs)) { result }
@@ -107,17 +99,17 @@ pub proof fn handover_is_boxed(
   one: Outline,
   first: Leg,
   ours: Bounds,
-  our_trail: Trail,
+  our_boxes: DelayBoxes,
   other: Outline,
   second: Leg,
   theirs: Bounds,
-  their_trail: Trail,
+  their_boxes: DelayBoxes,
 ) {
-  require our_trail.is_padded_for(one, max_delay), their_trail.is_padded_for(other, max_delay)
+  require our_boxes.is_padded_for(one, max_delay), their_boxes.is_padded_for(other, max_delay)
   require holds(ours, first), holds(theirs, second)
   require handover.delay.is_within(max_delay),
     is_handover(handover, arrived, one, first, other, second)
-  claim our_trail.ground(ours).meets(their_trail.ground(theirs))
+  claim our_boxes.ground(ours).meets(their_boxes.ground(theirs))
 
   left = handover.delay.at
   (first_time, second_time) = if handover.leader is :first {
@@ -126,17 +118,17 @@ pub proof fn handover_is_boxed(
     (arrived, left)
   }
 
-  ground_has_outline(our_trail, ours, one, first, max_delay, first_time)
+  ground_has_outline(our_boxes, ours, one, first, max_delay, first_time)
 
   // And likewise for the other vehicle.
-  ground_has_outline(their_trail, theirs, other, second, max_delay, second_time)
+  ground_has_outline(their_boxes, theirs, other, second, max_delay, second_time)
   sweep.touching_boxes_meet(
     one,
     first.place_at(first_time),
-    our_trail.ground(ours),
+    our_boxes.ground(ours),
     other,
     second.place_at(second_time),
-    their_trail.ground(theirs),
+    their_boxes.ground(theirs),
   )
   sweep.handover_is_soon(handover, arrived, max_delay, one, first, other, second)
 }

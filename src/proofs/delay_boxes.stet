@@ -1,5 +1,5 @@
 // Why two boxes bound the delays of all of the legs in them.
-part of trail
+part of delay_boxes
 
 // It takes in the number `top` / `bottom`.
 spec fn spans(extent: Extent, top: Int, bottom: Int) -> Bool {
@@ -28,24 +28,24 @@ proof fn sum_takes_in(extent: Extent, top: Int, bottom: Int, padding: Extent, of
 }
 
 proof fn ground_has_outline(
-  route: Trail,
+  boxes: DelayBoxes,
   box: Bounds,
   outline: Outline,
   leg: Leg,
   max_delay: Int,
   time: Fraction,
 ) {
-  require route.is_padded_for(outline, max_delay), holds(box, leg), leg.has(time)
-  claim sweep.holds_outline(route.ground(box), outline, leg.place_at(time))
+  require boxes.is_padded_for(outline, max_delay), holds(box, leg), leg.has(time)
+  claim sweep.holds_outline(boxes.ground(box), outline, leg.place_at(time))
 
   stays_in_its_box(box, leg, time)
   place = leg.place_at(time)
   prove every corner in outline.corners {
-    sweep.takes_in(route.ground(box).x, place.x + corner.x * place.scale, place.scale)
-      and sweep.takes_in(route.ground(box).y, place.y + corner.y * place.scale, place.scale)
+    sweep.takes_in(boxes.ground(box).x, place.x + corner.x * place.scale, place.scale)
+      and sweep.takes_in(boxes.ground(box).y, place.y + corner.y * place.scale, place.scale)
   } by {
-    sum_takes_in(box.x, place.x, place.scale, route.padding.x, corner.x)
-    sum_takes_in(box.y, place.y, place.scale, route.padding.y, corner.y)
+    sum_takes_in(box.x, place.x, place.scale, boxes.padding.x, corner.x)
+    sum_takes_in(box.y, place.y, place.scale, boxes.padding.y, corner.y)
   }
 }
 
