@@ -1,7 +1,7 @@
 // Boxes in space and time, and quick ways to search a list of them or find where two lists meet.
 part proofs/box_tree
 
-import ./tree { Node, Shape, Tree, ancestor }
+import ./tree { Stretch, Shape, Tree, ancestor }
 
 // The numbers from `low` to `high`, including both.
 pub data Extent { low: Int, high: Int }
@@ -66,14 +66,14 @@ pub fn are_near(ours: BoxTree, theirs: BoxTree) -> Bool {
 pub type PairWalk {
   pub readonly ours: read BoxTree,
   pub readonly theirs: read BoxTree,
-  pending: List<(Node, Node)>,
+  pending: List<(Stretch, Stretch)>,
 }
 
 // The boxes at these positions haven't been given or skipped yet.
 pub spec fn PairWalk.owes(self, a: Int, b: Int) -> Bool {
   0 <= a < @ours.leaves().size
     and 0 <= b < @theirs.leaves().size
-    and any nodes in @pending { nodes.0.holds(a) and nodes.1.holds(b) }
+    and any stretches in @pending { stretches.0.holds(a) and stretches.1.holds(b) }
 }
 
 pub fn PairWalk.new(ours: BoxTree, theirs: BoxTree) -> PairWalk {
@@ -86,7 +86,7 @@ pub fn PairWalk.new(ours: BoxTree, theirs: BoxTree) -> PairWalk {
 }
 
 pub spec fn PairWalk.is_next(self, a: Int, b: Int) -> Bool {
-  @pending.last() is some(nodes) and nodes.0.holds(a) and nodes.1.holds(b)
+  @pending.last() is some(stretches) and stretches.0.holds(a) and stretches.1.holds(b)
 }
 
 // Two boxes that cover the next pair or more. They have to be skipped or entered.
@@ -106,8 +106,8 @@ pub fn PairWalk.peek(self) -> (Bounds, Bounds)? {
   (@ours.around(ours), @theirs.around(theirs))
 }
 
-// The nodes of the boxes that `peek` gave.
-pub fn PairWalk.nodes(self) -> (Node, Node) {
+// What the boxes that `peek` gave are around.
+pub fn PairWalk.stretches(self) -> (Stretch, Stretch) {
   claim every a: Size {
     every b: Size {
       if @is_next(a, b) { result.0.holds(a) and result.1.holds(b) }
@@ -157,12 +157,12 @@ pub fn PairWalk.enter(edit self) -> (Size, Size)? {
 
 // Goes through a tree's boxes in order, for a search that can rule out many by one that covers
 // them.
-pub type Walk { pub readonly tree: read BoxTree, pub readonly order: Order, pending: List<Node> }
+pub type Walk { pub readonly tree: read BoxTree, pub readonly order: Order, pending: List<Stretch> }
   claim is_stacked(@pending, @order)
 
 // The box at this position hasn't been given or skipped yet.
 pub spec fn Walk.owes(self, at: Int) -> Bool {
-  0 <= at < @tree.leaves().size and any node in @pending { node.holds(at) }
+  0 <= at < @tree.leaves().size and any stretch in @pending { stretch.holds(at) }
 }
 
 pub fn Walk.new(boxes: BoxTree, order: Order) -> Walk {
@@ -172,7 +172,9 @@ pub fn Walk.new(boxes: BoxTree, order: Order) -> Walk {
   Walk { tree: boxes, order, pending: [boxes.root()] }
 }
 
-pub spec fn Walk.is_next(self, at: Int) -> Bool { @pending.last() is some(node) and node.holds(at) }
+pub spec fn Walk.is_next(self, at: Int) -> Bool {
+  @pending.last() is some(stretch) and stretch.holds(at)
+}
 
 // A box that covers the next one or more. It has to be skipped or entered.
 pub fn Walk.peek(self) -> Bounds? {
@@ -182,8 +184,8 @@ pub fn Walk.peek(self) -> Bounds? {
     }
   }
 
-  node = try @pending.last()
-  @tree.around(node)
+  stretch = try @pending.last()
+  @tree.around(stretch)
 }
 
 pub fn Walk.skip(edit self) {
@@ -204,10 +206,10 @@ pub fn Walk.enter(edit self) -> Size? {
     }
   }
 
-  node = try @pending.pop()
-  if node.level == 0 { return node.index }
+  stretch = try @pending.pop()
+  if stretch.level == 0 { return stretch.index }
 
-  (earlier, later) = @tree.children(node)
+  (earlier, later) = @tree.children(stretch)
   if @order is :backward { @pending.push(earlier) }
   if later is some(child) { @pending.push(child) }
   if @order is :forward { @pending.push(earlier) }

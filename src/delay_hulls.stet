@@ -8,7 +8,7 @@ import ./outline { Outline }
 import ./overlap { touching }
 import ./proofs/signs
 import ./track { Leg }
-import ./tree { Node, Tree }
+import ./tree { Stretch, Tree }
 import ./vector { Place, Point, Vector }
 import ./vehicle { Vehicle }
 
@@ -77,16 +77,16 @@ fn around_outlines(one: Vehicle, stretch: Size) -> Hull {
 }
 
 // The hull around a stretch that's long enough to have one.
-fn hull_of(hulls: Tree<Hull>, legs: Node) -> read Hull {
+fn hull_of(hulls: Tree<Hull>, legs: Stretch) -> read Hull {
+  require legs.level >= lowest_level
   claim every at in 0..hulls.leaves().size * legs_per_hull {
     if legs.holds(at) { result.covers(hulls.leaves()[at / legs_per_hull]) }
   }
 
-  // That's once for each factor of two in `legs_per_hull`.
-  hulls.around(legs.halved().halved().halved())
+  hulls.around(legs.counted_from(lowest_level))
 }
 
-fn DelayHulls.farthest_place(self, legs: Node, direction: Vector) -> Point {
+fn DelayHulls.farthest_place(self, legs: Stretch, direction: Vector) -> Point {
   claim every at, leg in @vehicle.track.legs {
     if legs.holds(at) { stays_behind(leg, direction, result) }
   }
@@ -106,7 +106,7 @@ fn DelayHulls.farthest_place(self, legs: Node, direction: Vector) -> Point {
   farthest
 }
 
-fn DelayHulls.farthest_corner(self, legs: Node, direction: Vector) -> Point {
+fn DelayHulls.farthest_corner(self, legs: Stretch, direction: Vector) -> Point {
   claim every at, leg in @vehicle.track.legs {
     if legs.holds(at) { is_behind(@vehicle.outline_on(leg), direction, result) }
   }
@@ -116,6 +116,11 @@ fn DelayHulls.farthest_corner(self, legs: Node, direction: Vector) -> Point {
 
   var farthest = @vehicle.outline_of(legs.first_leaf()).farthest(direction)
   for at in legs.first_leaf() + 1..min(legs.end(), @vehicle.track.legs.size) {
+    // No outline so far sticks out beyond it.
+    invariant every done in legs.first_leaf()..at {
+      is_behind(@vehicle.outline_on(@vehicle.track.legs[done]), direction, farthest)
+    }
+
     corner = @vehicle.outline_of(at).farthest(direction)
     if direction.prefers(corner, farthest) { farthest = corner }
   }
@@ -124,7 +129,7 @@ fn DelayHulls.farthest_corner(self, legs: Node, direction: Vector) -> Point {
 }
 
 // The outlines don't touch, wherever each vehicle is on its stretch of legs.
-pub spec fn never_touch(one: Vehicle, other: Vehicle, legs: (Node, Node)) -> Bool {
+pub spec fn never_touch(one: Vehicle, other: Vehicle, legs: (Stretch, Stretch)) -> Bool {
   every a, first in one.track.legs {
     every b, second in other.track.legs {
       if legs.0.holds(a) and legs.1.holds(b) {
@@ -139,7 +144,7 @@ pub spec fn never_touch(one: Vehicle, other: Vehicle, legs: (Node, Node)) -> Boo
 fn overhang(
   first: DelayHulls,
   second: DelayHulls,
-  legs: (Node, Node),
+  legs: (Stretch, Stretch),
   direction: Vector,
 ) -> Vector {
   claim if direction.arrow().dot(result.arrow()) < 0 {
@@ -159,7 +164,7 @@ fn overhang(
 // There is one if some direction points away from every overhang. Those that have been seen so far
 // fan out from `right` to `left`, and each try points away from both. If it fails, its overhang
 // widens the fan, until that would make half a turn. There are only so many, so the search ends.
-pub fn are_parted(first: DelayHulls, second: DelayHulls, legs: (Node, Node)) -> Bool {
+pub fn are_parted(first: DelayHulls, second: DelayHulls, legs: (Stretch, Stretch)) -> Bool {
   claim if result { never_touch(first.vehicle, second.vehicle, legs) }
 
   here = first.vehicle.track.legs[legs.0.first_leaf()].start.place

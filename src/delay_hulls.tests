@@ -7,7 +7,7 @@ import ./helpers { outline_of, track_of, turning_track, vehicle_of }
 // Whether a line parts the whole of two tracks.
 fn are_wholly_parted(one: Vehicle, other: Vehicle) -> Bool {
   (ours, theirs) = (DelayBoxes(one, 0), DelayBoxes(other, 0))
-  are_parted(DelayHulls(one), DelayHulls(other), PairWalk(ours.path, theirs.path).nodes())
+  are_parted(DelayHulls(one), DelayHulls(other), PairWalk(ours.path, theirs.path).stretches())
 }
 
 test "diamonds are parted until their sides can touch" {

@@ -26,7 +26,7 @@ import ./fraction { Fraction, at_most, least }
 import ./handover
 import ./overlap { Walls }
 import ./survey { Limits }
-import ./tree { Node }
+import ./tree { Stretch }
 import ./vehicle { Vehicle }
 
 // What says which of a vehicle's legs are worth measuring.
@@ -185,6 +185,9 @@ fn handovers(
   }
 
   (one, other) = (first.vehicle, second.vehicle)
+
+  // Each path has a box for each leg. So the walk's stretches are stretches of legs, which is what
+  // the hulls are asked about.
   var calls = List<CloseCall>(), walk = PairWalk(first.delay_boxes.path, second.delay_boxes.path)
   while walk.peek() is some((ours, theirs)) {
     invariant every a: Size {
@@ -196,9 +199,9 @@ fn handovers(
     if adds_nothing(calls, first, ours, second, theirs) {
       proof skipping_loses_nothing(calls, first, ours, second, theirs, limits)
       walk.skip()
-    } else if are_hulls_due(walk.nodes())
-        and delay_hulls.are_parted(first.delay_hulls, second.delay_hulls, walk.nodes()) {
-      proof parted_legs_share_nothing(calls, one, other, walk.nodes(), limits)
+    } else if are_hulls_due(walk.stretches())
+        and delay_hulls.are_parted(first.delay_hulls, second.delay_hulls, walk.stretches()) {
+      proof parted_legs_share_nothing(calls, one, other, walk.stretches(), limits)
       walk.skip()
     } else if walk.enter() is some((a, b)) {
       cache.move_to(one, a, other, b)
@@ -224,7 +227,7 @@ fn adds_nothing(
 }
 
 // Trying the hulls at every second step of the walk rules out nearly as much, for half of the work.
-fn are_hulls_due(legs: (Node, Node)) -> Bool { (legs.0.level + legs.1.level) % 2 == 0 }
+fn are_hulls_due(legs: (Stretch, Stretch)) -> Bool { (legs.0.level + legs.1.level) % 2 == 0 }
 
 fn add_handover(
   edit calls: List<CloseCall>,

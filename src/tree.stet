@@ -18,27 +18,26 @@ pub type Tree<T: Shape> { levels: List<List<T>> }
 
 pub spec fn Tree.leaves(self) -> [T] { @levels[0] }
 
-// A shape of a tree, which stands for a stretch of its leaves.
-pub type Node { pub readonly level: Size, pub readonly index: Size }
+// The leaves under the shape at this index of this level. It only says which positions they have,
+// so it means the same in any tree over the same list.
+pub type Stretch { pub readonly level: Size, pub readonly index: Size }
 
-pub fn Node.first_leaf(self) -> Size { @index << @level }
+pub fn Stretch.first_leaf(self) -> Size { @index << @level }
 
 // Its leaves come before this position, which may be beyond the end of the list.
-pub fn Node.end(self) -> Size { (@index + 1) << @level }
+pub fn Stretch.end(self) -> Size { (@index + 1) << @level }
 
-// The node that takes in the same stretch in a tree that has one leaf for each two of this one's.
-pub fn Node.halved(self) -> Node {
+// The same stretch, in a tree whose leaves are this one's stretches of a lower level.
+pub fn Stretch.counted_from(self, lowest_level: Size) -> Stretch {
+  require lowest_level <= @level
   claim every leaf: Size {
-    if @holds(leaf) { result.holds(leaf / 2) }
+    if @holds(leaf) { result.holds(leaf / (1 << lowest_level)) }
   } by {
-    halving_climbs(leaf, @level)
+    ancestor_divides(leaf, lowest_level)
+    climbs_add_up(leaf, lowest_level, @level - lowest_level)
   }
 
-  if @level == 0 {
-    Node { level: 0, index: @index / 2 }
-  } else {
-    Node { level: @level - 1, index: @index }
-  }
+  Stretch { level: @level - lowest_level, index: @index }
 }
 
 pub fn Tree.new(take leaves: List<T>) -> Tree<T> {
@@ -63,20 +62,20 @@ fn level_above<T: Shape>(below: [T]) -> List<T> {
   )
 }
 
-pub fn Tree.root(self) -> Node {
+pub fn Tree.root(self) -> Stretch {
   claim every leaf in 0..@leaves().size { result.holds(leaf) }
 
   proof ancestors_cover(self, @levels.size - 1)
-  Node { level: @levels.size - 1, index: 0 }
+  Stretch { level: @levels.size - 1, index: 0 }
 }
 
-pub fn Tree.around(self, node: Node) -> read T {
+pub fn Tree.around(self, stretch: Stretch) -> read T {
   claim every leaf, shape in @leaves() {
-    if node.holds(leaf) { result.covers(shape) }
+    if stretch.holds(leaf) { result.covers(shape) }
   }
 
-  proof ancestors_cover(self, node.level)
-  @levels[node.level][node.index]
+  proof ancestors_cover(self, stretch.level)
+  @levels[stretch.level][stretch.index]
 }
 
 // The shape that covers all of the others.
@@ -86,22 +85,22 @@ pub fn Tree.whole(self) -> read T {
   @around(@root())
 }
 
-// The last node of a level may have only one.
-pub fn Tree.children(self, node: Node) -> (Node, Node?) {
-  require node.level > 0
+// The last stretch of a level may have only one.
+pub fn Tree.children(self, stretch: Stretch) -> (Stretch, Stretch?) {
+  require stretch.level > 0
   claim every leaf in 0..@leaves().size {
-    if node.holds(leaf) {
+    if stretch.holds(leaf) {
       result.0.holds(leaf) or (result.1 is some(later) and later.holds(leaf))
     }
   }
 
-  proof ancestors_cover(self, node.level - 1)
-  (level, index) = (node.level - 1, 2 * node.index)
-  later: Node? = if index + 1 < @levels[level].size {
-    Node { level, index: index + 1 }
+  proof ancestors_cover(self, stretch.level - 1)
+  (level, index) = (stretch.level - 1, 2 * stretch.index)
+  later: Stretch? = if index + 1 < @levels[level].size {
+    Stretch { level, index: index + 1 }
   } else {
     none
   }
 
-  (Node { level, index }, later)
+  (Stretch { level, index }, later)
 }

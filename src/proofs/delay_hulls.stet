@@ -102,7 +102,7 @@ proof fn a_line_parts_places(
 proof fn a_line_parts_stretches(
   one: Vehicle,
   other: Vehicle,
-  legs: (Node, Node),
+  legs: (Stretch, Stretch),
   direction: Vector,
   back: Vector,
   front: (Point, Point),

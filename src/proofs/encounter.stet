@@ -259,7 +259,7 @@ proof fn parted_legs_share_nothing(
   calls: [CloseCall],
   one: Vehicle,
   other: Vehicle,
-  legs: (Node, Node),
+  legs: (Stretch, Stretch),
   limits: Limits,
 ) {
   require never_touch(one, other, legs)

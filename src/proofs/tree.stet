@@ -15,15 +15,22 @@ pub spec fn ancestor(leaf: Int, level: Int) -> Int {
   if level <= 0 { leaf } else { ancestor(leaf, level - 1) / 2 }
 }
 
-pub spec fn Node.holds(self, leaf: Int) -> Bool { ancestor(leaf, @level) == @index }
+pub spec fn Stretch.holds(self, leaf: Int) -> Bool { ancestor(leaf, @level) == @index }
 
-proof fn halving_climbs(leaf: Int, level: Int) {
-  require level >= 0
+proof fn ancestor_divides(leaf: Int, level: Int) {
+  require leaf >= 0, level >= 0
   decreases level
-  claim ancestor(leaf / 2, level) == ancestor(leaf, level + 1)
-  claim if level > 0 { ancestor(leaf / 2, level - 1) == ancestor(leaf, level) }
+  claim ancestor(leaf, level) == leaf / (1 << level)
 
-  if level > 0 { halving_climbs(leaf, level - 1) }
+  if level > 0 { ancestor_divides(leaf, level - 1) }
+}
+
+proof fn climbs_add_up(leaf: Int, first: Int, then: Int) {
+  require first >= 0, then >= 0
+  decreases then
+  claim ancestor(ancestor(leaf, first), then) == ancestor(leaf, first + then)
+
+  if then > 0 { climbs_add_up(leaf, first, then - 1) }
 }
 
 proof fn ancestors_cover<T: Shape>(tree: Tree<T>, level: Int) {
