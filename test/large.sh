@@ -1,37 +1,37 @@
 #!/bin/sh
 # Runs the built program on half a million samples: a column of 1,000 cars whose answer is known.
-set -eu
+. "$(dirname "$0")/scene.sh"
 
 # Each car is 4 m long and drives at 10 m/s, 1.2 s behind the one before, so its nose reaches some
-# ground 800 ms after that one's tail has left. It weaves by 1 mm, so that no two legs are joined.
-awk 'BEGIN {
-  print "vehicle,x,y"
-  for (car = 1000; car < 2000; car++) print car ",0,0\n" car ",4000,0\n" car ",4000,1800\n" car ",0,1800"
-}' > outlines.csv
+# ground 800 ms after that one's tail has left. Takes the statements that draw the car `name`, and
+# those that give its sample number `step`, at the time t and `along` the road.
+column() {
+  scene "for (name = 1000; name < 2000; name++) {
+    $1
+    for (step = 0; step < 500; step++) { t = name * 1200 + step * 100; along = step * 1000; $2 }
+  }"
+}
 
-awk 'BEGIN {
-  print "vehicle,time,x,y"
-  for (car = 1000; car < 2000; car++)
-    for (step = 0; step < 500; step++) print car "," (car * 1200 + step * 100) "," (step * 1000) "," (step % 2)
-}' > positions.csv
-
-awk 'BEGIN {
-  print "first,second,kind,start,end,contact_at,ttc,ttc_at,pet,pet_at,leader"
-  for (car = 1000; car < 1999; car++) {
-    start = car * 1200
-    print car "," (car + 1) ",following," (start + 200) "," (start + 50900) ",,,,800," (start + 400) "," car
+incidents=$(awk -v OFS=, 'BEGIN {
+  for (name = 1000; name < 1999; name++) {
+    start = name * 1200
+    print name, name + 1, "following", start + 200, start + 50900, "", "", "", 800, start + 400, name
   }
-}' > expected
+}')
 
-"$PROGRAM" outlines.csv positions.csv > out
-cmp expected out
-
-{ head -n 1 positions.csv; tail -n +2 positions.csv | sort -t , -k 3,3nr -k 1,1nr; } > reordered.csv
-"$PROGRAM" outlines.csv reordered.csv > out
-cmp expected out
+# They drive east, and weave by 1 mm, so that no two legs are joined.
+column 'car_from_corner(name)' 'sample(name, t, xy(along, step % 2))'
+expect "$incidents"
 
 # Weaving takes each car a hair over 10 m/s.
-"$PROGRAM" outlines.csv positions.csv --min-speed 10000 > out
-cmp expected out
-"$PROGRAM" outlines.csv positions.csv --min-speed 10001 > out
-head -n 1 expected | cmp - out
+expect "$incidents" --min-speed 10000
+expect '' --min-speed 10001
+
+{ head -n 1 positions.csv; tail -n +2 positions.csv | sort -t , -k 3,3nr -k 1,1nr; } > reordered.csv
+mv reordered.csv positions.csv
+expect "$incidents"
+
+# They drive north, and their facings change at every sample, by too little to move a corner.
+column 'car(name)' 'sample(name, t, xy(0, along), xy(step + 1, 100000000))'
+time_limit=40
+expect "$incidents" --turn

@@ -1,31 +1,19 @@
 #!/bin/sh
 # Runs the built program on two circles of 360 corners that follow each other round a ring.
-set -eu
+. "$(dirname "$0")/scene.sh"
 
-awk -v OFS=, 'function whole(n) { return int(n < 0 ? n - 0.5 : n + 0.5) }
-BEGIN {
-  print "vehicle,x,y" > "outlines.csv"
-  print "vehicle,time,x,y,facing_x,facing_y" > "positions.csv"
+# With --turn, this takes five to eight seconds. Trying every corner for each edge takes over a minute.
+time_limit=30
+
+scene '
   for (at = 0; at < 2; at++) {
     name = at ? "b" : "a"
-    for (k = 0; k < 360; k++) {
-      angle = k * atan2(1, 1) / 45
-      print name, whole(2e5 * cos(angle)), whole(2e5 * sin(angle)) > "outlines.csv"
+    circle(name, 2e5, 360)
+    for (step = 0; step <= 6000; step++) {
+      angle = step * 0.005 + at * 0.5
+      sample(name, 10 * step, polar(2e6, angle), polar(1e6, angle + 90 * degree))
     }
-    for (k = 0; k <= 6000; k++) {
-      c = cos(k * 0.005 + at * 0.5); s = sin(k * 0.005 + at * 0.5)
-      print name, 10 * k, whole(2e6 * c), whole(2e6 * s), whole(-1e6 * s), whole(1e6 * c) > "positions.csv"
-    }
-  }
-}'
+  }'
 
-# Takes the options and the incident.
-check() {
-  timeout 30 "$PROGRAM" outlines.csv positions.csv --exact $1 > out
-  [ "$(tail -n +2 out)" = "$2" ]
-}
-
-check '' 'a,b,following,0,60000,,,,793783070/1324457,30656220020/1324457,b'
-
-# This takes five to eight seconds. Trying every corner for each edge takes over a minute.
-check --turn 'a,b,following,0,60000,,,,20822341590/34742491,440557938890/34742491,b'
+expect 'a,b,following,0,60000,,,,793783070/1324457,30656220020/1324457,b' --exact
+expect 'a,b,following,0,60000,,,,20822341590/34742491,440557938890/34742491,b' --exact --turn

@@ -1,5 +1,5 @@
 #!/bin/sh
-# Runs the built program on real files, a pipe and a full disk.
+# Runs the built program on real files, a pipe and a full disk, with the largest numbers there are.
 set -eu
 
 cat > outlines.csv <<END
