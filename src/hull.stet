@@ -154,7 +154,7 @@ fn is_convex_ring(corners: [Point]) -> Bool {
 }
 
 // Positive if going from a through b to c turns left, and negative if it turns right.
-pub fn turn(a: Point, b: Point, c: Point) -> Whole {
+fn turn(a: Point, b: Point, c: Point) -> Whole {
   claim result.value() == area(a, b, c)
 
   a.to(b).cross(b.to(c))

@@ -1,7 +1,7 @@
 // A vehicle's shape: a convex polygon, measured from the vehicle's position.
 import ./box_tree { Extent }
 import ./facing { Facing }
-import ./hull { Hull, after, normal_at, turn }
+import ./hull { Hull, after, normal_at }
 import ./vector { Point, Vector }
 import ./whole { Whole }
 
@@ -59,21 +59,28 @@ fn without_dents(points: [Point]) -> Outline {
   shape = Outline.around(points)
 
   // A point that isn't on the hull's edge is a dent.
-  if not is_ring_around(shape.corners, in_ring_order(points)) { fail Flaw.not_convex }
+  if not is_ring_around(shape.corners, points) { fail Flaw.not_convex }
   shape
 }
 
-// The points have to come in the order of the edges that they're on.
+// The points have to be in order. Then they come along the lower and the upper side of the ring at
+// once, from its least corner to its greatest, so each can only be on the edge that one side has
+// reached.
 fn is_ring_around(corners: [Point], points: [Point]) -> Bool {
   claim if result {
     every point in points { is_on_ring(point, corners) }
   }
 
-  var edge = 0
+  var lower = 0, upper = corners.size - 1
   for point in points {
-    if edge + 1 < corners.size and point == corners[edge + 1] { edge += 1 }
-    next = if edge + 1 < corners.size { edge + 1 } else { 0 }
-    if not is_between(point, corners[edge], corners[next]) { return false }
+    if point == corners[lower + 1] {
+      lower += 1
+    } else if point == corners[upper] {
+      upper -= 1
+    } else if not is_between(point, corners[lower], corners[lower + 1])
+        and not is_between(point, corners[upper], corners[(upper + 1) % corners.size]) {
+      return false
+    }
   }
 
   true
@@ -96,30 +103,6 @@ pub proof fn order_is_ignored(some_way: [Point], another_way: [Point]) {
   }
 
   prove identical(some_way.sorted(), another_way.sorted())
-}
-
-// Goes out from the least point to the greatest by those below the line between them, and comes
-// back by those above it. If any convex polygon has all of the points on its edge, it's this one.
-fn in_ring_order(points: [Point]) -> List<Point> {
-  claim every point in result { points.has(point) }
-  claim every point in points { result.has(point) }
-
-  [first, .., last] = points else return points
-  between = points[1..points.size - 1]
-  has_lower_side = between.any(point => turn(first, point, last).is_positive())
-
-  var lower = List<Point>(), upper = List<Point>()
-  for at, point in between {
-    invariant every done in between[..at] { lower.has(done) or upper.has(done) }
-    invariant every kept in lower { points.has(kept) }
-    invariant every kept in upper { points.has(kept) }
-
-    bend = turn(first, point, last)
-    is_lower = if has_lower_side { bend.is_positive() } else { bend.is_zero() }
-    if is_lower { lower.push(point) } else { upper.push(point) }
-  }
-
-  [first] + lower + [last] + upper.reversed()
 }
 
 // The smallest convex shape around the points, which may have dents.

@@ -78,9 +78,9 @@ test "points near a circle are accepted just if none makes a dent" (seed: u64) {
 }
 
 test "the check of the edges refuses a corner that was left out, and a point beyond an edge's end" {
-  pentagon = points([(0, 0), (4, 0), (5, 3), (2, 5), (-1, 3)])
-  expect is_ring_around(pentagon, pentagon)
-  expect not is_ring_around(pentagon[1..], pentagon)
+  pentagon = points([(-1, 3), (0, 0), (4, 0), (5, 3), (2, 5)])
+  expect is_ring_around(pentagon, pentagon.sorted())
+  expect not is_ring_around(pentagon[..4], pentagon.sorted())
   expect not is_ring_around(pentagon, points([(0, 0), (5, 0)]))
 }
 

@@ -3,7 +3,7 @@
 part of hull
 
 // Twice the triangle's area, which is negative if its corners run clockwise.
-pub spec fn area(a: Point, b: Point, c: Point) -> Int {
+spec fn area(a: Point, b: Point, c: Point) -> Int {
   opaque
 
   a.arrow_to(b).cross(a.arrow_to(c))
