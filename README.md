@@ -1,10 +1,40 @@
 # near-misses
 
-Measures how narrowly simulated vehicles missed each other. For each pair it finds contact, the time
-to collision, and the shortest delay between being on the same ground. It groups these into
-incidents, and calls each one following, crossing or oncoming.
+near-misses is a command for driving researchers. It reads the vehicles of a simulated run, and
+measures how narrowly they missed each other. For each pair of vehicles, it finds three things:
 
-Build it with `stet build`, which writes tmp/main.
+- **Contact** is when their outlines touch, even between two samples.
+- The **time to collision** is how soon they would have touched if both had held their course.
+- The **delay** is the time from one leaving some ground to the other arriving on it. Traffic research
+  calls it the post-encroachment time.
+
+It groups what it finds into incidents, and calls each one following, crossing or oncoming.
+
+## A first run
+The command reads two CSV files. The ones in example/ have a car, a van, a bike and a truck, in
+millimetres and milliseconds. The first file gives the corners of each vehicle's outline, measured from
+the vehicle's position. This car is 4 m long and 1.8 m wide:
+
+    $ head -n 5 example/outlines.csv
+    vehicle,x,y
+    car,-2000,-900
+    car,2000,-900
+    car,2000,900
+    car,-2000,900
+
+The second file says where each vehicle was, and when. Each row is a *sample*, and a vehicle slides
+steadily from one sample to the next. Here the car drives along the x axis at 15 m/s. The van catches
+up at 20 m/s for four seconds, and then slows to the car's speed:
+
+    $ grep -E '^(vehicle|car|van),' example/positions.csv
+    vehicle,time,x,y
+    car,0,-30000,0
+    car,6000,60000,0
+    van,0,-66000,0
+    van,4000,14000,0
+    van,6000,44000,0
+
+Build the command with `stet build`, which writes tmp/main, and give it both files:
 
     $ tmp/main example/outlines.csv example/positions.csv
     first,second,kind,start,end,contact_at,ttc,ttc_at,pet,pet_at,leader
@@ -13,11 +43,13 @@ Build it with `stet build`, which writes tmp/main.
     car,van,following,2300,6000,,,,766.667,3233.334,car
     car,truck,oncoming,4860,6000,,1360,5000,,,
 
-    $ tmp/main example/outlines.csv --pairs --exact --ttc 0 --pet 700 < example/positions.csv
-    first,second,incidents,contact_at,ttc,ttc_at,pet,pet_at,leader
-    bike,car,1,,,,2060/3,6460/3,car
-    bike,van,1,3160,0,3160,0,3160,
+Each row is one incident. The third says that the `car` and the `van` were going the same way
+(`following`), and were close from 2300 ms until 6000 ms. They never touched, and were never within
+1500 ms of colliding, so `contact_at`, `ttc` and `ttc_at` are blank. At their closest, the van reached
+some ground just 766.667 ms (`pet`) after the car (`leader`) had left it, which was at 3233.334 ms
+(`pet_at`). The first row has a `contact_at`, so it's a crash: the bike and the van touched at 3160 ms.
 
+## Options
 | Option | What it does |
 |-|-|
 | `--ttc TIME` | The longest time to collision that counts as close. The default is 1500. |
@@ -27,8 +59,16 @@ Build it with `stet build`, which writes tmp/main.
 | `--exact` | Prints times as fractions. Otherwise they're rounded up to three places, so a miss never reads as 0. |
 | `--pairs` | Prints one row for each pair that had any incident, with its narrowest margins. |
 
-It exits with 0 whether or not there were incidents, 1 for invalid input, 2 for a wrong option or a
-file that can't be read, and 3 if the output couldn't be written.
+If you name only the outlines, the positions are read from standard input. This run sums up each pair
+in exact fractions, with tighter limits:
+
+    $ tmp/main example/outlines.csv --pairs --exact --ttc 0 --pet 700 < example/positions.csv
+    first,second,incidents,contact_at,ttc,ttc_at,pet,pet_at,leader
+    bike,car,1,,,,2060/3,6460/3,car
+    bike,van,1,3160,0,3160,0,3160,
+
+The command exits with 0 whether or not there were incidents, 1 for invalid input, 2 for a wrong option
+or a file that can't be read, and 3 if the output couldn't be written.
 
 ## Input
 There are two CSV files, each with a header. Rows and columns may be in any order, and other columns
@@ -36,16 +76,36 @@ are ignored, even if they share a name. A column that's read may only appear onc
 and fit in 64 bits. Lengths may be in any one unit, but whole metres are too coarse for a car's
 heading. Times may too, but the default limits suit milliseconds.
 
-A file needn't end with a line break. So **a file that's cut off can't be told from a whole one**: if
-the cut falls inside its last number, it's measured with that shorter number, and can show a close
-call that never happened.
-
 - **Outlines** have `vehicle,x,y`, with a row for each corner, measured from the vehicle's position.
   An outline has to be convex. It slides with its vehicle, and only turns with `--turn`.
 - **Positions** have `vehicle,time,x,y`. A vehicle exists from its first sample to its last, and
   slides steadily from each to the next. Vehicles needn't be sampled at the same times.
 
-### Turning
+A file needn't end with a line break. So **a file that's cut off can't be told from a whole one**: if
+the cut falls inside its last number, it's measured with that shorter number, and can show a close
+call that never happened.
+
+## Output
+A pair is *close*:
+- while its outlines touch,
+- from any moment with a time to collision within `--ttc` until that predicted collision, and
+- from any moment that one is on some ground until any moment, within `--pet`, that the other is on
+  it. So an incident can start before the leader has left that ground, and outlast a contact.
+
+Each unbroken stretch of that is one incident. They're listed by start, and then by name.
+
+| Column | What it holds |
+|-|-|
+| `first`, `second` | The two vehicles, in the order of their names. |
+| `kind` | `following` if their headings are under 30° apart, `oncoming` if over 150°, and otherwise `crossing`. |
+| `start`, `end` | When the incident began and ended. |
+| `contact_at` | When the outlines first touched, if they did. Then `ttc` and `pet` are 0. |
+| `ttc`, `ttc_at` | The shortest time to collision if both had held their course and facing, and when that was. |
+| `pet`, `pet_at`, `leader` | The shortest delay on the same ground (the post-encroachment time), when that ground was left, and by whom. |
+
+A measure that was never within its limit is blank. NOTES.md has the finer rules.
+
+## Turning
 With `--turn`, positions need the columns `facing_x` and `facing_y` too. These whole numbers give the
 direction that the vehicle faces, and their length doesn't matter. Draw each outline facing `1,0`, so
 that `0,1` takes the corner (2000, 900) to (-900, 2000). A vehicle with both cells blank in all of its
@@ -70,27 +130,7 @@ hit partway through the turn is missed.
 A facing of `0,0` is invalid input. So are a vehicle with only some of its facing cells blank, two
 facings at one time, and a turned outline with no area or with a corner beyond 64 bits.
 
-## Output
-A pair is *close*:
-- while its outlines touch,
-- from any moment with a time to collision within `--ttc` until that predicted collision, and
-- from any moment that one is on some ground until any moment, within `--pet`, that the other is on
-  it. So an incident can start before the leader has left that ground, and outlast a contact.
-
-Each unbroken stretch of that is one incident. They're listed by start, and then by name.
-
-| Column | What it holds |
-|-|-|
-| `first`, `second` | The two vehicles, in the order of their names. |
-| `kind` | `following` if their headings are under 30° apart, `oncoming` if over 150°, and otherwise `crossing`. |
-| `start`, `end` | When the incident began and ended. |
-| `contact_at` | When the outlines first touched, if they did. Then `ttc` and `pet` are 0. |
-| `ttc`, `ttc_at` | The shortest time to collision if both had held their course and facing, and when that was. |
-| `pet`, `pet_at`, `leader` | The shortest delay on the same ground (the post-encroachment time), when that ground was left, and by whom. |
-
-A measure that was never within its limit is blank. NOTES.md has the finer rules.
-
-### Crawling
+## Crawling
 A car that creeps up on a queue gets as short a time to collision as a real scare. `--min-speed SPEED`
 leaves out an incident if both vehicles stay slower than SPEED throughout it. SPEED is a whole number
 of length units for each 1000 time units, so in a run of mm and ms, `--min-speed 2000` is 2 m/s.
@@ -107,7 +147,7 @@ incidents that remain, and a pair with none has no row.
 **Wavering positions count as speed.** A parked car that wavers by 1 mm in 1 ms is going at 1 m/s, and
 one such slide keeps an incident in the list at `--min-speed 1000`.
 
-### Headings
+## Headings
 A vehicle that has a facing heads that way, whether it's moving, parked or reversing. At a sample,
 that's the sample's own facing. The stride rule below is for vehicles with no facing.
 
@@ -131,12 +171,14 @@ A time to collision has no stride. It goes by each slide from one sample to the 
 1 mm in 1 ms counts as a course at 1 m/s.
 
 ## What's proved, and what's tested
+A rule that's proved holds for every input, and one that's tested has held for those that were tried.
 The proofs start from each vehicle's outline and samples, as they've been read, and end at the list of
 incidents, before it's printed. They cover any run that finishes. They take motion as it's described
 above: a vehicle slides steadily between samples, and turns only at a sample.
 
 **Proved**
 - Adding, subtracting and comparing times is exact, at any size.
+- An outline that's accepted has all of its given points on its edges, and no corner that wasn't given.
 - Turning never distorts a vehicle. Each turned corner is within half a unit of its exact place, in x
   and in y, at any size and after any number of turns. The turned outline is the smallest convex shape
   around those points, and it's the one that contact and margins are measured with.
@@ -163,24 +205,25 @@ above: a vehicle slides steadily between samples, and turns only at a sample.
 src/closeness.stet defines contact and the two margins. The main claims are in src/guarantees.stet,
 src/survey.stet, src/vehicle.stet and src/crawl.stet.
 
-**Checked on every run,** which stops if one is false. The proofs rest on these:
-- An outline that's accepted is convex, and has all of its given corners on its edges.
-- A turned outline is convex, and so is each hull by which a stretch of samples is ruled out.
+**Checked on every run.** The proofs rest on these, and the command stops if one is false:
+- Each outline that's measured is convex, as drawn or once turned, and so is each hull by which a
+  stretch of samples is ruled out.
 - A pair's close calls were sorted by their starts before they were joined.
 
 **Only tested**
-- That an incident starts no sooner and ends no later than it should. So it's only tested that two
-  close calls with a gap between them make two incidents.
-- That an incident lasts until a predicted collision, even one that a vehicle has turned away from.
-- That an incident's kind comes from its own two vehicles' headings, at the right moments, and that
-  wavering positions keep those near the road's direction.
-- That `1,1` and `7,7` are one facing.
-- That a sample on a steady slide, which faces as the one before it does, changes no start, end or
-  kind.
-- That a turned outline is only refused if it has no area or a corner beyond 64 bits.
-- Reading the options and the files, ignoring other columns, refusing any other bad input, accepting
-  every convex outline, the order of the output, rounding, printing and `--pairs`.
-- That a run never panics, and how long it takes.
+- An incident starts no sooner and ends no later than it should. So it's only tested that two close
+  calls with a gap between them make two incidents.
+- An incident lasts until a predicted collision, even one that a vehicle has turned away from.
+- An incident's kind comes from its own two vehicles' headings, at the right moments, and wavering
+  positions keep those near the road's direction.
+- `1,1` and `7,7` are one facing.
+- A sample on a steady slide, which faces as the one before it does, changes no start, end or kind.
+- Every convex outline is accepted. A turned one is only refused if it has no area or a corner beyond
+  64 bits.
+- The options and the files are read correctly, other columns are ignored, and any other bad input is
+  refused.
+- The output is in order, and is rounded, printed and summed up by `--pairs` as described above.
+- A run never panics, and the long runs in test/ finish within their time limits.
 
 Random runs are compared with a plain model that shares no code with the program (src/model.tests):
 a few vehicles in a huddle, two on drives of up to 160 samples, and a dozen that come and go, which
@@ -189,7 +232,8 @@ Each sort is run with facings too. Others drive and stop on straight roads at an
 positions that are off by up to a twentieth of a stride, and have to get the kind that the roads make.
 
 ## Speed
-These times are from four cores, and varied with the machine's load.
+These times are from four cores, and varied with the machine's load. The memory is the most that was
+seen.
 
 | Run | Without `--turn` | With it |
 |-|-|-|
@@ -198,7 +242,7 @@ These times are from four cores, and varied with the machine's load.
 | Two cars that queue, follow or stand crashed for two minutes, with a sample every millisecond | 0.3 to 2 s | 1 to 3 s |
 | Two that stand or drive side by side for as long, a few millimetres apart, at any bearing | under 1 s | 0.3 to 2 s |
 | Two cars or walkers that stand for as long, with facings that flip or jump any way | | 1 to 3 s |
-| Two circles of 360 corners that follow each other round a ring, with 6,001 samples each | 1.5 to 2.5 s | 5 to 8 s, 420 MB |
+| Two circles of 360 corners that follow each other round a ring, with 6,001 samples each | 1.5 to 2.5 s | 5 to 8 s, 290 MB |
 
 Two vehicles take about as long with `--pet 60000` as with the default, and a junction takes about as
 long with `--min-speed` as without it. The time and memory of a turn grow about in step with an
@@ -209,3 +253,13 @@ that they cover over a few samples.** A car whose facing flips between `1,0` and
 covers a cross. With a restless walker in the crook of that cross, ten seconds of samples at 1 ms took
 15 seconds. The time grows with the length of the run, and with `--pet`. It's also slower if a vehicle
 only keeps clear by darting back for each of many quick swings. Neither depends on the bearing.
+
+## Working on it
+`stet test --scripts` runs the tests, and `stet prove` proves the claims.
+
+- src/main.stet reads a run by src/input.stet, measures it by src/survey.stet, and prints it by
+  src/report.stet.
+- src/encounter.stet measures one pair. Its opening comment says which boxes and hulls rule out what.
+- Each module's tests lie beside it, and the longer proofs are in src/proofs/. The tests in src/command/
+  run the whole command, with a file for each subject.
+- The scripts in test/ run the built command. test/scene.sh has their helpers.
