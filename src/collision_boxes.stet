@@ -94,6 +94,8 @@ pub proof fn collision_is_boxed(
     // And likewise for the other vehicle.
     sweep.ends_on_course(margin, hit, second, horizon)
     sweep.touching_boxes_meet(one, first.place_at(hit), ours, other, second.place_at(hit), theirs)
+
+    // Each leg starts before the other ends.
     sweep.is_in_order(first.start.time, margin.at, second.end.time)
     sweep.is_in_order(second.start.time, margin.at, first.end.time)
   }

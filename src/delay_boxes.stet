@@ -155,6 +155,7 @@ pub proof fn handover_is_bounded(
     (arrived, left)
   }
 
+  // The first vehicle's time is in its box.
   stays_in_its_box(ours, first, first_time)
 
   // And likewise for the other vehicle.

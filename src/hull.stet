@@ -120,7 +120,6 @@ fn left_turns(points: [Point]) -> List<Point> {
     // None of the points so far sticks out on the way's right.
     invariant goes_around(way, points, at)
 
-    proof add_point(way, points, at)
     while way is [.., before, last] and not turn(before, last, point).is_positive() {
       // Dropping a dent keeps that so, once the new point is added.
       invariant goes_around(way + [point], points, at + 1)

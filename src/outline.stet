@@ -134,7 +134,6 @@ pub fn Outline.turned(self, facing: Facing) -> Outline {
   var moved = List<Point>()
   for corner in @corners { moved.push(facing.turn(corner) else fail Flaw.too_large) }
 
-  prove are_turned(moved, self, facing)
   Outline.around(moved)
 }
 

@@ -95,8 +95,10 @@ fn Pace.count_before(self, time: Fraction) -> Size {
 
   var low = 0, high = @spurts.size
   while low < high {
-    // The spurt before `low` is over, and the one at `high` isn't.
+    // The spurt before `low` is over.
     invariant low == 0 or @spurts[low - 1].is_over_before(time)
+
+    // The one at `high` isn't.
     invariant high == @spurts.size or not @spurts[high].is_over_before(time)
 
     middle = (low + high) / 2

@@ -61,6 +61,8 @@ proof fn same_collision(
     == is_collision(margin, one.outline_on(first), first, other.outline_on(second), second)
 
   leg_lasts_through_slide(leg, first, margin.at)
+
+  // And likewise for the other vehicle.
   leg_lasts_through_slide(other_leg, second, margin.at)
   prove every hit: Fraction {
     if margin.ends_at(hit) {

@@ -154,11 +154,6 @@ spec fn is_side_of(way: [Point], points: [Point]) -> Bool {
     and goes_around(way, points, points.size)
 }
 
-proof fn add_point(way: [Point], points: [Point], at: Int) {
-  require 0 <= at < points.size, goes_around(way, points, at)
-  claim goes_around(way + [points[at]], points, at + 1)
-}
-
 proof fn a_dent_is_within(a: Point, b: Point, c: Point, direction: Vector) {
   y = direction.y.value()
 

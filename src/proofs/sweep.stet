@@ -101,6 +101,8 @@ pub proof fn handover_is_soon(
 
   (leaving, arriving) = if handover.leader is :first { (first, second) } else { (second, first) }
   ends_on_course(handover.delay, arrived, leaving, max_delay)
+
+  // The arrival is on its own leg, and within the delay of the other's.
   is_in_order(arriving.start.time, arrived, leaving.end.time + max_delay)
   is_in_order(leaving.start.time, arrived, arriving.end.time)
   prove max_delay >= 0

@@ -148,8 +148,6 @@ proof fn finds_the_facing(route: Track, at: Int, time: Fraction, slide: Leg) {
 
   own = leg_of(route, slide)
   prove legs[own].start.time <= slide.start.time and slide.end.time <= legs[own].end.time
-  prove legs[own].has(time)
-  prove at <= own
 }
 
 // On a slide, or anywhere if it has a course, the leg that it's part of gives the same place.
