@@ -242,7 +242,7 @@ seen.
 | Two cars that queue, follow or stand crashed for two minutes, with a sample every millisecond | 0.3 to 2 s | 1 to 3 s |
 | Two that stand or drive side by side for as long, a few millimetres apart, at any bearing | under 1 s | 0.3 to 2 s |
 | Two cars or walkers that stand for as long, with facings that flip or jump any way | | 1 to 3 s |
-| Two circles of 360 corners that follow each other round a ring, with 6,001 samples each | 1.5 to 2.5 s | 5 to 8 s, 290 MB |
+| Two circles of 360 corners that follow each other round a ring, with 6,001 samples each | 1.5 to 2.5 s | 5 to 8 s, 310 MB |
 
 Two vehicles take about as long with `--pet 60000` as with the default, and a junction takes about as
 long with `--min-speed` as without it. The time and memory of a turn grow about in step with an
